@@ -1,0 +1,129 @@
+// Estimates how many vials a clinic really needs, from its plans and from how past sessions went.
+import json { Json }
+import sql { Row }
+import ./goods { DosesPerVial, Vials }
+
+// A clinic has at most one session a day for each vaccine.
+pub type SessionSize = Int where 1 <= it <= 5000
+pub type SessionCount = Int where 0 <= it <= 5000
+
+// The longest time that an allocation can cover, and how far back an estimate looks.
+pub const max_cover_days = 90
+pub const history_days = 90
+
+// With fewer past sessions than this, one odd day would set a clinic's share.
+const min_sessions = 3
+
+// So that wasting vials can't earn a clinic much of the others' stock.
+const max_extra_loss_percent = 25
+
+pub data PastSession is Row {
+  planned_doses: SessionSize?,
+  vials_opened: SessionCount,
+  doses_given: SessionCount,
+  ran_out: Bool,
+}
+
+pub data Need is Json, Row {
+  planned_sessions: Int,
+  planned_doses: Int,
+  turnout_percent: Int,
+  expected_doses: Int,
+  doses_left_in_vials: Int,  // These are lost when a session ends.
+  extra_loss_percent: Int,
+  vials_needed: Vials,
+}
+
+type Percent = Int where 0 <= it <= 100
+
+// Returns the fewest vials that hold these doses.
+pub fn vials_for(doses: SessionCount, per_vial: DosesPerVial) -> SessionCount {
+  claim result * per_vial >= doses and (result - 1) * per_vial < doses
+
+  doses.ceil_div(per_vial)
+}
+
+// A busy day can make up for one quiet day. If the clinic ran out, more people may have come than
+// got a dose, so that session counts as no less than planned.
+fn PastSession.turnout_percent(self) -> Int {
+  claim 0 <= result <= 200
+
+  planned = @planned_doses else return 0
+  percent = min((100 * @doses_given).ceil_div(planned), 200)
+  if @ran_out { max(percent, 100) } else { percent }
+}
+
+// Returns how much of its plans a clinic gives on average. Its plans are what it asks for, so this
+// is never over 100.
+fn turnout_percent(past: [PastSession]) -> Percent {
+  planned = past.count(session => session.planned_doses is not none)
+  complete = past.count(session => session.planned_doses is not none and not session.ran_out)
+  if complete < min_sessions { return 100 }
+  min(past.sum(session => session.turnout_percent()).ceil_div(planned), 100)
+}
+
+// Returns how many more vials a clinic opens than its doses take, as when a dose is spilled.
+fn extra_loss_percent(past: [PastSession], per_vial: DosesPerVial) -> Percent {
+  claim result <= 25
+
+  fewest = past.sum(session => Int(vials_for(session.doses_given, per_vial)))
+  opened = past.sum(session => Int(session.vials_opened))
+  if past.size < min_sessions or fewest == 0 or opened <= fewest { return 0 }
+  min(100 * (opened - fewest) / fewest, max_extra_loss_percent)
+}
+
+// Every planned session expects someone, so that a clinic with a poor turnout can recover.
+fn expected_doses(planned: SessionSize, turnout: Percent) -> SessionSize {
+  max((planned * turnout).ceil_div(100), 1)
+}
+
+// The vials that a session opens, if this much of its plan comes and nothing is spilled.
+spec fn opened_at(size: Int, turnout: Int, per_vial: DosesPerVial) -> Int {
+  (size * turnout).ceil_div(100).ceil_div(per_vial)
+}
+
+// `planned` has the size of each session that the allocation covers.
+pub fn estimate(planned: [SessionSize], past: [PastSession], per_vial: DosesPerVial) -> Need {
+  require planned.size <= max_cover_days
+
+  // However small its sessions are, the clinic can open a vial at each, and give every dose that's
+  // expected there without using what an earlier session left.
+  claim result.vials_needed >= planned.size
+  claim result.vials_needed
+    >= planned.sum(size => opened_at(size, result.turnout_percent, per_vial))
+
+  // It's never given over a quarter more than its own plans would open.
+  claim 4 * result.vials_needed <= 5 * planned.sum(size => size.ceil_div(per_vial))
+
+  turnout = turnout_percent(past)
+  var doses = 0, vials = 0
+  for at, size in planned {
+    invariant at <= vials <= planned[..at].sum(each_size => each_size.ceil_div(per_vial))
+    invariant vials >= planned[..at].sum(each_size => opened_at(each_size, turnout, per_vial))
+
+    expected = expected_doses(size, turnout)
+    doses += expected
+    vials += vials_for(expected, per_vial)
+  }
+
+  extra_loss = extra_loss_percent(past, per_vial)
+  Need {
+    planned_sessions: planned.size,
+    planned_doses: planned.sum(size => Int(size)),
+    turnout_percent: turnout,
+    expected_doses: doses,
+    doses_left_in_vials: vials * per_vial - doses,
+    extra_loss_percent: extra_loss,
+    vials_needed: vials + vials * extra_loss / 100,
+  }
+}
+
+// Otherwise a clinic that was sent too little would be sent less the next time.
+pub proof fn running_out_never_lowers_turnout(
+  before: [PastSession],
+  last: PastSession,
+  after: [PastSession],
+) {
+  require last.ran_out and after == before + [last]
+  claim turnout_percent(after) >= turnout_percent(before)
+}

@@ -1,0 +1,59 @@
+fn held(planned: SessionSize?, opened: SessionCount, given: SessionCount) -> PastSession {
+  PastSession { planned_doses: planned, vials_opened: opened, doses_given: given, ran_out: false }
+}
+
+test "small sessions need more vials than one large one with the same doses" {
+  expect estimate([20], [], 20).vials_needed == 1
+  expect estimate([5, 5, 5, 5], [], 20) == Need {
+    planned_sessions: 4,
+    planned_doses: 20,
+    turnout_percent: 100,
+    expected_doses: 20,
+    doses_left_in_vials: 60,
+    extra_loss_percent: 0,
+    vials_needed: 4,
+  }
+
+  expect estimate([21], [], 20).vials_needed == 2
+  expect estimate([5, 5, 5, 5], [], 1).vials_needed == 20
+}
+
+test "a clinic with no plans needs nothing" {
+  expect estimate([], List.filled(5, held(10, 2, 10)), 10).vials_needed == 0
+}
+
+test "plans are marked down by the turnout, once three sessions show it" {
+  half = held(40, 2, 20)
+  expect estimate([40, 40], [half, half], 10).vials_needed == 8
+  expect estimate([40, 40], [half, half, held(none, 2, 20)], 10).vials_needed == 8
+
+  need = estimate([40, 40], [half, half, half], 10)
+  expect need.turnout_percent == 50 and need.expected_doses == 40 and need.vials_needed == 4
+}
+
+test "a busy day makes up for one quiet day, and never raises a plan" {
+  (empty, busy) = (held(10, 0, 0), held(10, 9, 90))
+  expect turnout_percent([empty, empty, busy]) == 67
+  expect estimate([10], [busy, busy, busy], 10).vials_needed == 1
+  expect estimate([50, 50], [empty, empty, empty], 10).vials_needed == 2
+}
+
+test "a session that ran out counts as fully attended" {
+  (half, short) = (held(40, 2, 20), PastSession { ..held(40, 1, 10), ran_out: true })
+  expect turnout_percent([short, short, short]) == 100
+  expect turnout_percent([half, half, short]) == 100
+  expect turnout_percent([half, half, half, short]) == 63
+}
+
+test "extra vials that were opened are allowed for, up to a quarter" {
+  (spilled, wasteful) = (held(100, 11, 100), held(100, 30, 100))
+  expect estimate([100, 100], [spilled, spilled], 10).vials_needed == 20
+  expect estimate([100, 100], [spilled, spilled, spilled], 10).vials_needed == 22
+  expect estimate([100, 100], [wasteful, wasteful, wasteful], 10).vials_needed == 25
+  expect extra_loss_percent(List.filled(3, held(none, 1, 0)), 10) == 0
+}
+
+test "the largest plans have an estimate" {
+  past = List.filled(history_days + 1, held(1000, 5000, 1000))
+  expect estimate(List.filled(max_cover_days, 5000), past, 1).vials_needed == 562_500
+}
