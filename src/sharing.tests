@@ -1,0 +1,126 @@
+const measles = Vial { doses_per_vial: 10, vial_cm3: 25, is_injected: true, needs_mixing: true }
+
+fn bundles(vials: Vials) -> Goods {
+  Goods { vials, syringes: 10 * vials, diluents: vials, mixing_syringes: vials }
+}
+
+fn needing(need: Vials, held: Goods = Goods {}, free_cm3: Size = 100_000) -> Clinic {
+  Clinic { need, held, free_cm3 }
+}
+
+fn Division.vials(self) -> List<Int> { @shares.map(share => Int(share.sent.vials)) }
+fn Division.limits(self, at: Int) -> List<Limit> { @shares[at].limits(measles, @left) }
+
+test "scarce vials give clinics the same days of supply" {
+  division = divide(measles, bundles(20), [needing(10), needing(30)])
+  expect division.vials() == [5, 15] and division.left.is_empty()
+}
+
+test "the worst supplied clinic is raised first" {
+  expect divide(measles, bundles(8), [needing(10, bundles(6)), needing(10)]).vials() == [1, 7]
+}
+
+test "a tie goes to the greater need, and then to the earlier clinic" {
+  expect divide(measles, bundles(1), [needing(2), needing(9), needing(9)]).vials() == [0, 1, 0]
+}
+
+test "nobody gets more than they need" {
+  division = divide(measles, bundles(50), [needing(4), needing(0), needing(3, bundles(7))])
+  expect division.vials() == [4, 0, 0] and division.left == bundles(46)
+  expect division.limits(each(0..3)).is_empty()
+  expect divide(measles, bundles(5), []).left == bundles(5)
+}
+
+test "what doesn't fit in one refrigerator goes to the other clinics" {
+  division = divide(measles, bundles(10), [needing(10, free_cm3: 74), needing(8)])
+  expect division.vials() == [2, 8]
+  expect division.limits(0).has(:cold_space) and division.limits(1).is_empty()
+}
+
+test "without the depot's supplies, vials go only to a clinic that has its own" {
+  division = divide(measles, Goods { ..bundles(10), syringes: 9 }, [
+    needing(10),
+    needing(10, Goods { syringes: 31 }),
+  ])
+  expect division.vials() == [0, 4] and division.shares[1].sent.syringes == 9
+  expect division.limits(0) == [:depot_syringes]
+}
+
+test "vials that a clinic can't use get their supplies, even if its refrigerator is full" {
+  division = divide(measles, bundles(10), [needing(5, Goods { vials: 3, diluents: 3 }, 0)])
+  expect division.shares[0].sent == Goods { syringes: 30, mixing_syringes: 3 }
+  expect division.limits(0) == [:cold_space]
+}
+
+test "each shortage is named" {
+  plenty = bundles(9)
+  (stock, limit) = each(
+    (Goods { ..plenty, vials: 2 }, Limit.depot_vials),
+    (Goods { ..plenty, syringes: 29 }, Limit.depot_syringes),
+    (Goods { ..plenty, diluents: 2 }, Limit.depot_diluents),
+    (Goods { ..plenty, mixing_syringes: 2 }, Limit.depot_mixing_syringes),
+  )
+  division = divide(measles, stock, [needing(5)])
+  expect division.vials() == [2] and division.limits(0) == [limit]
+}
+
+// ## A plain model
+// It follows the spec's words, looks at every clinic for every vial, and calls nothing of the
+// code's.
+
+type Few = Int where 0 <= it <= 12
+type Doses = Int where 1 <= it <= 3
+data Site { need: Few, held: [Few; 4], free_cm3: Few }
+
+fn model_usable(per_vial: [Int; 4], held: [Int; 4]) -> Int {
+  var vials = 0
+  while [0, 1, 2, 3].all(item => held[item] >= (vials + 1) * per_vial[item]) { vials += 1 }
+  vials
+}
+
+fn model(per_vial: [Int; 4], vial_cm3: Int, stock: [Few; 4], sites: [Site]) -> List<[Int; 4]> {
+  var sent: List<[Int; 4]> = List.filled(sites.size, [0; 4])
+  loop {
+    var offers = List<(F64, Int, Int, [Int; 4])>()
+    for at, site in sites {
+      var held = [0; 4], step = [0; 4], is_in_stock = true
+      for item in 0..4 { held[item] = site.held[item] + sent[at][item] }
+      usable = model_usable(per_vial, held)
+      for item in 0..4 {
+        step[item] = max((usable + 1) * per_vial[item] - held[item], 0)
+        if sent.sum(goods => goods[item]) + step[item] > stock[item] { is_in_stock = false }
+      }
+
+      fits = (sent[at][0] + step[0]) * vial_cm3 <= site.free_cm3
+      if usable < site.need and fits and is_in_stock {
+        offers.push((F64(28 * usable) / F64(site.need), -site.need, at, step))
+      }
+    }
+
+    (_, _, chosen, step) = offers.min_by(offer => (offer.0, offer.1, offer.2)) else return sent
+    for item in 0..4 { sent[chosen][item] += step[item] }
+  }
+}
+
+fn goods_of(counts: [Few; 4]) -> Goods {
+  Goods { vials: counts[0], syringes: counts[1], diluents: counts[2], mixing_syringes: counts[3] }
+}
+
+test "the shares are those of the plain model" (
+  doses: Doses,
+  vial_cm3: Doses,
+  is_injected: Bool,
+  needs_mixing: Bool,
+  stock: [Few; 4],
+  sites: List<Site>,
+) {
+  vial = Vial { doses_per_vial: doses, vial_cm3, is_injected, needs_mixing }
+  clinics = sites.map(site => needing(site.need, goods_of(site.held), site.free_cm3))
+  sent = divide(vial, goods_of(stock), clinics).shares.map(share => share.sent)
+
+  mixed = if needs_mixing { 1 } else { 0 }
+  expected = model([1, if is_injected { doses } else { 0 }, mixed, mixed], vial_cm3, stock, sites)
+  expect sent == expected.map(counts => {
+    Goods { vials: counts[0], syringes: counts[1], diluents: counts[2], mixing_syringes: counts[3] }
+  })
+}
