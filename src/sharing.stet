@@ -4,7 +4,7 @@
 // with its supplies, but only the supplies if the clinic holds a vial that lacks them.
 import json { Json }
 import sql { Row }
-import ./goods { Count, Goods, Vial, Vials }
+import ./goods { Count, Goods, Item, Vial, Vials }
 
 pub data Clinic {
   need: Vials,  // for the days that the allocation covers, which are the same for every clinic
@@ -20,9 +20,61 @@ pub data Share {
 
 pub data Division { shares: List<Share>, left: Goods }
 
+// ## The rules, as the claims state them
+
+spec fn per_vial(vial: Vial, item: Item) -> Int {
+  match item {
+    :vials => 1
+    :syringes => if vial.is_injected { vial.doses_per_vial } else { 0 }
+    :diluents | :mixing_syringes => if vial.needs_mixing { 1 } else { 0 }
+  }
+}
+
+// How many more of this item the clinic would have to be sent, to use this many vials.
+spec fn lacks(vial: Vial, share: Share, vials: Int, item: Item) -> Int {
+  max(vials * per_vial(vial, item) - share.clinic.held.count(item) - share.sent.count(item), 0)
+}
+
+spec fn can_use(vial: Vial, share: Share, vials: Int) -> Bool {
+  every item: Item { lacks(vial, share, vials, item) == 0 }
+}
+
+spec fn is_safe(vial: Vial, share: Share) -> Bool {
+  // Its days of supply are counted from exactly the vials that it can use.
+  can_use(vial, share, share.usable)
+    and not can_use(vial, share, share.usable + 1)
+    // What it's sent fits in its refrigerator.
+    and share.sent.vials * vial.vial_cm3 <= share.clinic.free_cm3
+    // If it's sent a vial, it will have the supplies for that and for every other that it holds.
+    and (share.sent.vials == 0 or share.usable == share.clinic.held.vials + share.sent.vials)
+    // It's sent nothing beyond its need, and no spares.
+    and (share.sent == Goods {} or share.usable <= share.clinic.need)
+    and every item: Item {
+      share.sent.count(item)
+        == max(share.usable * per_vial(vial, item) - share.clinic.held.count(item), 0)
+    }
+}
+
+// The clinic needs another usable vial, has the room, and the depot has what that would take.
+spec fn is_eligible(vial: Vial, share: Share, left: Goods) -> Bool {
+  share.usable < share.clinic.need
+    and (share.sent.vials + lacks(vial, share, share.usable + 1, :vials)) * vial.vial_cm3
+      <= share.clinic.free_cm3
+    and every item: Item {
+      lacks(vial, share, share.usable + 1, item) <= left.count(item)
+    }
+}
+
+// ## Dividing
+
 // Returns what the clinic's next usable vial would take from the depot, or none if it isn't
 // eligible.
 fn Share.next_step(self, vial: Vial, left: Goods) -> Goods? {
+  claim (result is not none) == is_eligible(vial, self, left)
+  claim if result is some(step) {
+    every item: Item { step.count(item) == lacks(vial, self, @usable + 1, item) }
+  }
+
   if @usable >= @clinic.need { return none }
   step = @missing_for_next(vial)
   if @has_room_for(vial, step) and left.covers(step) { step } else { none }
@@ -34,6 +86,22 @@ fn Share.missing_for_next(self, vial: Vial) -> Goods {
 
 fn Share.has_room_for(self, vial: Vial, step: Goods) -> Bool {
   (@sent.vials + step.vials) * vial.vial_cm3 <= @clinic.free_cm3
+}
+
+fn Share.raise(edit self, vial: Vial, edit left: Goods) -> Bool {
+  proved require is_safe(vial, self)
+  claim is_safe(vial, self) and @clinic == old @clinic
+  claim result == is_eligible(vial, old self, old left)
+  claim if result { @usable == old @usable + 1 } else { self == old self and left == old left }
+  claim every item: Item {
+    @sent.count(item) + left.count(item) == (old @sent).count(item) + (old left).count(item)
+  }
+
+  step = @next_step(vial, left) else return false
+  left = left.minus(step)
+  @sent = @sent.plus(step)
+  @usable += 1
+  true
 }
 
 // A clinic's place in the queue. `at` is its position among the clinics.
@@ -49,6 +117,15 @@ fn is_ahead(a: Turn, b: Turn) -> Bool {
 
 // Returns a share for each clinic, in the same order.
 pub fn divide(vial: Vial, stock: Goods, clinics: [Clinic]) -> Division {
+  claim result.shares.size == clinics.size
+  claim every at, share in result.shares { share.clinic == clinics[at] and is_safe(vial, share) }
+
+  // What's sent and what's left add up to the stock.
+  claim every item: Item {
+    result.shares.sum(share => share.sent.count(item)) + result.left.count(item)
+      == stock.count(item)
+  }
+
   var shares = clinics.map(clinic => {
     Share { clinic, sent: Goods {}, usable: vial.usable(clinic.held) }
   })
@@ -62,13 +139,16 @@ pub fn divide(vial: Vial, stock: Goods, clinics: [Clinic]) -> Division {
 
   var left = stock
   while queue.pop(is_ahead) is some(turn) {
+    invariant shares.size == clinics.size
+    invariant every at, share in shares { share.clinic == clinics[at] and is_safe(vial, share) }
+    invariant every item: Item {
+      shares.sum(share => share.sent.count(item)) + left.count(item) == stock.count(item)
+    }
+
     // The stock only falls, so a clinic that isn't eligible now won't be later.
-    step = shares[turn.at].next_step(vial, left) else continue
-    left = left.minus(step)
-    edit share = shares[turn.at]
-    share.sent = share.sent.plus(step)
-    share.usable += 1
-    queue.push(Turn { ..turn, usable: share.usable }, is_ahead)
+    if shares[turn.at].raise(vial, edit left) {
+      queue.push(Turn { ..turn, usable: shares[turn.at].usable }, is_ahead)
+    }
   }
 
   Division { shares, left }
@@ -79,6 +159,9 @@ pub Limit is Json, Row
 
 // Returns everything that stands between the clinic and one more usable vial, if it needs one.
 pub fn Share.limits(self, vial: Vial, left: Goods) -> List<Limit> {
+  // A clinic that's short and isn't eligible is always given a reason.
+  claim result.is_empty() == (@usable >= @clinic.need or is_eligible(vial, self, left))
+
   if @usable >= @clinic.need { return [] }
   step = @missing_for_next(vial)
 
