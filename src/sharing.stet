@@ -5,6 +5,7 @@
 import json { Json }
 import sql { Row }
 import ./goods { Count, Goods, Item, Vial, Vials }
+import ./turns { Queue, Turn }
 
 pub data Clinic {
   need: Vials,  // for the days that the allocation covers, which are the same for every clinic
@@ -65,6 +66,23 @@ spec fn is_eligible(vial: Vial, share: Share, left: Goods) -> Bool {
     }
 }
 
+// With this many usable vials, the first clinic would have no more days of supply than the other.
+spec fn has_no_more_days(usable: Int, share: Share, other: Share) -> Bool {
+  usable * other.clinic.need <= other.usable * share.clinic.need
+}
+
+// Nobody is passed over. If a clinic could have used one more of the depot's vials, then no vial
+// went to a clinic that had more days of supply without it.
+spec fn is_fair(vial: Vial, shares: [Share], left: Goods) -> Bool {
+  every served in shares {
+    every waiting in shares {
+      if served.sent.vials > 0 and is_eligible(vial, waiting, Goods { ..left, vials: 1 }) {
+        has_no_more_days(served.usable - 1, served, waiting)
+      }
+    }
+  }
+}
+
 // ## Dividing
 
 // Returns what the clinic's next usable vial would take from the depot, or none if it isn't
@@ -88,37 +106,48 @@ fn Share.has_room_for(self, vial: Vial, step: Goods) -> Bool {
   (@sent.vials + step.vials) * vial.vial_cm3 <= @clinic.free_cm3
 }
 
-fn Share.raise(edit self, vial: Vial, edit left: Goods) -> Bool {
-  proved require is_safe(vial, self)
-  claim is_safe(vial, self) and @clinic == old @clinic
-  claim result == is_eligible(vial, old self, old left)
-  claim if result { @usable == old @usable + 1 } else { self == old self and left == old left }
-  claim every item: Item {
-    @sent.count(item) + left.count(item) == (old @sent).count(item) + (old left).count(item)
+// Gives a clinic one more usable vial if it's eligible. Nothing else changes a share.
+fn raise(vial: Vial, edit shares: [Share], at: Size, edit left: Goods) -> Bool {
+  require at < shares.size
+
+  // Each next vial goes to the eligible clinic with the fewest days of supply.
+  proved require every other in shares {
+    if is_eligible(vial, other, left) { has_no_more_days(shares[at].usable, shares[at], other) }
   }
 
-  step = @next_step(vial, left) else return false
+  proved require is_safe(vial, shares[at]) and is_fair(vial, shares, left)
+  claim is_safe(vial, shares[at]) and is_fair(vial, shares, left)
+  claim result == is_eligible(vial, (old shares)[at], old left)
+  claim shares == (old shares).with_item_at(at, shares[at])
+  claim shares[at].clinic == (old shares)[at].clinic
+  claim shares[at].usable == (old shares)[at].usable + if result { 1 } else { 0 }
+  claim every item: Item {
+    left.count(item) <= (old left).count(item)
+      and shares[at].sent.count(item) + left.count(item)
+        == (old shares)[at].sent.count(item) + (old left).count(item)
+  }
+
+  edit share = shares[at]
+  step = share.next_step(vial, left) else return false
   left = left.minus(step)
-  @sent = @sent.plus(step)
-  @usable += 1
+  share.sent = share.sent.plus(step)
+  share.usable += 1
   true
 }
 
-// A clinic's place in the queue. `at` is its position among the clinics.
-data Turn { usable: Vials, need: Vials, at: Size }
-
-// Days of supply are usable / need, times the days covered. They're compared without dividing, so
-// nothing is rounded. A tie goes to the greater need, and then to the earlier clinic.
-fn is_ahead(a: Turn, b: Turn) -> Bool {
-  (a_days, b_days) = (a.usable * b.need, b.usable * a.need)
-  if a_days != b_days { return a_days < b_days }
-  if a.need != b.need { a.need > b.need } else { a.at < b.at }
+spec fn is_turn_of(turn: Turn, share: Share) -> Bool {
+  turn.usable == share.usable and turn.need == share.clinic.need
 }
 
 // Returns a share for each clinic, in the same order.
 pub fn divide(vial: Vial, stock: Goods, clinics: [Clinic]) -> Division {
   claim result.shares.size == clinics.size
   claim every at, share in result.shares { share.clinic == clinics[at] and is_safe(vial, share) }
+
+  claim is_fair(vial, result.shares, result.left)
+
+  // Nothing is held back.
+  claim every share in result.shares { not is_eligible(vial, share, result.left) }
 
   // What's sent and what's left add up to the stock.
   claim every item: Item {
@@ -130,24 +159,42 @@ pub fn divide(vial: Vial, stock: Goods, clinics: [Clinic]) -> Division {
     Share { clinic, sent: Goods {}, usable: vial.usable(clinic.held) }
   })
 
-  var queue = Heap<Turn>()
+  var queue = Queue.new()
   for at, share in shares {
-    if share.usable < share.clinic.need {
-      queue.push(Turn { usable: share.usable, need: share.clinic.need, at }, is_ahead)
+    invariant every turn: Turn {
+      queue.has(turn) == (turn.at < at and is_turn_of(turn, shares[turn.at]))
+    }
+
+    if share.clinic.need > 0 {
+      queue.add(Turn { usable: share.usable, need: share.clinic.need, at })
     }
   }
 
   var left = stock
-  while queue.pop(is_ahead) is some(turn) {
+  loop {
     invariant shares.size == clinics.size
     invariant every at, share in shares { share.clinic == clinics[at] and is_safe(vial, share) }
     invariant every item: Item {
       shares.sum(share => share.sent.count(item)) + left.count(item) == stock.count(item)
     }
 
+    invariant every turn: Turn {
+      if queue.has(turn) { turn.at < shares.size and is_turn_of(turn, shares[turn.at]) }
+    }
+
+    invariant every at, share in shares {
+      if is_eligible(vial, share, left) {
+        queue.has(Turn { usable: share.usable, need: share.clinic.need, at })
+      }
+    }
+
+    invariant is_fair(vial, shares, left)
+
+    turn = queue.take_first() else break
+
     // The stock only falls, so a clinic that isn't eligible now won't be later.
-    if shares[turn.at].raise(vial, edit left) {
-      queue.push(Turn { ..turn, usable: shares[turn.at].usable }, is_ahead)
+    if raise(vial, edit shares, turn.at, edit left) {
+      queue.add(Turn { ..turn, usable: shares[turn.at].usable })
     }
   }
 

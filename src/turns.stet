@@ -1,0 +1,62 @@
+// The clinics that are waiting for a vial, with the fewest days of supply first.
+import ./goods { Count }
+
+// `at` is the clinic's position among the clinics.
+pub data Turn { usable: Count, need: Count, at: Size } where need > 0
+
+// Days of supply are usable / need, times the days covered. They're compared without dividing, so
+// nothing is rounded. A tie goes to the greater need, and then to the earlier clinic.
+fn is_ahead(a: Turn, b: Turn) -> Bool {
+  (a_days, b_days) = (a.usable * b.need, b.usable * a.need)
+  if a_days != b_days { return a_days < b_days }
+  if a.need != b.need { a.need > b.need } else { a.at < b.at }
+}
+
+proof fn turns_are_ordered(turns: [Turn]) {
+  claim is_strict_weak_order(turns, is_ahead)
+
+  prove every a in turns {
+    every b in turns {
+      every c in turns { not is_ahead(a, c) or is_ahead(a, b) or is_ahead(b, c) }
+    }
+  } by {
+    is_transitive(a, b, c)
+  }
+}
+
+proof fn is_transitive(a: Turn, b: Turn, c: Turn) {
+  claim not is_ahead(a, c) or is_ahead(a, b) or is_ahead(b, c)
+}
+
+pub type Queue { heap: Heap<Turn> }
+  claim is_heap(@heap.items(), is_ahead)
+  claim every turn in @heap.items() { @heap.items().count_of(turn) == 1 }
+
+pub spec fn Queue.has(self, turn: Turn) -> Bool { @heap.items().has(turn) }
+
+pub fn Queue.new() -> Queue {
+  claim every turn: Turn { not result.has(turn) }
+
+  Queue { heap: Heap<Turn>() }
+}
+
+pub fn Queue.add(edit self, turn: Turn) {
+  proved require not @has(turn)
+  claim every other: Turn { @has(other) == ((old self).has(other) or other == turn) }
+
+  proof turns_are_ordered(@heap.items() + [turn])
+  @heap.push(turn, is_ahead)
+}
+
+pub fn Queue.take_first(edit self) -> Turn? {
+  claim every turn: Turn { @has(turn) == ((old self).has(turn) and result != turn) }
+  claim if result is some(first) { (old self).has(first) }
+  claim every turn: Turn {
+    if (old self).has(turn) {
+      result is some(first) and first.usable * turn.need <= turn.usable * first.need
+    }
+  }
+
+  proof turns_are_ordered(@heap.items())
+  @heap.pop(is_ahead)
+}
