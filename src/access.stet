@@ -1,33 +1,73 @@
 // Who is calling, and which rows they may reach. A statement takes each table from one of these
 // functions, so a handler can't forget the rule.
 
+import error
+import json { Json }
 import keys
-import sql
+import sql { Row }
 import server/auth
-import server/http { Staff }
+import server/db { Tx }
+import server/http { SignedIn, Staff }
 import server/row_ids
 import server/tables
+import server/verbs
 
 // ## Callers
 
 // In order of rank, since the library knows a role by its number.
 pub type Role = clinic | manager
+pub Role is Json, Row
 
 pub type Manager = Staff<Text>
 
+// The first migration of accounts adds this one, which is a manager's.
 const admin_id: Str = "1"
 
+data TokenOwner is Row { id: Int, role: Role }
+
+// The admin's token is a setting. Every other is stored, as its hash.
 pub fn sign_in(request: http.SignInRequest, admin_token: keys.Key) -> auth.SignIn<Text> {
   proof = auth.verify_key("ADMIN_TOKEN", request.bearer(), admin_token) catch e {
     return auth.key_unavailable(e)
   }
 
-  auth.by_proof_lookup(proof, _ => :found(copy admin_id, Int(Role.manager)))
+  if proof is not none {
+    return auth.by_proof_lookup(proof, _ => :found(copy admin_id, Int(Role.manager)))
+  }
+
+  auth.by_hash(request.bearer(), hash => {
+    owner = Accounts.whole().find_by_token<TokenOwner>("token_hash", hash) else return :unknown
+    :found("{owner.id}", Int(owner.role))
+  })
+}
+
+// Someone who may act for the clinic in the path: its own staff, or a manager, who may be typing in
+// a report that came on paper. To anyone else, the clinic doesn't exist.
+pub check AtClinic { pub readonly clinic_id: Int }
+
+data InClinic { clinic_id: Int }
+
+pub AtClinic is verbs.Caller<Text> {
+  checks = ["clinic"]
+
+  fn admit(take by: SignedIn<Text>, given: InClinic, edit tx: Tx) -> AtClinic {
+    found = tx.one<Int>("select id from {visible_clinics(by)} where id = {given.clinic_id}")
+    AtClinic { clinic_id: error.found(found) }
+  }
 }
 
 // ## Tables
 
 pub type Table<T> = sql.Writable<T, sql.Everyone>
+
+pub type Accounts {}
+
+Accounts is tables.OfMember {
+  name = "account"
+  member_column = "id"
+}
+
+pub fn all_accounts(manager: Manager) -> Table<Accounts> { Accounts.whole().for_staff(manager) }
 
 pub type Clinics {}
 Clinics is tables.Shared { name = "clinic" }
@@ -38,3 +78,13 @@ pub Clinics is row_ids.Table {
 }
 
 pub fn all_clinics(_: Manager) -> Table<Clinics> { Clinics.rows() }
+
+pub fn visible_clinics(user: SignedIn<Text>) -> sql.Rows<Clinics> {
+  clinics = Clinics.rows().read_only()
+  if user.role == Int(Role.manager) { return clinics }
+  clinics.where("id in (select account.clinic_id from {Accounts.readable(user.owner())})")
+}
+
+pub fn own_clinic(at: AtClinic) -> sql.Rows<Clinics> {
+  Clinics.rows().read_only().where("id = {at.clinic_id}")
+}

@@ -20,5 +20,18 @@ pub Migrations is db.Schema {
           cold_space_cm3 bigint not null check (cold_space_cm3 >= 0))
         """,
     ),
+    db.step(
+      "create_account",
+      """
+        create table account (
+          id bigserial primary key,
+          name text not null,
+          role text not null check (role in ('clinic', 'manager')),
+          clinic_id bigint references clinic,
+          token_hash bytea unique,
+          check ((role = 'clinic') = (clinic_id is not null)));
+        insert into account (name, role) values ('admin', 'manager')
+        """,
+    ),
   ]
 }

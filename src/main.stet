@@ -11,9 +11,11 @@ import server/http
 import ./access { Role }
 import ./clinics
 import ./database
+import ./accounts
 
 fn add_routes(edit router: http.Router<Text>) {
   clinics.add_routes(edit router)
+  accounts.add_routes(edit router)
   router.health("/healthz", () => true)
 }
 

@@ -1,5 +1,6 @@
 // Helpers for the tests that run the real server beside an empty database, on a simulated network
 // and clock. A scene begins on 2027-03-01, just after 11:00 in Rwanda.
+import json
 import keys { FakeKeys }
 import server/db { Schema }
 import server/scenarios { TestClient, as_user }
@@ -21,3 +22,15 @@ pub fn with_token(name: Str, token: Str) -> TestClient {
 }
 
 pub fn manager() -> TestClient { with_token("manager", admin_token) }
+
+// A clinic, with someone who is signed in there.
+pub data Site { id: Int, path: Text, nurse: TestClient }
+
+pub fn add_site(name: Str, cold_space_cm3: Int = 100_000) -> Site {
+  clinic = json.object().put("name", name).put("cold_space_cm3", cold_space_cm3)
+  id = manager().post("/clinics", clinic.finish()).int_at("id")
+  account = json.object().put("name", name).put("role", "clinic").put("clinic_id", id)
+  account_id = manager().post("/accounts", account.finish()).int_at("id")
+  token = manager().post("/accounts/{account_id}/token", "").text_at("token")
+  Site { id, path: "/clinics/{id}", nurse: with_token(name, token) }
+}

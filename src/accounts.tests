@@ -1,0 +1,36 @@
+import keys
+import server/scenarios
+import ./scenes { add_site, manager, test_keys, with_server, with_token }
+
+with scenarios
+with Keys, keys.KeyChecks = test_keys()
+
+test "only a manager hands out tokens, and a token can be replaced or ended" {
+  with_server(() => {
+    nurse = add_site("Kinigi").nurse
+    expect manager().get("/accounts").int_at("items.1.clinic_id") == 1
+    expect nurse.post("/accounts/2/token", "").status() == 403
+
+    renewed = with_token("renewed", manager().post("/accounts/2/token", "").text_at("token"))
+    expect nurse.get("/clinics").status() == 401 and renewed.get("/clinics").status() == 200
+    expect manager().delete("/accounts/2/token").status() == 204
+    expect renewed.get("/clinics").status() == 401
+  })
+}
+
+test "an account is a manager's or one clinic's" {
+  with_server(() => {
+    _ = add_site("Kinigi")
+    for (body, status) in [
+      (`{"name":"Aline","role":"clinic"}`, 400),
+      (`{"name":"Aline","role":"clinic","clinic_id":9}`, 404),
+      (`{"name":"Aline","role":"manager","clinic_id":1}`, 400),
+      (`{"name":"Aline","role":"manager"}`, 201),
+    ] {
+      expect manager().post("/accounts", body).status() == status
+    }
+
+    aline = with_token("aline", manager().post("/accounts/3/token", "").text_at("token"))
+    expect aline.get("/accounts").status() == 200 and aline.get("/clinics/1").status() == 200
+  })
+}
