@@ -88,3 +88,14 @@ pub fn visible_clinics(user: SignedIn<Text>) -> sql.Rows<Clinics> {
 pub fn own_clinic(at: AtClinic) -> sql.Rows<Clinics> {
   Clinics.rows().read_only().where("id = {at.clinic_id}")
 }
+
+pub type Vaccines {}
+Vaccines is tables.Shared { name = "vaccine" }
+
+pub Vaccines is row_ids.Table {
+  Key = Int
+  fn column() -> row_ids.Column { Vaccines.whole().ids_in("id") }
+}
+
+pub fn vaccines() -> sql.Rows<Vaccines> { Vaccines.rows().read_only() }
+pub fn all_vaccines(_: Manager) -> Table<Vaccines> { Vaccines.rows() }

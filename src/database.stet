@@ -33,5 +33,17 @@ pub Migrations is db.Schema {
         insert into account (name, role) values ('admin', 'manager')
         """,
     ),
+    db.step(
+      "create_vaccine",
+      """
+        create table vaccine (
+          id bigserial primary key,
+          name text not null unique,
+          doses_per_vial bigint not null check (doses_per_vial > 0),
+          vial_cm3 bigint not null check (vial_cm3 > 0),
+          is_injected boolean not null,
+          needs_mixing boolean not null)
+        """,
+    ),
   ]
 }

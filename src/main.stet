@@ -11,11 +11,13 @@ import server/http
 import ./access { Role }
 import ./clinics
 import ./database
+import ./vaccines
 import ./accounts
 
 fn add_routes(edit router: http.Router<Text>) {
   clinics.add_routes(edit router)
   accounts.add_routes(edit router)
+  vaccines.add_routes(edit router)
   router.health("/healthz", () => true)
 }
 

@@ -6,6 +6,7 @@ import server/db { Schema }
 import server/scenarios { TestClient, as_user }
 import server/test_db
 import ./database
+import ./goods { Vial }
 import ./main
 
 const admin_token: Str = "the admin's token for tests"
@@ -33,4 +34,28 @@ pub fn add_site(name: Str, cold_space_cm3: Int = 100_000) -> Site {
   account_id = manager().post("/accounts", account.finish()).int_at("id")
   token = manager().post("/accounts/{account_id}/token", "").text_at("token")
   Site { id, path: "/clinics/{id}", nurse: with_token(name, token) }
+}
+
+pub fn add_vaccine(name: Str, vial: Vial) -> Int {
+  manager()
+    .post("/vaccines", json.object().put("name", name).put("vial", vial).finish())
+    .int_at("id")
+}
+
+pub fn add_measles() -> Int {
+  add_vaccine("Measles", Vial {
+    doses_per_vial: 10,
+    vial_cm3: 25,
+    is_injected: true,
+    needs_mixing: true,
+  })
+}
+
+pub fn add_polio() -> Int {
+  add_vaccine("Polio", Vial {
+    doses_per_vial: 20,
+    vial_cm3: 20,
+    is_injected: false,
+    needs_mixing: false,
+  })
 }

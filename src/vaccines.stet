@@ -1,0 +1,48 @@
+// The vaccines that the depot keeps. One can't be changed, since all that's been counted and sent
+// depends on what its vials are like.
+import error
+import json { Json }
+import sql { Row }
+import server/db { Page, Tx }
+import server/http { Created, SignedIn }
+import server/row
+import server/row_ids { Id }
+import server/verbs { Verbs }
+import ./access { Manager, Vaccines }
+import ./goods { Vial }
+import ./inputs { Name, Paging }
+
+pub fn add_routes(edit router: http.Router<Text>) {
+  router.read("GET /vaccines", list_vaccines)
+  router.change("POST /vaccines", add_vaccine)
+}
+
+// A store's stock is listed whole, with a line for each vaccine.
+const max_vaccines = 200
+
+pub data Vaccine is Json, Row { id: Id<Vaccines>, name: Text, vial: Vial }
+
+pub fn find(edit tx: Tx, id: Int) -> Vaccine {
+  tx.find<Vaccine>(access.vaccines(), id) else fail error.not_found("There's no such vaccine.")
+}
+
+fn list_vaccines(_: SignedIn<Text>, paging: Paging) -> Page<Vaccine> {
+  db.page<Vaccine>(access.vaccines(), "id", paging.page())
+}
+
+data NewVaccine is Json { name: Name, vial: Vial }
+
+fn add_vaccine(manager: Manager, edit tx: Tx, new: NewVaccine) -> Created<Vaccine> {
+  vaccines = access.all_vaccines(manager)
+  if row.required(tx.one<Int>("select count(*) from {vaccines}")) >= max_vaccines {
+    fail error.conflict("The depot has as many vaccines as it may.", code: "too_many_vaccines")
+  }
+
+  vial = new.vial
+  added = tx.execute_one<Vaccine>("""
+    insert into {vaccines} (name, doses_per_vial, vial_cm3, is_injected, needs_mixing)
+    values ({new.name}, {vial.doses_per_vial}, {vial.vial_cm3}, {vial.is_injected}, {vial.needs_mixing})
+    on conflict (name) do nothing returning *
+    """)
+  Created(added else fail error.conflict("Another vaccine has that name.", code: "name_taken"))
+}
