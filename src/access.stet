@@ -99,3 +99,29 @@ pub Vaccines is row_ids.Table {
 
 pub fn vaccines() -> sql.Rows<Vaccines> { Vaccines.rows().read_only() }
 pub fn all_vaccines(_: Manager) -> Table<Vaccines> { Vaccines.rows() }
+
+// The depot, which has no clinic_id, or one clinic. Having this is the right to change its stock.
+pub check Store { pub readonly clinic_id: Int? }
+
+pub fn depot(_: Manager) -> Store { Store { clinic_id: none } }
+pub fn store_of(at: AtClinic) -> Store { Store { clinic_id: at.clinic_id } }
+
+pub type Stock {}
+
+Stock is tables.Shared {
+  name = "stock"
+  fixed = ["clinic_id", "vaccine_id"]
+}
+
+pub fn stock_in(store: Store) -> Table<Stock> {
+  id = store.clinic_id else return Stock.rows().restrict_to("clinic_id is null")
+  Stock.rows().restrict_to("clinic_id = {id}")
+}
+
+pub type Entries {}
+Entries is tables.Shared { name = "entry" }
+
+pub fn entries_of(store: Store) -> Table<Entries> {
+  id = store.clinic_id else return Entries.rows().restrict_to("clinic_id is null")
+  Entries.rows().restrict_to("clinic_id = {id}")
+}

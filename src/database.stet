@@ -45,5 +45,27 @@ pub Migrations is db.Schema {
           needs_mixing boolean not null)
         """,
     ),
+    // A row with no clinic is the depot's.
+    db.step(
+      "create_stock",
+      """
+        create domain item_count as bigint not null check (value >= 0);
+        create table stock (
+          id bigserial primary key,
+          clinic_id bigint references clinic,
+          vaccine_id bigint not null references vaccine,
+          vials item_count, syringes item_count, diluents item_count, mixing_syringes item_count,
+          unique (clinic_id, vaccine_id));
+        create unique index depot_stock on stock (vaccine_id) where clinic_id is null;
+        create table entry (
+          id bigserial primary key,
+          clinic_id bigint references clinic,
+          vaccine_id bigint not null references vaccine,
+          kind text not null check (kind in ('received', 'lost')),
+          vials item_count, syringes item_count, diluents item_count, mixing_syringes item_count,
+          created_at timestamptz not null default now());
+        create index entry_by_store on entry (clinic_id, created_at)
+        """,
+    ),
   ]
 }

@@ -11,6 +11,7 @@ import server/http
 import ./access { Role }
 import ./clinics
 import ./database
+import ./stock
 import ./vaccines
 import ./accounts
 
@@ -18,6 +19,7 @@ fn add_routes(edit router: http.Router<Text>) {
   clinics.add_routes(edit router)
   accounts.add_routes(edit router)
   vaccines.add_routes(edit router)
+  stock.add_routes(edit router)
   router.health("/healthz", () => true)
 }
 

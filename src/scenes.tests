@@ -3,10 +3,10 @@
 import json
 import keys { FakeKeys }
 import server/db { Schema }
-import server/scenarios { TestClient, as_user }
+import server/scenarios { Reply, TestClient, as_user }
 import server/test_db
 import ./database
-import ./goods { Vial }
+import ./goods { Goods, Vial, Vials }
 import ./main
 
 const admin_token: Str = "the admin's token for tests"
@@ -58,4 +58,24 @@ pub fn add_polio() -> Int {
     is_injected: false,
     needs_mixing: false,
   })
+}
+
+// Vials of measles vaccine, with all of their supplies.
+pub fn bundles(vials: Vials) -> Goods {
+  Goods { vials, syringes: 10 * vials, diluents: vials, mixing_syringes: vials }
+}
+
+// `store` is "/depot" or a clinic's path.
+pub fn enter(client: TestClient, store: Str, vaccine: Int, kind: Str, counts: Goods) -> Reply {
+  body = json.object().put("vaccine_id", vaccine).put("kind", kind).put("goods", counts)
+  client.post("{store}/entries", body.finish())
+}
+
+pub fn stock_at(store: Str, vaccine: Int) -> Goods {
+  listed = json.parse(manager().get("{store}/stock").body)
+  for line in listed.at("items").items() {
+    if line.at("vaccine_id").int() == vaccine { return line.at("goods").decode<Goods>() }
+  }
+
+  Goods {}
 }

@@ -1,0 +1,155 @@
+// What the depot and each clinic hold, and their receipts and losses.
+import error
+import json { Json }
+import sql { Row }
+import server/db { Page, Tx }
+import server/http { Created }
+import server/row
+import server/verbs { Verbs }
+import ./access { AtClinic, Manager, Store }
+import ./goods { Goods, Item }
+import ./inputs { Paging }
+import ./vaccines
+
+pub fn add_routes(edit router: http.Router<Text>) {
+  router.read("GET /depot/stock", (manager: Manager) => list_stock(access.depot(manager)))
+  router.read("GET /depot/entries", list_depot_entries)
+  router.change("POST /depot/entries", add_depot_entry)
+  router.query("GET /clinics/:clinic_id/stock", list_clinic_stock)
+  router.query("GET /clinics/:clinic_id/entries", list_clinic_entries)
+  router.change("POST /clinics/:clinic_id/entries", add_clinic_entry)
+}
+
+// ## Stock
+
+// The most of one item that a store may hold for one vaccine. It also bounds an allocation's work.
+const max_stock = 10_000_000
+
+fn after_change(stock: Goods, added: Goods, removed: Goods) -> Goods {
+  claim succeeds == every item: Item {
+    0 <= stock.count(item) + added.count(item) - removed.count(item) <= max_stock
+  }
+
+  claim if succeeds {
+    every item: Item {
+      result.count(item) == stock.count(item) + added.count(item) - removed.count(item)
+    }
+  }
+
+  Goods {
+    vials: checked_count(stock.vials + added.vials - removed.vials),
+    syringes: checked_count(stock.syringes + added.syringes - removed.syringes),
+    diluents: checked_count(stock.diluents + added.diluents - removed.diluents),
+    mixing_syringes: checked_count(
+      stock.mixing_syringes + added.mixing_syringes - removed.mixing_syringes
+    ),
+  }
+}
+
+fn checked_count(count: Int) -> goods.Count {
+  if count < 0 {
+    fail error.conflict(
+      "That takes more than the books show in stock. Report any missing receipt first.",
+      code: "not_in_stock",
+    )
+  }
+
+  if count > max_stock {
+    fail error.conflict("That's more than one store may hold.", code: "too_much_stock")
+  }
+
+  count
+}
+
+fn find(edit tx: Tx, store: Store, vaccine_id: Int) -> Goods? {
+  tx.one<Goods>("select * from {access.stock_in(store)} where vaccine_id = {vaccine_id}")
+}
+
+// Every change to a store's stock goes through this. It returns the new stock.
+pub fn change(
+  edit tx: Tx,
+  store: Store,
+  vaccine_id: Int,
+  added: Goods = Goods {},
+  removed: Goods = Goods {},
+) -> Goods {
+  stored = find(edit tx, store, vaccine_id)
+  new = after_change(stored else Goods {}, added, removed)
+  rows = access.stock_in(store)
+  if stored is none {
+    tx.insert(rows, NewStock { clinic_id: store.clinic_id, vaccine_id, goods: new })
+  } else {
+    tx.must_change("""
+      update {rows} set vials = {new.vials}, syringes = {new.syringes}, diluents = {new.diluents},
+        mixing_syringes = {new.mixing_syringes}
+      where vaccine_id = {vaccine_id}
+      """)
+  }
+
+  new
+}
+
+data NewStock is Row { clinic_id: Int?, vaccine_id: Int, goods: Goods }
+data Line is Json, Row { vaccine_id: Int, goods: Goods }
+data Lines is Json { items: List<Line> }
+
+fn lines_of(store: Store) -> sql.Statement<Line> {
+  "select * from {access.stock_in(store)} order by vaccine_id"
+}
+
+fn list_stock(store: Store) -> Lines { Lines { items: db.all<Line>(lines_of(store)) } }
+
+fn list_clinic_stock(at: AtClinic, edit tx: Tx) -> Lines {
+  Lines { items: tx.all<Line>(lines_of(access.store_of(at))) }
+}
+
+// ## Entries
+// A receipt or a loss. A mistake in one is put right by an entry of the other kind.
+
+const max_entries_a_day = 1000
+
+type Kind = received | lost
+Kind is Json, Row
+
+data NewEntry is Json, Row { vaccine_id: Int, kind: Kind, goods: Goods }
+data Entry is Json, Row { id: Int, vaccine_id: Int, kind: Kind, goods: Goods, created_at: Moment }
+
+fn add_entry(edit tx: Tx, store: Store, new: NewEntry) -> Created<Entry> {
+  if new.goods.is_empty() { fail error.bad_request("An entry needs some goods.") }
+  _ = vaccines.find(edit tx, new.vaccine_id)
+
+  entries = access.entries_of(store)
+  recent = tx.one<Int>("select count(*) from {entries} where created_at > now() - {24h}")
+  if row.required(recent) >= max_entries_a_day {
+    fail error.new(429, "This store has made too many entries in a day.", code: "too_many_entries")
+  }
+
+  _ = match new.kind {
+    :received => change(edit tx, store, new.vaccine_id, added: new.goods)
+    :lost => change(edit tx, store, new.vaccine_id, removed: new.goods)
+  }
+
+  counts = new.goods
+  Created(row.required(tx.execute_one<Entry>("""
+    insert into {entries} (clinic_id, vaccine_id, kind, vials, syringes, diluents, mixing_syringes)
+    values ({store.clinic_id}, {new.vaccine_id}, {new.kind},
+      {counts.vials}, {counts.syringes}, {counts.diluents}, {counts.mixing_syringes})
+    returning *
+    """)))
+}
+
+fn add_depot_entry(manager: Manager, edit tx: Tx, new: NewEntry) -> Created<Entry> {
+  add_entry(edit tx, access.depot(manager), new)
+}
+
+fn add_clinic_entry(at: AtClinic, edit tx: Tx, new: NewEntry) -> Created<Entry> {
+  add_entry(edit tx, access.store_of(at), new)
+}
+
+fn list_depot_entries(manager: Manager, paging: Paging) -> Page<Entry> {
+  db.page<Entry>(access.entries_of(access.depot(manager)), "id desc", paging.page())
+}
+
+fn list_clinic_entries(at: AtClinic, edit tx: Tx, paging: Paging) -> Page<Entry> {
+  tx.page<Entry>(access.entries_of(access.store_of(at)), "id desc", paging.page())
+}
