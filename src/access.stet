@@ -125,3 +125,17 @@ pub fn entries_of(store: Store) -> Table<Entries> {
   id = store.clinic_id else return Entries.rows().restrict_to("clinic_id is null")
   Entries.rows().restrict_to("clinic_id = {id}")
 }
+
+pub type Plans {}
+Plans is tables.Shared { name = "plan" }
+
+pub fn plans_of(at: AtClinic) -> Table<Plans> {
+  Plans.rows().restrict_to("clinic_id = {at.clinic_id}")
+}
+
+pub type Reports {}
+Reports is tables.Shared { name = "report" }
+
+pub fn reports_of(at: AtClinic) -> Table<Reports> {
+  Reports.rows().restrict_to("clinic_id = {at.clinic_id}")
+}

@@ -67,5 +67,26 @@ pub Migrations is db.Schema {
         create index entry_by_store on entry (clinic_id, created_at)
         """,
     ),
+    db.step(
+      "create_plan_and_report",
+      """
+        create table plan (
+          clinic_id bigint not null references clinic,
+          vaccine_id bigint not null references vaccine,
+          day date not null,
+          planned_doses bigint not null check (planned_doses > 0),
+          primary key (clinic_id, vaccine_id, day));
+        create index plan_by_vaccine on plan (vaccine_id, day);
+        create table report (
+          clinic_id bigint not null references clinic,
+          vaccine_id bigint not null references vaccine,
+          day date not null,
+          vials_opened item_count,
+          doses_given item_count,
+          ran_out boolean not null,
+          primary key (clinic_id, vaccine_id, day));
+        create index report_by_vaccine on report (vaccine_id, day)
+        """,
+    ),
   ]
 }

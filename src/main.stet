@@ -11,6 +11,7 @@ import server/http
 import ./access { Role }
 import ./clinics
 import ./database
+import ./sessions
 import ./stock
 import ./vaccines
 import ./accounts
@@ -20,6 +21,7 @@ fn add_routes(edit router: http.Router<Text>) {
   accounts.add_routes(edit router)
   vaccines.add_routes(edit router)
   stock.add_routes(edit router)
+  sessions.add_routes(edit router)
   router.health("/healthz", () => true)
 }
 

@@ -79,3 +79,12 @@ pub fn stock_at(store: Str, vaccine: Int) -> Goods {
 
   Goods {}
 }
+
+pub fn Site.plan(self, vaccine: Int, day: Str, doses: Int) -> Reply {
+  @nurse.put("{@path}/plans/{vaccine}/{day}", json.object().put("planned_doses", doses).finish())
+}
+
+pub fn Site.report(self, vaccine: Int, day: Str, opened: Int, given: Int) -> Reply {
+  body = json.object().put("vials_opened", opened).put("doses_given", given)
+  @nurse.put("{@path}/reports/{vaccine}/{day}", body.finish())
+}

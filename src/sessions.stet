@@ -1,0 +1,131 @@
+// A clinic's vaccination sessions. For each vaccine and day it may have a plan, which says how many
+// doses it expects to give, and a report of what it used. Neither says anything about a patient.
+import error
+import json { Json }
+import sql { Row }
+import time { Date }
+import server/db { Page, Tx }
+import server/http
+import server/verbs { Verbs }
+import ./access { AtClinic }
+import ./calendar
+import ./goods { Goods, Vial }
+import ./inputs { Paging }
+import ./need { SessionCount, SessionSize }
+import ./stock
+import ./vaccines
+
+pub fn add_routes(edit router: http.Router<Text>) {
+  router.query("GET /clinics/:clinic_id/plans", list_plans)
+  router.change("PUT /clinics/:clinic_id/plans/:vaccine_id/:day", save_plan)
+  router.change("DELETE /clinics/:clinic_id/plans/:vaccine_id/:day", delete_plan)
+  router.query("GET /clinics/:clinic_id/reports", list_reports)
+  router.change("PUT /clinics/:clinic_id/reports/:vaccine_id/:day", save_report)
+  router.change("DELETE /clinics/:clinic_id/reports/:vaccine_id/:day", delete_report)
+}
+
+// How far ahead a plan may be, and how far back a report.
+const max_days_away = 366
+
+// ## Plans
+
+data Plan is Json, Row { vaccine_id: Int, day: Date, planned_doses: SessionSize }
+data NewPlan is Json { planned_doses: SessionSize }
+
+fn list_plans(at: AtClinic, edit tx: Tx, paging: Paging) -> Page<Plan> {
+  tx.page<Plan>(access.plans_of(at), "day desc, vaccine_id desc", paging.page())
+}
+
+// Turnout compares a report with its plan, so a plan can't be rewritten to match what happened.
+fn check_plan_is_open(edit tx: Tx, at: AtClinic, vaccine_id: Int, day: Date) {
+  if calendar.days_until(day) < 0 or find_report(edit tx, at, vaccine_id, day) is not none {
+    fail error.conflict("That session is over, so its plan can't change.", code: "session_over")
+  }
+}
+
+fn save_plan(at: AtClinic, edit tx: Tx, vaccine_id: Int, day: Date, new: NewPlan) -> Plan {
+  _ = vaccines.find(edit tx, vaccine_id)
+  check_plan_is_open(edit tx, at, vaccine_id, day)
+  if calendar.days_until(day) > max_days_away {
+    fail error.bad_request("A plan can't be more than a year ahead.")
+  }
+
+  tx.execute("""
+    insert into {access.plans_of(at)} (clinic_id, vaccine_id, day, planned_doses)
+    values ({at.clinic_id}, {vaccine_id}, {day}, {new.planned_doses})
+    on conflict (clinic_id, vaccine_id, day) do update set planned_doses = excluded.planned_doses
+    """)
+  Plan { vaccine_id, day, planned_doses: new.planned_doses }
+}
+
+fn delete_plan(at: AtClinic, edit tx: Tx, vaccine_id: Int, day: Date) {
+  check_plan_is_open(edit tx, at, vaccine_id, day)
+  tx.must_change(
+    "delete from {access.plans_of(at)} where vaccine_id = {vaccine_id} and day = {day}"
+  )
+}
+
+// ## Reports
+
+data Report is Json, Row {
+  vaccine_id: Int,
+  day: Date,
+  vials_opened: SessionCount,
+  doses_given: SessionCount,
+  ran_out: Bool,
+}
+
+data NewReport is Json { vials_opened: SessionCount, doses_given: SessionCount, ran_out: Bool? }
+
+fn Report.used(self, vial: Vial) -> Goods { vial.used_by(@vials_opened, @doses_given) }
+
+fn list_reports(at: AtClinic, edit tx: Tx, paging: Paging) -> Page<Report> {
+  tx.page<Report>(access.reports_of(at), "day desc, vaccine_id desc", paging.page())
+}
+
+fn find_report(edit tx: Tx, at: AtClinic, vaccine_id: Int, day: Date) -> Report? {
+  tx.one<Report>(
+    "select * from {access.reports_of(at)} where vaccine_id = {vaccine_id} and day = {day}"
+  )
+}
+
+// A second report for a day corrects the first, so the stock changes only by their difference.
+fn save_report(at: AtClinic, edit tx: Tx, vaccine_id: Int, day: Date, new: NewReport) -> Report {
+  vial = vaccines.find(edit tx, vaccine_id).vial
+  if not (-max_days_away <= calendar.days_until(day) <= 0) {
+    fail error.bad_request("A report has to be for today, or for a day in the last year.")
+  }
+
+  if new.doses_given > new.vials_opened * vial.doses_per_vial {
+    fail error.bad_request("The vials that were opened don't hold that many doses.")
+  }
+
+  earlier = find_report(edit tx, at, vaccine_id, day)
+  left = stock.change(
+    edit tx,
+    access.store_of(at),
+    vaccine_id,
+    added: earlier.map(report => report.used(vial)) else Goods {},
+    removed: vial.used_by(new.vials_opened, new.doses_given),
+  )
+
+  // A clinic that forgets to say so mustn't be marked down for the people that it turned away.
+  ran_out = new.ran_out else (vial.usable(left) == 0 or earlier?.ran_out == true)
+  tx.execute("""
+    insert into {access.reports_of(at)} (clinic_id, vaccine_id, day, vials_opened, doses_given, ran_out)
+    values ({at.clinic_id}, {vaccine_id}, {day}, {new.vials_opened}, {new.doses_given}, {ran_out})
+    on conflict (clinic_id, vaccine_id, day) do update
+    set vials_opened = excluded.vials_opened, doses_given = excluded.doses_given,
+      ran_out = excluded.ran_out
+    """)
+  Report { vaccine_id, day, vials_opened: new.vials_opened, doses_given: new.doses_given, ran_out }
+}
+
+fn delete_report(at: AtClinic, edit tx: Tx, vaccine_id: Int, day: Date) {
+  report = error.found(find_report(edit tx, at, vaccine_id, day))
+  vial = vaccines.find(edit tx, vaccine_id).vial
+  _ = stock.change(edit tx, access.store_of(at), vaccine_id, added: report.used(vial))
+  tx.must_change(
+    "delete from {access.reports_of(at)} where vaccine_id = {vaccine_id} and day = {day}"
+  )
+}
