@@ -118,6 +118,8 @@ pub fn stock_in(store: Store) -> Table<Stock> {
   Stock.rows().restrict_to("clinic_id = {id}")
 }
 
+pub fn all_stock(_: Manager) -> sql.Rows<Stock> { Stock.rows().read_only() }
+
 pub type Entries {}
 Entries is tables.Shared { name = "entry" }
 
@@ -133,9 +135,13 @@ pub fn plans_of(at: AtClinic) -> Table<Plans> {
   Plans.rows().restrict_to("clinic_id = {at.clinic_id}")
 }
 
+pub fn all_plans(_: Manager) -> sql.Rows<Plans> { Plans.rows().read_only() }
+
 pub type Reports {}
 Reports is tables.Shared { name = "report" }
 
 pub fn reports_of(at: AtClinic) -> Table<Reports> {
   Reports.rows().restrict_to("clinic_id = {at.clinic_id}")
 }
+
+pub fn all_reports(_: Manager) -> sql.Rows<Reports> { Reports.rows().read_only() }

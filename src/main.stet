@@ -11,6 +11,7 @@ import server/http
 import ./access { Role }
 import ./clinics
 import ./database
+import ./allocations
 import ./sessions
 import ./stock
 import ./vaccines
@@ -22,6 +23,7 @@ fn add_routes(edit router: http.Router<Text>) {
   vaccines.add_routes(edit router)
   stock.add_routes(edit router)
   sessions.add_routes(edit router)
+  allocations.add_routes(edit router)
   router.health("/healthz", () => true)
 }
 

@@ -61,7 +61,8 @@ fn checked_count(count: Int) -> goods.Count {
   count
 }
 
-fn find(edit tx: Tx, store: Store, vaccine_id: Int) -> Goods? {
+// A store has no row for a vaccine that it has never held.
+pub fn find(edit tx: Tx, store: Store, vaccine_id: Int) -> Goods? {
   tx.one<Goods>("select * from {access.stock_in(store)} where vaccine_id = {vaccine_id}")
 }
 

@@ -1,0 +1,95 @@
+import keys
+import server/scenarios { Reply, day, kill, start, wait }
+import ./scenes {
+  add_measles, add_polio, add_site, bundles, enter, manager, stock_at, test_keys, with_server,
+}
+
+with scenarios
+with Keys, keys.KeyChecks = test_keys()
+
+fn preview(vaccine: Int, cover_days: Int = 28) -> Reply {
+  manager().get("/allocations/preview?vaccine_id={vaccine}&cover_days={cover_days}")
+}
+
+test "a preview shares out the depot's stock by need, and changes nothing" {
+  with_server(() => {
+    (small, large, measles) = (add_site("Kinigi"), add_site("Muko"), add_measles())
+    _ = enter(manager(), "/depot", measles, "received", bundles(6))
+    for date in ["2027-03-02", "2027-03-09", "2027-03-16", "2027-03-23"] {
+      _ = small.plan(measles, date, 3)
+      _ = large.plan(measles, date, 20)
+    }
+
+    reply = preview(measles)
+    expect reply.int_at("shares.0.need.vials_needed") == 4
+    expect reply.json_at("shares.0.send") == json.encode(bundles(2))
+    expect reply.json_at("shares.1.send") == json.encode(bundles(4))
+    expect reply.int_at("left_at_depot.vials") == 0 and stock_at("/depot", measles) == bundles(6)
+
+    expect small.nurse.get("/allocations/preview?vaccine_id={measles}").status() == 403
+    expect preview(99).status() == 404 and preview(measles, 91).status() == 400
+  })
+}
+
+test "need counts this vaccine's sessions that are still to come in the days covered" {
+  with_server(() => {
+    (site, measles, polio) = (add_site("Kinigi"), add_measles(), add_polio())
+    for (date, doses) in [("2027-03-01", 1), ("2027-03-28", 10), ("2027-03-29", 100)] {
+      _ = site.plan(measles, date, doses)
+    }
+
+    _ = site.plan(polio, "2027-03-02", 1000)
+    expect preview(measles).int_at("shares.0.need.planned_doses") == 11
+    expect preview(measles, 29).int_at("shares.0.need.planned_doses") == 111
+
+    _ = site.report(polio, "2027-03-01", 0, 0)
+    expect preview(measles).int_at("shares.0.need.planned_doses") == 11
+    _ = site.report(measles, "2027-03-01", 0, 0)
+    expect preview(measles).int_at("shares.0.need.planned_doses") == 10
+  })
+}
+
+test "a clinic's stock counts as its supply, and other vaccines only fill its refrigerator" {
+  with_server(() => {
+    (site, measles, polio) = (add_site("Kinigi", 200), add_measles(), add_polio())
+    _ = enter(manager(), "/depot", measles, "received", bundles(50))
+    _ = enter(site.nurse, site.path, measles, "received", bundles(2))
+    _ = enter(site.nurse, site.path, polio, "received", Goods { vials: 3, syringes: 500 })
+    _ = site.plan(measles, "2027-03-02", 100)
+
+    reply = preview(measles)
+    expect reply.int_at("shares.0.usable_before") == 2 and reply.int_at("shares.0.free_cm3") == 90
+    expect reply.json_at("shares.0.send") == json.encode(bundles(3))
+    expect reply.json_at("shares.0.limited_by") == `["cold_space"]`
+
+    _ = manager().patch(site.path, `{"cold_space_cm3":10}`)
+    expect preview(measles).json_at("shares.0.send") == json.encode(Goods {})
+  })
+}
+
+// Time passes quickest while the server is off.
+fn skip_days(days: Int) {
+  kill()
+  wait(day * days)
+  start([])
+}
+
+test "turnout and spilled doses count for 90 days" {
+  with_server(() => {
+    (site, measles) = (add_site("Kinigi"), add_measles())
+    _ = enter(site.nurse, site.path, measles, "received", bundles(20))
+    past = ["2027-03-01", "2027-03-02", "2027-03-03"]
+    for date in past[..] + ["2027-03-04"] { _ = site.plan(measles, date, 100) }
+    _ = site.plan(measles, "2027-06-01", 200)
+
+    skip_days(90)
+    for date in past { expect site.report(measles, date, 6, 50).status() == 200 }
+    reply = preview(measles)
+    expect reply.int_at("shares.0.need.turnout_percent") == 50
+    expect reply.int_at("shares.0.need.extra_loss_percent") == 20
+    expect reply.int_at("shares.0.need.vials_needed") == 12
+
+    skip_days(1)
+    expect preview(measles).int_at("shares.0.need.vials_needed") == 20
+  })
+}
