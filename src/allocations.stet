@@ -3,40 +3,14 @@ import json { Json }
 import time { Date }
 import server/db { Tx }
 import server/http
-import server/row_ids { Id }
 import server/verbs { Verbs }
-import ./access { Clinics, Manager }
-import ./goods { Count, Goods }
-import ./need { Need }
-import ./proposal { CoverDays, Request, Share }
-import ./sharing { Limit }
+import ./access { Manager }
+import ./explanation { ShareView }
+import ./goods { Goods }
+import ./proposal { CoverDays, Request }
 
 pub fn add_routes(edit router: http.Router<Text>) {
   router.query("GET /allocations/preview", preview)
-}
-
-data ShareView is Json {
-  clinic_id: Id<Clinics>,
-  clinic_name: Text,
-  send: Goods,
-  limited_by: List<Limit>,
-  usable_before: Count,
-  usable_after: Count,
-  free_cm3: Size,
-  need: Need,
-}
-
-fn view_of(share: Share) -> ShareView {
-  ShareView {
-    clinic_id: share.clinic_id,
-    clinic_name: share.clinic_name,
-    send: share.sent,
-    limited_by: share.limited_by,
-    usable_before: share.usable_before,
-    usable_after: share.usable_after,
-    free_cm3: share.free_cm3,
-    need: share.need,
-  }
 }
 
 data Preview is Json {
@@ -54,6 +28,6 @@ fn preview(manager: Manager, edit tx: Tx, request: Request) -> Preview {
     day: proposed.day,
     cover_days: request.cover_days,
     left_at_depot: proposed.left,
-    shares: proposed.shares.map(view_of),
+    shares: proposed.shares.map(share => explanation.view(share, request.cover_days)),
   }
 }

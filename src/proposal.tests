@@ -58,7 +58,8 @@ test "a clinic's stock counts as its supply, and other vaccines only fill its re
     _ = site.plan(measles, "2027-03-02", 100)
 
     reply = preview(measles)
-    expect reply.int_at("shares.0.usable_before") == 2 and reply.int_at("shares.0.free_cm3") == 90
+    expect reply.int_at("shares.0.before.usable_vials") == 2
+      and reply.int_at("shares.0.free_cm3") == 90
     expect reply.json_at("shares.0.send") == json.encode(bundles(3))
     expect reply.json_at("shares.0.limited_by") == `["cold_space"]`
 

@@ -1,0 +1,100 @@
+// Shows a share to the manager, with what limited it.
+import json { Json }
+import server/row_ids { Id }
+import ./access { Clinics }
+import ./goods { Count, Goods }
+import ./need { Need }
+import ./proposal { CoverDays, Share }
+import ./sharing { Limit }
+
+pub data ShareView is Json {
+  clinic_id: Id<Clinics>,
+  clinic_name: Text,
+  send: Goods,
+  limited_by: List<Limit>,
+  explanation: Text,
+  before: Supply,
+  after: Supply,
+  free_cm3: Size,  // before the delivery
+  need: Need,
+}
+
+// A clinic that needs nothing has no days of supply to count.
+pub data Supply is Json { usable_vials: Count, days: Int? }
+
+fn supply(usable_vials: Count, estimate: Need, cover_days: CoverDays) -> Supply {
+  needed = estimate.vials_needed
+  Supply { usable_vials, days: if needed > 0 { usable_vials * cover_days / needed } else { none } }
+}
+
+pub fn view(share: Share, cover_days: CoverDays) -> ShareView {
+  ShareView {
+    clinic_id: share.clinic_id,
+    clinic_name: share.clinic_name,
+    send: share.sent,
+    limited_by: share.limited_by,
+    explanation: explain(share),
+    before: supply(share.usable_before, share.need, cover_days),
+    after: supply(share.usable_after, share.need, cover_days),
+    free_cm3: share.free_cm3,
+    need: share.need,
+  }
+}
+
+fn explain(share: Share) -> Text {
+  if share.need.planned_sessions == 0 { return "It has no sessions planned for these days." }
+
+  var sentences = need_sentences(share.need) + delivery_sentences(share)
+  short = share.need.vials_needed - share.usable_after
+  sentences.push(if short > 0 { "It's still {vials(short)} short." } else { "Its need is met." })
+  for limit in share.limited_by { sentences.push(limit_sentence(limit)) }
+  sentences.join(" ")
+}
+
+fn vials(count: Int) -> Text { count.with_noun("vial", "vials") }
+fn doses(count: Int) -> Text { count.with_noun("dose", "doses") }
+
+fn need_sentences(estimate: Need) -> List<Text> {
+  sessions = estimate.planned_sessions.with_noun("session", "sessions")
+  var sentences: List<Text> = [
+    "It needs {vials(estimate.vials_needed)} to give {doses(estimate.expected_doses)} in {sessions}.",
+  ]
+
+  if estimate.expected_doses < estimate.planned_doses {
+    sentences.push(
+      "It planned {doses(estimate.planned_doses)}, but its turnout is {estimate.turnout_percent}%."
+    )
+  }
+
+  if estimate.doses_left_in_vials > 0 {
+    sentences.push("{doses(estimate.doses_left_in_vials)} will be left in opened vials.")
+  }
+
+  if estimate.extra_loss_percent > 0 {
+    sentences.push("It's allowed {estimate.extra_loss_percent}% more vials for other losses.")
+  }
+
+  sentences
+}
+
+fn delivery_sentences(share: Share) -> List<Text> {
+  usable = share.usable_before.with_noun("usable vial", "usable vials")
+  var sentences: List<Text> = [
+    "It has {usable} in stock or on the way, and gets {vials(share.sent.vials)}.",
+  ]
+
+  rescued = share.usable_after - share.usable_before - share.sent.vials
+  if rescued > 0 {
+    sentences.push("It gets the supplies for {vials(rescued)} that it couldn't use.")
+  }
+
+  sentences
+}
+
+table limit_sentence(limit: Limit) -> Str {
+  :cold_space            => "Its refrigerator has no room for another vial."
+  :depot_vials           => "The depot has no vials left."
+  :depot_syringes        => "The depot has too few syringes for another vial."
+  :depot_diluents        => "The depot has no mixing liquid left."
+  :depot_mixing_syringes => "The depot has no mixing syringes left."
+}

@@ -1,0 +1,61 @@
+import ./need { PastSession, SessionSize }
+
+fn share_for(planned: [SessionSize], past: [PastSession] = []) -> Share {
+  Share {
+    clinic_id: Id<Clinics>(1),
+    clinic_name: "Kinigi",
+    need: need.estimate(planned, past, 10),
+    free_cm3: 1000,
+    usable_before: 0,
+    usable_after: 0,
+    sent: Goods {},
+    limited_by: [],
+  }
+}
+
+test "a clinic with no plans has no days of supply" {
+  shown = view(share_for([]), 28)
+  expect shown.explanation == "It has no sessions planned for these days."
+  expect shown.before.days is none and shown.after.days is none
+}
+
+test "a share that's short says by how much, and gives every reason" {
+  share = Share {
+    ..share_for([4, 4, 4]),
+    usable_before: 1,
+    usable_after: 2,
+    sent: Goods { vials: 1 },
+    limited_by: [:cold_space, :depot_diluents],
+  }
+
+  shown = view(share, 28)
+  expect shown.before.days == 9 and shown.after.days == 18
+  expect shown.explanation
+    == [
+      "It needs 3 vials to give 12 doses in 3 sessions.",
+      "18 doses will be left in opened vials.",
+      "It has 1 usable vial in stock or on the way, and gets 1 vial.",
+      "It's still 1 vial short.",
+      "Its refrigerator has no room for another vial.",
+      "The depot has no mixing liquid left.",
+    ].join(" ")
+}
+
+test "a share says how past sessions changed it, and when it's only supplies" {
+  half = PastSession { planned_doses: 100, vials_opened: 6, doses_given: 50, ran_out: false }
+  share = Share {
+    ..share_for([100], [half, half, half]),
+    usable_after: 6,
+    sent: Goods { syringes: 60 },
+  }
+
+  expect explain(share)
+    == [
+      "It needs 6 vials to give 50 doses in 1 session.",
+      "It planned 100 doses, but its turnout is 50%.",
+      "It's allowed 20% more vials for other losses.",
+      "It has 0 usable vials in stock or on the way, and gets 0 vials.",
+      "It gets the supplies for 6 vials that it couldn't use.",
+      "Its need is met.",
+    ].join(" ")
+}
