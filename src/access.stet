@@ -145,3 +145,26 @@ pub fn reports_of(at: AtClinic) -> Table<Reports> {
 }
 
 pub fn all_reports(_: Manager) -> sql.Rows<Reports> { Reports.rows().read_only() }
+
+pub type Allocations {}
+Allocations is tables.Shared { name = "allocation" }
+
+pub fn all_allocations(_: Manager) -> Table<Allocations> { Allocations.rows() }
+
+pub type Shares {}
+Shares is tables.Shared { name = "share" }
+
+pub fn all_shares(_: Manager) -> Table<Shares> { Shares.rows() }
+
+pub type Deliveries {}
+
+Deliveries is tables.Shared {
+  name = "delivery"
+  fixed = ["clinic_id", "vaccine_id", "vials", "syringes", "diluents", "mixing_syringes"]
+}
+
+pub fn all_deliveries(_: Manager) -> Table<Deliveries> { Deliveries.rows() }
+
+pub fn deliveries_to(at: AtClinic) -> Table<Deliveries> {
+  Deliveries.rows().restrict_to("clinic_id = {at.clinic_id}")
+}

@@ -88,5 +88,39 @@ pub Migrations is db.Schema {
         create index report_by_vaccine on report (vaccine_id, day)
         """,
     ),
+    // An allocation's goods are what it left at the depot. Its shares are a record of what was
+    // decided, and never change.
+    db.step(
+      "create_allocation",
+      """
+        create table allocation (
+          id bigserial primary key,
+          vaccine_id bigint not null references vaccine,
+          day date not null,
+          cover_days bigint not null,
+          vials item_count, syringes item_count, diluents item_count, mixing_syringes item_count);
+        create table share (
+          allocation_id bigint not null references allocation,
+          clinic_id bigint not null references clinic,
+          clinic_name text not null,
+          planned_sessions item_count, planned_doses item_count, turnout_percent item_count,
+          expected_doses item_count, doses_left_in_vials item_count, extra_loss_percent item_count,
+          vials_needed item_count, free_cm3 item_count, usable_before item_count, usable_after item_count,
+          vials item_count, syringes item_count, diluents item_count, mixing_syringes item_count,
+          limited_by text[] not null,
+          primary key (allocation_id, clinic_id));
+        create table delivery (
+          id bigserial primary key,
+          allocation_id bigint not null references allocation,
+          clinic_id bigint not null references clinic,
+          vaccine_id bigint not null references vaccine,
+          vials item_count, syringes item_count, diluents item_count, mixing_syringes item_count,
+          status text not null default 'on_the_way'
+            check (status in ('on_the_way', 'received', 'canceled')),
+          unique (allocation_id, clinic_id));
+        create index delivery_by_clinic on delivery (clinic_id, id);
+        create index delivery_on_the_way on delivery (clinic_id) where status = 'on_the_way'
+        """,
+    ),
   ]
 }

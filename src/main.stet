@@ -11,6 +11,7 @@ import server/http
 import ./access { Role }
 import ./clinics
 import ./database
+import ./deliveries
 import ./allocations
 import ./sessions
 import ./stock
@@ -24,6 +25,7 @@ fn add_routes(edit router: http.Router<Text>) {
   stock.add_routes(edit router)
   sessions.add_routes(edit router)
   allocations.add_routes(edit router)
+  deliveries.add_routes(edit router)
   router.health("/healthz", () => true)
 }
 

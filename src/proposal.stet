@@ -3,7 +3,6 @@ import json { Json }
 import sql { Row }
 import time { Date }
 import server/db { Tx }
-import server/http
 import server/row_ids { Id }
 import ./access { Clinics, Manager }
 import ./calendar
@@ -17,7 +16,9 @@ import ./vaccines
 // The allocation is for the sessions in this many days, beginning with today.
 pub type CoverDays = Int where 1 <= it <= need.max_cover_days
 
-pub data Request is Json, http.Query { vaccine_id: Int, cover_days: CoverDays = 28 }
+pub const usual_cover_days = 28
+
+pub data Request is Json { vaccine_id: Int, cover_days: CoverDays = usual_cover_days }
 
 // What one clinic is sent, with the facts that decided it.
 pub data Share is Row {
@@ -126,7 +127,8 @@ fn past_sessions(
   sessions
 }
 
-// `held` is of the one vaccine, and `used_cm3` is the space that all vaccines take.
+// `held` is of the one vaccine, and `used_cm3` is the space that all vaccines take. Both include
+// what's on its way.
 data Holding is Row { clinic_id: Int, held: Goods, used_cm3: Size }
 
 fn holdings_by_clinic(edit tx: Tx, manager: Manager, vaccine_id: Int) -> Map<Int, Holding> {
@@ -138,9 +140,13 @@ fn holdings_by_clinic(edit tx: Tx, manager: Manager, vaccine_id: Int) -> Map<Int
       sum(case when vaccine_id = {vaccine_id} then diluents else 0 end)::bigint as diluents,
       sum(case when vaccine_id = {vaccine_id} then mixing_syringes else 0 end)::bigint
         as mixing_syringes
-    from {access.all_stock(manager)}
+    from (
+      select clinic_id, vaccine_id, vials, syringes, diluents, mixing_syringes
+      from {access.all_stock(manager)} where clinic_id is not null
+      union all
+      select clinic_id, vaccine_id, vials, syringes, diluents, mixing_syringes
+      from {access.all_deliveries(manager)} where status = 'on_the_way') as held
     join {access.vaccines()} on vaccine.id = vaccine_id
-    where clinic_id is not null
     group by clinic_id
     """)
   Map.of(rows, row => (row.clinic_id, row))

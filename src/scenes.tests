@@ -88,3 +88,7 @@ pub fn Site.report(self, vaccine: Int, day: Str, opened: Int, given: Int) -> Rep
   body = json.object().put("vials_opened", opened).put("doses_given", given)
   @nurse.put("{@path}/reports/{vaccine}/{day}", body.finish())
 }
+
+pub fn allocate_now(vaccine: Int) -> Reply {
+  manager().post("/allocations", json.object().put("vaccine_id", vaccine).finish())
+}
