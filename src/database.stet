@@ -122,5 +122,11 @@ pub Migrations is db.Schema {
         create index delivery_on_the_way on delivery (clinic_id) where status = 'on_the_way'
         """,
     ),
+    db.step(
+      "add_entry_delivery",
+      """
+        alter table entry add delivery_id bigint unique references delivery
+        """,
+    ),
   ]
 }

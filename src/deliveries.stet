@@ -1,23 +1,36 @@
-// Goods that have left the depot's stock for a clinic.
+// Goods that have left the depot's stock for a clinic. Each delivery is on its way until the clinic
+// confirms it or a manager cancels it.
+import error
 import format
 import json { Json }
 import sql { Row }
 import server/db { Page, Tx }
-import server/http
+import server/http { Created }
 import server/verbs { Verbs }
 import ./access { AtClinic, Deliveries, Manager }
 import ./goods { Goods }
 import ./inputs { Paging }
 import ./proposal { Share }
-import ./stock
+import ./stock { Entry, NewEntry }
 
 pub fn add_routes(edit router: http.Router<Text>) {
   router.query("GET /deliveries", list_all)
   router.query("GET /clinics/:clinic_id/deliveries", list_for_clinic)
+  router.change("POST /clinics/:clinic_id/deliveries/:id/receipt", receive)
+  router.change("POST /deliveries/:id/cancel", cancel)
 }
 
 type Status = on_the_way | received | canceled
 Status is Json, Row
+
+data Delivery is Json, Row {
+  id: Int,
+  allocation_id: Int,
+  clinic_id: Int,
+  vaccine_id: Int,
+  goods: Goods,
+  status: Status,
+}
 
 data NewDelivery is Row { allocation_id: Int, clinic_id: Int, vaccine_id: Int, goods: Goods }
 
@@ -39,16 +52,37 @@ pub fn send(edit tx: Tx, manager: Manager, allocation_id: Int, vaccine_id: Int, 
   _ = tx.insert_all(access.all_deliveries(manager), new)
 }
 
-// ## Delivery lists
+// A delivery ends only once, so its goods can't be added to two stores, or twice to one.
+fn end(edit tx: Tx, deliveries: access.Table<Deliveries>, id: Int, status: Status) -> Delivery {
+  delivery = error.found(tx.find<Delivery>(deliveries, id))
+  if delivery.status is not :on_the_way {
+    fail error.conflict("That delivery has been received or canceled.", code: "delivery_ended")
+  }
 
-data Delivery is Json, Row {
-  id: Int,
-  allocation_id: Int,
-  clinic_id: Int,
-  vaccine_id: Int,
-  goods: Goods,
-  status: Status,
+  ended = Delivery { ..delivery, status }
+  tx.save(deliveries, delivery, ended)
+  ended
 }
+
+// `goods` is what arrived fit to use, if that isn't everything. The rest is lost.
+data Receipt is Json { goods: Goods? }
+
+fn receive(at: AtClinic, edit tx: Tx, id: Int, receipt: Receipt) -> Created<Entry> {
+  delivery = end(edit tx, access.deliveries_to(at), id, :received)
+  arrived = receipt.goods else delivery.goods
+  if not delivery.goods.covers(arrived) { fail error.bad_request("That's more than was sent.") }
+
+  new = NewEntry { vaccine_id: delivery.vaccine_id, kind: :received, goods: arrived }
+  Created(stock.record(edit tx, access.store_of(at), new, delivery_id: id))
+}
+
+fn cancel(manager: Manager, edit tx: Tx, id: Int) -> Delivery {
+  delivery = end(edit tx, access.all_deliveries(manager), id, :canceled)
+  _ = stock.change(edit tx, access.depot(manager), delivery.vaccine_id, added: delivery.goods)
+  delivery
+}
+
+// ## Delivery lists
 
 data Listed is Json, Row { delivery: format.Flat<Delivery>, clinic_name: Text, vaccine_name: Text }
 data Filter is http.Query { allocation_id: Int?, status: Status? }

@@ -92,3 +92,7 @@ pub fn Site.report(self, vaccine: Int, day: Str, opened: Int, given: Int) -> Rep
 pub fn allocate_now(vaccine: Int) -> Reply {
   manager().post("/allocations", json.object().put("vaccine_id", vaccine).finish())
 }
+
+pub fn Site.receive(self, delivery: Int, body: Str = `{}`) -> Reply {
+  @nurse.post("{@path}/deliveries/{delivery}/receipt", body)
+}

@@ -109,11 +109,35 @@ fn list_clinic_stock(at: AtClinic, edit tx: Tx) -> Lines {
 
 const max_entries_a_day = 1000
 
-type Kind = received | lost
-Kind is Json, Row
+pub type Kind = received | lost
+pub Kind is Json, Row
 
-data NewEntry is Json, Row { vaccine_id: Int, kind: Kind, goods: Goods }
-data Entry is Json, Row { id: Int, vaccine_id: Int, kind: Kind, goods: Goods, created_at: Moment }
+pub data NewEntry is Json { vaccine_id: Int, kind: Kind, goods: Goods }
+
+pub data Entry is Json, Row {
+  id: Int,
+  vaccine_id: Int,
+  kind: Kind,
+  goods: Goods,
+  delivery_id: Int?,  // if it's the receipt for one
+  created_at: Moment,
+}
+
+pub fn record(edit tx: Tx, store: Store, new: NewEntry, delivery_id: Int? = none) -> Entry {
+  _ = match new.kind {
+    :received => change(edit tx, store, new.vaccine_id, added: new.goods)
+    :lost => change(edit tx, store, new.vaccine_id, removed: new.goods)
+  }
+
+  counts = new.goods
+  row.required(tx.execute_one<Entry>("""
+    insert into {access.entries_of(store)}
+      (clinic_id, vaccine_id, kind, delivery_id, vials, syringes, diluents, mixing_syringes)
+    values ({store.clinic_id}, {new.vaccine_id}, {new.kind}, {delivery_id},
+      {counts.vials}, {counts.syringes}, {counts.diluents}, {counts.mixing_syringes})
+    returning *
+    """))
+}
 
 fn add_entry(edit tx: Tx, store: Store, new: NewEntry) -> Created<Entry> {
   if new.goods.is_empty() { fail error.bad_request("An entry needs some goods.") }
@@ -125,18 +149,7 @@ fn add_entry(edit tx: Tx, store: Store, new: NewEntry) -> Created<Entry> {
     fail error.new(429, "This store has made too many entries in a day.", code: "too_many_entries")
   }
 
-  _ = match new.kind {
-    :received => change(edit tx, store, new.vaccine_id, added: new.goods)
-    :lost => change(edit tx, store, new.vaccine_id, removed: new.goods)
-  }
-
-  counts = new.goods
-  Created(row.required(tx.execute_one<Entry>("""
-    insert into {entries} (clinic_id, vaccine_id, kind, vials, syringes, diluents, mixing_syringes)
-    values ({store.clinic_id}, {new.vaccine_id}, {new.kind},
-      {counts.vials}, {counts.syringes}, {counts.diluents}, {counts.mixing_syringes})
-    returning *
-    """)))
+  Created(record(edit tx, store, new))
 }
 
 fn add_depot_entry(manager: Manager, edit tx: Tx, new: NewEntry) -> Created<Entry> {

@@ -1,0 +1,69 @@
+import keys
+import tasks
+import server/scenarios { Reply }
+import ./scenes {
+  Site, add_measles, add_site, allocate_now, bundles, enter, manager, stock_at, test_keys,
+  with_server,
+}
+
+with scenarios
+with Keys, keys.KeyChecks = test_keys()
+
+// Delivery 1 then has 4 vials for the clinic, and the depot has 6 left.
+fn send_four() -> (Site, Int) {
+  (site, measles) = (add_site("Kinigi"), add_measles())
+  _ = enter(manager(), "/depot", measles, "received", bundles(10))
+  _ = site.plan(measles, "2027-03-02", 40)
+  _ = allocate_now(measles)
+  (site, measles)
+}
+
+fn cancel_first() -> Reply { manager().post("/deliveries/1/cancel", "") }
+
+test "a delivery is added to its clinic's stock, once" {
+  with_server(() => {
+    (site, measles) = send_four()
+    expect add_site("Muko").receive(1).status() == 404
+    expect site.receive(1).int_at("delivery_id") == 1
+    expect site.receive(1).text_at("code") == "delivery_ended" and cancel_first().status() == 409
+
+    expect stock_at(site.path, measles) == bundles(4) and stock_at("/depot", measles) == bundles(6)
+    expect manager().get("/deliveries").text_at("items.0.status") == "received"
+    expect manager().get("/deliveries?status=on_the_way").int_at("items.size") == 0
+    expect allocate_now(measles).int_at("shares.0.before.usable_vials") == 4
+  })
+}
+
+test "what didn't arrive is made up by the next allocation" {
+  with_server(() => {
+    (site, measles) = send_four()
+    expect site.receive(1, json.object().put("goods", bundles(5)).finish()).status() == 400
+
+    arrived = Goods { ..bundles(4), vials: 3, syringes: 0 }
+    expect site.receive(1, json.object().put("goods", arrived).finish()).status() == 201
+    expect stock_at(site.path, measles) == arrived and stock_at("/depot", measles) == bundles(6)
+
+    missing = Goods { vials: 1, syringes: 40 }
+    expect allocate_now(measles).json_at("shares.0.send") == json.encode(missing)
+  })
+}
+
+test "a canceled delivery goes back to the depot, and can be allocated again" {
+  with_server(() => {
+    (site, measles) = send_four()
+    expect site.nurse.post("/deliveries/1/cancel", "").status() == 403
+    expect cancel_first().text_at("status") == "canceled"
+    expect cancel_first().status() == 409 and site.receive(1).status() == 409
+    expect stock_at("/depot", measles) == bundles(10)
+    expect allocate_now(measles).int_at("shares.0.send.vials") == 4
+  })
+}
+
+test "when receipts and cancellations race, the goods end up in one place" {
+  with_server(() => {
+    (site, measles) = send_four()
+    replies = tasks.map_index(4, at => if at % 2 == 0 { site.receive(1) } else { cancel_first() })
+    expect replies.count(reply => reply.status() == 409) == 3
+    expect stock_at(site.path, measles).plus(stock_at("/depot", measles)) == bundles(10)
+  })
+}
