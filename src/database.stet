@@ -1,5 +1,6 @@
 // The tables.
 import server/db
+import server/db_rules
 import server/idempotency_sql
 
 pub type Migrations {}
@@ -126,6 +127,42 @@ pub Migrations is db.Schema {
       "add_entry_delivery",
       """
         alter table entry add delivery_id bigint unique references delivery
+        """,
+    ),
+    // The division is proved, but the statements that feed it aren't. So these check each delivery
+    // against the books themselves. They're only about new deliveries, since a clinic has to be
+    // able to report what has happened to it since.
+    db_rules.on_insert(
+      "delivery_fits",
+      "delivery",
+      """
+        new.vials = 0 or (select cold_space_cm3 from clinic where id = new.clinic_id) >= (
+          (select coalesce(sum(stock.vials * vaccine.vial_cm3), 0)
+            from stock join vaccine on vaccine.id = stock.vaccine_id
+            where stock.clinic_id = new.clinic_id)
+          + (select sum(delivery.vials * vaccine.vial_cm3)
+            from delivery join vaccine on vaccine.id = delivery.vaccine_id
+            where delivery.clinic_id = new.clinic_id and delivery.status = 'on_the_way'))
+        """,
+    ),
+    db_rules.on_insert(
+      "delivery_has_supplies",
+      "delivery",
+      """
+        new.vials = 0 or (
+          select
+            (not vaccine.is_injected or sum(held.syringes) >= sum(held.vials) * vaccine.doses_per_vial)
+            and (not vaccine.needs_mixing
+              or least(sum(held.diluents), sum(held.mixing_syringes)) >= sum(held.vials))
+          from vaccine, (
+            select vials, syringes, diluents, mixing_syringes from stock
+            where clinic_id = new.clinic_id and vaccine_id = new.vaccine_id
+            union all
+            select vials, syringes, diluents, mixing_syringes from delivery
+            where clinic_id = new.clinic_id and vaccine_id = new.vaccine_id
+              and status = 'on_the_way') as held
+          where vaccine.id = new.vaccine_id
+          group by vaccine.id)
         """,
     ),
   ]
