@@ -1,0 +1,87 @@
+// Tests that find every route by themselves, including any that's added later.
+import json
+import keys
+import sql
+import server/access_test { Customer }
+import server/db { Schema }
+import server/request_search
+import server/scenarios
+import server/test_db
+import ./goods { Goods, Vial }
+import ./scenes { Site, add_site, add_vaccine, allocate_now, bundles, enter, manager, test_keys }
+
+with scenarios
+with Keys, keys.KeyChecks = test_keys()
+
+// These tests know an id by its value, so no id may equal another table's, or a count of vials.
+const distinct_ids: Sql = """
+  select setval('clinic_id_seq', 10000), setval('vaccine_id_seq', 20000),
+    setval('account_id_seq', 30000), setval('entry_id_seq', 40000),
+    setval('allocation_id_seq', 50000), setval('delivery_id_seq', 60000)
+  """
+
+fn with_depot(scene: fn()) {
+  test_db.run(main, database.Migrations.steps, inserts: [distinct_ids], scene)
+}
+
+// The clinic ends up with some of every kind of record, and with a delivery on its way. It has a
+// vaccine of its own, or the allocations that set up one clinic would rightly supply the other too.
+fn set_up_clinic(name: Str) -> Customer {
+  site = add_site(name, 300)
+  vial = Vial { doses_per_vial: 10, vial_cm3: 25, is_injected: true, needs_mixing: true }
+  measles = add_vaccine("Measles {site.id}", vial)
+  _ = enter(manager(), "/depot", measles, "received", bundles(10))
+  _ = enter(manager(), "/depot", measles, "lost", bundles(1))
+  _ = manager().post("/accounts", `{"name":"deputy","role":"manager"}`)
+  _ = enter(site.nurse, site.path, measles, "received", bundles(3))
+  _ = enter(site.nurse, site.path, measles, "lost", Goods { syringes: 1 })
+  for day in ["2027-02-27", "2027-02-28"] { _ = site.report(measles, day, 1, 7) }
+  _ = site.plan(measles, "2027-03-02", 25)
+  _ = allocate_now(measles)
+  delivery = site.nurse.get("{site.path}/deliveries").int_at("items.0.id")
+  _ = site.receive(
+    delivery,
+    json.object()
+      .put("goods", Goods { vials: 1, syringes: 1, diluents: 1, mixing_syringes: 1 })
+      .finish(),
+  )
+  _ = site.plan(measles, "2027-03-03", 15)
+  _ = allocate_now(measles)
+
+  Customer {
+    people: [site.nurse],
+    staff: [manager()],
+    staff_only: [
+      "/accounts/*", "/depot/*", "/allocations/*", "/deliveries/*", "POST /vaccines",
+      "POST /clinics", "PATCH /clinics/:id",
+    ],
+  }
+}
+
+test "each route keeps clinics apart, and only a manager reaches the depot" {
+  set_time_limit(5m)
+
+  // Any clinic may use any vaccine.
+  access_test.run(
+    with_depot,
+    set_up_clinic,
+    [:shared("GET /vaccines"), :shared_input("/clinics/*", "vaccine_id")],
+    read_rows: test_db.rows,
+  )
+}
+
+// The test above doesn't finish with these two routes.
+test "a clinic can't plan or report for another" {
+  with_depot(() => {
+    _ = set_up_clinic("Kinigi")
+    (intruder, measles) = (Site { ..add_site("Muko"), path: "/clinics/10001" }, 20_001)
+    expect intruder.plan(measles, "2027-03-02", 1).status() == 404
+    expect intruder.report(measles, "2027-02-28", 0, 0).status() == 404
+    expect Site { ..intruder, nurse: manager() }.plan(measles, "2027-03-02", 1).status() == 200
+  })
+}
+
+test "no request breaks a rule of the database, or gets a 500" (seed: request_search.Seed) {
+  set_time_limit(5m)
+  request_search.run(with_depot, seed, set_up_clinic, requests: 250)
+}
