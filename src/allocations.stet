@@ -16,9 +16,16 @@ import ./goods { Goods }
 import ./inputs { Paging }
 import ./proposal { CoverDays, Proposal, Request, Share }
 
+// The division takes a step for each vial, so millions of them take seconds. It can't move to
+// another thread, since it runs inside the transaction.
+pub const max_work = 60s
+
 pub fn add_routes(edit router: http.Router<Text>) {
-  router.query("GET /allocations/preview", preview)
-  router.change("POST /allocations", allocate)
+  router.with(http.Options { cpu: max_work, time_limit: max_work * 2 }, group => {
+    group.query("GET /allocations/preview", preview)
+    group.change("POST /allocations", allocate)
+  })
+
   router.read("GET /allocations", list_allocations)
   router.query("GET /allocations/:id", show_allocation)
 }

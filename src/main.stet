@@ -47,6 +47,7 @@ fn main() {
   // Transactions behave as if they ran one at a time, across all copies of the server. So the stock
   // and the cold space that a handler has read are still there when it commits.
   var opened = db.open_from_settings(db.all_serializable())
+  opened.idle_transaction_timeout = allocations.max_work  // It's idle while shares are worked out.
   opened.migrate<database.Migrations>()
 
   cores.each(config.core_count(port), _ => {

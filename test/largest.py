@@ -1,0 +1,63 @@
+#!/usr/bin/env python3
+"""Allocates the most stock among the most clinics, each with a session every day."""
+import sys
+import time
+
+sys.dont_write_bytecode = True
+from support.server import ITEMS, call, must, running, sql
+
+CLINICS, VACCINES, ENTRIES, STOCK = 2000, 200, 1000, 10_000_000
+
+
+def timed(method, path, body=None):
+    began = time.monotonic()
+    reply = must(method, path, body)
+    print(f"{method} {path}: {time.monotonic() - began:.1f} s")
+    return reply
+
+
+with running():
+    vial = {"doses_per_vial": 1, "vial_cm3": 1, "is_injected": True, "needs_mixing": True}
+    vaccine = must("POST", "/vaccines", {"name": "Largest", "vial": vial})["id"]
+    entry = {"vaccine_id": vaccine, "kind": "received", "goods": dict.fromkeys(ITEMS, STOCK)}
+    must("POST", "/depot/entries", entry)
+
+    # Each clinic lacks just one of the four items, so every item in the depot takes its own turn.
+    sql(f"""
+        insert into clinic (name, cold_space_cm3)
+        select rpad(n::text, 100, 'x'), 1000000000 from generate_series(1, {CLINICS}) n;
+        insert into stock (clinic_id, vaccine_id, {", ".join(ITEMS)})
+        select id, {vaccine}, {", ".join(f"(id % 4 <> {i})::int * 1000000" for i in range(4))}
+        from clinic;
+        insert into plan
+        select id, {vaccine}, current_date + n, 3000 + id from clinic, generate_series(-91, 91) n;
+        insert into report
+        select id, {vaccine}, current_date + n, 3300, 3000, false
+        from clinic, generate_series(-91, -1) n;
+        insert into vaccine (name, doses_per_vial, vial_cm3, is_injected, needs_mixing)
+        select n::text, 1, 1, false, false from generate_series(2, {VACCINES}) n;
+        insert into stock (clinic_id, vaccine_id, {", ".join(ITEMS)})
+        select clinic.id, vaccine.id, 1, 0, 0, 0 from clinic, vaccine where vaccine.id <> {vaccine};
+        insert into entry (clinic_id, vaccine_id, kind, {", ".join(ITEMS)})
+        select 1, {vaccine}, 'received', 1, 0, 0, 0 from generate_series(1, {ENTRIES});
+        analyze vaccine, clinic, stock, plan, report""")
+
+    for path, one_more, code in [
+        ("/clinics", {"name": "One more", "cold_space_cm3": 1}, "too_many_clinics"),
+        ("/vaccines", {"name": "One more", "vial": vial}, "too_many_vaccines"),
+        ("/clinics/1/entries", {**entry, "goods": {"vials": 1}}, "too_many_entries"),
+    ]:
+        assert call("POST", path, one_more)[1]["code"] == code
+    assert len(timed("GET", "/clinics/1/stock")["items"]) == VACCINES
+
+    previewed = timed("GET", f"/allocations/preview?vaccine_id={vaccine}&cover_days=90")
+    assert len(previewed["shares"]) == CLINICS
+
+    made = timed("POST", "/allocations", {"vaccine_id": vaccine, "cover_days": 90})
+    assert timed("GET", f"/allocations/{made['id']}") == made
+    for item in ITEMS:
+        assert sum(share["send"][item] for share in made["shares"]) == STOCK
+        assert must("GET", "/depot/stock")["items"][0]["goods"][item] == 0
+    assert len({share["after"]["days"] for share in made["shares"]}) <= 2
+    assert len(timed("GET", "/deliveries?status=on_the_way")["items"]) == 200
+    assert sql("select count(*) from delivery") == str(CLINICS)
