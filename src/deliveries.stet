@@ -77,7 +77,23 @@ fn receive(at: AtClinic, edit tx: Tx, id: Int, receipt: Receipt) -> Created<Entr
 }
 
 fn cancel(manager: Manager, edit tx: Tx, id: Int) -> Delivery {
-  delivery = end(edit tx, access.all_deliveries(manager), id, :canceled)
+  deliveries = access.all_deliveries(manager)
+  delivery = end(edit tx, deliveries, id, :canceled)
+
+  // A later allocation counted this one's supplies, so its vials may be of no use without them.
+  later = tx.one<Int>("""
+    select id from {deliveries}
+    where clinic_id = {delivery.clinic_id} and vaccine_id = {delivery.vaccine_id} and id > {id}
+      and status = 'on_the_way' and vials > 0
+    limit 1
+    """)
+  if later is not none {
+    fail error.conflict(
+      "A later delivery to that clinic may need this one's supplies. Cancel that first.",
+      code: "later_delivery",
+    )
+  }
+
   _ = stock.change(edit tx, access.depot(manager), delivery.vaccine_id, added: delivery.goods)
   delivery
 }

@@ -59,6 +59,23 @@ test "a canceled delivery goes back to the depot, and can be allocated again" {
   })
 }
 
+test "a delivery can't be canceled while later vials count on its supplies" {
+  with_server(() => {
+    (site, measles) = (add_site("Kinigi"), add_measles())
+    _ = enter(manager(), "/depot", measles, "received", bundles(10))
+    _ = enter(site.nurse, site.path, measles, "received", Goods { vials: 4 })
+    _ = site.plan(measles, "2027-03-02", 40)
+    expect allocate_now(measles).int_at("shares.0.send.syringes") == 40
+
+    _ = enter(site.nurse, site.path, measles, "lost", Goods { vials: 4 })
+    expect allocate_now(measles).json_at("shares.0.send") == json.encode(Goods { vials: 4 })
+    expect cancel_first().text_at("code") == "later_delivery"
+
+    expect manager().post("/deliveries/2/cancel", "").status() == 200
+    expect cancel_first().status() == 200 and stock_at("/depot", measles) == bundles(10)
+  })
+}
+
 test "when receipts and cancellations race, the goods end up in one place" {
   with_server(() => {
     (site, measles) = send_four()
