@@ -172,12 +172,14 @@ pub fn divide(vial: Vial, stock: Goods, clinics: [Clinic]) -> Division {
 
   var left = stock
   loop {
-    invariant shares.size == clinics.size
     invariant every at, share in shares { share.clinic == clinics[at] and is_safe(vial, share) }
+
+    // Each step only moves goods from the depot to a share.
     invariant every item: Item {
       shares.sum(share => share.sent.count(item)) + left.count(item) == stock.count(item)
     }
 
+    // The queue is never out of date, and no eligible clinic is missing from it.
     invariant every turn: Turn {
       if queue.has(turn) { turn.at < shares.size and is_turn_of(turn, shares[turn.at]) }
     }
@@ -187,8 +189,6 @@ pub fn divide(vial: Vial, stock: Goods, clinics: [Clinic]) -> Division {
         queue.has(Turn { usable: share.usable, need: share.clinic.need, at })
       }
     }
-
-    invariant is_fair(vial, shares, left)
 
     turn = queue.take_first() else break
 

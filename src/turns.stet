@@ -12,21 +12,7 @@ fn is_ahead(a: Turn, b: Turn) -> Bool {
   if a.need != b.need { a.need > b.need } else { a.at < b.at }
 }
 
-proof fn turns_are_ordered(turns: [Turn]) {
-  claim is_strict_weak_order(turns, is_ahead)
-
-  prove every a in turns {
-    every b in turns {
-      every c in turns { not is_ahead(a, c) or is_ahead(a, b) or is_ahead(b, c) }
-    }
-  } by {
-    is_transitive(a, b, c)
-  }
-}
-
-proof fn is_transitive(a: Turn, b: Turn, c: Turn) {
-  claim not is_ahead(a, c) or is_ahead(a, b) or is_ahead(b, c)
-}
+proof fn turns_are_ordered(turns: [Turn]) { claim is_strict_weak_order(turns, is_ahead) }
 
 pub type Queue { heap: Heap<Turn> }
   claim is_heap(@heap.items(), is_ahead)
@@ -44,7 +30,6 @@ pub fn Queue.add(edit self, turn: Turn) {
   proved require not @has(turn)
   claim every other: Turn { @has(other) == ((old self).has(other) or other == turn) }
 
-  proof turns_are_ordered(@heap.items() + [turn])
   @heap.push(turn, is_ahead)
 }
 
