@@ -92,6 +92,8 @@ pub fn estimate(planned: [SessionSize], past: [PastSession], per_vial: DosesPerV
   claim result.vials_needed
     >= planned.sum(size => opened_at(size, result.turnout_percent, per_vial))
 
+  claim result.turnout_percent == turnout_percent(past)
+
   // It's never given over a quarter more than its own plans would open.
   claim 4 * result.vials_needed <= 5 * planned.sum(size => size.ceil_div(per_vial))
 
