@@ -4,12 +4,30 @@
 1. **Is an opened vial ever kept for a later session?** We assume not: what's left at the end of a day's session is lost. That's right for vaccines that are mixed, such as BCG and measles. It overstates the need for a liquid vaccine that a clinic may keep open for 28 days.
 2. **Which vaccine gets a full refrigerator?** An allocation is for one vaccine, and counts the space that all the others take. So the one that the manager allocates first gets the space.
 3. **May one vaccine's syringes be used for another?** We assume not. Syringes and mixing liquid are counted with the vaccine that they came for, so none is promised twice.
+4. **Are the estimate's numbers the right ones?** The brief gives none. We look back 90 days, want 3 sessions before we trust a pattern, and allow at most 25% more vials for spills. A clinic's planned sessions are taken to be what it asks for.
+5. **Do expiry dates and batches matter?** They aren't tracked. Expired vials are entered as lost.
 
 ## Rules that must always hold
 1. The depot never promises a vial, a syringe or mixing liquid that it doesn't have, and never promises the same one twice.
 2. A clinic is never sent more vials than fit in its refrigerator, beside all that it holds and all that's on its way.
 3. Each next vial goes to the eligible clinic with the fewest days of supply. None is held back while a clinic is eligible.
 4. No vial is sent unless the clinic will have the syringes and the mixing liquid to use every dose in it.
-5. A small session is counted as the whole vials that it has to open, and a clinic's need is never marked down because it ran out.
+5. A small session is counted as the whole vials that it has to open, and running out never lowers the turnout that's expected of a clinic.
 6. Stock is never lost or counted twice in the books, even if requests are repeated or arrive together.
 7. A clinic sees and changes only its own records. Only a manager changes the depot's stock or allocates it.
+
+## Other rules
+- A day is a day in Rwanda (UTC+2). A clinic has one plan and one report for each vaccine and day.
+- A plan can be up to 366 days ahead, and is fixed once its day is past or has a report. A report can be up to 366 days old.
+- Vials stay on a clinic's books until it reports them, so a clinic that's late with its reports looks better supplied than it is.
+- A report that leaves `ran_out` out is taken to have run out if the clinic has no usable vial left, or if the report that it corrects had.
+- Turnout is the average of each planned and reported session's doses given over its doses planned. One session counts as at most 200%, and as at least 100% if it ran out. The average is at most 100%, and is only used once 3 such sessions haven't run out. Every session expects at least one dose.
+- The allowance for spills is the share of vials opened beyond the fewest that each day's doses took. It's rounded down to whole vials.
+- An entry or a report that would take a count below zero is refused. A mistaken entry is put right by one of the other kind.
+- A clinic's receipts are recorded even if they overfill its refrigerator. It then gets no vials until there's room. Mixing liquid takes no cold space.
+- A delivery is confirmed by its own route, and an entry for the same goods would count them twice. What didn't arrive is lost, and doesn't go back to the depot. An item that's left out of a partial receipt didn't arrive.
+- A delivery can't be canceled while a later one with vials of the same vaccine is on its way to that clinic.
+- A saved allocation shows what was decided then. Its deliveries show what has happened since.
+- A vaccine can't be changed or removed. Nor can a clinic be removed: to stop sending it vials, set its cold space to 0.
+- A manager may act for any clinic. Another clinic's records get 404.
+- There may be 2,000 clinics and 200 vaccines. A store may hold 10,000,000 of each item for each vaccine, and make 1,000 entries in 24 hours. A session has at most 5,000 doses, and a vial 100.

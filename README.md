@@ -1,3 +1,71 @@
 # Fair Shares of Scarce Vials
 
-An HTTP service on Postgres that divides a depot's limited vaccine stock among clinics.
+An HTTP service on Postgres that divides a depot's limited vaccine among clinics. Clinics report their receipts, planned sessions, vials opened and doses given, with no patient details. The manager gets delivery lists with matching syringes and mixing liquid, and the reason for each share.
+
+- **Need** is the whole vials that a clinic's planned sessions will open, so four sessions of 5 doses need four vials of 20, and not one. It's marked down if fewer people have been coming than planned, and up if the clinic spills doses.
+- **Days of supply** are the vials that a clinic can use, in stock or on the way, over its need, times the days covered.
+- **Each next vial** goes to the eligible clinic with the fewest days. A clinic is eligible if it needs a vial, has cold space for it, and will have its supplies. A tie goes to the greater need, and then to the clinic that was added first. Vials that a clinic already holds get their missing supplies in the same order.
+
+NOTES.md has the open questions and the smaller rules.
+
+## Running it
+Build it with `stet build`. It needs an empty database on Postgres 14 or later, whose URL is in `DATABASE_URL`, and makes its own tables.
+
+    export ADMIN_TOKEN=$(openssl rand -hex 16)
+    tmp/main &
+
+It listens on 127.0.0.1:8080, unless you set `HOST` or `PORT`. `HOSTS` lists the names that it answers to. `ADMIN_TOKEN` signs in the first manager, who can do all of this:
+
+    api() { curl -s -X "$1" "127.0.0.1:8080$2" -H "Authorization: Bearer $ADMIN_TOKEN" ${3:+--json "$3"}; echo; }
+    day=$(date -d tomorrow +%F)
+
+    api POST /vaccines '{"name":"Measles","vial":{"doses_per_vial":10,"vial_cm3":25,"is_injected":true,"needs_mixing":true}}'
+    api POST /clinics '{"name":"Kinigi","cold_space_cm3":50}'
+    api POST /clinics '{"name":"Muko","cold_space_cm3":20000}'
+    api POST /depot/entries '{"vaccine_id":1,"kind":"received","goods":{"vials":7,"syringes":100,"diluents":10,"mixing_syringes":10}}'
+    api PUT /clinics/1/plans/1/$day '{"planned_doses":54}'
+    api PUT /clinics/2/plans/1/$day '{"planned_doses":60}'
+    api POST /allocations '{"vaccine_id":1}'
+    api GET /deliveries
+    api POST /clinics/1/deliveries/1/receipt '{}'
+
+Muko gets 5 vials and Kinigi gets 2, with this explanation:
+
+> It needs 6 vials to give 54 doses in 1 session. 6 doses will be left in opened vials. It has 0 usable vials in stock or on the way, and gets 2 vials. It's still 4 vials short. Its refrigerator has no room for another vial. The depot has no vials left.
+
+## The API
+Bodies are JSON. `goods` counts `vials`, `syringes`, `diluents` (ampoules of mixing liquid) and `mixing_syringes`. A long list takes `limit`, and `after` with the last page's `next`. Send an `Idempotency-Key` header with a write, so that a retry isn't counted twice.
+
+| For managers | |
+|-|-|
+| `POST /vaccines`, `POST /clinics`, `PATCH /clinics/:id` | As above |
+| `GET`, `POST /accounts` | `name`, and a `role` of `manager`, or of `clinic` with a `clinic_id` |
+| `POST`, `DELETE /accounts/:id/token` | Replaces or ends an account's bearer token |
+| `GET /depot/stock`; `GET`, `POST /depot/entries` | `vaccine_id`, `goods`, and a `kind` of `received` or `lost` |
+| `GET /allocations/preview?vaccine_id=1` | Shows an allocation, and saves nothing |
+| `GET`, `POST /allocations`; `GET /allocations/:id` | `vaccine_id`, and `cover_days`, which is 1 to 90 and usually 28 |
+| `GET /deliveries` | Filters by `allocation_id` and `status` (`on_the_way`, `received` or `canceled`) |
+| `POST /deliveries/:id/cancel` | Puts its goods back in the depot's stock |
+
+| For a clinic or a manager, under `/clinics/:id` | |
+|-|-|
+| `GET /stock`; `GET`, `POST /entries` | As for the depot: opening stock, other receipts and losses |
+| `GET /plans`; `PUT`, `DELETE /plans/:vaccine_id/:day` | `planned_doses` |
+| `GET /reports`; `PUT`, `DELETE /reports/:vaccine_id/:day` | `vials_opened`, `doses_given` and optionally `ran_out`. A second report corrects the first |
+| `GET /deliveries`; `POST /deliveries/:id/receipt` | `{}` if it all arrived, or else the `goods` that did |
+
+Anyone who's signed in can `GET /vaccines`, and `GET /clinics` or `/clinics/:id` for those that they may act for. `/healthz` is public.
+
+## What's proved, and what isn't
+**Proved** of the division, for any stock, needs, holdings and free space that it's given:
+- What's sent and what's left add up to the depot's stock, for vials and for each supply.
+- A clinic's vials fit in its free cold space, and it's sent nothing beyond its need.
+- A clinic that's sent a vial will have the supplies for every dose in all of its vials.
+- Each step goes to an eligible clinic with the fewest days of supply, and none is still eligible at the end. If a clinic is left waiting only for a vial, then no vial went to one that already had more days than the waiting clinic ends up with.
+- A clinic that's left short is given at least one reason.
+
+**Proved** of the estimate: it has enough whole vials for each session's expected doses, and at most a quarter more than the plans would open. Adding a session that ran out never lowers a clinic's turnout. It's also proved that the sum for a change to stock is exact, and is refused just when a count would go below zero or over the limit.
+
+**Checked by the database** at every write: no count of stock is negative, a new delivery fits its clinic's refrigerator and has its supplies, and a delivery has at most one receipt.
+
+**Only tested:** reading the books, and saving a division or a change to stock; the figures for turnout and spills; how ties are broken; that the reasons given are the right ones; who may see and change what; and that the books add up through retries, crashes and two servers racing. The largest allocation that the limits allow, of 40 million items among 2,000 clinics, takes about 7 seconds, and holds up other requests on its core for most of that.

@@ -1,5 +1,18 @@
 // A service that divides a depot's vaccine among clinics. Any number of copies can share the
 // database. database.stet has the tables, and access.stet says who may do what.
+//
+// An allocation begins in proposal.stet, which reads the books. need.stet estimates each clinic's
+// need, sharing.stet divides the stock, and allocations.stet saves the result.
+//
+// What enforces each rule in NOTES.md:
+// 1. The depot's stock: the claims on sharing.divide and stock.after_change, and a constraint.
+// 2. Cold space: the claims on sharing.divide, and the database's rule delivery_fits.
+// 3. Fewest days first: the claims on sharing.raise and sharing.divide.
+// 4. Supplies: the claims on sharing.divide, and the database's rule delivery_has_supplies.
+// 5. Need: the claims in need.stet.
+// 6. The books: serializable transactions, stock.change, deliveries.end and unique keys.
+// 7. Access: a statement can only name a table through access.stet, and main.tests tries each
+//    route.
 
 import cores
 import keys
