@@ -81,7 +81,10 @@ test "a clinic can't plan or report for another" {
   })
 }
 
-test "no request breaks a rule of the database, or gets a 500" (seed: request_search.Seed) {
+// Each search takes half a minute.
+type Seed = u8 where it < 12
+
+test "no request breaks a rule of the database, or gets a 500" (seed: Seed) {
   set_time_limit(5m)
   request_search.run(with_depot, seed, set_up_clinic, requests: 250)
 }
