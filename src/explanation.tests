@@ -59,3 +59,14 @@ test "a share says how past sessions changed it, and when it's only supplies" {
       "Its need is met.",
     ].join(" ")
 }
+
+test "each reason has its own sentence" {
+  (limit, sentence) = each(
+    (Limit.cold_space, "Its refrigerator has no room for another vial."),
+    (Limit.depot_vials, "The depot has no vials left."),
+    (Limit.depot_syringes, "The depot has too few syringes for another vial."),
+    (Limit.depot_diluents, "The depot has no mixing liquid left."),
+    (Limit.depot_mixing_syringes, "The depot has no mixing syringes left."),
+  )
+  expect explain(Share { ..share_for([4]), limited_by: [limit] }).ends_with("short. {sentence}")
+}

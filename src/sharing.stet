@@ -204,10 +204,45 @@ pub fn divide(vial: Vial, stock: Goods, clinics: [Clinic]) -> Division {
 pub type Limit = cold_space | depot_vials | depot_syringes | depot_diluents | depot_mixing_syringes
 pub Limit is Json, Row
 
+// The depot has less of this item than the clinic's next usable vial would take.
+spec fn is_out_of(vial: Vial, share: Share, left: Goods, item: Item) -> Bool {
+  left.count(item) < lacks(vial, share, share.usable + 1, item)
+}
+
+// The clinic needs another usable vial, and this alone would be enough to stop it.
+spec fn is_stopped_by(vial: Vial, share: Share, left: Goods, limit: Limit) -> Bool {
+  vials = share.sent.vials + lacks(vial, share, share.usable + 1, :vials)
+  share.usable < share.clinic.need and match limit {
+    :cold_space => vials * vial.vial_cm3 > share.clinic.free_cm3
+    :depot_vials => is_out_of(vial, share, left, :vials)
+    :depot_syringes => is_out_of(vial, share, left, :syringes)
+    :depot_diluents => is_out_of(vial, share, left, :diluents)
+    :depot_mixing_syringes => is_out_of(vial, share, left, :mixing_syringes)
+  }
+}
+
 // Returns everything that stands between the clinic and one more usable vial, if it needs one.
 pub fn Share.limits(self, vial: Vial, left: Goods) -> List<Limit> {
   // A clinic that's short and isn't eligible is always given a reason.
   claim result.is_empty() == (@usable >= @clinic.need or is_eligible(vial, self, left))
+
+  // Each reason that's true is given once, and no other is given.
+  claim every limit: Limit {
+    result.count_of(limit) == if is_stopped_by(vial, self, left, limit) { 1 } else { 0 }
+  }
+
+  // The manager is never told that something has run out, when there's enough for another vial.
+  claim if is_safe(vial, self) {
+    every limit in result {
+      match limit {
+        :cold_space => @clinic.free_cm3 - @sent.vials * vial.vial_cm3 < vial.vial_cm3
+        :depot_vials => left.vials == 0
+        :depot_syringes => vial.is_injected and left.syringes < vial.doses_per_vial
+        :depot_diluents => vial.needs_mixing and left.diluents == 0
+        :depot_mixing_syringes => vial.needs_mixing and left.mixing_syringes == 0
+      }
+    }
+  }
 
   if @usable >= @clinic.need { return [] }
   step = @missing_for_next(vial)
