@@ -36,6 +36,43 @@ pub data Need is Json, Row {
 
 type Percent = Int where 0 <= it <= 100
 
+// ## The rules, as the claims state them
+// These have the numbers from NOTES.md written out, so that a slip in a constant isn't shared.
+
+// A session with no plan adds nothing to the total.
+spec fn attendance(session: PastSession) -> Int {
+  planned = session.planned_doses else return 0
+  least = if session.ran_out { 100 } else { 0 }
+  max(least, min((100 * session.doses_given).ceil_div(planned), 200))
+}
+
+// Enough planned sessions had vaccine for everyone who came.
+spec fn shows_turnout(past: [PastSession]) -> Bool {
+  past.count(session => session.planned_doses is not none and not session.ran_out) >= 3
+}
+
+spec fn turnout_of(past: [PastSession]) -> Int {
+  planned = past.count(session => session.planned_doses is not none)
+  if planned == 0 or not shows_turnout(past) { return 100 }
+  min(past.sum(session => attendance(session)).ceil_div(planned), 100)
+}
+
+spec fn spills_of(past: [PastSession], per_vial: DosesPerVial) -> Int {
+  fewest = past.sum(session => session.doses_given.ceil_div(per_vial))
+  extra = max(past.sum(session => session.vials_opened) - fewest, 0)
+  if past.size >= 3 and fewest > 0 { min(100 * extra / fewest, 25) } else { 0 }
+}
+
+// The doses that a session gives, if this much of its plan comes.
+spec fn given_at(size: Int, turnout: Int) -> Int { max((size * turnout).ceil_div(100), 1) }
+
+// The vials that it opens for them, if nothing is spilled.
+spec fn opened_at(size: Int, turnout: Int, per_vial: DosesPerVial) -> Int {
+  given_at(size, turnout).ceil_div(per_vial)
+}
+
+// ## Estimating
+
 // Returns the fewest vials that hold these doses.
 pub fn vials_for(doses: SessionCount, per_vial: DosesPerVial) -> SessionCount {
   claim result * per_vial >= doses and (result - 1) * per_vial < doses
@@ -46,7 +83,7 @@ pub fn vials_for(doses: SessionCount, per_vial: DosesPerVial) -> SessionCount {
 // A busy day can make up for one quiet day. If the clinic ran out, more people may have come than
 // got a dose, so that session counts as no less than planned.
 fn PastSession.turnout_percent(self) -> Int {
-  claim 0 <= result <= 200
+  claim 0 <= result <= 200 and result == attendance(self)
 
   planned = @planned_doses else return 0
   percent = min((100 * @doses_given).ceil_div(planned), 200)
@@ -56,6 +93,8 @@ fn PastSession.turnout_percent(self) -> Int {
 // Returns how much of its plans a clinic gives on average. Its plans are what it asks for, so this
 // is never over 100.
 fn turnout_percent(past: [PastSession]) -> Percent {
+  claim result == turnout_of(past)
+
   planned = past.count(session => session.planned_doses is not none)
   complete = past.count(session => session.planned_doses is not none and not session.ran_out)
   if complete < min_sessions { return 100 }
@@ -64,7 +103,7 @@ fn turnout_percent(past: [PastSession]) -> Percent {
 
 // Returns how many more vials a clinic opens than its doses take, as when a dose is spilled.
 fn extra_loss_percent(past: [PastSession], per_vial: DosesPerVial) -> Percent {
-  claim result <= 25
+  claim result <= 25 and result == spills_of(past, per_vial)
 
   fewest = past.sum(session => Int(vials_for(session.doses_given, per_vial)))
   opened = past.sum(session => Int(session.vials_opened))
@@ -77,11 +116,6 @@ fn expected_doses(planned: SessionSize, turnout: Percent) -> SessionSize {
   max((planned * turnout).ceil_div(100), 1)
 }
 
-// The vials that a session opens, if this much of its plan comes and nothing is spilled.
-spec fn opened_at(size: Int, turnout: Int, per_vial: DosesPerVial) -> Int {
-  (size * turnout).ceil_div(100).ceil_div(per_vial)
-}
-
 // `planned` has the size of each session that the allocation covers.
 pub fn estimate(planned: [SessionSize], past: [PastSession], per_vial: DosesPerVial) -> Need {
   require planned.size <= max_cover_days
@@ -92,7 +126,17 @@ pub fn estimate(planned: [SessionSize], past: [PastSession], per_vial: DosesPerV
   claim result.vials_needed
     >= planned.sum(size => opened_at(size, result.turnout_percent, per_vial))
 
-  claim result.turnout_percent == turnout_percent(past)
+  // Its need is just the vials that its turnout will open, and its allowance for spills.
+  spec opened = planned.sum(size => opened_at(size, turnout_of(past), per_vial))
+  claim result.vials_needed == opened + opened * spills_of(past, per_vial) / 100
+
+  // The manager is shown the figures that decided it.
+  claim result.planned_sessions == planned.size
+    and result.planned_doses == planned.sum(size => size)
+  claim result.turnout_percent == turnout_of(past)
+  claim result.extra_loss_percent == spills_of(past, per_vial)
+  claim result.expected_doses == planned.sum(size => given_at(size, turnout_of(past)))
+  claim result.expected_doses + result.doses_left_in_vials == opened * per_vial
 
   // It's never given over a quarter more than its own plans would open.
   claim 4 * result.vials_needed <= 5 * planned.sum(size => size.ceil_div(per_vial))
@@ -101,7 +145,8 @@ pub fn estimate(planned: [SessionSize], past: [PastSession], per_vial: DosesPerV
   var doses = 0, vials = 0
   for at, size in planned {
     invariant at <= vials <= planned[..at].sum(each_size => each_size.ceil_div(per_vial))
-    invariant vials >= planned[..at].sum(each_size => opened_at(each_size, turnout, per_vial))
+    invariant vials == planned[..at].sum(each_size => opened_at(each_size, turnout, per_vial))
+    invariant doses == planned[..at].sum(each_size => given_at(each_size, turnout))
 
     expected = expected_doses(size, turnout)
     doses += expected
@@ -120,6 +165,8 @@ pub fn estimate(planned: [SessionSize], past: [PastSession], per_vial: DosesPerV
   }
 }
 
+// ## Harm that the estimate must never do
+
 // Otherwise a clinic that was sent too little would be sent less the next time.
 pub proof fn running_out_never_lowers_turnout(
   before: [PastSession],
@@ -128,4 +175,28 @@ pub proof fn running_out_never_lowers_turnout(
 ) {
   require last.ran_out and after == before + [last]
   claim turnout_percent(after) >= turnout_percent(before)
+}
+
+// However many people a session had to turn away, the clinic is no worse off than if it had given
+// all that it planned.
+pub proof fn turning_people_away_costs_nothing(
+  others: [PastSession],
+  full: PastSession,
+  cut_short: PastSession,
+) {
+  require full.planned_doses is some(planned) and full.doses_given == planned
+  require cut_short.planned_doses == full.planned_doses and cut_short.ran_out
+  claim turnout_of(others + [cut_short]) >= turnout_of(others + [full])
+}
+
+// A clinic can't take the others' vials by always planning for more people than come.
+pub proof fn padded_plans_are_marked_down(past: [PastSession], percent: Size) {
+  require past.size >= 3
+  require every session in past {
+    not session.ran_out
+      and session.planned_doses is some(planned)
+      and 100 * session.doses_given <= percent * planned
+  }
+
+  claim turnout_of(past) <= percent
 }
