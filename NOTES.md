@@ -26,7 +26,7 @@
 - An entry or a report that would take a count below zero is refused. A mistaken entry is put right by one of the other kind.
 - A clinic's receipts are recorded even if they overfill its refrigerator. It then gets no vials until there's room. Mixing liquid takes no cold space.
 - A delivery is confirmed by its own route, and an entry for the same goods would count them twice. What didn't arrive is lost, and doesn't go back to the depot. An item that's left out of a partial receipt didn't arrive.
-- A delivery can't be canceled while a later one with vials of the same vaccine is on its way to that clinic.
+- A delivery can't be canceled while a later one with vials of the same vaccine is on its way to that clinic. Once a later one has been received, it can't be canceled if it has a spare supply that the clinic's other vials would then lack. If it will never arrive, confirm it with empty `goods`.
 - A saved allocation shows what was decided then. Its deliveries show what has happened since.
 - A vaccine can't be changed or removed. Nor can a clinic be removed: to stop sending it vials, set its cold space to 0.
 - A manager may act for any clinic. Another clinic's records get 404.

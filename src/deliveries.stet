@@ -12,6 +12,7 @@ import ./goods { Goods }
 import ./inputs { Paging }
 import ./proposal { Share }
 import ./stock { Entry, NewEntry }
+import ./vaccines
 
 pub fn add_routes(edit router: http.Router<Text>) {
   router.query("GET /deliveries", list_all)
@@ -76,26 +77,52 @@ fn receive(at: AtClinic, edit tx: Tx, id: Int, receipt: Receipt) -> Created<Entr
   Created(stock.record(edit tx, access.store_of(at), new, delivery_id: id))
 }
 
-fn cancel(manager: Manager, edit tx: Tx, id: Int) -> Delivery {
-  deliveries = access.all_deliveries(manager)
-  delivery = end(edit tx, deliveries, id, :canceled)
+// ## Canceling
 
-  // A later allocation counted this one's supplies, so its vials may be of no use without them.
-  later = tx.one<Int>("""
-    select id from {deliveries}
-    where clinic_id = {delivery.clinic_id} and vaccine_id = {delivery.vaccine_id} and id > {id}
-      and status = 'on_the_way' and vials > 0
-    limit 1
+fn cancel(manager: Manager, edit tx: Tx, id: Int) -> Delivery {
+  delivery = end(edit tx, access.all_deliveries(manager), id, :canceled)
+  check_later_vials(edit tx, manager, delivery)
+  _ = stock.change(edit tx, access.depot(manager), delivery.vaccine_id, added: delivery.goods)
+  delivery
+}
+
+// A later allocation counted this one's supplies, so its vials may be of no use without them.
+fn check_later_vials(edit tx: Tx, manager: Manager, canceled: Delivery) {
+  later = tx.all<Status>("""
+    select distinct status from {access.all_deliveries(manager)}
+    where clinic_id = {canceled.clinic_id} and vaccine_id = {canceled.vaccine_id}
+      and id > {canceled.id} and vials > 0
     """)
-  if later is not none {
+  if later.has(:on_the_way) {
     fail error.conflict(
       "A later delivery to that clinic may need this one's supplies. Cancel that first.",
       code: "later_delivery",
     )
   }
 
-  _ = stock.change(edit tx, access.depot(manager), delivery.vaccine_id, added: delivery.goods)
-  delivery
+  if not later.has(:received) { return }
+  vial = vaccines.find(edit tx, canceled.vaccine_id).vial
+  kept = held_or_on_the_way(edit tx, manager, canceled.clinic_id, canceled.vaccine_id)
+  if vial.relies_on(kept, canceled.goods) {
+    fail error.conflict(
+      "That clinic has since received vials that need this delivery's supplies.",
+      code: "supplies_needed",
+    )
+  }
+}
+
+fn held_or_on_the_way(edit tx: Tx, manager: Manager, clinic_id: Int, vaccine_id: Int) -> Goods {
+  parts = tx.all<Goods>("""
+    select vials, syringes, diluents, mixing_syringes from {access.all_stock(manager)}
+    where clinic_id = {clinic_id} and vaccine_id = {vaccine_id}
+    union all
+    select vials, syringes, diluents, mixing_syringes from {access.all_deliveries(manager)}
+    where clinic_id = {clinic_id} and vaccine_id = {vaccine_id} and status = 'on_the_way'
+    """)
+
+  var total = Goods {}
+  for part in parts { total = total.plus(part) }
+  total
 }
 
 // ## Delivery lists

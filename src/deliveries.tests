@@ -76,6 +76,40 @@ test "a delivery can't be canceled while later vials count on its supplies" {
   })
 }
 
+// Delivery 2 has one more vial for the clinic, and gets there before delivery 1.
+fn overtake_first(site: Site, measles: Int) {
+  _ = site.plan(measles, "2027-03-03", 10)
+  expect allocate_now(measles).json_at("shares.0.send") == json.encode(bundles(1))
+  expect site.receive(2).status() == 201
+}
+
+test "a delivery can't be canceled once the vials that count on its supplies have arrived" {
+  with_server(() => {
+    (site, measles) = (add_site("Kinigi"), add_measles())
+    _ = enter(manager(), "/depot", measles, "received", bundles(10))
+    _ = enter(site.nurse, site.path, measles, "received", Goods { vials: 2 })
+    _ = site.plan(measles, "2027-03-02", 20)
+    _ = allocate_now(measles)
+    overtake_first(site, measles)
+
+    // That would leave it with 3 vials, and the supplies for 1.
+    expect cancel_first().text_at("code") == "supplies_needed"
+    expect stock_at("/depot", measles) == Goods { ..bundles(7), vials: 9 }
+
+    _ = enter(site.nurse, site.path, measles, "lost", Goods { vials: 2 })
+    expect cancel_first().status() == 200
+  })
+}
+
+test "a delivery that was overtaken can be canceled, if its supplies are for its own vials" {
+  with_server(() => {
+    (site, measles) = send_four()
+    overtake_first(site, measles)
+    _ = enter(site.nurse, site.path, measles, "lost", Goods { syringes: 1 })
+    expect cancel_first().status() == 200 and stock_at("/depot", measles) == bundles(9)
+  })
+}
+
 test "when receipts and cancellations race, the goods end up in one place" {
   with_server(() => {
     (site, measles) = send_four()

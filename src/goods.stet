@@ -82,6 +82,15 @@ pub fn Vial.used_by(self, vials: Vials, doses: Count) -> Goods {
   }
 }
 
+// How many of this item it takes to give every dose in one vial.
+pub spec fn per_vial(vial: Vial, item: Item) -> Int {
+  match item {
+    :vials => 1
+    :syringes => if vial.is_injected { vial.doses_per_vial } else { 0 }
+    :diluents | :mixing_syringes => if vial.needs_mixing { 1 } else { 0 }
+  }
+}
+
 // Whether there are these vials, and the supplies to give every dose in them.
 pub spec fn can_use(vial: Vial, goods: Goods, vials: Int) -> Bool {
   goods.vials >= vials
@@ -110,5 +119,37 @@ pub fn Vial.shortfall(self, held: Goods, vials: Vials) -> Goods {
     syringes: max(wanted.syringes - held.syringes, 0),
     diluents: max(wanted.diluents - held.diluents, 0),
     mixing_syringes: max(wanted.mixing_syringes - held.mixing_syringes, 0),
+  }
+}
+
+// Whether the vials in `kept` lack a supply that `other` has to spare.
+pub fn Vial.relies_on(self, kept: Goods, other: Goods) -> Bool {
+  claim result == any item: Item {
+    kept.count(item) < kept.vials * per_vial(self, item)
+      and other.count(item) > other.vials * per_vial(self, item)
+  }
+
+  // If the two together have the supplies for all of their vials, then this says just whether a
+  // vial would be of no use without `other`.
+  spec is_supplied = every item: Item {
+    kept.count(item) + other.count(item) >= (kept.vials + other.vials) * per_vial(self, item)
+  }
+
+  claim if is_supplied { result == not can_use(self, kept, kept.vials) }
+
+  (own, offered) = (@surplus(kept), @surplus(other))
+  (own.syringes < 0 and offered.syringes > 0)
+    or (own.diluents < 0 and offered.diluents > 0)
+    or (own.mixing_syringes < 0 and offered.mixing_syringes > 0)
+}
+
+// How many of each supply there are beyond what the vials take. It's 0 if they take none.
+data Surplus { syringes: Int, diluents: Int, mixing_syringes: Int }
+
+fn Vial.surplus(self, goods: Goods) -> Surplus {
+  Surplus {
+    syringes: if @is_injected { goods.syringes - goods.vials * @doses_per_vial } else { 0 },
+    diluents: if @needs_mixing { goods.diluents - goods.vials } else { 0 },
+    mixing_syringes: if @needs_mixing { goods.mixing_syringes - goods.vials } else { 0 },
   }
 }

@@ -4,7 +4,7 @@
 // with its supplies, but only the supplies if the clinic holds a vial that lacks them.
 import json { Json }
 import sql { Row }
-import ./goods { Count, Goods, Item, Vial, Vials }
+import ./goods { Count, Goods, Item, Vial, Vials, per_vial }
 import ./turns { Queue, Turn }
 
 pub data Clinic {
@@ -22,14 +22,6 @@ pub data Share {
 pub data Division { shares: List<Share>, left: Goods }
 
 // ## The rules, as the claims state them
-
-spec fn per_vial(vial: Vial, item: Item) -> Int {
-  match item {
-    :vials => 1
-    :syringes => if vial.is_injected { vial.doses_per_vial } else { 0 }
-    :diluents | :mixing_syringes => if vial.needs_mixing { 1 } else { 0 }
-  }
-}
 
 // How many more of this item the clinic would have to be sent, to use this many vials.
 spec fn lacks(vial: Vial, share: Share, vials: Int, item: Item) -> Int {
