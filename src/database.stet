@@ -165,5 +165,13 @@ pub Migrations is db.Schema {
           group by vaccine.id)
         """,
     ),
+    // Whether `ran_out` comes from the books, and may be judged again. That isn't known of the
+    // reports that came before this step, so they're left as they are.
+    db.step(
+      "add_report_is_inferred",
+      """
+        alter table report add ran_out_is_inferred boolean not null default false
+        """,
+    ).ignorable(),
   ]
 }

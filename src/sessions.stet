@@ -6,6 +6,7 @@ import sql { Row }
 import time { Date }
 import server/db { Page, Tx }
 import server/http
+import server/row
 import server/verbs { Verbs }
 import ./access { AtClinic }
 import ./calendar
@@ -13,7 +14,8 @@ import ./goods { Goods, Vial }
 import ./inputs { Paging }
 import ./need { SessionCount, SessionSize }
 import ./stock
-import ./vaccines
+import ./stock_outs
+import ./vaccines { Vaccine }
 
 pub fn add_routes(edit router: http.Router<Text>) {
   router.query("GET /clinics/:clinic_id/plans", list_plans)
@@ -91,7 +93,8 @@ fn find_report(edit tx: Tx, at: AtClinic, vaccine_id: Int, day: Date) -> Report?
 
 // A second report for a day corrects the first, so the stock changes only by their difference.
 fn save_report(at: AtClinic, edit tx: Tx, vaccine_id: Int, day: Date, new: NewReport) -> Report {
-  vial = vaccines.find(edit tx, vaccine_id).vial
+  vaccine = vaccines.find(edit tx, vaccine_id)
+  vial = vaccine.vial
   if not (-max_days_away <= calendar.days_until(day) <= 0) {
     fail error.bad_request("A report has to be for today, or for a day in the last year.")
   }
@@ -109,23 +112,64 @@ fn save_report(at: AtClinic, edit tx: Tx, vaccine_id: Int, day: Date, new: NewRe
     removed: vial.used_by(new.vials_opened, new.doses_given),
   )
 
-  // A clinic that forgets to say so mustn't be marked down for the people that it turned away.
-  ran_out = new.ran_out else (vial.usable(left) == 0 or earlier?.ran_out == true)
+  // A correction that forgets to say so doesn't undo a stock-out.
+  ran_out = new.ran_out else (earlier?.ran_out == true)
+  is_inferred = new.ran_out is none and not ran_out
   tx.execute("""
-    insert into {access.reports_of(at)} (clinic_id, vaccine_id, day, vials_opened, doses_given, ran_out)
-    values ({at.clinic_id}, {vaccine_id}, {day}, {new.vials_opened}, {new.doses_given}, {ran_out})
+    insert into {access.reports_of(at)}
+      (clinic_id, vaccine_id, day, vials_opened, doses_given, ran_out, ran_out_is_inferred)
+    values ({at.clinic_id}, {vaccine_id}, {day}, {new.vials_opened}, {new.doses_given},
+      {ran_out}, {is_inferred})
     on conflict (clinic_id, vaccine_id, day) do update
     set vials_opened = excluded.vials_opened, doses_given = excluded.doses_given,
-      ran_out = excluded.ran_out
+      ran_out = excluded.ran_out, ran_out_is_inferred = excluded.ran_out_is_inferred
     """)
-  Report { vaccine_id, day, vials_opened: new.vials_opened, doses_given: new.doses_given, ran_out }
+  infer_stock_outs(edit tx, at, vaccine, day, left)
+  row.required(find_report(edit tx, at, vaccine_id, day))
 }
 
 fn delete_report(at: AtClinic, edit tx: Tx, vaccine_id: Int, day: Date) {
   report = error.found(find_report(edit tx, at, vaccine_id, day))
-  vial = vaccines.find(edit tx, vaccine_id).vial
-  _ = stock.change(edit tx, access.store_of(at), vaccine_id, added: report.used(vial))
+  vaccine = vaccines.find(edit tx, vaccine_id)
+  left = stock.change(edit tx, access.store_of(at), vaccine_id, added: report.used(vaccine.vial))
   tx.must_change(
     "delete from {access.reports_of(at)} where vaccine_id = {vaccine_id} and day = {day}"
   )
+  infer_stock_outs(edit tx, at, vaccine, day, left)
+}
+
+data StoredReport is Row { report: Report, ran_out_is_inferred: Bool }
+
+// Judges each report from `first_day` on that left `ran_out` out. Reports can come in any order, so
+// one may show that a later session took the last vial, or that it didn't.
+fn infer_stock_outs(edit tx: Tx, at: AtClinic, vaccine: Vaccine, first_day: Date, in_stock: Goods) {
+  reports = tx.all<StoredReport>("""
+    select * from {access.reports_of(at)}
+    where vaccine_id = {vaccine.id} and day >= {first_day} order by day desc
+    """)
+  if not reports.any(stored => stored.ran_out_is_inferred) { return }
+
+  changes = tx.all<stock_outs.Change>("""
+    select * from {access.entries_of(access.store_of(at))}
+    where vaccine_id = {vaccine.id} and created_at >= {calendar.start_of(first_day)}
+    order by created_at desc, id desc
+    """)
+
+  var left = in_stock, misjudged = List<Date>()
+  for stored in reports {
+    report = stored.report
+    if stored.ran_out_is_inferred {
+      since = changes.partition_point(change => change.created_at >= calendar.start_of(report.day))
+      ran_out = stock_outs.may_have_run_out(vaccine.vial, left, changes[..since])
+      if ran_out != report.ran_out { misjudged.push(report.day) }
+    }
+
+    left = left.plus(report.used(vaccine.vial))
+  }
+
+  if misjudged.is_empty() { return }
+  tx.execute("""
+    update {access.reports_of(at)} set ran_out = not ran_out
+    where vaccine_id = {vaccine.id} and day = any({misjudged}::date[])
+    """)
 }
