@@ -173,5 +173,93 @@ pub Migrations is db.Schema {
         alter table report add ran_out_is_inferred boolean not null default false
         """,
     ).ignorable(),
+    // A store's discrepancy is what its entries, reports and deliveries add up to, less its stock.
+    // Triggers keep it, without the server's help, and the rule below has it be 0 at each commit. A
+    // rule that added up the records itself would slow down as they grew, and would make every
+    // clinic's receipts wait for the depot's books. The depot's store_id is 0.
+    db.step(
+      "create_discrepancy",
+      """
+        create table discrepancy (
+          store_id bigint, vaccine_id bigint,
+          vials bigint not null, syringes bigint not null,
+          diluents bigint not null, mixing_syringes bigint not null,
+          primary key (store_id, vaccine_id));
+
+        create function effect(it stock) returns setof discrepancy language sql stable as $$
+          select coalesce(it.clinic_id, 0), it.vaccine_id,
+            -it.vials, -it.syringes, -it.diluents, -it.mixing_syringes $$;
+        create function effect(it entry) returns setof discrepancy language sql stable as $$
+          select coalesce(it.clinic_id, 0), it.vaccine_id,
+            sign * it.vials, sign * it.syringes, sign * it.diluents, sign * it.mixing_syringes
+          from (select case it.kind when 'received' then 1 when 'lost' then -1 end) as kind (sign) $$;
+        create function effect(it report) returns setof discrepancy language sql stable as $$
+          select it.clinic_id, it.vaccine_id, -it.vials_opened, -it.doses_given * is_injected::int,
+            -it.vials_opened * needs_mixing::int, -it.vials_opened * needs_mixing::int
+          from vaccine where id = it.vaccine_id $$;
+        create function effect(it delivery) returns setof discrepancy language sql stable as $$
+          select 0::bigint, it.vaccine_id, -it.vials, -it.syringes, -it.diluents, -it.mixing_syringes
+          where it.status <> 'canceled' $$;
+
+        create function track_discrepancy() returns trigger language plpgsql as $$
+        begin
+          insert into discrepancy
+          select * from (
+            select store_id, vaccine_id, sum(sign * vials) as vials, sum(sign * syringes) as syringes,
+              sum(sign * diluents) as diluents, sum(sign * mixing_syringes) as mixing_syringes
+            from (
+              select 1 as sign, * from effect(new) where tg_op <> 'DELETE'
+              union all
+              select -1, * from effect(old) where tg_op <> 'INSERT') as effects
+            group by store_id, vaccine_id) as net
+          where (vials, syringes, diluents, mixing_syringes) <> (0, 0, 0, 0)
+          on conflict (store_id, vaccine_id) do update
+          set vials = discrepancy.vials + excluded.vials,
+            syringes = discrepancy.syringes + excluded.syringes,
+            diluents = discrepancy.diluents + excluded.diluents,
+            mixing_syringes = discrepancy.mixing_syringes + excluded.mixing_syringes;
+          return null;
+        end $$;
+
+        create trigger track_discrepancy after insert or update or delete on delivery
+          for each row execute function track_discrepancy();
+        create trigger track_discrepancy after insert or update or delete on stock
+          for each row execute function track_discrepancy();
+        create trigger track_discrepancy after insert or update or delete on entry
+          for each row execute function track_discrepancy();
+        create trigger track_discrepancy after insert or update or delete on report
+          for each row execute function track_discrepancy();
+
+        insert into discrepancy
+        select store_id, vaccine_id, sum(vials), sum(syringes), sum(diluents), sum(mixing_syringes)
+        from (
+          select effect.* from stock, effect(stock)
+          union all select effect.* from entry, effect(entry)
+          union all select effect.* from report, effect(report)
+          union all select effect.* from delivery, effect(delivery)) as effects
+        group by store_id, vaccine_id
+        """,
+    ).ignorable(),
+    db_rules.always(
+      "stock_adds_up",
+      "discrepancy",
+      "vials = 0 and syringes = 0 and diluents = 0 and mixing_syringes = 0",
+    ),
+    // These two tie what leaves the depot's books to what enters a clinic's.
+    db_rules.on_update("delivery_ends_once", "delivery", "old.status = 'on_the_way'"),
+    db_rules.always(
+      "delivery_matches_receipt",
+      "delivery",
+      """
+        case when delivery.status = 'received' then exists (
+          select 1 from entry
+          where entry.delivery_id = delivery.id and entry.kind = 'received'
+            and entry.clinic_id = delivery.clinic_id and entry.vaccine_id = delivery.vaccine_id
+            and entry.vials <= delivery.vials and entry.syringes <= delivery.syringes
+            and entry.diluents <= delivery.diluents
+            and entry.mixing_syringes <= delivery.mixing_syringes)
+        else not exists (select 1 from entry where entry.delivery_id = delivery.id) end
+        """,
+    ),
   ]
 }

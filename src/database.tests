@@ -1,20 +1,28 @@
 // No route should be able to break these rules, so the tests write to the tables directly.
 import keys
+import sql
 import server/scenarios
 import server/test_db
 import ./goods { Goods }
+import ./main
 import ./scenes {
-  add_measles, add_polio, add_site, allocate_now, bundles, enter, test_keys, with_server,
+  Site, add_measles, add_polio, add_site, allocate_now, bundles, enter, manager, stock_at,
+  test_keys, with_server,
 }
 
 with scenarios
 with Keys, keys.KeyChecks = test_keys()
 
-// Returns whether the database accepts this delivery of vaccine 1 to clinic 1.
+// Returns whether the database accepts this delivery of vaccine 1 to clinic 1. The depot receives
+// its goods at the same time, so that the books add up.
 fn accepts(sent: Goods) -> Bool {
   allocation_id = allocate_now(1).int_at("id")
   with db.Pool = db.new_pool(), db.Db = test_db.of_scene() {
     _ = db.execute("""
+      with received as (
+        insert into entry (vaccine_id, kind, vials, syringes, diluents, mixing_syringes)
+        values (1, 'received',
+          {sent.vials}, {sent.syringes}, {sent.diluents}, {sent.mixing_syringes}))
       insert into delivery
         (allocation_id, clinic_id, vaccine_id, vials, syringes, diluents, mixing_syringes)
       values ({allocation_id}, 1, 1,
@@ -46,5 +54,98 @@ test "the database refuses a vial that would lack a supply" {
     expect not accepts(Goods { ..bundles(1), diluents: 0 })
     expect not accepts(Goods { ..bundles(1), mixing_syringes: 0 })
     expect accepts(Goods { ..bundles(1), syringes: 9 })
+  })
+}
+
+// Clinic 1 has received delivery 1, of 4 vials, and opened one. Delivery 2, of 1, is on its way.
+fn fill_books() {
+  (site, _, measles, _) = (add_site("Kinigi"), add_site("Muko"), add_measles(), add_polio())
+  _ = enter(manager(), "/depot", measles, "received", bundles(10))
+  _ = site.plan(measles, "2027-03-02", 40)
+  _ = allocate_now(measles)
+  expect site.receive(1).status() == 201
+  expect site.report(measles, "2027-03-01", 1, 10).status() == 200
+  expect allocate_now(measles).int_at("shares.0.send.vials") == 1
+}
+
+// Returns why the database refuses this statement.
+fn refusal_of(statement: sql.Statement) -> Text {
+  with db.Pool = db.new_pool(), db.Db = test_db.of_scene() {
+    _ = db.execute(statement) catch e { return "{e}" }
+  }
+
+  "It was accepted."
+}
+
+test "the database refuses stock that doesn't add up from its records" {
+  slips: List<sql.Statement> = [
+    "update stock set vials = vials + 1 where clinic_id is null",
+    "update stock set syringes = syringes - 1 where clinic_id is null",
+    "update stock set diluents = diluents + 1 where clinic_id = 1",
+    "update stock set mixing_syringes = 0 where clinic_id = 1",
+    "update stock set clinic_id = 2 where clinic_id = 1",
+    "update stock set vaccine_id = 2 where clinic_id = 1",
+    "insert into stock values (default, 2, 1, 1, 0, 0, 0)",
+    "delete from stock where clinic_id = 1",
+    "insert into entry values (default, 2, 1, 'received', 1, 0, 0, 0)",
+    "update entry set kind = 'lost' where clinic_id is null",
+    "delete from entry where clinic_id is null",
+    "insert into report values (1, 1, '2027-02-01', 1, 0, false)",
+    "update report set doses_given = 9",
+    "delete from report",
+    "insert into delivery values (default, 1, 2, 1, 0, 1, 0, 0)",
+    "update delivery set status = 'canceled' where id = 2",
+    "delete from delivery where id = 2",
+  ]
+  with_server(() => {
+    fill_books()
+    for slip in slips { expect refusal_of(slip).contains("stock_adds_up") }
+  })
+}
+
+// Each of these leaves every store's own books adding up.
+test "the database refuses a delivery that doesn't match its receipt" {
+  slips: List<sql.Statement> = [
+    "update delivery set status = 'received' where id = 2",
+    "update entry set delivery_id = null",
+    "update entry set delivery_id = 2 where clinic_id is null",
+    """
+      with counted as (update stock set vials = vials + 1 where clinic_id = 1)
+      update entry set vials = vials + 1 where delivery_id = 1
+      """,
+    """
+      with ended as (update delivery set status = 'received' where id = 2)
+      insert into entry values (default, 2, 1, 'received', 0, 0, 0, 0, default, 2)
+      """,
+  ]
+  with_server(() => {
+    fill_books()
+    for slip in slips { expect refusal_of(slip).contains("delivery_matches_receipt") }
+
+    reopen: sql.Statement = """
+      with unlinked as (update entry set delivery_id = null)
+      update delivery set status = 'on_the_way' where id = 1
+      """
+    expect refusal_of(reopen).contains("delivery_ends_once")
+  })
+}
+
+test "books that were kept before the database checked them are taken over" {
+  old_books: Sql = """
+    insert into clinic values (1, 'Kinigi', 1000);
+    insert into vaccine values (1, 'Measles', 10, 25, true, true);
+    insert into stock values (11, null, 1, 6, 60, 6, 6), (12, 1, 1, 2, 20, 2, 2);
+    insert into allocation values (1, 1, '2027-02-01', 28, 6, 60, 6, 6);
+    insert into delivery values (1, 1, 1, 1, 4, 40, 4, 4);
+    insert into entry values
+      (11, null, 1, 'received', 10, 100, 10, 10), (12, 1, 1, 'received', 3, 30, 3, 3);
+    insert into report values (1, 1, '2027-02-28', 1, 10, true)
+    """
+  test_db.run(main.main, Migrations.steps[..11], inserts: [old_books], () => {
+    site = Site { id: 1, path: "/clinics/1", nurse: manager() }
+    expect site.receive(1).status() == 201 and site.report(1, "2027-02-27", 1, 10).status() == 200
+    expect stock_at(site.path, 1) == bundles(5)
+    expect site.nurse.get("{site.path}/reports").json_at("items.0.ran_out") == "true"
+    expect refusal_of("delete from report").contains("stock_adds_up")
   })
 }

@@ -54,22 +54,23 @@ pub fn send(edit tx: Tx, manager: Manager, allocation_id: Int, vaccine_id: Int, 
 }
 
 // A delivery ends only once, so its goods can't be added to two stores, or twice to one.
-fn end(edit tx: Tx, deliveries: access.Table<Deliveries>, id: Int, status: Status) -> Delivery {
+fn find_on_the_way(edit tx: Tx, deliveries: access.Table<Deliveries>, id: Int) -> Delivery {
   delivery = error.found(tx.find<Delivery>(deliveries, id))
   if delivery.status is not :on_the_way {
     fail error.conflict("That delivery has been received or canceled.", code: "delivery_ended")
   }
 
-  ended = Delivery { ..delivery, status }
-  tx.save(deliveries, delivery, ended)
-  ended
+  delivery
 }
 
 // `goods` is what arrived fit to use, if that isn't everything. The rest is lost.
 data Receipt is Json { goods: Goods? }
 
 fn receive(at: AtClinic, edit tx: Tx, id: Int, receipt: Receipt) -> Created<Entry> {
-  delivery = end(edit tx, access.deliveries_to(at), id, :received)
+  deliveries = access.deliveries_to(at)
+  delivery = find_on_the_way(edit tx, deliveries, id)
+  tx.save(deliveries, delivery, Delivery { ..delivery, status: :received })
+
   arrived = receipt.goods else delivery.goods
   if not delivery.goods.covers(arrived) { fail error.bad_request("That's more than was sent.") }
 
@@ -80,10 +81,14 @@ fn receive(at: AtClinic, edit tx: Tx, id: Int, receipt: Receipt) -> Created<Entr
 // ## Canceling
 
 fn cancel(manager: Manager, edit tx: Tx, id: Int) -> Delivery {
-  delivery = end(edit tx, access.all_deliveries(manager), id, :canceled)
-  check_later_vials(edit tx, manager, delivery)
+  deliveries = access.all_deliveries(manager)
+  delivery = find_on_the_way(edit tx, deliveries, id)
   _ = stock.change(edit tx, access.depot(manager), delivery.vaccine_id, added: delivery.goods)
-  delivery
+
+  canceled = Delivery { ..delivery, status: :canceled }
+  tx.save(deliveries, delivery, canceled)
+  check_later_vials(edit tx, manager, canceled)
+  canceled
 }
 
 // A later allocation counted this one's supplies, so its vials may be of no use without them.

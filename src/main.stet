@@ -10,7 +10,8 @@
 // 3. Fewest days first: the claims on sharing.raise and sharing.divide.
 // 4. Supplies: the claims on sharing.divide, and the database's rule delivery_has_supplies.
 // 5. Need: the claims in need.stet.
-// 6. The books: serializable transactions, stock.change, deliveries.end and unique keys.
+// 6. The books: serializable transactions, stock.change, and the database's rules stock_adds_up,
+//    delivery_ends_once and delivery_matches_receipt.
 // 7. Access: a statement can only name a table through access.stet, and main.tests tries each
 //    route.
 

@@ -67,6 +67,8 @@ pub fn find(edit tx: Tx, store: Store, vaccine_id: Int) -> Goods? {
 }
 
 // Every change to a store's stock goes through this. It returns the new stock.
+// Call it before writing the record of the change, or two transactions could lock the stock and its
+// discrepancy in opposite orders, and deadlock.
 pub fn change(
   edit tx: Tx,
   store: Store,

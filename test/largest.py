@@ -16,6 +16,11 @@ def timed(method, path, body=None):
     return reply
 
 
+def set_tracking(verb):
+    tables = ["stock", "entry", "report"]
+    return "; ".join(f"alter table {table} {verb} trigger track_discrepancy" for table in tables)
+
+
 with running():
     vial = {"doses_per_vial": 1, "vial_cm3": 1, "is_injected": True, "needs_mixing": True}
     vaccine = must("POST", "/vaccines", {"name": "Largest", "vial": vial})["id"]
@@ -23,7 +28,9 @@ with running():
     must("POST", "/depot/entries", entry)
 
     # Each clinic lacks just one of the four items, so every item in the depot takes its own turn.
+    # These rows have no receipts behind them, so they're loaded without the check on the books.
     sql(f"""
+        {set_tracking("disable")};
         insert into clinic (name, cold_space_cm3)
         select rpad(n::text, 100, 'x'), 1000000000 from generate_series(1, {CLINICS}) n;
         insert into stock (clinic_id, vaccine_id, {", ".join(ITEMS)})
@@ -40,6 +47,8 @@ with running():
         select clinic.id, vaccine.id, 1, 0, 0, 0 from clinic, vaccine where vaccine.id <> {vaccine};
         insert into entry (clinic_id, vaccine_id, kind, {", ".join(ITEMS)})
         select 1, {vaccine}, 'received', 1, 0, 0, 0 from generate_series(1, {ENTRIES});
+        set constraints all immediate;
+        {set_tracking("enable")};
         analyze vaccine, clinic, stock, plan, report""")
 
     for path, one_more, code in [

@@ -58,6 +58,9 @@ with running(PORT), running(PORT + 1):
 assert {status for _, status in outcomes} <= {200, 201, 409}
 assert all(outcomes[done] for done in [("allocate", 201), ("receive", 201), ("report", 200)])
 
+# A deadlock is retried, so it would otherwise show only as a second's delay or a rare 503.
+assert sql("select deadlocks from pg_stat_database where datname = current_database()") == "0"
+
 for item in ITEMS:
     used, total = ("doses_given", 20 * VIALS) if item == "syringes" else ("vials_opened", 2 * VIALS)
     assert total == int(sql(f"""
