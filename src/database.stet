@@ -261,5 +261,34 @@ pub Migrations is db.Schema {
         else not exists (select 1 from entry where entry.delivery_id = delivery.id) end
         """,
     ),
+    // If vials were sent after a delivery, canceling it can't take away a supply that they lack.
+    db_rules.on_update(
+      "cancel_leaves_supplies",
+      "delivery",
+      """
+        new.status <> 'canceled'
+        or not exists (
+          select 1 from delivery
+          where clinic_id = new.clinic_id and vaccine_id = new.vaccine_id
+            and id > new.id and vials > 0 and status <> 'canceled')
+        or (
+          select
+            (not vaccine.is_injected or new.syringes <= new.vials * vaccine.doses_per_vial
+              or sum(held.syringes) >= sum(held.vials) * vaccine.doses_per_vial)
+            and (not vaccine.needs_mixing or new.diluents <= new.vials
+              or sum(held.diluents) >= sum(held.vials))
+            and (not vaccine.needs_mixing or new.mixing_syringes <= new.vials
+              or sum(held.mixing_syringes) >= sum(held.vials))
+          from vaccine, (
+            select vials, syringes, diluents, mixing_syringes from stock
+            where clinic_id = new.clinic_id and vaccine_id = new.vaccine_id
+            union all
+            select vials, syringes, diluents, mixing_syringes from delivery
+            where clinic_id = new.clinic_id and vaccine_id = new.vaccine_id
+              and status = 'on_the_way') as held
+          where vaccine.id = new.vaccine_id
+          group by vaccine.id)
+        """,
+    ),
   ]
 }

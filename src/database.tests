@@ -130,6 +130,32 @@ test "the database refuses a delivery that doesn't match its receipt" {
   })
 }
 
+test "neither the route nor the database cancels a supply that later vials need" {
+  with_server(() => {
+    (site, measles) = (add_site("Kinigi"), add_measles())
+    supply = each(Goods { syringes: 1 }, Goods { diluents: 1 }, Goods { mixing_syringes: 1 })
+    _ = enter(manager(), "/depot", measles, "received", bundles(10))
+    _ = enter(site.nurse, site.path, measles, "received", bundles(1).minus(supply))
+    for day in ["2027-03-02", "2027-03-03"] {
+      _ = site.plan(measles, day, 10)
+      _ = allocate_now(measles)
+    }
+
+    cancel: sql.Statement = """
+      with canceled as (update delivery set status = 'canceled' where id = 1 returning *)
+      insert into entry (vaccine_id, kind, vials, syringes, diluents, mixing_syringes)
+      select vaccine_id, 'lost', vials, syringes, diluents, mixing_syringes from canceled
+      """
+    expect refusal_of(cancel).contains("cancel_leaves_supplies")
+    expect site.receive(2).status() == 201
+    expect refusal_of(cancel).contains("cancel_leaves_supplies")
+    expect manager().post("/deliveries/1/cancel", "").text_at("code") == "supplies_needed"
+
+    _ = enter(site.nurse, site.path, measles, "received", supply)
+    expect manager().post("/deliveries/1/cancel", "").status() == 200
+  })
+}
+
 test "books that were kept before the database checked them are taken over" {
   old_books: Sql = """
     insert into clinic values (1, 'Kinigi', 1000);

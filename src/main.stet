@@ -8,8 +8,9 @@
 // 1. The depot's stock: the claims on sharing.divide and stock.after_change, and a constraint.
 // 2. Cold space: the claims on sharing.divide, and the database's rule delivery_fits.
 // 3. Fewest days first: the claims on sharing.raise and sharing.divide.
-// 4. Supplies: the claims on sharing.divide, and the database's rule delivery_has_supplies.
-// 5. Need: the claims in need.stet.
+// 4. Supplies: the claims on sharing.divide and Vial.relies_on, and the database's rules
+//    delivery_has_supplies and cancel_leaves_supplies.
+// 5. Need: the claims in need.stet and stock_outs.stet.
 // 6. The books: serializable transactions, stock.change, and the database's rules stock_adds_up,
 //    delivery_ends_once and delivery_matches_receipt.
 // 7. Access: a statement can only name a table through access.stet, and main.tests tries each
