@@ -7,7 +7,7 @@ import server/row_ids { Id }
 import ./access { Clinics, Manager }
 import ./calendar
 import ./clinics
-import ./goods { Count, Goods, Vial }
+import ./goods { Count, Goods, Item, Vial }
 import ./need { Need, PastSession, SessionSize }
 import ./sharing { Limit }
 import ./stock
@@ -34,33 +34,106 @@ pub data Share is Row {
 
 pub data Proposal { day: Date, shares: List<Share>, left: Goods }
 
+// All that an allocation of one vaccine rests on. The Maps are by clinic id.
+data Books {
+  day: Date,
+  vial: Vial,
+  clinics: List<clinics.Clinic>,
+  plans: Map<Int, List<SessionSize>>,
+  history: Map<Int, List<PastSession>>,
+  holdings: Map<Int, Holding>,
+  in_depot: Goods,
+}
+
 pub fn make(edit tx: Tx, manager: Manager, request: Request) -> Proposal {
-  vial = vaccines.find(edit tx, request.vaccine_id).vial
   day = calendar.today()
-  listed = tx.all<clinics.Clinic>("select * from {access.all_clinics(manager)} order by id")
-  plans = open_plans(edit tx, manager, request, day)
-  history = past_sessions(edit tx, manager, request.vaccine_id, day)
-  holdings = holdings_by_clinic(edit tx, manager, request.vaccine_id)
+  decide(Books {
+    day,
+    vial: vaccines.find(edit tx, request.vaccine_id).vial,
+    clinics: tx.all<clinics.Clinic>("select * from {access.all_clinics(manager)} order by id"),
+    plans: open_plans(edit tx, manager, request, day),
+    history: past_sessions(edit tx, manager, request.vaccine_id, day),
+    holdings: holdings_by_clinic(edit tx, manager, request.vaccine_id),
+    in_depot: stock.find(edit tx, access.depot(manager), request.vaccine_id) else Goods {},
+  })
+}
 
-  var needs = List<Need>(), candidates = List<sharing.Clinic>()
-  for clinic in listed {
-    id = clinic.id.value
-    estimate = need.estimate(plans.get(id) else [], history.get(id) else [], vial.doses_per_vial)
-    holding = holdings.get(id) else Holding { clinic_id: id, held: Goods {}, used_cm3: 0 }
+// ## Deciding
 
-    // A refrigerator can be overfull, as when one of two has broken down.
-    free_cm3 = max(clinic.cold_space_cm3 - holding.used_cm3, 0)
-    candidates.push(sharing.Clinic { need: estimate.vials_needed, held: holding.held, free_cm3 })
-    needs.push(estimate)
+spec fn held_by(books: Books, id: Int) -> Goods { books.holdings.get(id)?.held else Goods {} }
+
+// The share's figures are this clinic's own.
+spec fn is_share_of(books: Books, share: Share, clinic: clinics.Clinic) -> Bool {
+  id = clinic.id.value
+  share.clinic_id.value == id
+    and share.free_cm3 == max(clinic.cold_space_cm3 - (books.holdings.get(id)?.used_cm3 else 0), 0)
+    and share.usable_before == books.vial.usable(held_by(books, id))
+}
+
+// The share in the terms that sharing.stet states its rules in.
+spec fn as_divided(books: Books, share: Share) -> sharing.Share {
+  held = held_by(books, share.clinic_id.value)
+  sharing.Share {
+    clinic: sharing.Clinic { need: share.need.vials_needed, held, free_cm3: share.free_cm3 },
+    sent: share.sent,
+    usable: share.usable_after,
+  }
+}
+
+// The claims carry the division's rules over to the shares that are shown and saved.
+fn decide(books: Books) -> Proposal {
+  claim result.shares.size == books.clinics.size
+  claim every at, share in result.shares { is_share_of(books, share, books.clinics[at]) }
+  claim every share in result.shares {
+    id = share.clinic_id.value
+    share.need == need.estimate(
+      books.plans.get(id) else [],
+      books.history.get(id) else [],
+      books.vial.doses_per_vial,
+    )
   }
 
-  in_depot = stock.find(edit tx, access.depot(manager), request.vaccine_id) else Goods {}
-  division = sharing.divide(vial, in_depot, candidates)
-  shares = List.filled_by(listed.size, at => {
-    describe(listed[at], needs[at], division.shares[at], vial, division.left)
+  spec divided = result.shares.map(share => as_divided(books, share))
+  claim sharing.is_fair(books.vial, divided, result.left)
+  claim every share in divided {
+    sharing.is_safe(books.vial, share) and not sharing.is_eligible(books.vial, share, result.left)
+  }
+
+  claim every item: Item {
+    divided.sum(share => share.sent.count(item)) + result.left.count(item)
+      == books.in_depot.count(item)
+  }
+
+  claim every at, share in result.shares {
+    every limit: Limit {
+      share.limited_by.has(limit)
+        == sharing.is_stopped_by(books.vial, divided[at], result.left, limit)
+    }
+  }
+
+  needs = books.clinics.map(clinic => books.need_of(clinic.id.value))
+  candidates = List.filled_by(needs.size, at => books.candidate(books.clinics[at], needs[at]))
+  division = sharing.divide(books.vial, books.in_depot, candidates)
+  shares = List.filled_by(needs.size, at => {
+    describe(books.clinics[at], needs[at], division.shares[at], books.vial, division.left)
   })
 
-  Proposal { day, shares, left: division.left }
+  prove every at, share in shares { as_divided(books, share) == division.shares[at] }
+  prove shares.map(share => as_divided(books, share)) == division.shares
+  Proposal { day: books.day, shares, left: division.left }
+}
+
+fn Books.need_of(self, id: Int) -> Need {
+  need.estimate(@plans.get(id) else [], @history.get(id) else [], @vial.doses_per_vial)
+}
+
+fn Books.candidate(self, clinic: clinics.Clinic, estimate: Need) -> sharing.Clinic {
+  id = clinic.id.value
+  holding = @holdings.get(id) else Holding { clinic_id: id, held: Goods {}, used_cm3: 0 }
+
+  // A refrigerator can be overfull, as when one of two has broken down.
+  free_cm3 = max(clinic.cold_space_cm3 - holding.used_cm3, 0)
+  sharing.Clinic { need: estimate.vials_needed, held: holding.held, free_cm3 }
 }
 
 fn describe(

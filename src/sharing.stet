@@ -32,7 +32,7 @@ spec fn can_use(vial: Vial, share: Share, vials: Int) -> Bool {
   every item: Item { lacks(vial, share, vials, item) == 0 }
 }
 
-spec fn is_safe(vial: Vial, share: Share) -> Bool {
+pub spec fn is_safe(vial: Vial, share: Share) -> Bool {
   // Its days of supply are counted from exactly the vials that it can use.
   can_use(vial, share, share.usable)
     and not can_use(vial, share, share.usable + 1)
@@ -49,7 +49,7 @@ spec fn is_safe(vial: Vial, share: Share) -> Bool {
 }
 
 // The clinic needs another usable vial, has the room, and the depot has what that would take.
-spec fn is_eligible(vial: Vial, share: Share, left: Goods) -> Bool {
+pub spec fn is_eligible(vial: Vial, share: Share, left: Goods) -> Bool {
   share.usable < share.clinic.need
     and (share.sent.vials + lacks(vial, share, share.usable + 1, :vials)) * vial.vial_cm3
       <= share.clinic.free_cm3
@@ -65,7 +65,7 @@ spec fn has_no_more_days(usable: Int, share: Share, other: Share) -> Bool {
 
 // Nobody is passed over. If a clinic could have used one more of the depot's vials, then no vial
 // went to a clinic that had more days of supply without it.
-spec fn is_fair(vial: Vial, shares: [Share], left: Goods) -> Bool {
+pub spec fn is_fair(vial: Vial, shares: [Share], left: Goods) -> Bool {
   every served in shares {
     every waiting in shares {
       if served.sent.vials > 0 and is_eligible(vial, waiting, Goods { ..left, vials: 1 }) {
@@ -202,7 +202,7 @@ spec fn is_out_of(vial: Vial, share: Share, left: Goods, item: Item) -> Bool {
 }
 
 // The clinic needs another usable vial, and this alone would be enough to stop it.
-spec fn is_stopped_by(vial: Vial, share: Share, left: Goods, limit: Limit) -> Bool {
+pub spec fn is_stopped_by(vial: Vial, share: Share, left: Goods, limit: Limit) -> Bool {
   vials = share.sent.vials + lacks(vial, share, share.usable + 1, :vials)
   share.usable < share.clinic.need and match limit {
     :cold_space => vials * vial.vial_cm3 > share.clinic.free_cm3
