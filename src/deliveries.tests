@@ -110,6 +110,23 @@ test "a delivery that was overtaken can be canceled, if its supplies are for its
   })
 }
 
+test "a cancellation counts only the part of a later delivery that arrived" {
+  with_server(() => {
+    (site, measles) = (add_site("Kinigi"), add_measles())
+    _ = enter(manager(), "/depot", measles, "received", bundles(10))
+    _ = enter(site.nurse, site.path, measles, "received", Goods { ..bundles(1), diluents: 0 })
+    _ = site.plan(measles, "2027-03-02", 10)
+    _ = allocate_now(measles)
+
+    // Delivery 2 then has a vial, and a diluent to spare.
+    _ = enter(site.nurse, site.path, measles, "received", Goods { ..bundles(1), diluents: 0 })
+    _ = site.plan(measles, "2027-03-02", 30)
+    expect allocate_now(measles).int_at("shares.0.send.diluents") == 2
+    expect site.receive(2, json.object().put("goods", bundles(1)).finish()).status() == 201
+    expect cancel_first().text_at("code") == "supplies_needed"
+  })
+}
+
 test "when receipts and cancellations race, the goods end up in one place" {
   with_server(() => {
     (site, measles) = send_four()

@@ -1,0 +1,365 @@
+// Sends random requests to the server, and to a plain model that only lists what has happened. The
+// model keeps no totals, and works each figure out from NOTES.md when it's asked for.
+//
+// This is what checks the statements that read and write the books. The estimate and the division
+// are proved, so the model calls those two, on its own figures.
+import json
+import keys
+import random
+import time { Date }
+import server/scenarios { move_clock }
+import ./goods { Goods, Vial }
+import ./need { PastSession, SessionSize }
+import ./scenes { Site, add_site, add_vaccine, enter, manager, stock_at, test_keys, with_server }
+import ./sharing
+
+with scenarios
+with Keys, keys.KeyChecks = test_keys()
+
+// ## The model
+
+// Vials, syringes, diluents and mixing syringes. A loss is negative.
+type Counts = [Int; 4]
+
+fn total(parts: [Counts]) -> Counts {
+  var sum = [0; 4]
+  for item in 0..4 { sum[item] = parts.sum(part => part[item]) }
+  sum
+}
+
+fn negated(counts: Counts) -> Counts { [-counts[0], -counts[1], -counts[2], -counts[3]] }
+fn is_possible(counts: Counts) -> Bool { counts.all(count => count >= 0) }
+
+fn goods_of(counts: Counts) -> Goods {
+  Goods { vials: counts[0], syringes: counts[1], diluents: counts[2], mixing_syringes: counts[3] }
+}
+
+// One store's stock of one vaccine, by their ids. The depot is store 0.
+data Shelf { store: Int, vaccine: Int }
+
+// Day 0 is the day that the scene begins on.
+data Entry { shelf: Shelf, day: Int, counts: Counts }
+data Plan { shelf: Shelf, day: Int, doses: SessionSize }
+
+data Report {
+  shelf: Shelf,
+  day: Int,
+  opened: Int,
+  given: Int,
+  stated: Bool?,
+  ran_out: Bool = false,
+}
+
+type Status = on_the_way | received | canceled
+data Delivery { shelf: Shelf, counts: Counts, status: Status }
+
+data Model {
+  sites: List<Site>,
+  cold_spaces: List<Int>,
+  vials: List<Vial>,
+  today: Int = 0,
+  entries: List<Entry> = [],
+  plans: List<Plan> = [],
+  reports: List<Report> = [],
+  deliveries: List<Delivery> = [],
+}
+
+fn Model.vial(self, shelf: Shelf) -> Vial { @vials[shelf.vaccine - 1] }
+
+fn Model.taken_by(self, shelf: Shelf, opened: Int, given: Int) -> Counts {
+  mixed = if @vial(shelf).needs_mixing { opened } else { 0 }
+  [opened, if @vial(shelf).is_injected { given } else { 0 }, mixed, mixed]
+}
+
+// Returns what's left after every dose in this many vials has been given.
+fn Model.after_using(self, shelf: Shelf, counts: Counts, vials: Int) -> Counts {
+  total([counts, negated(@taken_by(shelf, vials, vials * @vial(shelf).doses_per_vial))])
+}
+
+fn Model.used_through(self, shelf: Shelf, day: Int) -> Counts {
+  reports = @reports.filter(report => report.shelf == shelf and report.day <= day)
+  total(reports.map(report => @taken_by(shelf, report.opened, report.given)))
+}
+
+fn Model.stock(self, shelf: Shelf) -> Counts {
+  var parts = @entries.filter(entry => entry.shelf == shelf).map(entry => entry.counts)
+  parts.push(negated(@used_through(shelf, @today)))
+  for sent in @deliveries {
+    if shelf == (Shelf { ..sent.shelf, store: 0 }) and sent.status != :canceled {
+      parts.push(negated(sent.counts))
+    }
+  }
+
+  total(parts)
+}
+
+fn Model.promised(self, shelf: Shelf) -> Counts {
+  coming = @deliveries.filter(sent => sent.shelf == shelf and sent.status == :on_the_way)
+  total([@stock(shelf), total(coming.map(sent => sent.counts))])
+}
+
+fn Model.judge(self, report: Report) -> Bool {
+  if report.stated is some(stated) { return stated }
+
+  shelf = report.shelf
+  var left = negated(@used_through(shelf, report.day)), endings = List<Counts>()
+  for entry in @entries.filter(each_entry => each_entry.shelf == shelf) {
+    if entry.day >= report.day { endings.push(left) }
+    left = total([left, entry.counts])
+  }
+
+  endings.push(left)
+  endings.any(ending => is_possible(ending) and not is_possible(@after_using(shelf, ending, 1)))
+}
+
+// A report is only judged when it or an earlier one changes, and not at each later entry.
+fn Model.judge_from(edit self, shelf: Shelf, day: Int) {
+  for at, report in copy @reports {
+    if report.shelf == shelf and report.day >= day { @reports[at].ran_out = @judge(report) }
+  }
+}
+
+fn Model.report_on(self, shelf: Shelf, day: Int) -> Report? {
+  @reports.first_where(report => report.shelf == shelf and report.day == day)
+}
+
+fn Model.estimate(self, shelf: Shelf, cover_days: Int) -> need.Need {
+  plans = @plans.filter(plan => plan.shelf == shelf)
+  to_come = plans.filter(plan => {
+    @today <= plan.day < @today + cover_days and @report_on(shelf, plan.day) is none
+  })
+
+  recent = @reports.filter(report => report.shelf == shelf and @today - report.day <= 90)
+  past = recent.map(report => PastSession {
+    planned_doses: plans.first_where(plan => plan.day == report.day)?.doses,
+    vials_opened: report.opened,
+    doses_given: report.given,
+    ran_out: report.ran_out,
+  })
+
+  need.estimate(to_come.map(plan => plan.doses), past, @vial(shelf).doses_per_vial)
+}
+
+fn Model.free_cm3(self, store: Int) -> Size {
+  var free = @cold_spaces[store - 1]
+  for at, vial in @vials {
+    free -= @promised(Shelf { store, vaccine: at + 1 })[0] * vial.vial_cm3
+  }
+
+  max(free, 0)
+}
+
+// ## Requests
+// Each says whether the server has to accept it, so one that's wrongly refused is caught too.
+
+fn date_of(day: Int) -> Text {
+  "{Date.of(2027, 3, 1)?.plus_days(day) else panic("no such day")}"
+}
+
+fn Model.path(self, store: Int) -> Text {
+  if store == 0 { "/depot" } else { @sites[store - 1].path }
+}
+
+fn Model.enter(edit self, shelf: Shelf, kind: Str, counts: Counts) {
+  entry = Entry {
+    shelf,
+    day: @today,
+    counts: if kind == "lost" { negated(counts) } else { counts },
+  }
+
+  is_in_stock = is_possible(total([@stock(shelf), entry.counts]))
+  status = if counts == [0; 4] { 400 } else if is_in_stock { 201 } else { 409 }
+  reply = enter(manager(), @path(shelf.store), shelf.vaccine, kind, goods_of(counts))
+  expect reply.status() == status
+  if status == 201 { @entries.push(entry) }
+}
+
+// With no doses, it drops the plan.
+fn Model.plan(edit self, shelf: Shelf, day: Int, doses: Int) {
+  site = @sites[shelf.store - 1]
+  reply = if doses == 0 {
+    site.nurse.delete("{site.path}/plans/{shelf.vaccine}/{date_of(day)}")
+  } else {
+    site.plan(shelf.vaccine, date_of(day), doses)
+  }
+
+  if day < @today or @report_on(shelf, day) is not none {
+    expect reply.status() == 409
+    return
+  }
+
+  earlier = @plans.find_where(plan => plan.shelf == shelf and plan.day == day)
+  expect reply.status() == if doses > 0 { 200 } else if earlier is none { 404 } else { 204 }
+  if earlier is some(at) { _ = @plans.remove(at) }
+  if doses > 0 { @plans.push(Plan { shelf, day, doses }) }
+}
+
+fn Model.report(edit self, new: Report) {
+  (shelf, site) = (new.shelf, @sites[new.shelf.store - 1])
+  var body = json.object().put("vials_opened", new.opened).put("doses_given", new.given)
+  if new.stated is some(stated) { body = body.put("ran_out", stated) }
+  reply = site.nurse.put("{site.path}/reports/{shelf.vaccine}/{date_of(new.day)}", body.finish())
+
+  before = @reports
+  had_run_out = @report_on(shelf, new.day) is some(earlier) and earlier.ran_out
+  @reports.retain(report => report.shelf != shelf or report.day != new.day)
+  @reports.push(
+    if had_run_out and new.stated is none { Report { ..new, stated: true } } else { new }
+  )
+
+  is_in_stock = is_possible(@stock(shelf))
+  expect reply.status() == if is_in_stock { 200 } else { 409 }
+  if is_in_stock { @judge_from(shelf, new.day) } else { @reports = before }
+}
+
+fn Model.withdraw(edit self, at: Size) {
+  report = @reports.remove(at)
+  path = "{@path(report.shelf.store)}/reports/{report.shelf.vaccine}/{date_of(report.day)}"
+  expect manager().delete(path).status() == 204
+  @judge_from(report.shelf, report.day)
+}
+
+fn Model.receive(edit self, at: Size, missing: Counts) {
+  sent = @deliveries[at]
+  var arrived = sent.counts
+  for item in 0..4 { arrived[item] = max(arrived[item] - missing[item], 0) }
+
+  body = json.object().put("goods", goods_of(arrived)).finish()
+  reply = @sites[sent.shelf.store - 1].receive(at + 1, body)
+  expect reply.status() == if sent.status == :on_the_way { 201 } else { 409 }
+  if sent.status != :on_the_way { return }
+
+  @deliveries[at].status = :received
+  @entries.push(Entry { shelf: sent.shelf, day: @today, counts: arrived })
+}
+
+fn Model.cancel(edit self, at: Size) {
+  sent = @deliveries[at]
+  later = @deliveries[at + 1..].filter(other => other.shelf == sent.shelf and other.counts[0] > 0)
+  kept = total([@promised(sent.shelf), negated(sent.counts)])
+  is_needed = [1, 2, 3].any(item => {
+    @after_using(sent.shelf, kept, kept[0])[item] < 0
+      and @after_using(sent.shelf, sent.counts, sent.counts[0])[item] > 0
+  })
+
+  is_allowed = sent.status == :on_the_way
+    and not later.any(
+      other => other.status == :on_the_way or (other.status == :received and is_needed)
+    )
+  expect manager().post("/deliveries/{at + 1}/cancel", "").status()
+    == if is_allowed { 200 } else { 409 }
+  if is_allowed { @deliveries[at].status = :canceled }
+}
+
+fn Model.allocate(edit self, vaccine: Int, cover_days: Int) {
+  shelves = @sites.map(site => Shelf { store: site.id, vaccine })
+  clinics = shelves.map(shelf => sharing.Clinic {
+    need: @estimate(shelf, cover_days).vials_needed,
+    held: goods_of(@promised(shelf)),
+    free_cm3: @free_cm3(shelf.store),
+  })
+
+  vial = @vials[vaccine - 1]
+  division = sharing.divide(vial, goods_of(@stock(Shelf { store: 0, vaccine })), clinics)
+  body = json.object().put("vaccine_id", vaccine).put("cover_days", cover_days)
+  made = manager().post("/allocations", body.finish())
+  expect made.json_at("left_at_depot") == json.encode(division.left)
+  expect manager().get("/allocations/{made.int_at("id")}").body == made.body
+
+  for at, share in division.shares {
+    expect made.json_at("shares.{at}.need") == json.encode(@estimate(shelves[at], cover_days))
+    expect made.int_at("shares.{at}.free_cm3") == share.clinic.free_cm3
+    expect made.int_at("shares.{at}.after.usable_vials") == share.usable
+    expect made.json_at("shares.{at}.send") == json.encode(share.sent)
+    expect made.json_at("shares.{at}.limited_by") == json.encode(share.limits(vial, division.left))
+
+    sent = share.sent
+    counts: Counts = [sent.vials, sent.syringes, sent.diluents, sent.mixing_syringes]
+    if counts != [0; 4] {
+      @deliveries.push(Delivery { shelf: shelves[at], counts, status: :on_the_way })
+    }
+  }
+}
+
+// ## Random runs
+
+fn some_goods(edit rng: random.Rng, most: Int) -> Counts {
+  [rng.below(most + 1), rng.below(3 * most + 1), rng.below(most + 1), rng.below(most + 1)]
+}
+
+// Sessions gather at the first clinic and the first vaccine, so that they have a history.
+fn favor_first(edit rng: random.Rng, count: Int) -> Int { min(rng.below(count), rng.below(count)) }
+
+fn Model.act(edit self, edit rng: random.Rng) {
+  shelf = Shelf { store: 1 + favor_first(edit rng, 3), vaccine: 1 + favor_first(edit rng, 2) }
+  depot = Shelf { ..shelf, store: 0 }
+  recent = Size.of(@deliveries.size - 1 - rng.below(6))
+  opened = rng.below(3)
+  given = rng.below(opened * @vial(shelf).doses_per_vial + 1)
+  stated: Bool? = if rng.below(3) == 0 { rng.below(4) == 0 } else { none }
+  report = Report { shelf, day: @today, opened, given, stated }
+
+  match rng.below(24) {
+    0..=1 => @enter(depot, "received", some_goods(edit rng, 12))
+    2..=3 => @enter(shelf, "received", some_goods(edit rng, 4))
+    4 => @enter(if rng.below(4) == 0 { depot } else { shelf }, "lost", some_goods(edit rng, 2))
+    5..=8 => @plan(shelf, @today + rng.below(6) - 1, rng.below(10))
+    9..=10 => {
+      @plan(shelf, @today, 1 + rng.below(6))
+      @report(report)
+    }
+    11..=12 => @report(Report { ..report, day: @today - rng.below(4) })
+    13 => if not @reports.is_empty() { @withdraw(rng.below(@reports.size)) }
+    14..=15 => if recent is some(at) { @receive(at, some_goods(edit rng, opened / 2)) }
+    16..=17 => if recent is some(at) { @cancel(at) }
+    18..=21 => @allocate(shelf.vaccine, 1 + rng.below(5))
+    else => @skip(1)
+  }
+
+  for checked in [shelf, depot] {
+    expect stock_at(@path(checked.store), checked.vaccine) == goods_of(@stock(checked))
+  }
+
+  listed = json.parse(manager().get("{@path(shelf.store)}/reports").body)
+  shown = listed.at("items").items().filter(item => item.at("vaccine_id").int() == shelf.vaccine)
+  expected = @reports.filter(other => other.shelf == shelf).sorted_by(other => -other.day)
+  expect shown.map(item => item.at("ran_out").bool()) == expected.map(other => other.ran_out)
+}
+
+fn Model.skip(edit self, days: Int) {
+  move_clock(24h * days)
+  @today += days
+}
+
+// Each run takes about a second.
+type Seed = u8 where it < 48
+
+test "the books and every allocation are those of the plain model" (seed: Seed) {
+  set_time_limit(5m)
+  with_server(() => {
+    var rng = random.new(seed)
+    cold_spaces = List.filled_by(3, _ => Int(10 + rng.below(60)))
+    vials = List.filled_by(2, at => Vial {
+      doses_per_vial: 2 + at,
+      vial_cm3: 3 - at,
+      is_injected: rng.below(4) > 0,
+      needs_mixing: rng.below(4) > 0,
+    })
+
+    for at, vial in vials { _ = add_vaccine("Vaccine {at + 1}", vial) }
+    sites = List.filled_by(3, at => add_site("Clinic {at + 1}", cold_spaces[at]))
+    var model = Model { sites, cold_spaces, vials }
+
+    // In half of the runs it's just after midnight in Rwanda, and still the day before in UTC.
+    if seed % 2 == 1 {
+      move_clock(13h)
+      model.today = 1
+    }
+
+    for _ in 0..120 { model.act(edit rng) }
+
+    // The first sessions now pass out of the 90 days that count.
+    model.skip(90 - model.today)
+    for _ in 0..80 { model.act(edit rng) }
+  })
+}
