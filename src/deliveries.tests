@@ -123,7 +123,23 @@ test "a cancellation counts only the part of a later delivery that arrived" {
     _ = site.plan(measles, "2027-03-02", 30)
     expect allocate_now(measles).int_at("shares.0.send.diluents") == 2
     expect site.receive(2, json.object().put("goods", bundles(1)).finish()).status() == 201
+    _ = enter(site.nurse, site.path, measles, "received", Goods { diluents: 1 })
     expect cancel_first().text_at("code") == "supplies_needed"
+  })
+}
+
+test "supplies can be canceled once the vials that followed them have been" {
+  with_server(() => {
+    (site, measles) = (add_site("Kinigi"), add_measles())
+    _ = enter(manager(), "/depot", measles, "received", bundles(10))
+    _ = enter(site.nurse, site.path, measles, "received", Goods { vials: 1 })
+    for day in ["2027-03-02", "2027-03-03"] {
+      _ = site.plan(measles, day, 10)
+      _ = allocate_now(measles)
+    }
+
+    expect manager().post("/deliveries/2/cancel", "").status() == 200
+    expect cancel_first().status() == 200
   })
 }
 
