@@ -7,8 +7,11 @@ import server/db { Schema }
 import server/request_search
 import server/scenarios
 import server/test_db
-import ./goods { Goods, Vial }
-import ./scenes { Site, add_site, add_vaccine, allocate_now, bundles, enter, manager, test_keys }
+import server/two_worlds
+import ./goods { Goods, Vial, Vials }
+import ./scenes {
+  Site, add_measles, add_site, add_vaccine, allocate_now, bundles, enter, manager, test_keys,
+}
 
 with scenarios
 with Keys, keys.KeyChecks = test_keys()
@@ -79,6 +82,57 @@ test "a clinic can't plan or report for another" {
     expect intruder.report(measles, "2027-02-28", 0, 0).status() == 404
     expect Site { ..intruder, nurse: manager() }.plan(measles, "2027-03-02", 1).status() == 200
   })
+}
+
+// Each write that's generated takes two more worlds, and these would take the test past stet's
+// limits. The scene sends the first four itself, and a clinic is refused the rest by its role.
+const ungenerated_writes: [Str] = [
+  "PUT /clinics/:clinic_id/plans/:vaccine_id/:day",
+  "DELETE /clinics/:clinic_id/plans/:vaccine_id/:day",
+  "PUT /clinics/:clinic_id/reports/:vaccine_id/:day",
+  "DELETE /clinics/:clinic_id/reports/:vaccine_id/:day",
+  "POST /clinics",
+  "PATCH /clinics/:id",
+  "POST /accounts",
+  "POST /accounts/:id/token",
+  "DELETE /accounts/:id/token",
+  "POST /vaccines",
+  "POST /depot/entries",
+  "POST /allocations",
+  "POST /deliveries/:id/cancel",
+]
+
+// Both worlds have as many entries and deliveries, since their ids are numbered across all clinics.
+test "a clinic can't tell what another holds, plans, reports or is sent" {
+  set_time_limit(5m)
+  two_worlds.run(scenes.with_server, worlds => {
+    (kinigi, muko, measles) = (add_site("Kinigi"), add_site("Muko"), add_measles())
+    _ = enter(manager(), "/depot", measles, "received", bundles(50))
+    _ = keep_books(muko, measles, 2, "2027-02-28")
+    _ = worlds.secretly_either(
+      owner: kinigi.nurse,
+      outsiders: [muko.nurse, scenarios.anonymous()],
+      () => keep_books(kinigi, measles, 1, "2027-02-28"),
+      () => keep_books(kinigi, measles, 3, "2027-03-01"),
+    )
+
+    for site in [Site { ..kinigi, nurse: muko.nurse }, muko] {
+      for day in ["2027-02-28", "2027-03-01", "2027-03-02"] {
+        _ = site.plan(measles, day, 5)
+        _ = site.report(measles, day, 1, 5)
+        _ = site.nurse.delete("{site.path}/reports/{measles}/{day}")
+        _ = site.nurse.delete("{site.path}/plans/{measles}/{day}")
+      }
+    }
+  }, except: ungenerated_writes)
+}
+
+fn keep_books(site: Site, vaccine: Int, vials: Vials, reported_day: Str) -> scenarios.Reply {
+  _ = enter(site.nurse, site.path, vaccine, "received", bundles(vials))
+  _ = site.report(vaccine, reported_day, 1, vials)
+  _ = site.plan(vaccine, "2027-03-02", 20 * vials)
+  _ = allocate_now(vaccine)
+  site.nurse.get("{site.path}/deliveries")
 }
 
 // Each search takes half a minute.
