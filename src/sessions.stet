@@ -22,8 +22,12 @@ pub fn add_routes(edit router: http.Router<Text>) {
   router.change("PUT /clinics/:clinic_id/plans/:vaccine_id/:day", save_plan)
   router.change("DELETE /clinics/:clinic_id/plans/:vaccine_id/:day", delete_plan)
   router.query("GET /clinics/:clinic_id/reports", list_reports)
-  router.change("PUT /clinics/:clinic_id/reports/:vaccine_id/:day", save_report)
-  router.change("DELETE /clinics/:clinic_id/reports/:vaccine_id/:day", delete_report)
+
+  // At worst, these judge a year of reports by a year of entries.
+  router.with(http.Options { cpu: 10s }, group => {
+    group.change("PUT /clinics/:clinic_id/reports/:vaccine_id/:day", save_report)
+    group.change("DELETE /clinics/:clinic_id/reports/:vaccine_id/:day", delete_report)
+  })
 }
 
 // How far ahead a plan may be, and how far back a report.

@@ -16,9 +16,15 @@ def timed(method, path, body=None):
     return reply
 
 
-def set_tracking(verb):
-    tables = ["stock", "entry", "report"]
-    return "; ".join(f"alter table {table} {verb} trigger track_discrepancy" for table in tables)
+def load(statements):
+    """Adds rows that have no receipts behind them, without the check that the books add up."""
+    def set_tracking(verb):
+        for table in ["stock", "entry", "report"]:
+            sql(f"alter table {table} {verb} trigger track_discrepancy")
+
+    set_tracking("disable")
+    sql(statements)
+    set_tracking("enable")
 
 
 with running():
@@ -28,9 +34,7 @@ with running():
     must("POST", "/depot/entries", entry)
 
     # Each clinic lacks just one of the four items, so every item in the depot takes its own turn.
-    # These rows have no receipts behind them, so they're loaded without the check on the books.
-    sql(f"""
-        {set_tracking("disable")};
+    load(f"""
         insert into clinic (name, cold_space_cm3)
         select rpad(n::text, 100, 'x'), 1000000000 from generate_series(1, {CLINICS}) n;
         insert into stock (clinic_id, vaccine_id, {", ".join(ITEMS)})
@@ -47,8 +51,6 @@ with running():
         select clinic.id, vaccine.id, 1, 0, 0, 0 from clinic, vaccine where vaccine.id <> {vaccine};
         insert into entry (clinic_id, vaccine_id, kind, {", ".join(ITEMS)})
         select 1, {vaccine}, 'received', 1, 0, 0, 0 from generate_series(1, {ENTRIES});
-        set constraints all immediate;
-        {set_tracking("enable")};
         analyze vaccine, clinic, stock, plan, report""")
 
     for path, one_more, code in [
@@ -70,3 +72,16 @@ with running():
     assert len({share["after"]["days"] for share in made["shares"]}) <= 2
     assert len(timed("GET", "/deliveries?status=on_the_way")["items"]) == 200
     assert sql("select count(*) from delivery") == str(CLINICS)
+
+    # The oldest report has every later one judged again, by a year of the most entries allowed.
+    load(f"""
+        update stock set vials = {STOCK} where clinic_id = 2 and vaccine_id = 2;
+        insert into entry (clinic_id, vaccine_id, kind, {", ".join(ITEMS)}, created_at)
+        select 2, 2, 'received', 1, 0, 0, 0, now() - n * interval '1 day'
+        from generate_series(0, 365) n, generate_series(1, {ENTRIES});
+        insert into report select 2, 2, current_date - n, 1, 1, true, true
+        from generate_series(0, 364) n;
+        analyze entry""")
+    oldest = sql("select current_date - 365")
+    timed("PUT", f"/clinics/2/reports/2/{oldest}", {"vials_opened": 1, "doses_given": 1})
+    assert sql("select count(*) from report where ran_out") == "0"
