@@ -6,7 +6,7 @@
 3. **May one vaccine's syringes be used for another?** We assume not. Syringes and mixing liquid are counted with the vaccine that they came for, so none is promised twice.
 4. **Are the estimate's numbers the right ones?** The brief gives none. We look back 90 days, want 3 sessions before we trust a pattern, and allow at most 25% more vials for spills. A clinic's planned sessions are taken to be what it asks for.
 5. **Do expiry dates and batches matter?** They aren't tracked. Expired vials are entered as lost.
-6. **Should a report have to say whether it ran out?** We assume not, and judge from the books, in the clinic's favor. A session is counted as fully attended if the goods that it left were lost before its report came, or were only entered that day. A stock-out can still be missed if receipts or losses are entered out of order, or a loss only after the report.
+6. **Should a report have to say whether it ran out?** We assume not, and judge from the books, in the clinic's favor. A session is counted as fully attended if the goods that it left were lost before it was judged, or were only entered that day. A stock-out can still be missed if receipts or losses are entered out of order, or a loss only after the report.
 
 ## Rules that must always hold
 1. The depot never promises a vial, a syringe or mixing liquid that it doesn't have, and never promises the same one twice.

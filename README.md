@@ -9,7 +9,7 @@ An HTTP service on Postgres that divides a depot's limited vaccine among clinics
 NOTES.md has the open questions and the smaller rules.
 
 ## Running it
-Build it with `stet build`. It needs an empty database on Postgres 14 or later, whose URL is in `DATABASE_URL`, and makes its own tables.
+Build it with `stet build`. It needs an empty database on Postgres 14 or later, whose URL is in `DATABASE_URL`, and makes its own tables. To upgrade, stop the old build first. The new one won't start on stock that doesn't add up from its records, and the table `discrepancy` then shows where.
 
     export ADMIN_TOKEN=$(openssl rand -hex 16)
     tmp/main &
@@ -57,15 +57,36 @@ Bodies are JSON. `goods` counts `vials`, `syringes`, `diluents` (ampoules of mix
 Anyone who's signed in can `GET /vaccines`, and `GET /clinics` or `/clinics/:id` for those that they may act for. `/healthz` is public.
 
 ## What's proved, and what isn't
-**Proved** of the division, for any stock, needs, holdings and free space that it's given:
+The proofs are about calculations, and cover the calls that return. They stop at the SQL that reads their inputs and saves their results.
+
+**Proved** of an allocation's shares, for any books that have been read:
+- Each clinic's share is worked out from its own plans, reports, holdings and cold space.
 - What's sent and what's left add up to the depot's stock, for vials and for each supply.
 - A clinic's vials fit in its free cold space, and it's sent nothing beyond its need.
-- A clinic that's sent a vial will have the supplies for every dose in all of its vials.
+- A clinic that's sent a vial will have the supplies for every dose in all of its vials, if all that's on its way arrives.
 - Each step goes to an eligible clinic with the fewest days of supply, and none is still eligible at the end. If a clinic is left waiting only for a vial, then no vial went to one that already had more days than the waiting clinic ends up with.
-- A clinic that's left short is given at least one reason.
+- A clinic that's left short is given at least one reason. `limited_by` has everything that stands between it and another usable vial, and nothing else.
 
-**Proved** of the estimate: it has enough whole vials for each session's expected doses, and at most a quarter more than the plans would open. Adding a session that ran out never lowers a clinic's turnout. It's also proved that the sum for a change to stock is exact, and is refused just when a count would go below zero or over the limit.
+**Proved** of the estimate:
+- The need is exactly the whole vials for each session at the clinic's turnout, plus its allowance for spills, as NOTES.md defines those two. That's at most a quarter more than its plans would open.
+- Adding a session that ran out never lowers a clinic's turnout, and leaves it no lower than a fully attended one would.
+- If a clinic has three or more sessions, and each gave at most some percentage of its plan without running out, then its turnout is at most that.
 
-**Checked by the database** at every write: no count of stock is negative, a new delivery fits its clinic's refrigerator and has its supplies, and a delivery has at most one receipt.
+**Proved** of the books:
+- The sum for a change to stock is exact, and is refused just when a count would go below zero or over the limit.
+- If a session left no usable vial, no receipt or loss that was entered after it can hide that. Finding those entries, and allowing for other sessions, are only tested. NOTES.md says what entries that are made late can hide.
+- If a clinic would have the supplies for all of its vials, the test for canceling a delivery says exactly whether some would then lack them. Finding what the clinic holds, and whether later vials were sent, are only tested.
 
-**Only tested:** reading the books, and saving a division or a change to stock; the figures for turnout and spills; how ties are broken; that the reasons given are the right ones; who may see and change what; and that the books add up through retries, crashes and two servers racing. The largest allocation that the limits allow, of 40 million items among 2,000 clinics, takes about 7 seconds, and holds up other requests on its core for most of that.
+**Checked by the database** at every commit, and not proved:
+- Each store's stock adds up from its entries, reports and deliveries, and no count is negative.
+- A new delivery fits its clinic's refrigerator and has its supplies.
+- If vials were sent after a delivery, canceling it doesn't take away a spare supply that the clinic's vials need.
+- A delivery ends once. It has one receipt if it was received, at its own clinic and for no more than was sent, and otherwise none.
+
+**Only tested:**
+- Reading the books and saving an allocation. Random runs of requests are compared with a plain model (src/model.tests), which also says which of them have to be accepted.
+- How ties are broken, and an explanation's words and days of supply.
+- Who may see and change what, and that no reply to a clinic depends on another's figures while the depot has enough for both. A clinic can still learn something of the others from the size of a scarce share, and from gaps in ids.
+- That a request counts once through retries, crashes and two servers racing.
+
+The largest allocation that the limits allow, of 40 million items among 2,000 clinics, takes 5 to 7 seconds, and holds up other requests on its core for most of that. A year-old report from a clinic with the most entries allowed takes under a second.
