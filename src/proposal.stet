@@ -118,7 +118,6 @@ fn decide(books: Books) -> Proposal {
     describe(books.clinics[at], needs[at], division.shares[at], books.vial, division.left)
   })
 
-  prove every at, share in shares { as_divided(books, share) == division.shares[at] }
   prove shares.map(share => as_divided(books, share)) == division.shares
   Proposal { day: books.day, shares, left: division.left }
 }

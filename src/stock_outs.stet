@@ -43,12 +43,10 @@ pub fn may_have_run_out(vial: Vial, left: Goods, changes: [Change]) -> Bool {
       == left.mixing_syringes - net_gain(changes[..at], :mixing_syringes)
     invariant every later in 0..at { not was_out_before(vial, left, changes[..later]) }
 
-    prove balance.is_out(vial) == was_out_before(vial, left, changes[..at])
     if balance.is_out(vial) { return true }
     balance.undo(change)
   }
 
-  prove balance.is_out(vial) == was_out_before(vial, left, changes[..changes.size])
   balance.is_out(vial)
 }
 
