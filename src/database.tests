@@ -175,3 +175,18 @@ test "books that were kept before the database checked them are taken over" {
     expect refusal_of("delete from report").contains("stock_adds_up")
   })
 }
+
+test "the server doesn't start on old books that don't add up" {
+  old_books: Sql = """
+    insert into vaccine values (1, 'Polio', 20, 20, false, false);
+    insert into stock values (1, null, 1, 6, 0, 0, 0);
+    insert into entry values (1, null, 1, 'received', 10, 0, 0, 0)
+    """
+  test_db.run(main.main, Migrations.steps[..11], autostart: false, inserts: [old_books], () => {
+    since = scenarios.checkpoint()
+    scenarios.start([])
+    scenarios.wait(1m)
+    expect since.exit_codes() == [2]
+    expect test_db.rows("select store_id, vials from discrepancy") == [["0", "4"]]
+  })
+}

@@ -5,9 +5,11 @@
 // need, sharing.stet divides the stock, and allocations.stet saves the result.
 //
 // What enforces each rule in NOTES.md:
-// 1. The depot's stock: the claims on sharing.divide and stock.after_change, and a constraint.
+// 1. The depot's stock: the claims on sharing.divide and stock.after_change, a constraint, and the
+//    database's rule stock_adds_up.
 // 2. Cold space: the claims on sharing.divide, and the database's rule delivery_fits.
-// 3. Fewest days first: the claims on sharing.raise and sharing.divide.
+// 3. Fewest days first: the claims on sharing.raise, sharing.divide and proposal.decide.
+//    model.tests checks the statements that feed them.
 // 4. Supplies: the claims on sharing.divide and Vial.relies_on, and the database's rules
 //    delivery_has_supplies and cancel_leaves_supplies.
 // 5. Need: the claims in need.stet and stock_outs.stet.
