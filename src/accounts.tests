@@ -34,3 +34,10 @@ test "an account is a manager's or one clinic's" {
     expect aline.get("/accounts").status() == 200 and aline.get("/clinics/1").status() == 200
   })
 }
+
+test "the admin's token is a setting, so no request can end or replace it" {
+  with_server(() => {
+    reply = manager().call(each("DELETE", "POST"), "/accounts/1/token", "")
+    expect reply.status() == 409 and reply.text_at("code") == "token_is_a_setting"
+  })
+}
