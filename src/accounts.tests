@@ -1,5 +1,5 @@
 import keys
-import server/scenarios
+import server/scenarios { TestClient }
 import ./scenes { add_site, manager, test_keys, with_server, with_token }
 
 with scenarios
@@ -39,5 +39,44 @@ test "the admin's token is a setting, so no request can end or replace it" {
   with_server(() => {
     reply = manager().call(each("DELETE", "POST"), "/accounts/1/token", "")
     expect reply.status() == 409 and reply.text_at("code") == "token_is_a_setting"
+  })
+}
+
+// Account 1 is the admin's, 2 is a clinic's, and 3 is another manager's.
+type AccountId = Int where 1 <= it <= 3
+data TokenChange { id: AccountId, is_replaced: Bool }
+data Issued { id: AccountId, client: TestClient, works: Bool = true }
+
+test "a token works until a manager is told that it's been ended or replaced" (
+  changes: [TokenChange; 6],
+) {
+  with_server(() => {
+    var issued: List<Issued> = [
+      Issued { id: 1, client: manager() },
+      Issued { id: 2, client: add_site("Kinigi").nurse },
+    ]
+    _ = manager().post("/accounts", `{"name":"Aline","role":"manager"}`)
+
+    for change in changes {
+      method = if change.is_replaced { "POST" } else { "DELETE" }
+      reply = manager().call(method, "/accounts/{change.id}/token", "")
+      expect reply.status() < 300 or change.id == 1
+      if reply.status() < 300 {
+        for edit token in issued {
+          if token.id == change.id { token.works = false }
+        }
+
+        if change.is_replaced {
+          issued.push(Issued {
+            id: change.id,
+            client: with_token("renewed", reply.text_at("token")),
+          })
+        }
+      }
+
+      for token in issued {
+        expect token.client.get("/clinics").status() == if token.works { 200 } else { 401 }
+      }
+    }
   })
 }
