@@ -40,7 +40,7 @@ Bodies are JSON. `goods` counts `vials`, `syringes`, `diluents` (ampoules of mix
 |-|-|
 | `POST /vaccines`, `POST /clinics`, `PATCH /clinics/:id` | As above |
 | `GET`, `POST /accounts` | `name`, and a `role` of `manager`, or of `clinic` with a `clinic_id` |
-| `POST`, `DELETE /accounts/:id/token` | Replaces or ends an account's bearer token |
+| `POST`, `DELETE /accounts/:id/token` | Replaces or ends an account's bearer token. For the admin's, change `ADMIN_TOKEN` and restart |
 | `GET /depot/stock`; `GET`, `POST /depot/entries` | `vaccine_id`, `goods`, and a `kind` of `received` or `lost` |
 | `GET /allocations/preview?vaccine_id=1` | Shows an allocation, and saves nothing |
 | `GET`, `POST /allocations`; `GET /allocations/:id` | `vaccine_id`, and `cover_days`, which is 1 to 90 and usually 28 |

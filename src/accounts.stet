@@ -43,8 +43,18 @@ fn add_account(manager: Manager, edit tx: Tx, new: NewAccount) -> Created<Added>
     """)))
 }
 
+fn check_token_is_stored(id: Int) {
+  if id == access.admin_id {
+    fail error.conflict(
+      "The admin's token is a setting. Change ADMIN_TOKEN, and restart the service.",
+      code: "token_is_a_setting",
+    )
+  }
+}
+
 // The account's last token stops working.
 fn replace_token(manager: Manager, edit tx: Tx, id: Int) -> http.Response {
+  check_token_is_stored(id)
   token = auth.new_token()
   tx.must_change(
     "update {access.all_accounts(manager)} set token_hash = {token.hash} where id = {id}"
@@ -53,5 +63,6 @@ fn replace_token(manager: Manager, edit tx: Tx, id: Int) -> http.Response {
 }
 
 fn end_token(manager: Manager, edit tx: Tx, id: Int) {
+  check_token_is_stored(id)
   tx.must_change("update {access.all_accounts(manager)} set token_hash = null where id = {id}")
 }

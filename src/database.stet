@@ -290,5 +290,14 @@ pub Migrations is db.Schema {
           group by vaccine.id)
         """,
     ),
+    // The admin's token is a setting. If it had a stored one too, no route could end that.
+    db.step(
+      "admin_has_no_stored_token",
+      """
+        update account set token_hash = null where id = 1;
+        alter table account add constraint admin_has_no_stored_token
+          check (id <> 1 or token_hash is null)
+        """,
+    ).ignorable(),
   ]
 }

@@ -7,7 +7,7 @@ import ./goods { Goods }
 import ./main
 import ./scenes {
   Site, add_measles, add_polio, add_site, allocate_now, bundles, enter, manager, stock_at,
-  test_keys, with_server,
+  test_keys, with_server, with_token,
 }
 
 with scenarios
@@ -188,5 +188,17 @@ test "the server doesn't start on old books that don't add up" {
     scenarios.wait(1m)
     expect since.exit_codes() == [2]
     expect test_db.rows("select store_id, vials from discrepancy") == [["0", "4"]]
+  })
+}
+
+test "the upgrade ends a token that was stored for the admin, and no other" {
+  old_tokens: Sql = """
+    update account set token_hash = sha256('an old token of the admin');
+    insert into account (name, role, token_hash)
+    values ('Aline', 'manager', sha256('an old token of a deputy'))
+    """
+  test_db.run(main.main, Migrations.steps[..11], inserts: [old_tokens], () => {
+    expect with_token("admin", "an old token of the admin").get("/accounts").status() == 401
+    expect with_token("aline", "an old token of a deputy").get("/accounts").status() == 200
   })
 }
