@@ -1,5 +1,6 @@
 import keys
-import server/scenarios { TestClient }
+import tasks
+import server/scenarios { Reply, TestClient }
 import ./scenes { add_site, manager, test_keys, with_server, with_token }
 
 with scenarios
@@ -78,5 +79,33 @@ test "a token works until a manager is told that it's been ended or replaced" (
         expect token.client.get("/clinics").status() == if token.works { 200 } else { 401 }
       }
     }
+  })
+}
+
+fn add_deputy() -> (Int, TestClient) {
+  id = manager().post("/accounts", `{"name":"Aline","role":"manager"}`).int_at("id")
+  (id, with_token("aline", manager().post("/accounts/{id}/token", "").text_at("token")))
+}
+
+// The request is signed in before `meanwhile`, and its body only arrives afterward.
+fn hold_back(client: TestClient, method: Str, path: Str, body: Str, meanwhile: fn()) -> Reply {
+  (_, reply) = tasks.all(
+    () => {
+      scenarios.wait(200ms)
+      meanwhile()
+    },
+    () => client.with_slow_body(1s).call(method, path, body),
+  )
+  reply
+}
+
+test "a manager whose token is ended can't get another by a request that's under way" {
+  with_server(() => {
+    (id, aline) = add_deputy()
+    reply = hold_back(aline, "POST", "/accounts/{id}/token", `{}`, () => {
+      expect manager().delete("/accounts/{id}/token").status() == 204
+    })
+
+    expect reply.status() == 401
   })
 }
