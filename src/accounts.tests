@@ -109,3 +109,23 @@ test "a manager whose token is ended can't get another by a request that's under
     expect reply.status() == 401
   })
 }
+
+test "a request changes an account just if its token still works by then" {
+  (method, path, body) = each(
+    ("POST", "/accounts", `{"name":"Spare","role":"manager"}`),
+    ("POST", "/accounts/2/token", `{}`),
+    ("POST", "/accounts/3/token", `{}`),
+    ("DELETE", "/accounts/2/token", `{}`),
+    ("DELETE", "/accounts/3/token", `{}`),
+  )
+  (revocation, revoked_id) = (each("DELETE", "POST"), each(2, 3))
+  with_server(() => {
+    ((id, aline), _) = (add_deputy(), add_deputy())
+    reply = hold_back(aline, method, path, body, () => {
+      expect manager().call(revocation, "/accounts/{revoked_id}/token", "").status() < 300
+    })
+
+    accepted = if method == "POST" { 201 } else { 204 }
+    expect reply.status() == if revoked_id == id { 401 } else { accepted }
+  })
+}
