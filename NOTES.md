@@ -31,4 +31,5 @@
 - A saved allocation shows what was decided then. Its deliveries show what has happened since.
 - A vaccine can't be changed or removed. Nor can a clinic be removed: to stop sending it vials, set its cold space to 0.
 - A manager may act for any clinic. Another clinic's records get 404.
+- A request that's under way when its token is ended or replaced may still finish, but can't change an account or a token.
 - There may be 2,000 clinics and 200 vaccines. A store may hold 10,000,000 of each item for each vaccine, and make 1,000 entries in 24 hours. A session has at most 5,000 doses, and a vial 100.

@@ -18,7 +18,12 @@ import server/verbs
 pub type Role = clinic | manager
 pub Role is Json, Row
 
-pub type Manager = Staff<Text>
+// An account, and the token that it signed in with. The admin's isn't stored, so it has no hash.
+pub type Login { account_id: Int, token_hash: [u8; 32]? }
+
+fn Login.owner_id(self) -> Text { "{@account_id}" }
+
+pub type Manager = Staff<Login>
 
 // The first migration of accounts adds this one, which is a manager's.
 pub const admin_id = 1
@@ -26,19 +31,24 @@ pub const admin_id = 1
 data TokenOwner is Row { id: Int, role: Role }
 
 // The admin's token is a setting. Every other is stored, as its hash.
-pub fn sign_in(request: http.SignInRequest, admin_token: keys.Key) -> auth.SignIn<Text> {
+pub fn sign_in(request: http.SignInRequest, admin_token: keys.Key) -> auth.SignIn<Login> {
   proof = auth.verify_key("ADMIN_TOKEN", request.bearer(), admin_token) catch e {
     return auth.key_unavailable(e)
   }
 
   if proof is not none {
-    return auth.by_proof_lookup(proof, _ => :found("{admin_id}", Int(Role.manager)))
+    admin = Login { account_id: admin_id, token_hash: none }
+    return auth.by_proof_lookup_with_id(
+      proof,
+      _ => :found(admin, Int(Role.manager)),
+      Login.owner_id,
+    )
   }
 
-  auth.by_hash(request.bearer(), hash => {
+  auth.by_hash_with_id(request.bearer(), hash => {
     owner = Accounts.whole().find_by_token<TokenOwner>("token_hash", hash) else return :unknown
-    :found("{owner.id}", Int(owner.role))
-  })
+    :found(Login { account_id: owner.id, token_hash: hash }, Int(owner.role))
+  }, Login.owner_id)
 }
 
 // Someone who may act for the clinic in the path: its own staff, or a manager, who may be typing in
@@ -47,10 +57,10 @@ pub check AtClinic { pub readonly clinic_id: Int }
 
 data InClinic { clinic_id: Int }
 
-pub AtClinic is verbs.Caller<Text> {
+pub AtClinic is verbs.Caller<Login> {
   checks = ["clinic"]
 
-  fn admit(take by: SignedIn<Text>, given: InClinic, edit tx: Tx) -> AtClinic {
+  fn admit(take by: SignedIn<Login>, given: InClinic, edit tx: Tx) -> AtClinic {
     found = tx.one<Int>("select id from {visible_clinics(by)} where id = {given.clinic_id}")
     AtClinic { clinic_id: error.found(found) }
   }
@@ -67,7 +77,21 @@ Accounts is tables.OfMember {
   member_column = "id"
 }
 
-pub fn all_accounts(manager: Manager) -> Table<Accounts> { Accounts.whole().for_staff(manager) }
+pub fn all_accounts(manager: Manager) -> sql.Rows<Accounts> {
+  Accounts.whole().for_staff(manager).read_only()
+}
+
+// A request may have been signed in seconds before its transaction. So its token is checked again,
+// or one that has just been ended could still make another.
+pub fn accounts_to_change(edit tx: Tx, manager: Manager) -> Table<Accounts> {
+  accounts = Accounts.whole().for_staff(manager)
+  if manager.id.token_hash is some(hash)
+      and tx.one<Int>("select id from {accounts} where token_hash = {hash}") is none {
+    fail error.new(401, "That token has been ended or replaced.", code: "token_ended")
+  }
+
+  accounts
+}
 
 pub type Clinics {}
 Clinics is tables.Shared { name = "clinic" }
@@ -79,7 +103,7 @@ pub Clinics is row_ids.Table {
 
 pub fn all_clinics(_: Manager) -> Table<Clinics> { Clinics.rows() }
 
-pub fn visible_clinics(user: SignedIn<Text>) -> sql.Rows<Clinics> {
+pub fn visible_clinics(user: SignedIn<Login>) -> sql.Rows<Clinics> {
   clinics = Clinics.rows().read_only()
   if user.role == Int(Role.manager) { return clinics }
   clinics.where("id in (select account.clinic_id from {Accounts.readable(user.owner())})")

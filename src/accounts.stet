@@ -10,7 +10,7 @@ import server/verbs { Verbs }
 import ./access { Manager, Role }
 import ./inputs { Name, Paging }
 
-pub fn add_routes(edit router: http.Router<Text>) {
+pub fn add_routes(edit router: http.Router<access.Login>) {
   router.read("GET /accounts", list_accounts)
   router.change("POST /accounts", add_account)
 
@@ -37,8 +37,9 @@ fn add_account(manager: Manager, edit tx: Tx, new: NewAccount) -> Created<Added>
     _ = error.found(tx.one<Int>("select id from {access.all_clinics(manager)} where id = {id}"))
   }
 
+  accounts = access.accounts_to_change(edit tx, manager)
   Created(row.required(tx.execute_one<Added>("""
-    insert into {access.all_accounts(manager)} (name, role, clinic_id)
+    insert into {accounts} (name, role, clinic_id)
     values ({new.name}, {new.role}, {new.clinic_id}) returning id
     """)))
 }
@@ -55,14 +56,14 @@ fn check_token_is_stored(id: Int) {
 // The account's last token stops working.
 fn replace_token(manager: Manager, edit tx: Tx, id: Int) -> http.Response {
   check_token_is_stored(id)
+  accounts = access.accounts_to_change(edit tx, manager)
   token = auth.new_token()
-  tx.must_change(
-    "update {access.all_accounts(manager)} set token_hash = {token.hash} where id = {id}"
-  )
+  tx.must_change("update {accounts} set token_hash = {token.hash} where id = {id}")
   http.json_with_token(201, "token", token)
 }
 
 fn end_token(manager: Manager, edit tx: Tx, id: Int) {
   check_token_is_stored(id)
-  tx.must_change("update {access.all_accounts(manager)} set token_hash = null where id = {id}")
+  accounts = access.accounts_to_change(edit tx, manager)
+  tx.must_change("update {accounts} set token_hash = null where id = {id}")
 }

@@ -20,7 +20,7 @@ import ./proposal { CoverDays, Proposal, Request, Share }
 // another thread, since it runs inside the transaction.
 pub const max_work = 60s
 
-pub fn add_routes(edit router: http.Router<Text>) {
+pub fn add_routes(edit router: http.Router<access.Login>) {
   router.with(http.Options { cpu: max_work, time_limit: max_work * 2 }, group => {
     group.query("GET /allocations/preview", preview)
     group.change("POST /allocations", allocate)

@@ -10,7 +10,7 @@ import server/verbs { Verbs }
 import ./access { AtClinic, Clinics, Manager }
 import ./inputs { Name, Paging }
 
-pub fn add_routes(edit router: http.Router<Text>) {
+pub fn add_routes(edit router: http.Router<access.Login>) {
   router.read("GET /clinics", list_clinics)
   router.change("POST /clinics", add_clinic)
   router.query("GET /clinics/:clinic_id", show_clinic)
@@ -26,7 +26,7 @@ pub type ColdSpace = Int where 0 <= it <= 1_000_000_000
 pub data Clinic is Json, Row { id: Id<Clinics>, name: Text, cold_space_cm3: ColdSpace }
 data Details is Json, Row { name: Name, cold_space_cm3: ColdSpace }
 
-fn list_clinics(user: SignedIn<Text>, paging: Paging) -> Page<Clinic> {
+fn list_clinics(user: SignedIn<access.Login>, paging: Paging) -> Page<Clinic> {
   db.page<Clinic>(access.visible_clinics(user), "id", paging.page())
 }
 

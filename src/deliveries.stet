@@ -14,7 +14,7 @@ import ./proposal { Share }
 import ./stock { Entry, NewEntry }
 import ./vaccines
 
-pub fn add_routes(edit router: http.Router<Text>) {
+pub fn add_routes(edit router: http.Router<access.Login>) {
   router.query("GET /deliveries", list_all)
   router.query("GET /clinics/:clinic_id/deliveries", list_for_clinic)
   router.change("POST /clinics/:clinic_id/deliveries/:id/receipt", receive)

@@ -35,7 +35,7 @@ import ./stock
 import ./vaccines
 import ./accounts
 
-fn add_routes(edit router: http.Router<Text>) {
+fn add_routes(edit router: http.Router<access.Login>) {
   clinics.add_routes(edit router)
   accounts.add_routes(edit router)
   vaccines.add_routes(edit router)

@@ -17,7 +17,7 @@ import ./stock
 import ./stock_outs
 import ./vaccines { Vaccine }
 
-pub fn add_routes(edit router: http.Router<Text>) {
+pub fn add_routes(edit router: http.Router<access.Login>) {
   router.query("GET /clinics/:clinic_id/plans", list_plans)
   router.change("PUT /clinics/:clinic_id/plans/:vaccine_id/:day", save_plan)
   router.change("DELETE /clinics/:clinic_id/plans/:vaccine_id/:day", delete_plan)

@@ -11,7 +11,7 @@ import ./goods { Goods, Item }
 import ./inputs { Paging }
 import ./vaccines
 
-pub fn add_routes(edit router: http.Router<Text>) {
+pub fn add_routes(edit router: http.Router<access.Login>) {
   router.read("GET /depot/stock", (manager: Manager) => list_stock(access.depot(manager)))
   router.read("GET /depot/entries", list_depot_entries)
   router.change("POST /depot/entries", add_depot_entry)

@@ -12,7 +12,7 @@ import ./access { Manager, Vaccines }
 import ./goods { Vial }
 import ./inputs { Name, Paging }
 
-pub fn add_routes(edit router: http.Router<Text>) {
+pub fn add_routes(edit router: http.Router<access.Login>) {
   router.read("GET /vaccines", list_vaccines)
   router.change("POST /vaccines", add_vaccine)
 }
@@ -26,7 +26,7 @@ pub fn find(edit tx: Tx, id: Int) -> Vaccine {
   tx.find<Vaccine>(access.vaccines(), id) else fail error.not_found("There's no such vaccine.")
 }
 
-fn list_vaccines(_: SignedIn<Text>, paging: Paging) -> Page<Vaccine> {
+fn list_vaccines(_: SignedIn<access.Login>, paging: Paging) -> Page<Vaccine> {
   db.page<Vaccine>(access.vaccines(), "id", paging.page())
 }
 
