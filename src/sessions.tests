@@ -160,3 +160,14 @@ test "a session that gave nothing ran out, unless its clinic was stocked before 
     expect site.report(measles, today, 0, 0).json_at("ran_out") == "true"
   })
 }
+
+test "a report that's over a year old can't be withdrawn" {
+  with_server(() => {
+    measles = add_measles()
+    site = site_with(measles, bundles(5))
+    _ = site.report(measles, today, 5, 50)
+    move_clock(24h * 367)
+    expect site.nurse.delete("{site.path}/reports/{measles}/{today}").status() == 400
+    expect stock_at(site.path, measles).is_empty()
+  })
+}
