@@ -171,3 +171,21 @@ test "a report that's over a year old can't be withdrawn" {
     expect stock_at(site.path, measles).is_empty()
   })
 }
+
+test "a report can be sent, corrected and withdrawn for the same 366 days" {
+  with_server(() => {
+    (measles, polio) = (add_measles(), add_polio())
+    site = site_with(measles, bundles(5))
+    _ = site.report(measles, today, 5, 50)
+    age = each(0, 1, 91, 365, 366, 367, 4000)
+    move_clock(24h * age)
+
+    replies = [
+      site.report(polio, today, 0, 0),
+      site.report(measles, today, 4, 40),
+      site.nurse.delete("{site.path}/reports/{measles}/{today}"),
+    ]
+    for reply in replies { expect (reply.status() < 300) == (age <= 366) }
+    expect stock_at(site.path, measles) == bundles(if age <= 366 { 5 } else { 0 })
+  })
+}
