@@ -19,7 +19,7 @@
 
 ## Other rules
 - A day is a day in Rwanda (UTC+2). A clinic has one plan and one report for each vaccine and day.
-- A plan can be up to 366 days ahead, and is fixed once its day is past or has a report. A report can be up to 366 days old.
+- A plan can be up to 366 days ahead, and is fixed once its day is past or has a report. A report can be sent, corrected or withdrawn until it's 366 days old.
 - Vials stay on a clinic's books until it reports them, so a clinic that's late with its reports looks better supplied than it is.
 - A report that leaves `ran_out` out is taken to have run out if the report that it corrects had, or if its session could have left the clinic no usable vial. That's judged at each point in the clinic's entries since the day began, wherever the stock covered the session, and without what later sessions used. It's judged again when a report for an earlier day is sent, corrected or withdrawn.
 - Turnout is the average of each planned and reported session's doses given over its doses planned. One session counts as at most 200%, and as at least 100% if it ran out. The average is at most 100%, and is only used once 3 such sessions haven't run out. Every session expects at least one dose.

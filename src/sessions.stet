@@ -95,14 +95,17 @@ fn find_report(edit tx: Tx, at: AtClinic, vaccine_id: Int, day: Date) -> Report?
   )
 }
 
+fn check_report_day(day: Date) {
+  if not (-max_days_away <= calendar.days_until(day) <= 0) {
+    fail error.bad_request("A report has to be for today, or for a day in the last year.")
+  }
+}
+
 // A second report for a day corrects the first, so the stock changes only by their difference.
 fn save_report(at: AtClinic, edit tx: Tx, vaccine_id: Int, day: Date, new: NewReport) -> Report {
   vaccine = vaccines.find(edit tx, vaccine_id)
   vial = vaccine.vial
-  if not (-max_days_away <= calendar.days_until(day) <= 0) {
-    fail error.bad_request("A report has to be for today, or for a day in the last year.")
-  }
-
+  check_report_day(day)
   if new.doses_given > new.vials_opened * vial.doses_per_vial {
     fail error.bad_request("The vials that were opened don't hold that many doses.")
   }
@@ -134,6 +137,7 @@ fn save_report(at: AtClinic, edit tx: Tx, vaccine_id: Int, day: Date, new: NewRe
 
 fn delete_report(at: AtClinic, edit tx: Tx, vaccine_id: Int, day: Date) {
   report = error.found(find_report(edit tx, at, vaccine_id, day))
+  check_report_day(day)
   vaccine = vaccines.find(edit tx, vaccine_id)
   left = stock.change(edit tx, access.store_of(at), vaccine_id, added: report.used(vaccine.vial))
   tx.must_change(
