@@ -189,3 +189,17 @@ test "a report can be sent, corrected and withdrawn for the same 366 days" {
     expect stock_at(site.path, measles) == bundles(if age <= 366 { 5 } else { 0 })
   })
 }
+
+test "a session ran out if its vials were lost that day, even if the report comes first" {
+  with_server(() => {
+    measles = add_measles()
+    site = site_with(measles, bundles(5))
+    move_clock(24h)
+    _ = site.report(measles, today, 1, 10)
+    _ = site.report(measles, "2027-03-02", 0, 0)
+
+    lost = each(Goods { vials: 4 }, Goods { syringes: 31 }, Goods { diluents: 4 })
+    _ = enter(site.nurse, site.path, measles, "lost", lost)
+    expect stock_outs_at(site) == [true, false]
+  })
+}
