@@ -112,7 +112,7 @@ fn Model.judge(self, report: Report) -> Bool {
   endings.any(ending => is_possible(ending) and not is_possible(@after_using(shelf, ending, 1)))
 }
 
-// A report is only judged when it or an earlier one changes, and not at each later entry.
+// Once its day is over, a report is only judged when it or an earlier one changes.
 fn Model.judge_from(edit self, shelf: Shelf, day: Int) {
   for at, report in copy @reports {
     if report.shelf == shelf and report.day >= day { @reports[at].ran_out = @judge(report) }
@@ -319,6 +319,9 @@ fn Model.act(edit self, edit rng: random.Rng) {
   for checked in [shelf, depot] {
     expect stock_at(@path(checked.store), checked.vaccine) == goods_of(@stock(checked))
   }
+
+  // Today's report follows the books, whatever has changed them.
+  @judge_from(shelf, @today)
 
   listed = json.parse(manager().get("{@path(shelf.store)}/reports").body)
   shown = listed.at("items").items().filter(item => item.at("vaccine_id").int() == shelf.vaccine)
