@@ -6,7 +6,7 @@
 3. **May one vaccine's syringes be used for another?** We assume not. Syringes and mixing liquid are counted with the vaccine that they came for, so none is promised twice.
 4. **Are the estimate's numbers the right ones?** The brief gives none. We look back 90 days, want 3 sessions before we trust a pattern, and allow at most 25% more vials for spills. A clinic's planned sessions are taken to be what it asks for.
 5. **Do expiry dates and batches matter?** They aren't tracked. Expired vials are entered as lost.
-6. **Should a report have to say whether it ran out?** We assume not, and judge from the books, in the clinic's favor. A session is counted as fully attended if the goods that it left were lost before it was judged, or were only entered that day. A stock-out can still be missed if receipts or losses are entered out of order, or a loss only after the report.
+6. **Should a report have to say whether it ran out?** We assume not, and judge from the books, in the clinic's favor. A session is counted as fully attended if the goods that it left were lost before it was judged, or were only entered that day. A stock-out can still be missed if receipts or losses are entered out of order, or a loss only after both the report and its day.
 
 ## Rules that must always hold
 1. The depot never promises a vial, a syringe or mixing liquid that it doesn't have, and never promises the same one twice.
@@ -21,7 +21,7 @@
 - A day is a day in Rwanda (UTC+2). A clinic has one plan and one report for each vaccine and day.
 - A plan can be up to 366 days ahead, and is fixed once its day is past or has a report. A report can be sent, corrected or withdrawn until it's 366 days old.
 - Vials stay on a clinic's books until it reports them, so a clinic that's late with its reports looks better supplied than it is.
-- A report that leaves `ran_out` out is taken to have run out if the report that it corrects had, or if its session could have left the clinic no usable vial. That's judged at each point in the clinic's entries since the day began, wherever the stock covered the session, and without what later sessions used. It's judged again when a report for an earlier day is sent, corrected or withdrawn.
+- A report that leaves `ran_out` out is taken to have run out if the report that it corrects had, or if its session could have left the clinic no usable vial. That's judged at each point in the clinic's entries since the day began, wherever the stock covered the session, and without what later sessions used. It's judged again when a report for an earlier day is sent, corrected or withdrawn, and when a loss is entered on its own day.
 - Turnout is the average of each planned and reported session's doses given over its doses planned. One session counts as at most 200%, and as at least 100% if it ran out. The average is at most 100%, and is only used once 3 such sessions haven't run out. Every session expects at least one dose.
 - The allowance for spills is the share of vials opened beyond the fewest that each day's doses took. It's rounded down to whole vials.
 - An entry or a report that would take a count below zero is refused. A mistaken entry is put right by one of the other kind.

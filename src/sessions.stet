@@ -146,6 +146,14 @@ fn delete_report(at: AtClinic, edit tx: Tx, vaccine_id: Int, day: Date) {
   infer_stock_outs(edit tx, at, vaccine, day, left)
 }
 
+// The loss may be what cut today's session short, though it was entered after the report. Earlier
+// days are left alone, or spare vials that expire would turn a quiet session into a stock-out.
+pub fn judge_after_loss(edit tx: Tx, at: AtClinic, vaccine_id: Int) {
+  vaccine = vaccines.find(edit tx, vaccine_id)
+  left = row.required(stock.find(edit tx, access.store_of(at), vaccine_id))
+  infer_stock_outs(edit tx, at, vaccine, calendar.today(), left)
+}
+
 data StoredReport is Row { report: Report, ran_out_is_inferred: Bool }
 
 // Judges each report from `first_day` on that left `ran_out` out. Reports can come in any order, so

@@ -9,6 +9,7 @@ import server/verbs { Verbs }
 import ./access { AtClinic, Manager, Store }
 import ./goods { Goods, Item }
 import ./inputs { Paging }
+import ./sessions
 import ./vaccines
 
 pub fn add_routes(edit router: http.Router<access.Login>) {
@@ -159,7 +160,9 @@ fn add_depot_entry(manager: Manager, edit tx: Tx, new: NewEntry) -> Created<Entr
 }
 
 fn add_clinic_entry(at: AtClinic, edit tx: Tx, new: NewEntry) -> Created<Entry> {
-  add_entry(edit tx, access.store_of(at), new)
+  entry = add_entry(edit tx, access.store_of(at), new)
+  if new.kind is :lost { sessions.judge_after_loss(edit tx, at, new.vaccine_id) }
+  entry
 }
 
 fn list_depot_entries(manager: Manager, paging: Paging) -> Page<Entry> {
