@@ -1,10 +1,11 @@
 #!/usr/bin/env python3
 """Allocates the most stock among the most clinics, each with a session every day."""
+import concurrent.futures
 import sys
 import time
 
 sys.dont_write_bytecode = True
-from support.server import ITEMS, call, must, running, sql
+from support.server import ITEMS, PORT, call, must, running, sql
 
 CLINICS, VACCINES, ENTRIES, STOCK = 2000, 200, 1000, 10_000_000
 
@@ -25,6 +26,18 @@ def load(statements):
     set_tracking("disable")
     sql(statements)
     set_tracking("enable")
+
+
+def while_a_clinic_reports(vaccine, work):
+    """Returns work(). Meanwhile a clinic corrects a report every second, on another server."""
+    path = f"/clinics/4/reports/{vaccine}/{sql('select current_date - 1')}"
+    with running(PORT + 1), concurrent.futures.ThreadPoolExecutor() as pool:
+        working, doses = pool.submit(work), 3000
+        while concurrent.futures.wait([working], timeout=1).not_done:
+            doses -= 1
+            report = {"vials_opened": 3300, "doses_given": doses, "ran_out": False}
+            must("PUT", path, report, PORT + 1)
+        return working.result()
 
 
 with running():
@@ -64,7 +77,8 @@ with running():
     previewed = timed("GET", f"/allocations/preview?vaccine_id={vaccine}&cover_days=90")
     assert len(previewed["shares"]) == CLINICS
 
-    made = timed("POST", "/allocations", {"vaccine_id": vaccine, "cover_days": 90})
+    request = {"vaccine_id": vaccine, "cover_days": 90}
+    made = while_a_clinic_reports(vaccine, lambda: timed("POST", "/allocations", request))
     assert timed("GET", f"/allocations/{made['id']}") == made
     for item in ITEMS:
         assert sum(share["send"][item] for share in made["shares"]) == STOCK
