@@ -89,4 +89,4 @@ The proofs are about calculations, and cover the calls that return. They stop at
 - Who may see and change what, and that no reply to a clinic depends on another's figures while the depot has enough for both. A clinic can still learn something of the others from the size of a scarce share, and from gaps in ids.
 - That a request counts once through retries, crashes and two servers racing.
 
-The largest allocation that the limits allow, of 40 million items among 2,000 clinics, takes 5 to 7 seconds, and holds up other requests on its core for most of that. A year-old report from a clinic with the most entries allowed takes under a second.
+The largest allocation that the limits allow, of 40 million items among 2,000 clinics, takes 5 to 7 seconds, and holds up other requests on its core for most of that. If clinics change their stock meanwhile, it's tried about four times, and other writes wait during the last. A year-old report from a clinic with the most entries allowed takes under a second.

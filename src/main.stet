@@ -65,6 +65,9 @@ fn main() {
   // and the cold space that a handler has read are still there when it commits.
   var opened = db.open_from_settings(db.all_serializable())
   opened.idle_transaction_timeout = allocations.max_work  // It's idle while shares are worked out.
+
+  // An allocation that keeps losing to clinics' writes has them wait, for as long as it takes.
+  opened.max_write_pause = allocations.max_work
   opened.migrate<database.Migrations>()
 
   cores.each(config.core_count(port), _ => {
