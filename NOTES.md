@@ -7,6 +7,10 @@
 4. **Are the estimate's numbers the right ones?** The brief gives none. We look back 90 days, want 3 sessions before we trust a pattern, and allow at most 25% more vials for spills. A clinic's planned sessions are taken to be what it asks for.
 5. **Do expiry dates and batches matter?** They aren't tracked. Expired vials are entered as lost.
 6. **Should a report have to say whether it ran out?** We assume not, and judge from the books, in the clinic's favor. A session is counted as fully attended if the goods that it left were lost before it was judged, or were only entered that day. A stock-out can still be missed if receipts or losses are entered out of order, or a loss only after both the report and its day.
+7. **Should turnout weigh a session by its size?** We count each the same. So a clinic that gives 10 doses at each of three sessions planned for 200 and three planned for 5 has a turnout of 100%, where weighing would give 10%. A plan that's dropped on its day, or never reported, doesn't count at all.
+8. **Should days of supply follow the sessions' dates?** We spread a clinic's need evenly over the days covered. So of two empty clinics, one that needs 2 vials in four weeks gets the last vial ahead of one that needs 1 tomorrow, unless the manager covers fewer days. We could count the days to a clinic's first unsupplied session instead.
+9. **Has a delivery left the depot once it's allocated?** We assume so, and check rules 2 and 4 then. It stays on the list unchanged if the clinic then loses its cold space or its supplies, and a later delivery that replaces those supplies can be canceled. If trucks are loaded days later, the list should flag such deliveries.
+10. **How far are accounts trusted?** Any manager can add managers, and issue any token but the admin's. So after a manager is dismissed, the other tokens have to be replaced too. No account has a rate limit, and one that floods the service with new idempotency keys can store some 40 GB a day. We could keep accounts to the admin, and limit each clinic's writes.
 
 ## Rules that must always hold
 1. The depot never promises a vial, a syringe or mixing liquid that it doesn't have, and never promises the same one twice.

@@ -34,7 +34,7 @@ Muko gets 5 vials and Kinigi gets 2, with this explanation:
 > It needs 6 vials to give 54 doses in 1 session. 6 doses will be left in opened vials. It has 0 usable vials in stock or on the way, and gets 2 vials. It's still 4 vials short. Its refrigerator has no room for another vial. The depot has no vials left.
 
 ## The API
-Bodies are JSON. `goods` counts `vials`, `syringes`, `diluents` (ampoules of mixing liquid) and `mixing_syringes`. A long list takes `limit`, and `after` with the last page's `next`. Send an `Idempotency-Key` header with a write, so that a retry isn't counted twice.
+Bodies are JSON. `goods` counts `vials`, `syringes`, `diluents` (ampoules of mixing liquid) and `mixing_syringes`. A long list takes `limit`, and `after` with the last page's `next`. Send an `Idempotency-Key` header with a write, so that a retry within a day isn't counted twice. If the first reply was over 1 MiB, as a large allocation's is, the retry gets 409 `already_done`.
 
 | For managers | |
 |-|-|
@@ -54,7 +54,7 @@ Bodies are JSON. `goods` counts `vials`, `syringes`, `diluents` (ampoules of mix
 | `GET /reports`; `PUT`, `DELETE /reports/:vaccine_id/:day` | `vials_opened`, `doses_given` and optionally `ran_out`. A second report corrects the first |
 | `GET /deliveries`; `POST /deliveries/:id/receipt` | `{}` if it all arrived, or else the `goods` that did |
 
-Anyone who's signed in can `GET /vaccines`, and `GET /clinics` or `/clinics/:id` for those that they may act for. `/healthz` is public.
+Anyone who's signed in can `GET /vaccines`, and `GET /clinics` or `/clinics/:id` for those that they may act for. `/healthz` is public, and doesn't check the database.
 
 ## What's proved, and what isn't
 The proofs are about calculations, and cover the calls that return. They stop at the SQL that reads their inputs and saves their results.
@@ -63,18 +63,18 @@ The proofs are about calculations, and cover the calls that return. They stop at
 - Each clinic's share is worked out from its own plans, reports, holdings and cold space.
 - What's sent and what's left add up to the depot's stock, for vials and for each supply.
 - A clinic's vials fit in its free cold space, and it's sent nothing beyond its need.
-- A clinic that's sent a vial will have the supplies for every dose in all of its vials, if all that's on its way arrives.
+- A clinic that's sent a vial will have the supplies for every dose in all of its vials, if all that's on its way arrives and nothing is lost.
 - Each step goes to an eligible clinic with the fewest days of supply, and none is still eligible at the end. If a clinic is left waiting only for a vial, then no vial went to one that already had more days than the waiting clinic ends up with.
 - A clinic that's left short is given at least one reason. `limited_by` has everything that stands between it and another usable vial, and nothing else.
 
 **Proved** of the estimate:
 - The need is exactly the whole vials for each session at the clinic's turnout, plus its allowance for spills, as NOTES.md defines those two. That's at most a quarter more than its plans would open.
 - Adding a session that ran out never lowers a clinic's turnout, and leaves it no lower than a fully attended one would.
-- If a clinic has three or more sessions, and each gave at most some percentage of its plan without running out, then its turnout is at most that.
+- If a clinic has three or more reported sessions, and each had a plan and gave at most some percentage of it without running out, then its turnout is at most that. That doesn't catch all padding (NOTES.md, question 7).
 
 **Proved** of the books:
 - The sum for a change to stock is exact, and is refused just when a count would go below zero or over the limit.
-- If a session left no usable vial, no receipt or loss that was entered after it can hide that. Finding those entries, and allowing for other sessions, are only tested. NOTES.md says what entries that are made late can hide.
+- If the entries that were made before a session show that it left no usable vial, no receipt or loss that was entered after it can hide that. Finding those entries, and allowing for other sessions, are only tested. NOTES.md says what entries that are made late can hide.
 - If a clinic would have the supplies for all of its vials, the test for canceling a delivery says exactly whether some would then lack them. Finding what the clinic holds, and whether later vials were sent, are only tested.
 
 **Checked by the database** at every commit, and not proved:
@@ -87,6 +87,7 @@ The proofs are about calculations, and cover the calls that return. They stop at
 - Reading the books and saving an allocation. Random runs of requests are compared with a plain model (src/model.tests), which also says which of them have to be accepted.
 - How ties are broken, and an explanation's words and days of supply.
 - Who may see and change what, and that no reply to a clinic depends on another's figures while the depot has enough for both. A clinic can still learn something of the others from the size of a scarce share, and from gaps in ids.
+- That a token stops working when it's ended or replaced, and can't then make another.
 - That a request counts once through retries, crashes and two servers racing.
 
 The largest allocation that the limits allow, of 40 million items among 2,000 clinics, takes 5 to 7 seconds, and holds up other requests on its core for most of that. If clinics change their stock meanwhile, it's tried about four times, and other writes wait during the last. A year-old report from a clinic with the most entries allowed takes under a second.

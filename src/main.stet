@@ -16,7 +16,7 @@
 // 6. The books: serializable transactions, stock.change, and the database's rules stock_adds_up,
 //    delivery_ends_once and delivery_matches_receipt.
 // 7. Access: a statement can only name a table through access.stet, and main.tests tries each
-//    route.
+//    route. access.accounts_to_change keeps a token that has ended from making another.
 
 import cores
 import keys

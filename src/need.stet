@@ -189,7 +189,8 @@ pub proof fn turning_people_away_costs_nothing(
   claim turnout_of(others + [cut_short]) >= turnout_of(others + [full])
 }
 
-// A clinic can't take the others' vials by always planning for more people than come.
+// A clinic is marked down if every session that it reports had fewer people than it planned for.
+// This doesn't stop one that mixes in small sessions, or drops its plans (NOTES.md, question 7).
 pub proof fn padded_plans_are_marked_down(past: [PastSession], percent: Size) {
   require past.size >= 3
   require every session in past {
