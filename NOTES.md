@@ -1,16 +1,9 @@
 # Notes
 
 ## Open questions
-1. **Is an opened vial ever kept for a later session?** We assume not: what's left at the end of a day's session is lost. That's right for vaccines that are mixed, such as BCG and measles. It overstates the need for a liquid vaccine that a clinic may keep open for 28 days.
-2. **Which vaccine gets a full refrigerator?** An allocation is for one vaccine, and counts the space that all the others take. So the one that the manager allocates first gets the space.
-3. **May one vaccine's syringes be used for another?** We assume not. Syringes and mixing liquid are counted with the vaccine that they came for, so none is promised twice.
-4. **Are the estimate's numbers the right ones?** The brief gives none. We look back 90 days, want 3 sessions before we trust a pattern, and allow at most 25% more vials for spills. A clinic's planned sessions are taken to be what it asks for.
-5. **Do expiry dates and batches matter?** They aren't tracked. Expired vials are entered as lost.
 6. **Should a report have to say whether it ran out?** We assume not, and judge from the books, in the clinic's favor. A session is counted as fully attended if the goods that it left were lost before it was judged, or were only entered that day. A stock-out can still be missed if receipts or losses are entered out of order, or a loss only after both the report and its day.
 7. **Should turnout weigh a session by its size?** We count each the same. So a clinic that gives 10 doses at each of three sessions planned for 200 and three planned for 5 has a turnout of 100%, where weighing would give 10%. A plan that's dropped on its day, or never reported, doesn't count at all.
-8. **Should days of supply follow the sessions' dates?** We spread a clinic's need evenly over the days covered. So of two empty clinics, one that needs 2 vials in four weeks gets the last vial ahead of one that needs 1 tomorrow, unless the manager covers fewer days. We could count the days to a clinic's first unsupplied session instead.
 9. **Has a delivery left the depot once it's allocated?** We assume so, and check rules 2 and 4 then. It stays on the list unchanged if the clinic then loses its cold space or its supplies, and a later delivery that replaces those supplies can be canceled. If trucks are loaded days later, the list should flag such deliveries.
-10. **How far are accounts trusted?** Any manager can add managers, and issue any token but the admin's. So after a manager is dismissed, the other tokens have to be replaced too. No account has a rate limit, and one that floods the service with new idempotency keys can store some 40 GB a day. We could keep accounts to the admin, and limit each clinic's writes.
 
 ## Rules that must always hold
 1. The depot never promises a vial, a syringe or mixing liquid that it doesn't have, and never promises the same one twice.
@@ -24,10 +17,16 @@
 ## Other rules
 - A day is a day in Rwanda (UTC+2). A clinic has one plan and one report for each vaccine and day.
 - A plan can be up to 366 days ahead, and is fixed once its day is past or has a report. A report can be sent, corrected or withdrawn until it's 366 days old.
+- An opened vial is lost when its session ends, whatever the vaccine.
+- Batches and expiry dates aren't tracked. Expired vials are entered as lost.
 - Vials stay on a clinic's books until it reports them, so a clinic that's late with its reports looks better supplied than it is.
 - A report that leaves `ran_out` out is taken to have run out if the report that it corrects had, or if its session could have left the clinic no usable vial. That's judged at each point in the clinic's entries since the day began, wherever the stock covered the session, and without what later sessions used. It's judged again when a report for an earlier day is sent, corrected or withdrawn, and when a loss is entered on its own day.
+- A clinic's plans are what it asks for. Its turnout and spills come from its reports of the last 90 days, so a plan that's dropped or never reported doesn't count.
 - Turnout is the average of each planned and reported session's doses given over its doses planned. One session counts as at most 200%, and as at least 100% if it ran out. The average is at most 100%, and is only used once 3 such sessions haven't run out. Every session expects at least one dose.
-- The allowance for spills is the share of vials opened beyond the fewest that each day's doses took. It's rounded down to whole vials.
+- The allowance for spills is the share of vials opened beyond the fewest that each day's doses took. It takes 3 reported sessions, is at most 25%, and is rounded down to whole vials.
+- Need is spread evenly over the days covered, whatever the sessions' dates.
+- An allocation is for one vaccine, and counts the space that all the others take. So the vaccine that's allocated first gets the cold space.
+- Syringes and mixing liquid stay with the vaccine that they came for.
 - An entry or a report that would take a count below zero is refused. A mistaken entry is put right by one of the other kind.
 - A clinic's receipts are recorded even if they overfill its refrigerator. It then gets no vials until there's room. Mixing liquid takes no cold space.
 - A delivery is confirmed by its own route, and an entry for the same goods would count them twice. What didn't arrive is lost, and doesn't go back to the depot. An item that's left out of a partial receipt didn't arrive.
@@ -35,5 +34,6 @@
 - A saved allocation shows what was decided then. Its deliveries show what has happened since.
 - A vaccine can't be changed or removed. Nor can a clinic be removed: to stop sending it vials, set its cold space to 0.
 - A manager may act for any clinic. Another clinic's records get 404.
+- Managers are trusted with accounts, and rate limits are left to a proxy.
 - A request that's under way when its token is ended or replaced may still finish, but can't change an account or a token.
 - There may be 2,000 clinics and 200 vaccines. A store may hold 10,000,000 of each item for each vaccine, and make 1,000 entries in 24 hours. A session has at most 5,000 doses, and a vial 100.

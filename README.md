@@ -6,6 +6,8 @@ An HTTP service on Postgres that divides a depot's limited vaccine among clinics
 - **Days of supply** are the vials that a clinic can use, in stock or on the way, over its need, times the days covered.
 - **Each next vial** goes to the eligible clinic with the fewest days. A clinic is eligible if it needs a vial, has cold space for it, and will have its supplies. A tie goes to the greater need, and then to the clinic that was added first. Vials that a clinic already holds get their missing supplies in the same order.
 
+**Cover only the days until the depot can next send vaccine,** by setting an allocation's `cover_days`. Need is spread evenly over those days, so with more of them a session in four weeks can get the last vial ahead of tomorrow's.
+
 NOTES.md has the open questions and the smaller rules.
 
 ## Running it
@@ -32,6 +34,10 @@ It listens on 127.0.0.1:8080, unless you set `HOST` or `PORT`. `HOSTS` lists the
 Muko gets 5 vials and Kinigi gets 2, with this explanation:
 
 > It needs 6 vials to give 54 doses in 1 session. 6 doses will be left in opened vials. It has 0 usable vials in stock or on the way, and gets 2 vials. It's still 4 vials short. Its refrigerator has no room for another vial. The depot has no vials left.
+
+Managers are trusted with accounts: any of them can add managers, and issue any token but the admin's. So when a manager leaves, end their token and replace all the others, including `ADMIN_TOKEN` if they knew it.
+
+Rate limits are left to a proxy, so put one in front of the service. Without it, any account can fill the database by sending new idempotency keys.
 
 ## The API
 Bodies are JSON. `goods` counts `vials`, `syringes`, `diluents` (ampoules of mixing liquid) and `mixing_syringes`. A long list takes `limit`, and `after` with the last page's `next`. Send an `Idempotency-Key` header with a write, so that a retry within a day isn't counted twice. If the first reply was over 1 MiB, as a large allocation's is, the retry gets 409 `already_done`.
