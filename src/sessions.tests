@@ -203,3 +203,28 @@ test "a session ran out if its vials were lost that day, even if the report come
     expect stock_outs_at(site) == [true, false]
   })
 }
+
+test "a report or a correction that doesn't say whether it ran out is refused" {
+  with_server(() => {
+    measles = add_measles()
+    site = site_with(measles, bundles(3))
+    path = "{site.path}/reports/{measles}/{today}"
+    silent = each(
+      `{"vials_opened":1,"doses_given":10}`,
+      `{"vials_opened":1,"doses_given":10,"ran_out":null}`,
+      `{"vials_opened":2,"doses_given":15}`,
+    )
+
+    refused = site.nurse.put(path, silent)
+    expect refused.status() == 400 and refused.text_at("field") == "ran_out"
+    expect stock_at(site.path, measles) == bundles(3) and stock_outs_at(site).is_empty()
+
+    saved = site.nurse.put(path, `{"vials_opened":1,"doses_given":10,"ran_out":true}`)
+    expect saved.status() == 200 and saved.json_at("ran_out") == "true"
+
+    correction = site.nurse.put(path, silent)
+    expect correction.status() == 400 and correction.text_at("field") == "ran_out"
+    expect site.nurse.get("{site.path}/reports").json_at("items.0") == saved.body
+    expect stock_at(site.path, measles) == bundles(2)
+  })
+}
