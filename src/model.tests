@@ -37,18 +37,11 @@ fn goods_of(counts: Counts) -> Goods {
 // One store's stock of one vaccine, by their ids. The depot is store 0.
 data Shelf { store: Int, vaccine: Int }
 
-// Day 0 is the day that the scene begins on.
-data Entry { shelf: Shelf, day: Int, counts: Counts }
-data Plan { shelf: Shelf, day: Int, doses: SessionSize }
+data Entry { shelf: Shelf, counts: Counts }
 
-data Report {
-  shelf: Shelf,
-  day: Int,
-  opened: Int,
-  given: Int,
-  stated: Bool?,
-  ran_out: Bool = false,
-}
+// Day 0 is the day that the scene begins on.
+data Plan { shelf: Shelf, day: Int, doses: SessionSize }
+data Report { shelf: Shelf, day: Int, opened: Int, given: Int, ran_out: Bool }
 
 type Status = on_the_way | received | canceled
 data Delivery { shelf: Shelf, counts: Counts, status: Status }
@@ -76,14 +69,14 @@ fn Model.after_using(self, shelf: Shelf, counts: Counts, vials: Int) -> Counts {
   total([counts, negated(@taken_by(shelf, vials, vials * @vial(shelf).doses_per_vial))])
 }
 
-fn Model.used_through(self, shelf: Shelf, day: Int) -> Counts {
-  reports = @reports.filter(report => report.shelf == shelf and report.day <= day)
+fn Model.used(self, shelf: Shelf) -> Counts {
+  reports = @reports.filter(report => report.shelf == shelf)
   total(reports.map(report => @taken_by(shelf, report.opened, report.given)))
 }
 
 fn Model.stock(self, shelf: Shelf) -> Counts {
   var parts = @entries.filter(entry => entry.shelf == shelf).map(entry => entry.counts)
-  parts.push(negated(@used_through(shelf, @today)))
+  parts.push(negated(@used(shelf)))
   for sent in @deliveries {
     if shelf == (Shelf { ..sent.shelf, store: 0 }) and sent.status != :canceled {
       parts.push(negated(sent.counts))
@@ -96,27 +89,6 @@ fn Model.stock(self, shelf: Shelf) -> Counts {
 fn Model.promised(self, shelf: Shelf) -> Counts {
   coming = @deliveries.filter(sent => sent.shelf == shelf and sent.status == :on_the_way)
   total([@stock(shelf), total(coming.map(sent => sent.counts))])
-}
-
-fn Model.judge(self, report: Report) -> Bool {
-  if report.stated is some(stated) { return stated }
-
-  shelf = report.shelf
-  var left = negated(@used_through(shelf, report.day)), endings = List<Counts>()
-  for entry in @entries.filter(each_entry => each_entry.shelf == shelf) {
-    if entry.day >= report.day { endings.push(left) }
-    left = total([left, entry.counts])
-  }
-
-  endings.push(left)
-  endings.any(ending => is_possible(ending) and not is_possible(@after_using(shelf, ending, 1)))
-}
-
-// Once its day is over, a report is only judged when it or an earlier one changes.
-fn Model.judge_from(edit self, shelf: Shelf, day: Int) {
-  for at, report in copy @reports {
-    if report.shelf == shelf and report.day >= day { @reports[at].ran_out = @judge(report) }
-  }
 }
 
 fn Model.report_on(self, shelf: Shelf, day: Int) -> Report? {
@@ -161,12 +133,7 @@ fn Model.path(self, store: Int) -> Text {
 }
 
 fn Model.enter(edit self, shelf: Shelf, kind: Str, counts: Counts) {
-  entry = Entry {
-    shelf,
-    day: @today,
-    counts: if kind == "lost" { negated(counts) } else { counts },
-  }
-
+  entry = Entry { shelf, counts: if kind == "lost" { negated(counts) } else { counts } }
   is_in_stock = is_possible(total([@stock(shelf), entry.counts]))
   status = if counts == [0; 4] { 400 } else if is_in_stock { 201 } else { 409 }
   reply = enter(manager(), @path(shelf.store), shelf.vaccine, kind, goods_of(counts))
@@ -194,29 +161,32 @@ fn Model.plan(edit self, shelf: Shelf, day: Int, doses: Int) {
   if doses > 0 { @plans.push(Plan { shelf, day, doses }) }
 }
 
+fn Model.path_of(self, report: Report) -> Text {
+  "{@path(report.shelf.store)}/reports/{report.shelf.vaccine}/{date_of(report.day)}"
+}
+
 fn Model.report(edit self, new: Report) {
   (shelf, site) = (new.shelf, @sites[new.shelf.store - 1])
-  var body = json.object().put("vials_opened", new.opened).put("doses_given", new.given)
-  if new.stated is some(stated) { body = body.put("ran_out", stated) }
-  reply = site.nurse.put("{site.path}/reports/{shelf.vaccine}/{date_of(new.day)}", body.finish())
+  body = json.object().put("vials_opened", new.opened).put("doses_given", new.given)
+  reply = site.nurse.put(@path_of(new), body.put("ran_out", new.ran_out).finish())
 
   before = @reports
-  had_run_out = @report_on(shelf, new.day) is some(earlier) and earlier.ran_out
   @reports.retain(report => report.shelf != shelf or report.day != new.day)
-  @reports.push(
-    if had_run_out and new.stated is none { Report { ..new, stated: true } } else { new }
-  )
+  @reports.push(new)
 
   is_in_stock = is_possible(@stock(shelf))
   expect reply.status() == if is_in_stock { 200 } else { 409 }
-  if is_in_stock { @judge_from(shelf, new.day) } else { @reports = before }
+  if not is_in_stock { @reports = before }
+}
+
+fn Model.report_without_ran_out(self, new: Report) {
+  body = json.object().put("vials_opened", new.opened).put("doses_given", new.given)
+  expect manager().put(@path_of(new), body.finish()).status() == 400
 }
 
 fn Model.withdraw(edit self, at: Size) {
   report = @reports.remove(at)
-  path = "{@path(report.shelf.store)}/reports/{report.shelf.vaccine}/{date_of(report.day)}"
-  expect manager().delete(path).status() == 204
-  @judge_from(report.shelf, report.day)
+  expect manager().delete(@path_of(report)).status() == 204
 }
 
 fn Model.receive(edit self, at: Size, missing: Counts) {
@@ -230,7 +200,7 @@ fn Model.receive(edit self, at: Size, missing: Counts) {
   if sent.status != :on_the_way { return }
 
   @deliveries[at].status = :received
-  @entries.push(Entry { shelf: sent.shelf, day: @today, counts: arrived })
+  @entries.push(Entry { shelf: sent.shelf, counts: arrived })
 }
 
 fn Model.cancel(edit self, at: Size) {
@@ -296,10 +266,9 @@ fn Model.act(edit self, edit rng: random.Rng) {
   recent = Size.of(@deliveries.size - 1 - rng.below(6))
   opened = rng.below(3)
   given = rng.below(opened * @vial(shelf).doses_per_vial + 1)
-  stated: Bool? = if rng.below(3) == 0 { rng.below(4) == 0 } else { none }
-  report = Report { shelf, day: @today, opened, given, stated }
+  report = Report { shelf, day: @today, opened, given, ran_out: rng.below(4) == 0 }
 
-  match rng.below(24) {
+  match rng.below(25) {
     0..=1 => @enter(depot, "received", some_goods(edit rng, 12))
     2..=3 => @enter(shelf, "received", some_goods(edit rng, 4))
     4 => @enter(if rng.below(4) == 0 { depot } else { shelf }, "lost", some_goods(edit rng, 2))
@@ -313,6 +282,7 @@ fn Model.act(edit self, edit rng: random.Rng) {
     14..=15 => if recent is some(at) { @receive(at, some_goods(edit rng, opened / 2)) }
     16..=17 => if recent is some(at) { @cancel(at) }
     18..=21 => @allocate(shelf.vaccine, 1 + rng.below(5))
+    22 => @report_without_ran_out(Report { ..report, day: @today - rng.below(4) })
     else => @skip(1)
   }
 
@@ -320,9 +290,7 @@ fn Model.act(edit self, edit rng: random.Rng) {
     expect stock_at(@path(checked.store), checked.vaccine) == goods_of(@stock(checked))
   }
 
-  // Today's report follows the books, whatever has changed them.
-  @judge_from(shelf, @today)
-
+  // Whatever has happened since, each report shows what its clinic last said.
   listed = json.parse(manager().get("{@path(shelf.store)}/reports").body)
   shown = listed.at("items").items().filter(item => item.at("vaccine_id").int() == shelf.vaccine)
   expected = @reports.filter(other => other.shelf == shelf).sorted_by(other => -other.day)
