@@ -1,7 +1,6 @@
 # Notes
 
 ## Open questions
-6. **Should a report have to say whether it ran out?** We assume not, and judge from the books, in the clinic's favor. A session is counted as fully attended if the goods that it left were lost before it was judged, or were only entered that day. A stock-out can still be missed if receipts or losses are entered out of order, or a loss only after both the report and its day.
 7. **Should turnout weigh a session by its size?** We count each the same. So a clinic that gives 10 doses at each of three sessions planned for 200 and three planned for 5 has a turnout of 100%, where weighing would give 10%. A plan that's dropped on its day, or never reported, doesn't count at all.
 9. **Has a delivery left the depot once it's allocated?** We assume so, and check rules 2 and 4 then. It stays on the list unchanged if the clinic then loses its cold space or its supplies, and a later delivery that replaces those supplies can be canceled. If trucks are loaded days later, the list should flag such deliveries.
 
@@ -13,6 +12,7 @@
 5. A small session is counted as the whole vials that it has to open, and running out never lowers the turnout that's expected of a clinic.
 6. Stock is never lost or counted twice in the books, even if requests are repeated or arrive together.
 7. A clinic sees and changes only its own records. Only a manager changes the depot's stock or allocates it.
+8. Only a correction of that report changes its `ran_out`.
 
 ## Other rules
 - A day is a day in Rwanda (UTC+2). A clinic has one plan and one report for each vaccine and day.
@@ -20,7 +20,7 @@
 - An opened vial is lost when its session ends, whatever the vaccine.
 - Batches and expiry dates aren't tracked. Expired vials are entered as lost.
 - Vials stay on a clinic's books until it reports them, so a clinic that's late with its reports looks better supplied than it is.
-- A report that leaves `ran_out` out is taken to have run out if the report that it corrects had, or if its session could have left the clinic no usable vial. That's judged at each point in the clinic's entries since the day began, wherever the stock covered the session, and without what later sessions used. It's judged again when a report for an earlier day is sent, corrected or withdrawn, and when a loss is entered on its own day.
+- Every report and correction has to give `ran_out` as true or false, or it gets 400 and changes nothing. The clinic's word is taken, even when it has no vial left. A report from an older build keeps the value that it had.
 - A clinic's plans are what it asks for. Its turnout and spills come from its reports of the last 90 days, so a plan that's dropped or never reported doesn't count.
 - Turnout is the average of each planned and reported session's doses given over its doses planned. One session counts as at most 200%, and as at least 100% if it ran out. The average is at most 100%, and is only used once 3 such sessions haven't run out. Every session expects at least one dose.
 - The allowance for spills is the share of vials opened beyond the fewest that each day's doses took. It takes 3 reported sessions, is at most 25%, and is rounded down to whole vials.

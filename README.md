@@ -11,7 +11,7 @@ An HTTP service on Postgres that divides a depot's limited vaccine among clinics
 NOTES.md has the open questions and the smaller rules.
 
 ## Running it
-Build it with `stet build`. It needs an empty database on Postgres 14 or later, whose URL is in `DATABASE_URL`, and makes its own tables. To upgrade, stop the old build first. The new one won't start on stock that doesn't add up from its records, and the table `discrepancy` then shows where.
+Build it with `stet build`. It needs an empty database on Postgres 14 or later, whose URL is in `DATABASE_URL`, and makes its own tables. To upgrade, stop the old build first. A build from before `ran_out` was required won't start on an upgraded database. The new build won't start on stock that doesn't add up from its records, and the table `discrepancy` then shows where.
 
     export ADMIN_TOKEN=$(openssl rand -hex 16)
     tmp/main &
@@ -57,7 +57,7 @@ Bodies are JSON. `goods` counts `vials`, `syringes`, `diluents` (ampoules of mix
 |-|-|
 | `GET /stock`; `GET`, `POST /entries` | As for the depot: opening stock, other receipts and losses |
 | `GET /plans`; `PUT`, `DELETE /plans/:vaccine_id/:day` | `planned_doses` |
-| `GET /reports`; `PUT`, `DELETE /reports/:vaccine_id/:day` | `vials_opened`, `doses_given` and optionally `ran_out`. A second report corrects the first |
+| `GET /reports`; `PUT`, `DELETE /reports/:vaccine_id/:day` | `vials_opened`, `doses_given`, and `ran_out` as true or false. A second report corrects the first |
 | `GET /deliveries`; `POST /deliveries/:id/receipt` | `{}` if it all arrived, or else the `goods` that did |
 
 Anyone who's signed in can `GET /vaccines`, and `GET /clinics` or `/clinics/:id` for those that they may act for. `/healthz` is public, and doesn't check the database.
@@ -80,7 +80,6 @@ The proofs are about calculations, and cover the calls that return. They stop at
 
 **Proved** of the books:
 - The sum for a change to stock is exact, and is refused just when a count would go below zero or over the limit.
-- If the entries that were made before a session show that it left no usable vial, no receipt or loss that was entered after it can hide that. Finding those entries, and allowing for other sessions, are only tested. NOTES.md says what entries that are made late can hide.
 - If a clinic would have the supplies for all of its vials, the test for canceling a delivery says exactly whether some would then lack them. Finding what the clinic holds, and whether later vials were sent, are only tested.
 
 **Checked by the database** at every commit, and not proved:
@@ -91,9 +90,10 @@ The proofs are about calculations, and cover the calls that return. They stop at
 
 **Only tested:**
 - Reading the books and saving an allocation. Random runs of requests are compared with a plain model (src/model.tests), which also says which of them have to be accepted.
+- That a report has to give `ran_out`, and that only its own correction changes that.
 - How ties are broken, and an explanation's words and days of supply.
 - Who may see and change what, and that no reply to a clinic depends on another's figures while the depot has enough for both. A clinic can still learn something of the others from the size of a scarce share, and from gaps in ids.
 - That a token stops working when it's ended or replaced, and can't then make another.
 - That a request counts once through retries, crashes and two servers racing.
 
-The largest allocation that the limits allow, of 40 million items among 2,000 clinics, takes 5 to 7 seconds, and holds up other requests on its core for most of that. If clinics change their stock meanwhile, it's tried about four times, and other writes wait during the last. A year-old report from a clinic with the most entries allowed takes under a second.
+The largest allocation that the limits allow, of 40 million items among 2,000 clinics, takes 5 to 7 seconds, and holds up other requests on its core for most of that. If clinics change their stock meanwhile, it's tried about four times, and other writes wait during the last.

@@ -5,11 +5,8 @@ pub fn today() -> Date { day_of(Clock.now()) }
 
 fn day_of(moment: Moment) -> Date { time.date(moment + 2h) }
 
-pub fn start_of(day: Date) -> Moment { day.start_of_day() - 2h }
-
 // Negative for a day that's past.
 pub fn days_until(day: Date) -> Int { time.days_between(today(), day) }
 
 expect time.parse("2027-03-01T21:59:59Z").map(day_of) == Date.of(2027, 3, 1)
 expect time.parse("2027-03-01T22:00:00Z").map(day_of) == Date.of(2027, 3, 2)
-expect Date.of(2027, 3, 2).map(start_of) == time.parse("2027-03-01T22:00:00Z")

@@ -299,5 +299,8 @@ pub Migrations is db.Schema {
           check (id <> 1 or token_hash is null)
         """,
     ).ignorable(),
+    // Each report keeps the `ran_out` that it has. An older build needs this column to save one.
+    db.step("drop_report_is_inferred", "alter table report drop ran_out_is_inferred")
+      .block_rollback(),
   ]
 }

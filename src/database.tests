@@ -202,3 +202,28 @@ test "the upgrade ends a token that was stored for the admin, and no other" {
     expect with_token("aline", "an old token of a deputy").get("/accounts").status() == 200
   })
 }
+
+test "a report that an older build judged from the books keeps its ran_out" {
+  old_books: Sql = """
+    insert into clinic values (1, 'Kinigi', 1000);
+    insert into vaccine values (1, 'Measles', 10, 25, true, true);
+    insert into stock values (11, 1, 1, 0, 0, 0, 0);
+    with received as (insert into entry values (11, 1, 1, 'received', 3, 30, 3, 3))
+    insert into report
+      (clinic_id, vaccine_id, day, vials_opened, doses_given, ran_out, ran_out_is_inferred)
+    values (1, 1, '2027-02-26', 1, 10, false, true), (1, 1, '2027-02-27', 1, 10, false, true),
+      (1, 1, '2027-02-28', 1, 10, true, true)
+    """
+  test_db.run(main.main, Migrations.steps[..18], inserts: [old_books], () => {
+    reports = manager().get("/clinics/1/reports")
+    expect reports.json_at("items.0.ran_out") == "true"
+    expect reports.json_at("items.1.ran_out") == "false"
+
+    expect manager().delete("/clinics/1/reports/1/2027-02-26").status() == 204
+    for item in ["items.0", "items.1"] {
+      expect manager().get("/clinics/1/reports").json_at(item) == reports.json_at(item)
+    }
+
+    expect stock_at("/clinics/1", 1) == bundles(1)
+  })
+}

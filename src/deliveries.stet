@@ -49,7 +49,7 @@ pub fn send(edit tx: Tx, manager: Manager, allocation_id: Int, vaccine_id: Int, 
     total = total.plus(share.sent)
   }
 
-  _ = stock.change(edit tx, access.depot(manager), vaccine_id, removed: total)
+  stock.change(edit tx, access.depot(manager), vaccine_id, removed: total)
   _ = tx.insert_all(access.all_deliveries(manager), new)
 }
 
@@ -83,7 +83,7 @@ fn receive(at: AtClinic, edit tx: Tx, id: Int, receipt: Receipt) -> Created<Entr
 fn cancel(manager: Manager, edit tx: Tx, id: Int) -> Delivery {
   deliveries = access.all_deliveries(manager)
   delivery = find_on_the_way(edit tx, deliveries, id)
-  _ = stock.change(edit tx, access.depot(manager), delivery.vaccine_id, added: delivery.goods)
+  stock.change(edit tx, access.depot(manager), delivery.vaccine_id, added: delivery.goods)
 
   canceled = Delivery { ..delivery, status: :canceled }
   tx.save(deliveries, delivery, canceled)

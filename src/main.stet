@@ -12,11 +12,12 @@
 //    model.tests checks the statements that feed them.
 // 4. Supplies: the claims on sharing.divide and Vial.relies_on, and the database's rules
 //    delivery_has_supplies and cancel_leaves_supplies.
-// 5. Need: the claims in need.stet and stock_outs.stet.
+// 5. Need: the claims in need.stet.
 // 6. The books: serializable transactions, stock.change, and the database's rules stock_adds_up,
 //    delivery_ends_once and delivery_matches_receipt.
 // 7. Access: a statement can only name a table through access.stet, and main.tests tries each
 //    route. access.accounts_to_change keeps a token that has ended from making another.
+// 8. `ran_out`: only sessions.save_report writes it, and model.tests checks it after each request.
 
 import cores
 import keys

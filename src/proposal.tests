@@ -94,3 +94,22 @@ test "turnout and spilled doses count for 90 days" {
     expect preview(measles).int_at("shares.0.need.vials_needed") == 20
   })
 }
+
+test "a clinic whose vials spoiled keeps its turnout, however late it enters the loss" {
+  with_server(() => {
+    (site, measles) = (add_site("Kinigi"), add_measles())
+    _ = enter(site.nurse, site.path, measles, "received", bundles(30))
+    past = ["2027-03-01", "2027-03-02", "2027-03-03"]
+    for date in past[..] + ["2027-03-10"] { _ = site.plan(measles, date, 100) }
+
+    skip_days(3)
+    for date in past {
+      expect site.report(measles, date, 1, 10, ran_out: true).status() == 200
+    }
+
+    _ = enter(site.nurse, site.path, measles, "lost", Goods { vials: 27 })
+    reply = preview(measles)
+    expect reply.int_at("shares.0.need.turnout_percent") == 100
+    expect reply.int_at("shares.0.need.vials_needed") == 10
+  })
+}

@@ -84,8 +84,15 @@ pub fn Site.plan(self, vaccine: Int, day: Str, doses: Int) -> Reply {
   @nurse.put("{@path}/plans/{vaccine}/{day}", json.object().put("planned_doses", doses).finish())
 }
 
-pub fn Site.report(self, vaccine: Int, day: Str, opened: Int, given: Int) -> Reply {
-  body = json.object().put("vials_opened", opened).put("doses_given", given)
+pub fn Site.report(
+  self,
+  vaccine: Int,
+  day: Str,
+  opened: Int,
+  given: Int,
+  ran_out: Bool = false,
+) -> Reply {
+  body = json.object().put("vials_opened", opened).put("doses_given", given).put("ran_out", ran_out)
   @nurse.put("{@path}/reports/{vaccine}/{day}", body.finish())
 }
 

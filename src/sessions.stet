@@ -14,20 +14,15 @@ import ./goods { Goods, Vial }
 import ./inputs { Paging }
 import ./need { SessionCount, SessionSize }
 import ./stock
-import ./stock_outs
-import ./vaccines { Vaccine }
+import ./vaccines
 
 pub fn add_routes(edit router: http.Router<access.Login>) {
   router.query("GET /clinics/:clinic_id/plans", list_plans)
   router.change("PUT /clinics/:clinic_id/plans/:vaccine_id/:day", save_plan)
   router.change("DELETE /clinics/:clinic_id/plans/:vaccine_id/:day", delete_plan)
   router.query("GET /clinics/:clinic_id/reports", list_reports)
-
-  // At worst, these judge a year of reports by a year of entries.
-  router.with(http.Options { cpu: 10s }, group => {
-    group.change("PUT /clinics/:clinic_id/reports/:vaccine_id/:day", save_report)
-    group.change("DELETE /clinics/:clinic_id/reports/:vaccine_id/:day", delete_report)
-  })
+  router.change("PUT /clinics/:clinic_id/reports/:vaccine_id/:day", save_report)
+  router.change("DELETE /clinics/:clinic_id/reports/:vaccine_id/:day", delete_report)
 }
 
 // How far ahead a plan may be, and how far back a report.
@@ -81,7 +76,8 @@ data Report is Json, Row {
   ran_out: Bool,
 }
 
-data NewReport is Json { vials_opened: SessionCount, doses_given: SessionCount, ran_out: Bool? }
+// `ran_out` has no default, since only the clinic knows, and a wrong guess would lower its turnout.
+data NewReport is Json { vials_opened: SessionCount, doses_given: SessionCount, ran_out: Bool }
 
 fn Report.used(self, vial: Vial) -> Goods { vial.used_by(@vials_opened, @doses_given) }
 
@@ -103,15 +99,14 @@ fn check_report_day(day: Date) {
 
 // A second report for a day corrects the first, so the stock changes only by their difference.
 fn save_report(at: AtClinic, edit tx: Tx, vaccine_id: Int, day: Date, new: NewReport) -> Report {
-  vaccine = vaccines.find(edit tx, vaccine_id)
-  vial = vaccine.vial
+  vial = vaccines.find(edit tx, vaccine_id).vial
   check_report_day(day)
   if new.doses_given > new.vials_opened * vial.doses_per_vial {
     fail error.bad_request("The vials that were opened don't hold that many doses.")
   }
 
   earlier = find_report(edit tx, at, vaccine_id, day)
-  left = stock.change(
+  stock.change(
     edit tx,
     access.store_of(at),
     vaccine_id,
@@ -119,73 +114,24 @@ fn save_report(at: AtClinic, edit tx: Tx, vaccine_id: Int, day: Date, new: NewRe
     removed: vial.used_by(new.vials_opened, new.doses_given),
   )
 
-  // A correction that forgets to say so doesn't undo a stock-out.
-  ran_out = new.ran_out else (earlier?.ran_out == true)
-  is_inferred = new.ran_out is none and not ran_out
   tx.execute("""
     insert into {access.reports_of(at)}
-      (clinic_id, vaccine_id, day, vials_opened, doses_given, ran_out, ran_out_is_inferred)
+      (clinic_id, vaccine_id, day, vials_opened, doses_given, ran_out)
     values ({at.clinic_id}, {vaccine_id}, {day}, {new.vials_opened}, {new.doses_given},
-      {ran_out}, {is_inferred})
+      {new.ran_out})
     on conflict (clinic_id, vaccine_id, day) do update
     set vials_opened = excluded.vials_opened, doses_given = excluded.doses_given,
-      ran_out = excluded.ran_out, ran_out_is_inferred = excluded.ran_out_is_inferred
+      ran_out = excluded.ran_out
     """)
-  infer_stock_outs(edit tx, at, vaccine, day, left)
   row.required(find_report(edit tx, at, vaccine_id, day))
 }
 
 fn delete_report(at: AtClinic, edit tx: Tx, vaccine_id: Int, day: Date) {
   report = error.found(find_report(edit tx, at, vaccine_id, day))
   check_report_day(day)
-  vaccine = vaccines.find(edit tx, vaccine_id)
-  left = stock.change(edit tx, access.store_of(at), vaccine_id, added: report.used(vaccine.vial))
+  vial = vaccines.find(edit tx, vaccine_id).vial
+  stock.change(edit tx, access.store_of(at), vaccine_id, added: report.used(vial))
   tx.must_change(
     "delete from {access.reports_of(at)} where vaccine_id = {vaccine_id} and day = {day}"
   )
-  infer_stock_outs(edit tx, at, vaccine, day, left)
-}
-
-// The loss may be what cut today's session short, though it was entered after the report. Earlier
-// days are left alone, or spare vials that expire would turn a quiet session into a stock-out.
-pub fn judge_after_loss(edit tx: Tx, at: AtClinic, vaccine_id: Int) {
-  vaccine = vaccines.find(edit tx, vaccine_id)
-  left = row.required(stock.find(edit tx, access.store_of(at), vaccine_id))
-  infer_stock_outs(edit tx, at, vaccine, calendar.today(), left)
-}
-
-data StoredReport is Row { report: Report, ran_out_is_inferred: Bool }
-
-// Judges each report from `first_day` on that left `ran_out` out. Reports can come in any order, so
-// one may show that a later session took the last vial, or that it didn't.
-fn infer_stock_outs(edit tx: Tx, at: AtClinic, vaccine: Vaccine, first_day: Date, in_stock: Goods) {
-  reports = tx.all<StoredReport>("""
-    select * from {access.reports_of(at)}
-    where vaccine_id = {vaccine.id} and day >= {first_day} order by day desc
-    """)
-  if not reports.any(stored => stored.ran_out_is_inferred) { return }
-
-  changes = tx.all<stock_outs.Change>("""
-    select * from {access.entries_of(access.store_of(at))}
-    where vaccine_id = {vaccine.id} and created_at >= {calendar.start_of(first_day)}
-    order by created_at desc, id desc
-    """)
-
-  var left = in_stock, misjudged = List<Date>()
-  for stored in reports {
-    report = stored.report
-    if stored.ran_out_is_inferred {
-      since = changes.partition_point(change => change.created_at >= calendar.start_of(report.day))
-      ran_out = stock_outs.may_have_run_out(vaccine.vial, left, changes[..since])
-      if ran_out != report.ran_out { misjudged.push(report.day) }
-    }
-
-    left = left.plus(report.used(vaccine.vial))
-  }
-
-  if misjudged.is_empty() { return }
-  tx.execute("""
-    update {access.reports_of(at)} set ran_out = not ran_out
-    where vaccine_id = {vaccine.id} and day = any({misjudged}::date[])
-    """)
 }

@@ -2,8 +2,7 @@ import keys
 import tasks
 import server/scenarios { move_clock }
 import ./scenes {
-  Site, add_measles, add_polio, add_site, allocate_now, bundles, enter, manager, stock_at,
-  test_keys, with_server,
+  Site, add_measles, add_polio, add_site, bundles, enter, manager, stock_at, test_keys, with_server,
 }
 
 with scenarios
@@ -77,87 +76,9 @@ test "a report that can't be right, or that names a patient, is refused" {
     expect site.report(measles, "2027-03-02", 1, 5).status() == 400
     expect site.report(measles, "0000-01-01", 1, 5).status() == 400
 
-    named = `{"vials_opened":1,"doses_given":1,"patient":"Keza"}`
+    named = `{"vials_opened":1,"doses_given":1,"ran_out":false,"patient":"Keza"}`
     expect site.nurse.put("{site.path}/reports/{measles}/{today}", named).status() == 400
     expect stock_at(site.path, measles) == bundles(2)
-  })
-}
-
-test "a clinic that's left with no usable vial ran out, unless it says otherwise" {
-  with_server(() => {
-    measles = add_measles()
-    site = site_with(measles, bundles(2))
-    expect site.report(measles, "2027-02-27", 1, 4).json_at("ran_out") == "false"
-    expect site.report(measles, today, 1, 10).json_at("ran_out") == "true"
-
-    _ = enter(site.nurse, site.path, measles, "received", bundles(5))
-    expect site.report(measles, today, 1, 9).json_at("ran_out") == "true"
-
-    denied = `{"vials_opened":1,"doses_given":9,"ran_out":false}`
-    reply = site.nurse.put("{site.path}/reports/{measles}/{today}", denied)
-    expect reply.json_at("ran_out") == "false"
-  })
-}
-
-test "a session ran out even if the next delivery arrives before its report" {
-  with_server(() => {
-    measles = add_measles()
-    site = site_with(measles, each(bundles(2), Goods { ..bundles(5), syringes: 20 }))
-    _ = enter(manager(), "/depot", measles, "received", bundles(10))
-    for day in [today, "2027-03-09"] { _ = site.plan(measles, day, 50) }
-
-    move_clock(each(1h, 48h))
-    _ = allocate_now(measles)
-    expect site.receive(1).status() == 201
-    _ = enter(site.nurse, site.path, measles, "lost", bundles(1))
-    expect site.report(measles, today, 1, 10).json_at("ran_out") == "false"
-    expect site.report(measles, today, 2, 20).json_at("ran_out") == "true"
-  })
-}
-
-// Whether each of its sessions ran out, newest first.
-fn stock_outs_at(site: Site) -> List<Bool> {
-  listed = json.parse(site.nurse.get("{site.path}/reports").body)
-  listed.at("items").items().map(report => report.at("ran_out").bool())
-}
-
-test "the session that took the last vial ran out, whichever report comes first" {
-  with_server(() => {
-    measles = add_measles()
-    site = site_with(measles, bundles(2))
-    move_clock(48h)
-    _ = enter(site.nurse, site.path, measles, "received", bundles(5))
-
-    for day in each([1, 2, 3], [3, 2, 1], [1, 3, 2]) {
-      expect site.report(measles, "2027-03-0{day}", 1, 10).status() == 200
-    }
-
-    expect stock_outs_at(site) == [false, true, false]
-
-    // The third session may then have taken the last vial, before that day's receipt.
-    _ = site.nurse.delete("{site.path}/reports/{measles}/{today}")
-    expect stock_outs_at(site) == [true, false]
-  })
-}
-
-test "an earlier report doesn't overrule a clinic that said it didn't run out" {
-  with_server(() => {
-    measles = add_measles()
-    site = site_with(measles, bundles(2))
-    denied = `{"vials_opened":1,"doses_given":9,"ran_out":false}`
-    _ = site.nurse.put("{site.path}/reports/{measles}/{today}", denied)
-    _ = site.report(measles, "2027-02-27", 1, 4)
-    expect stock_outs_at(site) == [false, false]
-  })
-}
-
-test "a session that gave nothing ran out, unless its clinic was stocked before that day" {
-  with_server(() => {
-    measles = add_measles()
-    site = site_with(measles, bundles(2))
-    move_clock(24h)
-    expect site.report(measles, "2027-03-02", 0, 0).json_at("ran_out") == "false"
-    expect site.report(measles, today, 0, 0).json_at("ran_out") == "true"
   })
 }
 
@@ -190,18 +111,10 @@ test "a report can be sent, corrected and withdrawn for the same 366 days" {
   })
 }
 
-test "a session ran out if its vials were lost that day, even if the report comes first" {
-  with_server(() => {
-    measles = add_measles()
-    site = site_with(measles, bundles(5))
-    move_clock(24h)
-    _ = site.report(measles, today, 1, 10)
-    _ = site.report(measles, "2027-03-02", 0, 0)
-
-    lost = each(Goods { vials: 4 }, Goods { syringes: 31 }, Goods { diluents: 4 })
-    _ = enter(site.nurse, site.path, measles, "lost", lost)
-    expect stock_outs_at(site) == [true, false]
-  })
+// Whether each of its sessions ran out, newest first.
+fn stock_outs_at(site: Site) -> List<Bool> {
+  listed = json.parse(site.nurse.get("{site.path}/reports").body)
+  listed.at("items").items().map(report => report.at("ran_out").bool())
 }
 
 test "a report or a correction that doesn't say whether it ran out is refused" {
@@ -226,5 +139,24 @@ test "a report or a correction that doesn't say whether it ran out is refused" {
     expect correction.status() == 400 and correction.text_at("field") == "ran_out"
     expect site.nurse.get("{site.path}/reports").json_at("items.0") == saved.body
     expect stock_at(site.path, measles) == bundles(2)
+  })
+}
+
+test "a clinic's word on running out stands, until it corrects that report" {
+  with_server(() => {
+    measles = add_measles()
+    site = site_with(measles, bundles(1))
+    ran_out = each(false, true)
+    expect site.report(measles, today, 1, 10, ran_out).json_at("ran_out") == "{ran_out}"
+
+    expect enter(site.nurse, site.path, measles, "received", bundles(2)).status() == 201
+    expect stock_outs_at(site) == [ran_out]
+    expect enter(site.nurse, site.path, measles, "lost", bundles(1)).status() == 201
+    expect stock_outs_at(site) == [ran_out]
+    _ = site.report(measles, "2027-02-27", 1, 10)
+    expect stock_outs_at(site) == [ran_out, false]
+
+    _ = site.report(measles, today, 1, 10, ran_out: not ran_out)
+    expect stock_outs_at(site) == [not ran_out, false]
   })
 }

@@ -9,7 +9,6 @@ import server/verbs { Verbs }
 import ./access { AtClinic, Manager, Store }
 import ./goods { Goods, Item }
 import ./inputs { Paging }
-import ./sessions
 import ./vaccines
 
 pub fn add_routes(edit router: http.Router<access.Login>) {
@@ -67,7 +66,7 @@ pub fn find(edit tx: Tx, store: Store, vaccine_id: Int) -> Goods? {
   tx.one<Goods>("select * from {access.stock_in(store)} where vaccine_id = {vaccine_id}")
 }
 
-// Every change to a store's stock goes through this. It returns the new stock.
+// Every change to a store's stock goes through this.
 // Call it before writing the record of the change, or two transactions could lock the stock and its
 // discrepancy in opposite orders, and deadlock.
 pub fn change(
@@ -76,7 +75,7 @@ pub fn change(
   vaccine_id: Int,
   added: Goods = Goods {},
   removed: Goods = Goods {},
-) -> Goods {
+) {
   stored = find(edit tx, store, vaccine_id)
   new = after_change(stored else Goods {}, added, removed)
   rows = access.stock_in(store)
@@ -89,8 +88,6 @@ pub fn change(
       where vaccine_id = {vaccine_id}
       """)
   }
-
-  new
 }
 
 data NewStock is Row { clinic_id: Int?, vaccine_id: Int, goods: Goods }
@@ -127,7 +124,7 @@ pub data Entry is Json, Row {
 }
 
 pub fn record(edit tx: Tx, store: Store, new: NewEntry, delivery_id: Int? = none) -> Entry {
-  _ = match new.kind {
+  match new.kind {
     :received => change(edit tx, store, new.vaccine_id, added: new.goods)
     :lost => change(edit tx, store, new.vaccine_id, removed: new.goods)
   }
@@ -160,9 +157,7 @@ fn add_depot_entry(manager: Manager, edit tx: Tx, new: NewEntry) -> Created<Entr
 }
 
 fn add_clinic_entry(at: AtClinic, edit tx: Tx, new: NewEntry) -> Created<Entry> {
-  entry = add_entry(edit tx, access.store_of(at), new)
-  if new.kind is :lost { sessions.judge_after_loss(edit tx, at, new.vaccine_id) }
-  entry
+  add_entry(edit tx, access.store_of(at), new)
 }
 
 fn list_depot_entries(manager: Manager, paging: Paging) -> Page<Entry> {

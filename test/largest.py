@@ -86,16 +86,3 @@ with running():
     assert len({share["after"]["days"] for share in made["shares"]}) <= 2
     assert len(timed("GET", "/deliveries?status=on_the_way")["items"]) == 200
     assert sql("select count(*) from delivery") == str(CLINICS)
-
-    # The oldest report has every later one judged again, by a year of the most entries allowed.
-    load(f"""
-        update stock set vials = {STOCK} where clinic_id = 2 and vaccine_id = 2;
-        insert into entry (clinic_id, vaccine_id, kind, {", ".join(ITEMS)}, created_at)
-        select 2, 2, 'received', 1, 0, 0, 0, now() - n * interval '1 day'
-        from generate_series(0, 365) n, generate_series(1, {ENTRIES});
-        insert into report select 2, 2, current_date - n, 1, 1, true, true
-        from generate_series(0, 364) n;
-        analyze entry""")
-    oldest = sql("select current_date - 365")
-    timed("PUT", f"/clinics/2/reports/2/{oldest}", {"vials_opened": 1, "doses_given": 1})
-    assert sql("select count(*) from report where ran_out") == "0"

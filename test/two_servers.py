@@ -37,7 +37,7 @@ def act(seed):
         return action, call("POST", "/allocations", {"vaccine_id": vaccine}, port)[0]
     if action == "report":
         # Each report is for a day of its own, since correcting one can put vials back.
-        report = {"vials_opened": 1, "doses_given": rng.randint(1, 10)}
+        report = {"vials_opened": 1, "doses_given": rng.randint(1, 10), "ran_out": False}
         path = f"/clinics/{clinic}/reports/{vaccine}/{day(-(seed % 360))}"
         return action, call("PUT", path, report, port)[0]
 
