@@ -45,6 +45,29 @@ test "a session that ran out counts as fully attended" {
   expect turnout_percent([half, half, half, short]) == 63
 }
 
+// Returns the turnout, and the doses and vials for a plan of 200.
+fn plan_of_200(past: [PastSession]) -> (Int, Int, Int) {
+  need = estimate([200], past, 10)
+  (need.turnout_percent, need.expected_doses, need.vials_needed)
+}
+
+test "quiet small sessions don't outweigh full large ones" {
+  past = List.filled(3, held(200, 20, 200)) + List.filled(3, held(5, 1, 1))
+  expect plan_of_200(past) == (99, 198, 20)
+}
+
+test "busy small sessions don't hide quiet large ones" {
+  past = List.filled(3, held(200, 1, 10)) + List.filled(3, held(5, 1, 10))
+  expect plan_of_200(past) == (10, 20, 2)
+}
+
+test "a session counts at most twice its plan, and at least its plan if it ran out" {
+  cut_short = PastSession { ..held(200, 2, 20), ran_out: true }
+  past = List.filled(3, held(100, 5, 50)) + [cut_short, held(10, 4, 40)]
+  expect plan_of_200(past) == (73, 146, 15)
+  expect plan_of_200(past + [held(none, 9, 90)]) == (73, 146, 15)
+}
+
 test "extra vials that were opened are allowed for, up to a quarter" {
   (spilled, wasteful) = (held(100, 11, 100), held(100, 30, 100))
   expect estimate([100, 100], [spilled, spilled], 10).vials_needed == 20
