@@ -39,11 +39,15 @@ type Percent = Int where 0 <= it <= 100
 // ## The rules, as the claims state them
 // These have the numbers from NOTES.md written out, so that a slip in a constant isn't shared.
 
-// A session with no plan adds nothing to the total.
+// The doses that a session counts for. One with no plan adds nothing to the total.
 spec fn attendance(session: PastSession) -> Int {
   planned = session.planned_doses else return 0
-  least = if session.ran_out { 100 } else { 0 }
-  max(least, min((100 * session.doses_given).ceil_div(planned), 200))
+  least = if session.ran_out { planned } else { 0 }
+  max(least, min(session.doses_given, 2 * planned))
+}
+
+spec fn total_planned(past: [PastSession]) -> Int {
+  past.sum(session => session.planned_doses else 0)
 }
 
 // Enough planned sessions had vaccine for everyone who came.
@@ -52,9 +56,9 @@ spec fn shows_turnout(past: [PastSession]) -> Bool {
 }
 
 spec fn turnout_of(past: [PastSession]) -> Int {
-  planned = past.count(session => session.planned_doses is not none)
+  planned = total_planned(past)
   if planned == 0 or not shows_turnout(past) { return 100 }
-  min(past.sum(session => attendance(session)).ceil_div(planned), 100)
+  min((100 * past.sum(session => attendance(session))).ceil_div(planned), 100)
 }
 
 spec fn spills_of(past: [PastSession], per_vial: DosesPerVial) -> Int {
@@ -189,15 +193,24 @@ pub proof fn turning_people_away_costs_nothing(
   claim turnout_of(others + [cut_short]) >= turnout_of(others + [full])
 }
 
-// A clinic is marked down if every session that it reports had fewer people than it planned for.
-// This doesn't stop one that mixes in small sessions, or drops its plans (NOTES.md, question 7).
+// A clinic never loses by saying that a session ran out, even in a correction.
+pub proof fn admitting_a_stock_out_costs_nothing(others: [PastSession], session: PastSession) {
+  claim turnout_of(others + [PastSession { ..session, ran_out: true }])
+    >= turnout_of(others + [session])
+}
+
+// Whatever the sizes of its sessions, a clinic that repeats its plans is expected to give as many
+// of their doses as it did before.
+pub proof fn turnout_covers_the_doses_given(past: [PastSession]) {
+  given = past.sum(session => min(session.doses_given, session.planned_doses else 0))
+  claim turnout_percent(past) * total_planned(past) >= 100 * given
+}
+
+// A clinic is marked down if it gave fewer doses than it planned, and no mix of small sessions can
+// hide that.
 pub proof fn padded_plans_are_marked_down(past: [PastSession], percent: Size) {
   require past.size >= 3
-  require every session in past {
-    not session.ran_out
-      and session.planned_doses is some(planned)
-      and 100 * session.doses_given <= percent * planned
-  }
-
-  claim turnout_of(past) <= percent
+  require every session in past { not session.ran_out and session.planned_doses is not none }
+  require 100 * past.sum(session => session.doses_given) <= percent * total_planned(past)
+  claim turnout_percent(past) <= percent
 }
