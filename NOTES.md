@@ -1,7 +1,6 @@
 # Notes
 
 ## Open questions
-7. **Should turnout weigh a session by its size?** We count each the same. So a clinic that gives 10 doses at each of three sessions planned for 200 and three planned for 5 has a turnout of 100%, where weighing would give 10%. A plan that's dropped on its day, or never reported, doesn't count at all.
 9. **Has a delivery left the depot once it's allocated?** We assume so, and check rules 2 and 4 then. It stays on the list unchanged if the clinic then loses its cold space or its supplies, and a later delivery that replaces those supplies can be canceled. If trucks are loaded days later, the list should flag such deliveries.
 
 ## Rules that must always hold
@@ -22,7 +21,7 @@
 - Vials stay on a clinic's books until it reports them, so a clinic that's late with its reports looks better supplied than it is.
 - Every report and correction has to give `ran_out` as true or false, or it gets 400 and changes nothing. The clinic's word is taken, even when it has no vial left. A report from an older build keeps the value that it had.
 - A clinic's plans are what it asks for. Its turnout and spills come from its reports of the last 90 days, so a plan that's dropped or never reported doesn't count.
-- Turnout is the average of each planned and reported session's doses given over its doses planned. One session counts as at most 200%, and as at least 100% if it ran out. The average is at most 100%, and is only used once 3 such sessions haven't run out. Every session expects at least one dose.
+- Turnout is the total counted doses of the planned and reported sessions, over their total planned doses. A session counts the doses that it gave, but at most twice its plan, and at least its plan if it ran out. Turnout is rounded up once, to a whole percent, and is at most 100%. It's only used once 3 such sessions haven't run out. Every session expects at least one dose.
 - The allowance for spills is the share of vials opened beyond the fewest that each day's doses took. It takes 3 reported sessions, is at most 25%, and is rounded down to whole vials.
 - Need is spread evenly over the days covered, whatever the sessions' dates.
 - An allocation is for one vaccine, and counts the space that all the others take. So the vaccine that's allocated first gets the cold space.

@@ -84,25 +84,27 @@ pub fn vials_for(doses: SessionCount, per_vial: DosesPerVial) -> SessionCount {
   doses.ceil_div(per_vial)
 }
 
-// A busy day can make up for one quiet day. If the clinic ran out, more people may have come than
-// got a dose, so that session counts as no less than planned.
-fn PastSession.turnout_percent(self) -> Int {
-  claim 0 <= result <= 200 and result == attendance(self)
+// A busy day can make up for one quiet day of its size. If the clinic ran out, more people may have
+// come than got a dose, so that session counts as no less than planned.
+fn PastSession.counted_doses(self) -> Int {
+  claim 0 <= result <= 2 * (@planned_doses else 0) and result == attendance(self)
 
   planned = @planned_doses else return 0
-  percent = min((100 * @doses_given).ceil_div(planned), 200)
-  if @ran_out { max(percent, 100) } else { percent }
+  doses = min(@doses_given, 2 * planned)
+  if @ran_out { max(doses, planned) } else { doses }
 }
 
-// Returns how much of its plans a clinic gives on average. Its plans are what it asks for, so this
-// is never over 100.
+// Returns how much of its planned doses a clinic gives. Its plans are what it asks for, so this is
+// never over 100.
 fn turnout_percent(past: [PastSession]) -> Percent {
   claim result == turnout_of(past)
 
-  planned = past.count(session => session.planned_doses is not none)
   complete = past.count(session => session.planned_doses is not none and not session.ran_out)
   if complete < min_sessions { return 100 }
-  min(past.sum(session => session.turnout_percent()).ceil_div(planned), 100)
+
+  planned = past.sum(session => Int(session.planned_doses else 0))
+  counted = past.sum(session => session.counted_doses())
+  min((100 * counted).ceil_div(planned), 100)
 }
 
 // Returns how many more vials a clinic opens than its doses take, as when a dose is spilled.
@@ -179,6 +181,22 @@ pub proof fn running_out_never_lowers_turnout(
 ) {
   require last.ran_out and after == before + [last]
   claim turnout_percent(after) >= turnout_percent(before)
+
+  counted = before.sum(session => attendance(session))
+  a_full_plan_lowers_no_percent(
+    counted,
+    total_planned(before),
+    attendance(last),
+    last.planned_doses else 0,
+  )
+}
+
+proof fn a_full_plan_lowers_no_percent(counted: Int, planned: Int, doses: Int, plan: Int) {
+  require 0 <= plan <= doses and counted >= 0
+  claim if planned > 0 {
+    (100 * (counted + doses)).ceil_div(planned + plan)
+      >= min((100 * counted).ceil_div(planned), 100)
+  }
 }
 
 // However many people a session had to turn away, the clinic is no worse off than if it had given
