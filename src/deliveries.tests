@@ -2,8 +2,8 @@ import keys
 import tasks
 import server/scenarios { Reply }
 import ./scenes {
-  Site, add_measles, add_site, allocate_now, bundles, enter, manager, stock_at, test_keys,
-  with_server,
+  Site, add_measles, add_site, add_vaccine, allocate_now, bundles, enter, manager, stock_at,
+  test_keys, with_server,
 }
 
 with scenarios
@@ -149,5 +149,65 @@ test "when receipts and cancellations race, the goods end up in one place" {
     replies = tasks.map_index(4, at => if at % 2 == 0 { site.receive(1) } else { cancel_first() })
     expect replies.count(reply => reply.status() == 409) == 3
     expect stock_at(site.path, measles).plus(stock_at("/depot", measles)) == bundles(10)
+  })
+}
+
+// The warnings on each of a lone clinic's deliveries, oldest first. Both lists have to agree.
+fn warnings_at(site: Site) -> List<Text> {
+  listed = manager().get("/deliveries")
+  expect site.nurse.get("{site.path}/deliveries").body == listed.body
+  List
+    .filled_by(listed.int_at("items.size"), at => listed.json_at("items.{at}.warnings"))
+    .reversed()
+}
+
+fn set_cold_space(site: Site, cm3: Int) {
+  expect manager().patch(site.path, json.object().put("cold_space_cm3", cm3).finish()).status()
+    == 200
+}
+
+test "a delivery that no longer fits has a warning, and can still be confirmed" {
+  with_server(() => {
+    (site, measles) = (add_site("Kinigi", 100), add_measles())
+    _ = enter(manager(), "/depot", measles, "received", bundles(10))
+    _ = site.plan(measles, "2027-03-02", 40)
+    expect allocate_now(measles).int_at("shares.0.send.vials") == 4
+    expect warnings_at(site) == [`[]`]
+
+    vial = goods.Vial { doses_per_vial: 10, vial_cm3: 25, is_injected: true, needs_mixing: true }
+    _ = enter(site.nurse, site.path, add_vaccine("BCG", vial), "received", Goods { vials: 1 })
+    expect warnings_at(site) == [`["cold_space"]`]
+    set_cold_space(site, 125)
+    expect warnings_at(site) == [`[]`]
+    set_cold_space(site, 0)
+    expect warnings_at(site) == [`["cold_space"]`]
+
+    expect site.receive(1).status() == 201
+    expect warnings_at(site) == [`[]`]
+  })
+}
+
+test "a delivery has a warning for as long as its vials lack their supplies" {
+  with_server(() => {
+    (site, measles) = (add_site("Kinigi"), add_measles())
+    syringes = Goods { syringes: 20 }
+    _ = enter(manager(), "/depot", measles, "received", bundles(10))
+    _ = enter(site.nurse, site.path, measles, "received", syringes)
+    _ = site.plan(measles, "2027-03-02", 20)
+    expect allocate_now(measles).json_at("shares.0.send") == json.encode(bundles(2).minus(syringes))
+    expect warnings_at(site) == [`[]`]
+
+    _ = enter(site.nurse, site.path, measles, "lost", syringes)
+    expect warnings_at(site) == [`["supplies"]`]
+    expect allocate_now(measles).json_at("shares.0.send") == json.encode(syringes)
+    expect warnings_at(site) == [`[]`, `[]`]
+
+    set_cold_space(site, 0)
+    expect warnings_at(site) == [`["cold_space"]`, `[]`]
+    expect manager().post("/deliveries/2/cancel", "").status() == 200
+    expect warnings_at(site) == [`["cold_space","supplies"]`, `[]`]
+
+    expect cancel_first().status() == 200
+    expect warnings_at(site) == [`[]`, `[]`]
   })
 }
