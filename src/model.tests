@@ -112,13 +112,24 @@ fn Model.estimate(self, shelf: Shelf, cover_days: Int) -> need.Need {
   need.estimate(to_come.map(plan => plan.doses), past, @vial(shelf).doses_per_vial)
 }
 
-fn Model.free_cm3(self, store: Int) -> Size {
+// It's negative if the refrigerator would be overfull.
+fn Model.room_cm3(self, store: Int) -> Int {
   var free = @cold_spaces[store - 1]
   for at, vial in @vials {
     free -= @promised(Shelf { store, vaccine: at + 1 })[0] * vial.vial_cm3
   }
 
-  max(free, 0)
+  free
+}
+
+fn Model.warnings(self, sent: Delivery) -> List<Text> {
+  var warnings = List<Text>()
+  if sent.status != :on_the_way or sent.counts[0] == 0 { return warnings }
+
+  promised = @promised(sent.shelf)
+  if @room_cm3(sent.shelf.store) < 0 { warnings.push("cold_space") }
+  if not is_possible(@after_using(sent.shelf, promised, promised[0])) { warnings.push("supplies") }
+  warnings
 }
 
 // ## Requests
@@ -139,6 +150,14 @@ fn Model.enter(edit self, shelf: Shelf, kind: Str, counts: Counts) {
   reply = enter(manager(), @path(shelf.store), shelf.vaccine, kind, goods_of(counts))
   expect reply.status() == status
   if status == 201 { @entries.push(entry) }
+}
+
+// Leaves the clinic this much room beside its vials, so that exact fits are tried.
+fn Model.set_room(edit self, store: Int, room_cm3: Int) {
+  space = max(@cold_spaces[store - 1] - @room_cm3(store) + room_cm3, 0)
+  body = json.object().put("cold_space_cm3", space)
+  expect manager().patch(@path(store), body.finish()).status() == 200
+  @cold_spaces[store - 1] = space
 }
 
 // With no doses, it drops the plan.
@@ -226,7 +245,7 @@ fn Model.allocate(edit self, vaccine: Int, cover_days: Int) {
   clinics = shelves.map(shelf => sharing.Clinic {
     need: @estimate(shelf, cover_days).vials_needed,
     held: goods_of(@promised(shelf)),
-    free_cm3: @free_cm3(shelf.store),
+    free_cm3: max(@room_cm3(shelf.store), 0),
   })
 
   vial = @vials[vaccine - 1]
@@ -246,7 +265,9 @@ fn Model.allocate(edit self, vaccine: Int, cover_days: Int) {
     sent = share.sent
     counts: Counts = [sent.vials, sent.syringes, sent.diluents, sent.mixing_syringes]
     if counts != [0; 4] {
-      @deliveries.push(Delivery { shelf: shelves[at], counts, status: :on_the_way })
+      delivery = Delivery { shelf: shelves[at], counts, status: :on_the_way }
+      @deliveries.push(delivery)
+      expect @warnings(delivery).is_empty()
     }
   }
 }
@@ -268,7 +289,7 @@ fn Model.act(edit self, edit rng: random.Rng) {
   given = rng.below(opened * @vial(shelf).doses_per_vial + 1)
   report = Report { shelf, day: @today, opened, given, ran_out: rng.below(4) == 0 }
 
-  match rng.below(25) {
+  match rng.below(26) {
     0..=1 => @enter(depot, "received", some_goods(edit rng, 12))
     2..=3 => @enter(shelf, "received", some_goods(edit rng, 4))
     4 => @enter(if rng.below(4) == 0 { depot } else { shelf }, "lost", some_goods(edit rng, 2))
@@ -283,6 +304,7 @@ fn Model.act(edit self, edit rng: random.Rng) {
     16..=17 => if recent is some(at) { @cancel(at) }
     18..=21 => @allocate(shelf.vaccine, 1 + rng.below(5))
     22 => @report_without_ran_out(Report { ..report, day: @today - rng.below(4) })
+    23 => @set_room(shelf.store, [-1, 0, 15, 40][rng.below(4)])
     else => @skip(1)
   }
 
@@ -295,6 +317,19 @@ fn Model.act(edit self, edit rng: random.Rng) {
   shown = listed.at("items").items().filter(item => item.at("vaccine_id").int() == shelf.vaccine)
   expected = @reports.filter(other => other.shelf == shelf).sorted_by(other => -other.day)
   expect shown.map(item => item.at("ran_out").bool()) == expected.map(other => other.ran_out)
+
+  own = @deliveries.filter(sent => sent.shelf.store == shelf.store)
+  @check_warnings("/deliveries", @deliveries)
+  @check_warnings("{@path(shelf.store)}/deliveries", own)
+
+  // What's on its way counts, even if the page leaves it out.
+  @check_warnings("/deliveries?limit=1", @deliveries.last_items(1))
+}
+
+fn Model.check_warnings(self, path: Str, expected: [Delivery]) {
+  listed = json.parse(manager().get(path).body)
+  shown = listed.at("items").items().map(item => item.at("warnings").decode<List<Text>>())
+  expect shown.reversed() == expected.map(sent => @warnings(sent))
 }
 
 fn Model.skip(edit self, days: Int) {
