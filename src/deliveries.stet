@@ -117,13 +117,10 @@ fn check_later_vials(edit tx: Tx, manager: Manager, canceled: Delivery) {
 }
 
 fn held_or_on_the_way(edit tx: Tx, manager: Manager, clinic_id: Int, vaccine_id: Int) -> Goods {
-  parts = tx.all<Goods>("""
-    select vials, syringes, diluents, mixing_syringes from {access.all_stock(manager)}
-    where clinic_id = {clinic_id} and vaccine_id = {vaccine_id}
-    union all
-    select vials, syringes, diluents, mixing_syringes from {access.all_deliveries(manager)}
-    where clinic_id = {clinic_id} and vaccine_id = {vaccine_id} and status = 'on_the_way'
-    """)
+  lots = stock.held_or_on_the_way(access.all_stock(manager), access.all_deliveries(manager))
+  parts = tx.all<Goods>(
+    "select * from {lots} where clinic_id = {clinic_id} and vaccine_id = {vaccine_id}"
+  )
 
   var total = Goods {}
   for part in parts { total = total.plus(part) }

@@ -204,6 +204,7 @@ fn past_sessions(
 data Holding is Row { clinic_id: Int, held: Goods, used_cm3: Size }
 
 fn holdings_by_clinic(edit tx: Tx, manager: Manager, vaccine_id: Int) -> Map<Int, Holding> {
+  lots = stock.held_or_on_the_way(access.all_stock(manager), access.all_deliveries(manager))
   rows = tx.all<Holding>("""
     select clinic_id,
       sum(vials * vial_cm3)::bigint as used_cm3,
@@ -212,12 +213,7 @@ fn holdings_by_clinic(edit tx: Tx, manager: Manager, vaccine_id: Int) -> Map<Int
       sum(case when vaccine_id = {vaccine_id} then diluents else 0 end)::bigint as diluents,
       sum(case when vaccine_id = {vaccine_id} then mixing_syringes else 0 end)::bigint
         as mixing_syringes
-    from (
-      select clinic_id, vaccine_id, vials, syringes, diluents, mixing_syringes
-      from {access.all_stock(manager)} where clinic_id is not null
-      union all
-      select clinic_id, vaccine_id, vials, syringes, diluents, mixing_syringes
-      from {access.all_deliveries(manager)} where status = 'on_the_way') as held
+    from {lots}
     join {access.vaccines()} on vaccine.id = vaccine_id
     group by clinic_id
     """)

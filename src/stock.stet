@@ -91,6 +91,23 @@ pub fn change(
 }
 
 data NewStock is Row { clinic_id: Int?, vaccine_id: Int, goods: Goods }
+
+pub data Lot is Row { clinic_id: Int, vaccine_id: Int, goods: Goods }
+
+// What clinics can count on: a row for each vaccine in stock, and for each delivery on its way.
+pub fn held_or_on_the_way(
+  stock: sql.Rows<access.Stock>,
+  deliveries: access.Table<access.Deliveries>,
+) -> sql.Rows<Lot> {
+  """
+    select clinic_id, vaccine_id, vials, syringes, diluents, mixing_syringes
+    from {stock} where clinic_id is not null
+    union all
+    select clinic_id, vaccine_id, vials, syringes, diluents, mixing_syringes
+    from {deliveries} where status = 'on_the_way'
+    """
+}
+
 data Line is Json, Row { vaccine_id: Int, goods: Goods }
 data Lines is Json { items: List<Line> }
 
