@@ -1,7 +1,7 @@
 # Notes
 
 ## Open questions
-9. **Has a delivery left the depot once it's allocated?** We assume so, and check rules 2 and 4 then. It stays on the list unchanged if the clinic then loses its cold space or its supplies, and a later delivery that replaces those supplies can be canceled. If trucks are loaded days later, the list should flag such deliveries.
+None.
 
 ## Rules that must always hold
 1. The depot never promises a vial, a syringe or mixing liquid that it doesn't have, and never promises the same one twice.
@@ -12,6 +12,7 @@
 6. Stock is never lost or counted twice in the books, even if requests are repeated or arrive together.
 7. A clinic sees and changes only its own records. Only a manager changes the depot's stock or allocates it.
 8. Only a correction of that report changes its `ran_out`.
+9. A delivery has a warning exactly when its condition in README.md holds, so none has one at the moment that it's allocated.
 
 ## Other rules
 - A day is a day in Rwanda (UTC+2). A clinic has one plan and one report for each vaccine and day.
@@ -28,6 +29,7 @@
 - Syringes and mixing liquid stay with the vaccine that they came for.
 - An entry or a report that would take a count below zero is refused. A mistaken entry is put right by one of the other kind.
 - A clinic's receipts are recorded even if they overfill its refrigerator. It then gets no vials until there's room. Mixing liquid takes no cold space.
+- Rules 2 and 4 are checked when a delivery is allocated. If the clinic then loses cold space or supplies, the delivery only gets a warning, and a later one that just replaces those supplies can still be canceled.
 - A delivery is confirmed by its own route, and an entry for the same goods would count them twice. What didn't arrive is lost, and doesn't go back to the depot. An item that's left out of a partial receipt didn't arrive.
 - A delivery can't be canceled while a later one with vials of the same vaccine is on its way to that clinic. Once a later one has been received, it can't be canceled if it has a spare supply that the clinic's other vials would then lack. If it will never arrive, confirm it with empty `goods`.
 - A saved allocation shows what was decided then. Its deliveries show what has happened since.

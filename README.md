@@ -8,7 +8,7 @@ An HTTP service on Postgres that divides a depot's limited vaccine among clinics
 
 **Cover only the days until the depot can next send vaccine,** by setting an allocation's `cover_days`. Need is spread evenly over those days, so with more of them a session in four weeks can get the last vial ahead of tomorrow's.
 
-NOTES.md has the open questions and the smaller rules.
+NOTES.md has the smaller rules.
 
 ## Running it
 Build it with `stet build`. It needs an empty database on Postgres 14 or later, whose URL is in `DATABASE_URL`, and makes its own tables. To upgrade, stop the old build first. A build from before `ran_out` was required won't start on an upgraded database. The new build won't start on stock that doesn't add up from its records, and the table `discrepancy` then shows where.
@@ -60,6 +60,10 @@ Bodies are JSON. `goods` counts `vials`, `syringes`, `diluents` (ampoules of mix
 | `GET /reports`; `PUT`, `DELETE /reports/:vaccine_id/:day` | `vials_opened`, `doses_given`, and `ran_out` as true or false. A second report corrects the first |
 | `GET /deliveries`; `POST /deliveries/:id/receipt` | `{}` if it all arrived, or else the `goods` that did |
 
+In both lists, each delivery has `warnings`, from the books as they are when it's read, so look at them just before loading a truck. They block nothing. The list is empty unless the delivery is on its way and has vials, and then it has, in this order:
+- `cold_space`, if the clinic's vials of all vaccines, in stock and on the way, take more than its cold space.
+- `supplies`, if the clinic's supplies for that vaccine don't cover every dose in all its vials of it, counting both stock and what's on the way.
+
 Anyone who's signed in can `GET /vaccines`, and `GET /clinics` or `/clinics/:id` for those that they may act for. `/healthz` is public, and doesn't check the database.
 
 ## What's proved, and what isn't
@@ -82,6 +86,10 @@ The proofs are about calculations, and cover the calls that return. They stop at
 **Proved** of the books:
 - The sum for a change to stock is exact, and is refused just when a count would go below zero or over the limit.
 - If a clinic would have the supplies for all of its vials, the test for canceling a delivery says exactly whether some would then lack them. Finding what the clinic holds, and whether later vials were sent, are only tested.
+
+**Proved** of warnings, for any totals that have been read:
+- Each is given exactly when its condition holds, and in order. Adding up a clinic's totals, and choosing the deliveries that can have warnings, are only tested.
+- A share with vials, added to the totals that it was worked out from, gives no warning.
 
 **Checked by the database** at every commit, and not proved:
 - Each store's stock adds up from its entries, reports and deliveries, and no count is negative.

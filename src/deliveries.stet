@@ -13,6 +13,7 @@ import ./inputs { Paging }
 import ./proposal { Share }
 import ./stock { Entry, NewEntry }
 import ./vaccines
+import ./warnings { Outlook, Warning }
 
 pub fn add_routes(edit router: http.Router<access.Login>) {
   router.query("GET /deliveries", list_all)
@@ -129,32 +130,80 @@ fn held_or_on_the_way(edit tx: Tx, manager: Manager, clinic_id: Int, vaccine_id:
 
 // ## Delivery lists
 
-data Listed is Json, Row { delivery: format.Flat<Delivery>, clinic_name: Text, vaccine_name: Text }
+data Named is Json, Row { delivery: format.Flat<Delivery>, clinic_name: Text, vaccine_name: Text }
+data Listed is Json { named: format.Flat<Named>, warnings: List<Warning> }
 data Filter is http.Query { allocation_id: Int?, status: Status? }
 
+// The rows that a list's caller may see.
+data Scope {
+  deliveries: access.Table<Deliveries>,
+  clinics: sql.Rows<access.Clinics>,
+  stock: sql.Rows<access.Stock>,
+}
+
 fn list_all(manager: Manager, edit tx: Tx, filter: Filter, paging: Paging) -> Page<Listed> {
-  clinics = access.all_clinics(manager).read_only()
-  list(edit tx, access.all_deliveries(manager), clinics, filter, paging)
+  scope = Scope {
+    deliveries: access.all_deliveries(manager),
+    clinics: access.all_clinics(manager).read_only(),
+    stock: access.all_stock(manager),
+  }
+
+  list(edit tx, scope, filter, paging)
 }
 
 fn list_for_clinic(at: AtClinic, edit tx: Tx, filter: Filter, paging: Paging) -> Page<Listed> {
-  list(edit tx, access.deliveries_to(at), access.own_clinic(at), filter, paging)
+  scope = Scope {
+    deliveries: access.deliveries_to(at),
+    clinics: access.own_clinic(at),
+    stock: access.stock_in(access.store_of(at)).read_only(),
+  }
+
+  list(edit tx, scope, filter, paging)
 }
 
-fn list(
-  edit tx: Tx,
-  deliveries: access.Table<Deliveries>,
-  clinics: sql.Rows<access.Clinics>,
-  filter: Filter,
-  paging: Paging,
-) -> Page<Listed> {
-  var rows: sql.Rows<Listed> = """
+fn list(edit tx: Tx, scope: Scope, filter: Filter, paging: Paging) -> Page<Listed> {
+  var rows: sql.Rows<Named> = """
     select delivery.*, clinic.name as clinic_name, vaccine.name as vaccine_name
-    from {deliveries}
-    join {clinics} on clinic.id = delivery.clinic_id
+    from {scope.deliveries}
+    join {scope.clinics} on clinic.id = delivery.clinic_id
     join {access.vaccines()} on vaccine.id = delivery.vaccine_id
     """
   if filter.allocation_id is some(id) { rows = rows.where("allocation_id = {id}") }
   if filter.status is some(status) { rows = rows.where("status = {status}") }
-  tx.page<Listed>(rows, "id desc", paging.page())
+  page = tx.page<Named>(rows, "id desc", paging.page())
+
+  found = find_warnings(edit tx, scope, page.items.map(named => named.delivery.value))
+  items = page.items.map(named => {
+    Listed { named: format.Flat(named), warnings: found.get(named.delivery.value.id) else [] }
+  })
+
+  Page { items, next: page.next }
+}
+
+data Awaited is Row { id: Int, outlook: Outlook }
+
+// Returns a Map by id, of just those deliveries that are on their way and have vials.
+fn find_warnings(edit tx: Tx, scope: Scope, deliveries: [Delivery]) -> Map<Int, List<Warning>> {
+  awaited =
+    deliveries.filter(delivery => delivery.status is :on_the_way and delivery.goods.vials > 0)
+  if awaited.is_empty() { return Map() }
+
+  ids = awaited.map(delivery => delivery.id)
+  clinic_ids = awaited.map(delivery => delivery.clinic_id)
+  lots = stock.held_or_on_the_way(scope.stock, scope.deliveries)
+  rows = tx.all<Awaited>("""
+    select delivery.id, held.*, cold_space_cm3, doses_per_vial, vial_cm3, is_injected, needs_mixing
+    from {scope.deliveries}
+    join (
+      select clinic_id, vaccine_id, sum(vials)::bigint as vials, sum(syringes)::bigint as syringes,
+        sum(diluents)::bigint as diluents, sum(mixing_syringes)::bigint as mixing_syringes,
+        (sum(sum(vials * vial_cm3)) over (partition by clinic_id))::bigint as used_cm3
+      from {lots} join {access.vaccines()} on vaccine.id = vaccine_id
+      where clinic_id = any({clinic_ids})
+      group by clinic_id, vaccine_id) as held using (clinic_id, vaccine_id)
+    join {scope.clinics} on clinic.id = clinic_id
+    join {access.vaccines()} on vaccine.id = vaccine_id
+    where delivery.id = any({ids})
+    """)
+  Map.of(rows, row => (row.id, row.outlook.warnings()))
 }

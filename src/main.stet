@@ -18,6 +18,7 @@
 // 7. Access: a statement can only name a table through access.stet, and main.tests tries each
 //    route. access.accounts_to_change keeps a token that has ended from making another.
 // 8. `ran_out`: only sessions.save_report writes it, and model.tests checks it after each request.
+// 9. Warnings: the claims in warnings.stet. model.tests checks the statement that feeds them.
 
 import cores
 import keys

@@ -84,5 +84,16 @@ with running():
         assert sum(share["send"][item] for share in made["shares"]) == STOCK
         assert must("GET", "/depot/stock")["items"][0]["goods"][item] == 0
     assert len({share["after"]["days"] for share in made["shares"]}) <= 2
-    assert len(timed("GET", "/deliveries?status=on_the_way")["items"]) == 200
+    listed = timed("GET", "/deliveries?status=on_the_way")["items"]
+    assert len(listed) == 200 and not any(delivery["warnings"] for delivery in listed)
     assert sql("select count(*) from delivery") == str(CLINICS)
+
+    # Every delivery on a page now has a vial, for a clinic that holds the most of every vaccine.
+    load(f"""
+        update stock set vials = {STOCK} where clinic_id is not null;
+        alter table delivery disable trigger user;
+        update delivery set vials = 1;
+        alter table delivery enable trigger user""")
+    for path, count in [("/deliveries", 200), ("/clinics/1/deliveries", 1)]:
+        warnings = [delivery["warnings"] for delivery in timed("GET", path)["items"]]
+        assert warnings == [["cold_space", "supplies"]] * count
