@@ -80,7 +80,7 @@ The proofs are about calculations, and cover the calls that return. They stop at
 **Proved** of the estimate:
 - The need is exactly the whole vials for each session at the clinic's turnout, plus its allowance for spills, as NOTES.md defines those two. That's at most a quarter more than its plans would open.
 - Adding a session that ran out never lowers a clinic's turnout, and leaves it no lower than a fully attended one would. Nor is it lowered by changing just a report's `ran_out` to true.
-- A clinic's turnout is never less than the share of its reported sessions' planned doses that it gave, whatever their sizes.
+- A clinic's turnout is never less than the share of its reported sessions' planned doses that it gave, whatever their sizes. That leaves out doses beyond a session's plan.
 - If a clinic has three or more reported sessions, and each had a plan and didn't run out, then its turnout is at most their total doses given over their total planned, rounded up. Plans that are dropped or never reported aren't counted, and `ran_out` is taken on trust.
 
 **Proved** of the books:

@@ -165,8 +165,7 @@ pub Migrations is db.Schema {
           group by vaccine.id)
         """,
     ),
-    // Whether `ran_out` comes from the books, and may be judged again. That isn't known of the
-    // reports that came before this step, so they're left as they are.
+    // A later step drops this column.
     db.step(
       "add_report_is_inferred",
       """
