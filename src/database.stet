@@ -301,5 +301,14 @@ pub Migrations is db.Schema {
     // Each report keeps the `ran_out` that it has. An older build needs this column to save one.
     db.step("drop_report_is_inferred", "alter table report drop ran_out_is_inferred")
       .block_rollback(),
+    // An older build would ignore open vials, and so could overfill a refrigerator.
+    db.step(
+      "add_vaccine_keeps_open_days",
+      """
+        alter table vaccine
+          add keeps_open_days bigint not null default 0 check (keeps_open_days between 0 and 28),
+          add constraint mixed_is_not_kept check (keeps_open_days = 0 or not needs_mixing)
+        """,
+    ).block_rollback(),
   ]
 }

@@ -192,7 +192,8 @@ fn find_warnings(edit tx: Tx, scope: Scope, deliveries: [Delivery]) -> Map<Int, 
   clinic_ids = awaited.map(delivery => delivery.clinic_id)
   lots = stock.held_or_on_the_way(scope.stock, scope.deliveries)
   rows = tx.all<Awaited>("""
-    select delivery.id, held.*, cold_space_cm3, doses_per_vial, vial_cm3, is_injected, needs_mixing
+    select delivery.id, held.*, cold_space_cm3, doses_per_vial, vial_cm3, is_injected, needs_mixing,
+      keeps_open_days
     from {scope.deliveries}
     join (
       select clinic_id, vaccine_id, sum(vials)::bigint as vials, sum(syringes)::bigint as syringes,

@@ -60,13 +60,17 @@ pub type DosesPerVial = Int where 1 <= it <= 100
 // The room that one vial takes in a refrigerator, with its packaging, in cubic centimeters.
 pub type VialVolume = Int where 1 <= it <= 10_000
 
+// How many days after it's opened a vial may still be used. With 0, nothing is kept.
+pub type OpenDays = Int where 0 <= it <= 28
+
 // What a vaccine's vials are like.
 pub data Vial is Json, Row {
   doses_per_vial: DosesPerVial,
   vial_cm3: VialVolume,
   is_injected: Bool,   // Each dose takes a syringe.
   needs_mixing: Bool,  // Each vial takes a diluent and a mixing syringe.
-}
+  keeps_open_days: OpenDays = 0,
+} where keeps_open_days == 0 or not needs_mixing, "keeps_open_days must be 0 if it needs mixing"
 
 // A number of vials that one clinic could need or open.
 pub type Vials = Int where 0 <= it <= 1_000_000

@@ -40,8 +40,10 @@ fn add_vaccine(manager: Manager, edit tx: Tx, new: NewVaccine) -> Created<Vaccin
 
   vial = new.vial
   added = tx.execute_one<Vaccine>("""
-    insert into {vaccines} (name, doses_per_vial, vial_cm3, is_injected, needs_mixing)
-    values ({new.name}, {vial.doses_per_vial}, {vial.vial_cm3}, {vial.is_injected}, {vial.needs_mixing})
+    insert into {vaccines}
+      (name, doses_per_vial, vial_cm3, is_injected, needs_mixing, keeps_open_days)
+    values ({new.name}, {vial.doses_per_vial}, {vial.vial_cm3}, {vial.is_injected},
+      {vial.needs_mixing}, {vial.keeps_open_days})
     on conflict (name) do nothing returning *
     """)
   Created(added else fail error.conflict("Another vaccine has that name.", code: "name_taken"))

@@ -28,3 +28,20 @@ test "a vaccine has to say which supplies it needs, and hold a dose" {
     }
   })
 }
+
+fn add_keeping(days: Str, needs_mixing: Bool = false) -> scenarios.Reply {
+  vial = `"doses_per_vial":20,"vial_cm3":10,"is_injected":false,"needs_mixing":` + "{needs_mixing}"
+  keeps = if days.is_empty() { "" } else { `,"keeps_open_days":` + days }
+  manager().post("/vaccines", `{"name":"Polio","vial":{` + vial + keeps + "}}")
+}
+
+test "a vaccine keeps for up to 28 days once opened, unless it's mixed" {
+  with_server(() => {
+    for days in ["29", "-1", "1.5", "null", `"7"`] { expect add_keeping(days).status() == 400 }
+    expect add_keeping("1", needs_mixing: true).status() == 400
+
+    (days, needs_mixing, shown) = each(("", false, 0), ("0", true, 0), ("28", false, 28))
+    expect add_keeping(days, needs_mixing).int_at("vial.keeps_open_days") == shown
+    expect manager().get("/vaccines").int_at("items.0.vial.keeps_open_days") == shown
+  })
+}
