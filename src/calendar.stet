@@ -1,5 +1,9 @@
 // Days as they're counted in Rwanda, which is two hours ahead of UTC all year.
+import sql
 import time { Date }
+
+// Subtracting this from a date in SQL gives its Date.day_number.
+pub const epoch: Sql = "date '1970-01-01'"
 
 pub fn today() -> Date { day_of(Clock.now()) }
 

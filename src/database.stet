@@ -310,5 +310,7 @@ pub Migrations is db.Schema {
           add constraint mixed_is_not_kept check (keeps_open_days = 0 or not needs_mixing)
         """,
     ).block_rollback(),
+    db.step("add_report_doses_kept", "alter table report add doses_kept item_count default 0")
+      .block_rollback(),
   ]
 }

@@ -75,6 +75,12 @@ pub data Vial is Json, Row {
 // A number of vials that one clinic could need or open.
 pub type Vials = Int where 0 <= it <= 1_000_000
 
+// A number of vials or doses in one session's report.
+pub type SessionCount = Int where 0 <= it <= 5000
+
+// The doses in an open vial, which is never full.
+pub type OpenDoses = Int where 0 <= it <= 99
+
 // Returns what's used up by opening these vials, and giving these doses from them.
 pub fn Vial.used_by(self, vials: Vials, doses: Count) -> Goods {
   mixed = if @needs_mixing { vials } else { 0 }

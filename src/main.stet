@@ -19,6 +19,8 @@
 //    route. access.accounts_to_change keeps a token that has ended from making another.
 // 8. `ran_out`: only sessions.save_report writes it, and model.tests checks it after each request.
 // 9. Warnings: the claims in warnings.stet. model.tests checks the statement that feeds them.
+// 10. Kept doses: the claims on OpenVial.follow, which sessions.open_vial_with calls for each
+//     change to a report. model.tests checks the statements that feed it.
 
 import cores
 import keys

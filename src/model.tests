@@ -6,11 +6,12 @@
 import json
 import keys
 import random
-import time { Date }
 import server/scenarios { move_clock }
 import ./goods { Goods, Vial }
 import ./need { PastSession, SessionSize }
-import ./scenes { Site, add_site, add_vaccine, enter, manager, stock_at, test_keys, with_server }
+import ./scenes {
+  Site, add_site, add_vaccine, date_of, enter, manager, stock_at, test_keys, with_server,
+}
 import ./sharing
 
 with scenarios
@@ -134,10 +135,6 @@ fn Model.warnings(self, sent: Delivery) -> List<Text> {
 
 // ## Requests
 // Each says whether the server has to accept it, so one that's wrongly refused is caught too.
-
-fn date_of(day: Int) -> Text {
-  "{Date.of(2027, 3, 1)?.plus_days(day) else panic("no such day")}"
-}
 
 fn Model.path(self, store: Int) -> Text {
   if store == 0 { "/depot" } else { @sites[store - 1].path }

@@ -1,11 +1,10 @@
 // Estimates how many vials a clinic really needs, from its plans and from how past sessions went.
 import json { Json }
 import sql { Row }
-import ./goods { DosesPerVial, Vials }
+import ./goods { DosesPerVial, SessionCount, Vials }
 
 // A clinic has at most one session a day for each vaccine.
 pub type SessionSize = Int where 1 <= it <= 5000
-pub type SessionCount = Int where 0 <= it <= 5000
 
 // The longest time that an allocation can cover, and how far back an estimate looks.
 pub const max_cover_days = 90

@@ -2,6 +2,7 @@
 // and clock. A scene begins on 2027-03-01, just after 11:00 in Rwanda.
 import json
 import keys { FakeKeys }
+import time { Date }
 import server/db { Schema }
 import server/scenarios { Reply, TestClient, as_user }
 import server/test_db
@@ -17,6 +18,11 @@ pub fn test_keys() -> FakeKeys {
 }
 
 pub fn with_server(scene: fn()) { test_db.run(main.main, database.Migrations.steps, scene) }
+
+// Day 0 is the day that the scene begins on.
+pub fn date_of(day: Int) -> Text {
+  "{Date.of(2027, 3, 1)?.plus_days(day) else panic("no such day")}"
+}
 
 pub fn with_token(name: Str, token: Str) -> TestClient {
   as_user(name).with_header("authorization", "Bearer {token}")
@@ -60,6 +66,16 @@ pub fn add_polio() -> Int {
   })
 }
 
+pub fn add_kept_polio() -> Int {
+  add_vaccine("Oral polio", Vial {
+    doses_per_vial: 20,
+    vial_cm3: 10,
+    is_injected: false,
+    needs_mixing: false,
+    keeps_open_days: 28,
+  })
+}
+
 // Vials of measles vaccine, with all of their supplies.
 pub fn bundles(vials: Vials) -> Goods {
   Goods { vials, syringes: 10 * vials, diluents: vials, mixing_syringes: vials }
@@ -69,6 +85,12 @@ pub fn bundles(vials: Vials) -> Goods {
 pub fn enter(client: TestClient, store: Str, vaccine: Int, kind: Str, counts: Goods) -> Reply {
   body = json.object().put("vaccine_id", vaccine).put("kind", kind).put("goods", counts)
   client.post("{store}/entries", body.finish())
+}
+
+pub fn add_site_with(name: Str, vaccine: Int, held: Goods, cold_space_cm3: Int = 100_000) -> Site {
+  site = add_site(name, cold_space_cm3)
+  expect enter(site.nurse, site.path, vaccine, "received", held).status() == 201
+  site
 }
 
 pub fn stock_at(store: Str, vaccine: Int) -> Goods {
@@ -94,6 +116,15 @@ pub fn Site.report(
 ) -> Reply {
   body = json.object().put("vials_opened", opened).put("doses_given", given).put("ran_out", ran_out)
   @nurse.put("{@path}/reports/{vaccine}/{day}", body.finish())
+}
+
+pub fn Site.report_kept(self, vaccine: Int, day: Int, opened: Int, given: Int, kept: Int) -> Reply {
+  body = json.object().put("vials_opened", opened).put("doses_given", given).put("doses_kept", kept)
+  @nurse.put("{@path}/reports/{vaccine}/{date_of(day)}", body.put("ran_out", false).finish())
+}
+
+pub fn Site.withdraw(self, vaccine: Int, day: Int) -> Reply {
+  @nurse.delete("{@path}/reports/{vaccine}/{date_of(day)}")
 }
 
 pub fn allocate_now(vaccine: Int) -> Reply {

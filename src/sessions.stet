@@ -10,11 +10,12 @@ import server/row
 import server/verbs { Verbs }
 import ./access { AtClinic }
 import ./calendar
-import ./goods { Goods, Vial }
+import ./goods { Goods, OpenDoses, SessionCount, Vial }
 import ./inputs { Paging }
-import ./need { SessionCount, SessionSize }
+import ./need { SessionSize }
+import ./open_vials { OpenVial, Usage }
 import ./stock
-import ./vaccines
+import ./vaccines { Vaccine }
 
 pub fn add_routes(edit router: http.Router<access.Login>) {
   router.query("GET /clinics/:clinic_id/plans", list_plans)
@@ -73,11 +74,37 @@ data Report is Json, Row {
   day: Date,
   vials_opened: SessionCount,
   doses_given: SessionCount,
+  doses_kept: OpenDoses,
   ran_out: Bool,
 }
 
 // `ran_out` has no default, since only the clinic knows, and a wrong guess would lower its turnout.
-data NewReport is Json { vials_opened: SessionCount, doses_given: SessionCount, ran_out: Bool }
+data NewReport {
+  vials_opened: SessionCount,
+  doses_given: SessionCount,
+  doses_kept: OpenDoses?,
+  ran_out: Bool,
+}
+
+NewReport is Json { null_is_none = false }
+
+fn NewReport.checked_doses_kept(self, vial: Vial) -> OpenDoses {
+  if vial.keeps_open_days == 0 {
+    if (@doses_kept else 0) > 0 {
+      fail bad_doses_kept("This vaccine can't be kept once it's opened.")
+    }
+
+    return 0
+  }
+
+  kept = @doses_kept else fail bad_doses_kept("This vaccine keeps, so doses_kept is required.")
+  if kept >= vial.doses_per_vial { fail bad_doses_kept("Only part of a vial can be kept.") }
+  kept
+}
+
+fn bad_doses_kept(why: error.Sentence) -> error.Error {
+  error.with_field(error.bad_request(why), "doses_kept")
+}
 
 fn Report.used(self, vial: Vial) -> Goods { vial.used_by(@vials_opened, @doses_given) }
 
@@ -97,14 +124,58 @@ fn check_report_day(day: Date) {
   }
 }
 
-// A second report for a day corrects the first, so the stock changes only by their difference.
-fn save_report(at: AtClinic, edit tx: Tx, vaccine_id: Int, day: Date, new: NewReport) -> Report {
-  vial = vaccines.find(edit tx, vaccine_id).vial
-  check_report_day(day)
-  if new.doses_given > new.vials_opened * vial.doses_per_vial {
-    fail error.bad_request("The vials that were opened don't hold that many doses.")
+// Returns the other reports that bear on this day's, or that it bears on, in date order. A vial
+// that was opened before the first of them is out of date by this day.
+fn reports_around(edit tx: Tx, at: AtClinic, vaccine: Vaccine, day: Date) -> List<Usage> {
+  keeps_open_days = vaccine.vial.keeps_open_days
+  if keeps_open_days == 0 { return [] }
+  tx.all<Usage>("""
+    select day - {calendar.epoch} as day, vials_opened, doses_given, doses_kept
+    from {access.reports_of(at)}
+    where vaccine_id = {vaccine.id} and day >= {day}::date - {keeps_open_days}::int and day <> {day}
+    order by day
+    """)
+}
+
+// Returns what the latest report would leave open, if this day's were `new`, or were withdrawn.
+// It fails if that one or any later report would then be impossible.
+fn open_vial_with(edit tx: Tx, at: AtClinic, vaccine: Vaccine, day: Date, new: Usage?) -> OpenVial {
+  (vial, others) = (vaccine.vial, reports_around(edit tx, at, vaccine, day))
+  earlier = others.count(other => other.day < day.day_number())
+  var open = OpenVial {}
+  for usage in others[..earlier] { open = open.after(vial, usage) }
+
+  if new is some(usage) {
+    open = open.follow(vial, [usage]) else fail too_many_doses(vial)
   }
 
+  open.follow(vial, others[earlier..]) else fail error.conflict(
+    "A later report counts on doses that would then be gone or out of date. Correct that first.",
+    code: "later_report",
+  )
+}
+
+fn too_many_doses(vial: Vial) -> error.Error {
+  if vial.keeps_open_days == 0 {
+    error.bad_request("The vials that were opened don't hold that many doses.")
+  } else {
+    error.bad_request("That's more doses than were in the vials opened, and any kept and in date.")
+  }
+}
+
+// A second report for a day corrects the first, so the stock changes only by their difference.
+fn save_report(at: AtClinic, edit tx: Tx, vaccine_id: Int, day: Date, new: NewReport) -> Report {
+  vaccine = vaccines.find(edit tx, vaccine_id)
+  vial = vaccine.vial
+  check_report_day(day)
+  usage = Usage {
+    day: day.day_number(),
+    vials_opened: new.vials_opened,
+    doses_given: new.doses_given,
+    doses_kept: new.checked_doses_kept(vial),
+  }
+
+  _ = open_vial_with(edit tx, at, vaccine, day, usage)
   earlier = find_report(edit tx, at, vaccine_id, day)
   stock.change(
     edit tx,
@@ -116,12 +187,12 @@ fn save_report(at: AtClinic, edit tx: Tx, vaccine_id: Int, day: Date, new: NewRe
 
   tx.execute("""
     insert into {access.reports_of(at)}
-      (clinic_id, vaccine_id, day, vials_opened, doses_given, ran_out)
+      (clinic_id, vaccine_id, day, vials_opened, doses_given, doses_kept, ran_out)
     values ({at.clinic_id}, {vaccine_id}, {day}, {new.vials_opened}, {new.doses_given},
-      {new.ran_out})
+      {usage.doses_kept}, {new.ran_out})
     on conflict (clinic_id, vaccine_id, day) do update
     set vials_opened = excluded.vials_opened, doses_given = excluded.doses_given,
-      ran_out = excluded.ran_out
+      doses_kept = excluded.doses_kept, ran_out = excluded.ran_out
     """)
   row.required(find_report(edit tx, at, vaccine_id, day))
 }
@@ -129,8 +200,9 @@ fn save_report(at: AtClinic, edit tx: Tx, vaccine_id: Int, day: Date, new: NewRe
 fn delete_report(at: AtClinic, edit tx: Tx, vaccine_id: Int, day: Date) {
   report = error.found(find_report(edit tx, at, vaccine_id, day))
   check_report_day(day)
-  vial = vaccines.find(edit tx, vaccine_id).vial
-  stock.change(edit tx, access.store_of(at), vaccine_id, added: report.used(vial))
+  vaccine = vaccines.find(edit tx, vaccine_id)
+  _ = open_vial_with(edit tx, at, vaccine, day, none)
+  stock.change(edit tx, access.store_of(at), vaccine_id, added: report.used(vaccine.vial))
   tx.must_change(
     "delete from {access.reports_of(at)} where vaccine_id = {vaccine_id} and day = {day}"
   )

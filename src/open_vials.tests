@@ -1,0 +1,103 @@
+import keys
+import tasks
+import server/scenarios
+import ./goods { Goods }
+import ./scenes {
+  add_kept_polio, add_polio, add_site_with, date_of, stock_at, test_keys, with_server,
+}
+
+with scenarios
+with Keys, keys.KeyChecks = test_keys()
+
+test "nothing can be kept of a vaccine that doesn't keep" {
+  with_server(() => {
+    polio = add_polio()
+    site = add_site_with("Kinigi", polio, Goods { vials: 3 })
+    refused = site.report_kept(polio, 0, 1, 4, 1)
+    expect refused.status() == 400 and refused.text_at("field") == "doses_kept"
+
+    null = `{"vials_opened":1,"doses_given":4,"doses_kept":null,"ran_out":false}`
+    expect site.nurse.put("{site.path}/reports/{polio}/{date_of(0)}", null).status() == 400
+    expect site.report(polio, date_of(0), 1, 4).int_at("doses_kept") == 0
+    expect site.report_kept(polio, 0, 1, 4, 0).int_at("doses_kept") == 0
+  })
+}
+
+test "a report has to say what it kept, which is less than a vial and no more than was left" {
+  with_server(() => {
+    polio = add_kept_polio()
+    site = add_site_with("Kinigi", polio, Goods { vials: 3 })
+    silent = site.report(polio, date_of(0), 1, 4)
+    expect silent.status() == 400 and silent.text_at("field") == "doses_kept"
+    for (opened, given, kept) in [(1, 0, 20), (2, 0, 20), (1, 5, 16), (1, 5, -1), (0, 0, 1)] {
+      expect site.report_kept(polio, 0, opened, given, kept).status() == 400
+    }
+
+    expect stock_at(site.path, polio).vials == 3
+    expect site.report_kept(polio, 0, 1, 1, 19).int_at("doses_kept") == 19
+  })
+}
+
+test "kept doses can be given until 28 days after their vial was opened" {
+  with_server(() => {
+    polio = add_kept_polio()
+    site = add_site_with("Kinigi", polio, Goods { vials: 3 })
+    expect site.report_kept(polio, -29, 1, 4, 16).status() == 200
+    expect site.report_kept(polio, -1, 0, 5, 11).status() == 200
+    expect stock_at(site.path, polio).vials == 2
+
+    expect site.report_kept(polio, 0, 0, 1, 0).status() == 400
+    expect site.report_kept(polio, 0, 1, 1, 19).status() == 200
+    expect stock_at(site.path, polio).vials == 1
+  })
+}
+
+test "a report, a correction or a withdrawal can't take doses that a later report gave" {
+  with_server(() => {
+    polio = add_kept_polio()
+    site = add_site_with("Kinigi", polio, Goods { vials: 1 })
+    _ = site.report_kept(polio, -5, 1, 4, 16)
+    _ = site.report_kept(polio, -1, 0, 6, 4)
+    reports = site.nurse.get("{site.path}/reports").body
+    for refused in [site.report_kept(polio, -3, 0, 7, 9), site.report_kept(polio, -5, 1, 4, 9)] {
+      expect refused.status() == 409 and refused.text_at("code") == "later_report"
+    }
+
+    expect site.nurse.get("{site.path}/reports").body == reports
+    expect site.report_kept(polio, -3, 0, 6, 10).status() == 200
+    expect site.withdraw(polio, -5).text_at("code") == "later_report"
+    expect stock_at(site.path, polio).vials == 0
+    expect site.withdraw(polio, -1).status() == 204
+  })
+}
+
+test "a change can't put a vial out of date for a report that's several sessions later" {
+  with_server(() => {
+    polio = add_kept_polio()
+    site = add_site_with("Kinigi", polio, Goods { vials: 2 })
+    for (day, opened, kept) in [(-40, 1, 19), (-20, 1, 18), (-15, 0, 17), (-1, 0, 16)] {
+      expect site.report_kept(polio, day, opened, 1, kept).status() == 200
+    }
+
+    expect site.report_kept(polio, -20, 0, 1, 18).text_at("code") == "later_report"
+    expect site.withdraw(polio, -20).text_at("code") == "later_report"
+    expect site.withdraw(polio, -40).status() == 204
+  })
+}
+
+test "reports that arrive together can't give the same kept doses" {
+  with_server(() => {
+    polio = add_kept_polio()
+    site = add_site_with("Kinigi", polio, Goods { vials: 1 })
+    _ = site.report_kept(polio, -5, 1, 4, 16)
+    replies = tasks.map_index(4, at => site.report_kept(polio, -at, 0, 10, 6))
+
+    // Those before the winner's day clash with it, and those after it start with too few doses.
+    winner = replies.find_where(reply => reply.status() == 200) else panic("none was accepted")
+    for at, reply in replies {
+      if at != winner {
+        expect reply.status() == if at > winner { 409 } else { 400 }
+      }
+    }
+  })
+}
