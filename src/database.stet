@@ -312,5 +312,15 @@ pub Migrations is db.Schema {
     ).block_rollback(),
     db.step("add_report_doses_kept", "alter table report add doses_kept item_count default 0")
       .block_rollback(),
+    // What a clinic's latest report kept. It's only counted until open_use_by.
+    db.step(
+      "add_stock_open_vial",
+      """
+        alter table stock
+          add open_doses item_count default 0,
+          add open_use_by date,
+          add constraint open_vial_has_date check ((open_doses > 0) = (open_use_by is not null))
+        """,
+    ).block_rollback(),
   ]
 }

@@ -1,9 +1,10 @@
 import keys
 import tasks
-import server/scenarios
+import server/scenarios { move_clock }
 import ./goods { Goods }
 import ./scenes {
-  add_kept_polio, add_polio, add_site_with, date_of, stock_at, test_keys, with_server,
+  add_kept_polio, add_polio, add_site_with, date_of, enter, manager, stock_at, test_keys,
+  with_server,
 }
 
 with scenarios
@@ -45,10 +46,11 @@ test "kept doses can be given until 28 days after their vial was opened" {
     expect site.report_kept(polio, -29, 1, 4, 16).status() == 200
     expect site.report_kept(polio, -1, 0, 5, 11).status() == 200
     expect stock_at(site.path, polio).vials == 2
+    expect site.nurse.get("{site.path}/stock").json_at("items.0.open_vial") == "null"
 
     expect site.report_kept(polio, 0, 0, 1, 0).status() == 400
     expect site.report_kept(polio, 0, 1, 1, 19).status() == 200
-    expect stock_at(site.path, polio).vials == 1
+    expect stock_at(site.path, polio).vials == 1 and site.open_vial(polio) == (19, date_of(28))
   })
 }
 
@@ -66,8 +68,9 @@ test "a report, a correction or a withdrawal can't take doses that a later repor
     expect site.nurse.get("{site.path}/reports").body == reports
     expect site.report_kept(polio, -3, 0, 6, 10).status() == 200
     expect site.withdraw(polio, -5).text_at("code") == "later_report"
-    expect stock_at(site.path, polio).vials == 0
+    expect stock_at(site.path, polio).vials == 0 and site.open_vial(polio) == (4, date_of(23))
     expect site.withdraw(polio, -1).status() == 204
+    expect site.open_vial(polio) == (10, date_of(23))
   })
 }
 
@@ -99,5 +102,35 @@ test "reports that arrive together can't give the same kept doses" {
         expect reply.status() == if at > winner { 409 } else { 400 }
       }
     }
+  })
+}
+
+test "an open vial is shown until its last day ends in Rwanda, and a withdrawal can't revive it" {
+  with_server(() => {
+    polio = add_kept_polio()
+    site = add_site_with("Kinigi", polio, Goods { vials: 1 })
+    _ = site.report_kept(polio, -28, 1, 4, 16)
+    _ = site.report_kept(polio, 0, 0, 1, 15)
+    move_clock(12h)
+    expect site.open_vial(polio) == (15, date_of(0))
+    move_clock(1h)
+    expect site.open_vial(polio) is none
+
+    expect site.report_kept(polio, 1, 0, 0, 0).status() == 200
+    for day in [1, 0] {
+      expect site.withdraw(polio, day).status() == 204 and site.open_vial(polio) is none
+    }
+  })
+}
+
+test "a spoiled open vial is recorded by a correction, and the depot's stock shows none" {
+  with_server(() => {
+    polio = add_kept_polio()
+    site = add_site_with("Kinigi", polio, Goods { vials: 1 })
+    _ = site.report_kept(polio, -1, 1, 4, 16)
+    expect site.report_kept(polio, -1, 1, 4, 0).status() == 200 and site.open_vial(polio) is none
+
+    _ = enter(manager(), "/depot", polio, "received", Goods { vials: 1 })
+    expect not manager().get("/depot/stock").contains("open_vial")
   })
 }

@@ -102,6 +102,19 @@ pub fn stock_at(store: Str, vaccine: Int) -> Goods {
   Goods {}
 }
 
+// The doses that a clinic's stock shows in its open vial, and their last day.
+pub fn Site.open_vial(self, vaccine: Int) -> (Int, Text)? {
+  listed = json.parse(@nurse.get("{@path}/stock").body)
+  for line in listed.at("items").items() {
+    open = line.at("open_vial")
+    if line.at("vaccine_id").int() == vaccine and open.json() != "null" {
+      return (open.at("doses").int(), open.at("use_by").text())
+    }
+  }
+
+  none
+}
+
 pub fn Site.plan(self, vaccine: Int, day: Str, doses: Int) -> Reply {
   @nurse.put("{@path}/plans/{vaccine}/{day}", json.object().put("planned_doses", doses).finish())
 }

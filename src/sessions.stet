@@ -175,7 +175,7 @@ fn save_report(at: AtClinic, edit tx: Tx, vaccine_id: Int, day: Date, new: NewRe
     doses_kept: new.checked_doses_kept(vial),
   }
 
-  _ = open_vial_with(edit tx, at, vaccine, day, usage)
+  open = open_vial_with(edit tx, at, vaccine, day, usage)
   earlier = find_report(edit tx, at, vaccine_id, day)
   stock.change(
     edit tx,
@@ -185,6 +185,7 @@ fn save_report(at: AtClinic, edit tx: Tx, vaccine_id: Int, day: Date, new: NewRe
     removed: vial.used_by(new.vials_opened, new.doses_given),
   )
 
+  if vial.keeps_open_days > 0 { stock.set_open_vial(edit tx, at, vaccine_id, open) }
   tx.execute("""
     insert into {access.reports_of(at)}
       (clinic_id, vaccine_id, day, vials_opened, doses_given, doses_kept, ran_out)
@@ -201,8 +202,9 @@ fn delete_report(at: AtClinic, edit tx: Tx, vaccine_id: Int, day: Date) {
   report = error.found(find_report(edit tx, at, vaccine_id, day))
   check_report_day(day)
   vaccine = vaccines.find(edit tx, vaccine_id)
-  _ = open_vial_with(edit tx, at, vaccine, day, none)
+  open = open_vial_with(edit tx, at, vaccine, day, none)
   stock.change(edit tx, access.store_of(at), vaccine_id, added: report.used(vaccine.vial))
+  if vaccine.vial.keeps_open_days > 0 { stock.set_open_vial(edit tx, at, vaccine_id, open) }
   tx.must_change(
     "delete from {access.reports_of(at)} where vaccine_id = {vaccine_id} and day = {day}"
   )

@@ -2,17 +2,20 @@
 import error
 import json { Json }
 import sql { Row }
+import time { Date }
 import server/db { Page, Tx }
 import server/http { Created }
 import server/row
 import server/verbs { Verbs }
 import ./access { AtClinic, Manager, Store }
-import ./goods { Goods, Item }
+import ./calendar
+import ./goods { Goods, Item, OpenDoses }
 import ./inputs { Paging }
+import ./open_vials { OpenVial }
 import ./vaccines
 
 pub fn add_routes(edit router: http.Router<access.Login>) {
-  router.read("GET /depot/stock", (manager: Manager) => list_stock(access.depot(manager)))
+  router.read("GET /depot/stock", list_depot_stock)
   router.read("GET /depot/entries", list_depot_entries)
   router.change("POST /depot/entries", add_depot_entry)
   router.query("GET /clinics/:clinic_id/stock", list_clinic_stock)
@@ -92,6 +95,16 @@ pub fn change(
 
 data NewStock is Row { clinic_id: Int?, vaccine_id: Int, goods: Goods }
 
+// Call this after `change`, which adds the row.
+pub fn set_open_vial(edit tx: Tx, at: AtClinic, vaccine_id: Int, open: OpenVial) {
+  doses = open.doses_on(calendar.today().day_number())
+  use_by: Date? = if doses > 0 { Date.from_day_number(open.use_by) } else { none }
+  tx.must_change("""
+    update {access.stock_in(access.store_of(at))} set open_doses = {doses}, open_use_by = {use_by}
+    where vaccine_id = {vaccine_id}
+    """)
+}
+
 pub data Lot is Row { clinic_id: Int, vaccine_id: Int, goods: Goods }
 
 // What clinics can count on: a row for each vaccine in stock, and for each delivery on its way.
@@ -111,14 +124,33 @@ pub fn held_or_on_the_way(
 data Line is Json, Row { vaccine_id: Int, goods: Goods }
 data Lines is Json { items: List<Line> }
 
-fn lines_of(store: Store) -> sql.Statement<Line> {
-  "select * from {access.stock_in(store)} order by vaccine_id"
+fn list_depot_stock(manager: Manager) -> Lines {
+  rows = access.stock_in(access.depot(manager))
+  Lines { items: db.all<Line>("select * from {rows} order by vaccine_id") }
 }
 
-fn list_stock(store: Store) -> Lines { Lines { items: db.all<Line>(lines_of(store)) } }
+data StoredLine is Row { vaccine_id: Int, goods: Goods, open_doses: OpenDoses, open_use_by: Date? }
 
-fn list_clinic_stock(at: AtClinic, edit tx: Tx) -> Lines {
-  Lines { items: tx.all<Line>(lines_of(access.store_of(at))) }
+data OpenVialView { doses: OpenDoses, use_by: Date }
+data ClinicLine { vaccine_id: Int, goods: Goods, open_vial: OpenVialView? }
+ClinicLine is Json { writes_null = true }
+
+data ClinicLines is Json { items: List<ClinicLine> }
+
+fn StoredLine.open_vial_on(self, today: Date) -> OpenVialView? {
+  use_by = try @open_use_by
+  if today <= use_by { OpenVialView { doses: @open_doses, use_by } } else { none }
+}
+
+fn list_clinic_stock(at: AtClinic, edit tx: Tx) -> ClinicLines {
+  (rows, today) = (access.stock_in(access.store_of(at)), calendar.today())
+  items = tx.all<StoredLine>("select * from {rows} order by vaccine_id").map(line => ClinicLine {
+    vaccine_id: line.vaccine_id,
+    goods: line.goods,
+    open_vial: line.open_vial_on(today),
+  })
+
+  ClinicLines { items }
 }
 
 // ## Entries
