@@ -9,6 +9,7 @@ import random
 import server/scenarios { move_clock }
 import ./goods { Goods, Vial }
 import ./need { PastSession, SessionSize }
+import ./open_vials { OpenVial }
 import ./scenes {
   Site, add_site, add_vaccine, date_of, enter, manager, stock_at, test_keys, with_server,
 }
@@ -42,7 +43,7 @@ data Entry { shelf: Shelf, counts: Counts }
 
 // Day 0 is the day that the scene begins on.
 data Plan { shelf: Shelf, day: Int, doses: SessionSize }
-data Report { shelf: Shelf, day: Int, opened: Int, given: Int, ran_out: Bool }
+data Report { shelf: Shelf, day: Int, opened: Int, given: Int, kept: Int, ran_out: Bool }
 
 type Status = on_the_way | received | canceled
 data Delivery { shelf: Shelf, counts: Counts, status: Status }
@@ -94,6 +95,34 @@ fn Model.promised(self, shelf: Shelf) -> Counts {
 
 fn Model.report_on(self, shelf: Shelf, day: Int) -> Report? {
   @reports.first_where(report => report.shelf == shelf and report.day == day)
+}
+
+// What a session on this day starts with: the doses that the report before it kept, if the vial
+// that was opened last is still in date.
+fn Model.open_before(self, shelf: Shelf, day: Int) -> OpenVial {
+  @open_on(shelf, day, @reports.filter(report => report.shelf == shelf and report.day < day))
+}
+
+fn Model.open_vial(self, shelf: Shelf) -> OpenVial {
+  @open_on(shelf, @today, @reports.filter(report => report.shelf == shelf))
+}
+
+fn Model.open_on(self, shelf: Shelf, day: Int, reports: [Report]) -> OpenVial {
+  openings = reports.filter(report => report.opened > 0).map(report => report.day)
+  use_by = (openings.max() else return OpenVial {}) + @vial(shelf).keeps_open_days
+  doses = reports.max_by(report => report.day)?.kept else 0
+  if doses > 0 and day <= use_by { OpenVial { doses, use_by } } else { OpenVial {} }
+}
+
+// The doses that the session had, and didn't give.
+fn Model.not_given(self, report: Report) -> Int {
+  @open_before(report.shelf, report.day).doses
+    + report.opened * @vial(report.shelf).doses_per_vial
+    - report.given
+}
+
+fn Model.could_be_true(self, report: Report) -> Bool {
+  report.kept < @vial(report.shelf).doses_per_vial and report.kept <= @not_given(report)
 }
 
 fn Model.estimate(self, shelf: Shelf, cover_days: Int) -> need.Need {
@@ -183,16 +212,25 @@ fn Model.path_of(self, report: Report) -> Text {
 
 fn Model.report(edit self, new: Report) {
   (shelf, site) = (new.shelf, @sites[new.shelf.store - 1])
-  body = json.object().put("vials_opened", new.opened).put("doses_given", new.given)
+  var body = json.object().put("vials_opened", new.opened).put("doses_given", new.given)
+  if @vial(shelf).keeps_open_days > 0 { body = body.put("doses_kept", new.kept) }
   reply = site.nurse.put(@path_of(new), body.put("ran_out", new.ran_out).finish())
+  if not @could_be_true(new) {
+    expect reply.status() == 400
+    return
+  }
 
   before = @reports
   @reports.retain(report => report.shelf != shelf or report.day != new.day)
   @reports.push(new)
 
-  is_in_stock = is_possible(@stock(shelf))
-  expect reply.status() == if is_in_stock { 200 } else { 409 }
-  if not is_in_stock { @reports = before }
+  is_consistent = @reports.all(report => @could_be_true(report))
+  is_allowed = is_consistent and is_possible(@stock(shelf))
+  expect reply.status() == if is_allowed { 200 } else { 409 }
+  if is_allowed { return }
+
+  expect reply.text_at("code") == if is_consistent { "not_in_stock" } else { "later_report" }
+  @reports = before
 }
 
 fn Model.report_without_ran_out(self, new: Report) {
@@ -202,7 +240,13 @@ fn Model.report_without_ran_out(self, new: Report) {
 
 fn Model.withdraw(edit self, at: Size) {
   report = @reports.remove(at)
-  expect manager().delete(@path_of(report)).status() == 204
+  reply = manager().delete(@path_of(report))
+  if @reports.all(other => @could_be_true(other)) {
+    expect reply.status() == 204
+  } else {
+    expect reply.status() == 409 and reply.text_at("code") == "later_report"
+    @reports.insert(at, report)
+  }
 }
 
 fn Model.receive(edit self, at: Size, missing: Counts) {
@@ -278,13 +322,27 @@ fn some_goods(edit rng: random.Rng, most: Int) -> Counts {
 // Sessions gather at the first clinic and the first vaccine, so that they have a history.
 fn favor_first(edit rng: random.Rng, count: Int) -> Int { min(rng.below(count), rng.below(count)) }
 
+// If the vaccine keeps, this mostly puts back all that's left, and sometimes a dose more or less.
+fn Model.some_report(self, edit rng: random.Rng, take drawn: Report) -> Report {
+  vial = @vial(drawn.shelf)
+  if vial.keeps_open_days == 0 { return drawn }
+
+  var report = drawn
+  carried = @open_before(report.shelf, report.day).doses
+  if carried > 0 and rng.below(2) == 0 { report = Report { ..report, opened: 0, given: 0 } }
+  report.given += rng.below(carried + 1)
+  most = min(@not_given(report), vial.doses_per_vial - 1)
+  report.kept = max(most + [-1, 0, 0, 0, 0, 1][rng.below(6)], 0)
+  report
+}
+
 fn Model.act(edit self, edit rng: random.Rng) {
   shelf = Shelf { store: 1 + favor_first(edit rng, 3), vaccine: 1 + favor_first(edit rng, 2) }
   depot = Shelf { ..shelf, store: 0 }
   recent = Size.of(@deliveries.size - 1 - rng.below(6))
   opened = rng.below(3)
   given = rng.below(opened * @vial(shelf).doses_per_vial + 1)
-  report = Report { shelf, day: @today, opened, given, ran_out: rng.below(4) == 0 }
+  report = Report { shelf, day: @today, opened, given, kept: 0, ran_out: rng.below(4) == 0 }
 
   match rng.below(26) {
     0..=1 => @enter(depot, "received", some_goods(edit rng, 12))
@@ -293,9 +351,12 @@ fn Model.act(edit self, edit rng: random.Rng) {
     5..=8 => @plan(shelf, @today + rng.below(6) - 1, rng.below(10))
     9..=10 => {
       @plan(shelf, @today, 1 + rng.below(6))
-      @report(report)
+      @report(@some_report(edit rng, report))
     }
-    11..=12 => @report(Report { ..report, day: @today - rng.below(4) })
+    11..=12 => {
+      late = Report { ..report, day: @today - rng.below(4) }
+      @report(@some_report(edit rng, late))
+    }
     13 => if not @reports.is_empty() { @withdraw(rng.below(@reports.size)) }
     14..=15 => if recent is some(at) { @receive(at, some_goods(edit rng, opened / 2)) }
     16..=17 => if recent is some(at) { @cancel(at) }
@@ -314,6 +375,8 @@ fn Model.act(edit self, edit rng: random.Rng) {
   shown = listed.at("items").items().filter(item => item.at("vaccine_id").int() == shelf.vaccine)
   expected = @reports.filter(other => other.shelf == shelf).sorted_by(other => -other.day)
   expect shown.map(item => item.at("ran_out").bool()) == expected.map(other => other.ran_out)
+  expect shown.map(item => item.at("doses_kept").int()) == expected.map(other => other.kept)
+  @check_open_vial(shelf)
 
   own = @deliveries.filter(sent => sent.shelf.store == shelf.store)
   @check_warnings("/deliveries", @deliveries)
@@ -321,6 +384,12 @@ fn Model.act(edit self, edit rng: random.Rng) {
 
   // What's on its way counts, even if the page leaves it out.
   @check_warnings("/deliveries?limit=1", @deliveries.last_items(1))
+}
+
+fn Model.check_open_vial(self, shelf: Shelf) {
+  open = @open_vial(shelf)
+  expect @sites[shelf.store - 1].open_vial(shelf.vaccine)
+    == if open.doses > 0 { some((Int(open.doses), date_of(open.use_by))) } else { none }
 }
 
 fn Model.check_warnings(self, path: Str, expected: [Delivery]) {
@@ -334,20 +403,27 @@ fn Model.skip(edit self, days: Int) {
   @today += days
 }
 
-// Each run takes about a second.
-type Seed = u8 where it < 48
+// Each run takes about a second. In the first 48, no vaccine keeps.
+type Seed = u8 where it < 96
 
 test "the books and every allocation are those of the plain model" (seed: Seed) {
   set_time_limit(5m)
   with_server(() => {
     var rng = random.new(seed)
     cold_spaces = List.filled_by(3, _ => Int(10 + rng.below(60)))
-    vials = List.filled_by(2, at => Vial {
+    var vials = List.filled_by(2, at => Vial {
       doses_per_vial: 2 + at,
       vial_cm3: 3 - at,
       is_injected: rng.below(4) > 0,
       needs_mixing: rng.below(4) > 0,
     })
+
+    if seed >= 48 {
+      for at in 0..=rng.below(2) {
+        keeps_open_days = [1, 2, 3, 28][rng.below(4)]
+        vials[at] = Vial { ..vials[at], doses_per_vial: 5, needs_mixing: false, keeps_open_days }
+      }
+    }
 
     for at, vial in vials { _ = add_vaccine("Vaccine {at + 1}", vial) }
     sites = List.filled_by(3, at => add_site("Clinic {at + 1}", cold_spaces[at]))
@@ -364,5 +440,36 @@ test "the books and every allocation are those of the plain model" (seed: Seed) 
     // The first sessions now pass out of the 90 days that count.
     model.skip(90 - model.today)
     for _ in 0..80 { model.act(edit rng) }
+  })
+}
+
+// The runs above have too few reports to build long chains of them.
+test "open vials are those of the plain model, in whatever order reports come and go" (seed: Seed) {
+  set_time_limit(5m)
+  with_server(() => {
+    var rng = random.new(seed)
+    vial = Vial {
+      doses_per_vial: 20,
+      vial_cm3: 1,
+      is_injected: false,
+      needs_mixing: false,
+      keeps_open_days: 1 + seed % 4,
+    }
+
+    (site, vaccine) = (add_site("Kinigi"), add_vaccine("Polio", vial))
+    shelf = Shelf { store: site.id, vaccine }
+    var model = Model { sites: [site], cold_spaces: [100_000], vials: [vial] }
+    model.enter(shelf, "received", [100, 0, 0, 0])
+    for _ in 0..100 {
+      (day, opened) = (model.today - rng.below(8), rng.below(2))
+      report = Report { shelf, day, opened, given: opened, kept: 0, ran_out: false }
+      match rng.below(16) {
+        0 => model.skip(1)
+        1..=4 => if not model.reports.is_empty() { model.withdraw(rng.below(model.reports.size)) }
+        else => model.report(model.some_report(edit rng, report))
+      }
+
+      model.check_open_vial(shelf)
+    }
   })
 }
