@@ -322,5 +322,22 @@ pub Migrations is db.Schema {
           add constraint open_vial_has_date check ((open_doses > 0) = (open_use_by is not null))
         """,
     ).block_rollback(),
+    // This replaces delivery_fits. It goes by the allocation's day, since the database's clock may
+    // be on the other side of midnight.
+    db_rules.on_insert(
+      "delivery_fits_with_open_vials",
+      "delivery",
+      """
+        new.vials = 0 or (select cold_space_cm3 from clinic where id = new.clinic_id) >= (
+          (select coalesce(sum(vaccine.vial_cm3
+              * (stock.vials + case when stock.open_use_by >= allocation.day then 1 else 0 end)), 0)
+            from stock join vaccine on vaccine.id = stock.vaccine_id, allocation
+            where stock.clinic_id = new.clinic_id and allocation.id = new.allocation_id)
+          + (select sum(delivery.vials * vaccine.vial_cm3)
+            from delivery join vaccine on vaccine.id = delivery.vaccine_id
+            where delivery.clinic_id = new.clinic_id and delivery.status = 'on_the_way'))
+        """,
+    ),
+    db_rules.drop("delivery_fits"),
   ]
 }

@@ -6,8 +6,8 @@ import server/test_db
 import ./goods { Goods }
 import ./main
 import ./scenes {
-  Site, add_measles, add_polio, add_site, allocate_now, bundles, enter, manager, stock_at,
-  test_keys, with_server, with_token,
+  Site, add_kept_polio, add_measles, add_polio, add_site, add_site_with, allocate_now, bundles,
+  enter, manager, stock_at, test_keys, with_server, with_token,
 }
 
 with scenarios
@@ -42,6 +42,17 @@ test "the database refuses a delivery that wouldn't fit" {
     expect not accepts(bundles(4))
     expect accepts(bundles(2))
     expect not accepts(bundles(2))
+    expect accepts(bundles(1))
+  })
+}
+
+test "the database counts an open vial's cold space while it's in date" {
+  with_server(() => {
+    (_, polio) = (add_measles(), add_kept_polio())
+    _ = add_site_with("Kinigi", polio, Goods { vials: 1 }, 59).report_kept(polio, -28, 1, 4, 16)
+    expect accepts(bundles(1))
+    expect not accepts(bundles(1))
+    scenarios.move_clock(24h)
     expect accepts(bundles(1))
   })
 }

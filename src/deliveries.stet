@@ -8,6 +8,7 @@ import server/db { Page, Tx }
 import server/http { Created }
 import server/verbs { Verbs }
 import ./access { AtClinic, Deliveries, Manager }
+import ./calendar
 import ./goods { Goods }
 import ./inputs { Paging }
 import ./proposal { Share }
@@ -118,7 +119,8 @@ fn check_later_vials(edit tx: Tx, manager: Manager, canceled: Delivery) {
 }
 
 fn held_or_on_the_way(edit tx: Tx, manager: Manager, clinic_id: Int, vaccine_id: Int) -> Goods {
-  lots = stock.held_or_on_the_way(access.all_stock(manager), access.all_deliveries(manager))
+  today = calendar.today()
+  lots = stock.held_or_on_the_way(access.all_stock(manager), access.all_deliveries(manager), today)
   parts = tx.all<Goods>(
     "select * from {lots} where clinic_id = {clinic_id} and vaccine_id = {vaccine_id}"
   )
@@ -190,7 +192,7 @@ fn find_warnings(edit tx: Tx, scope: Scope, deliveries: [Delivery]) -> Map<Int, 
 
   ids = awaited.map(delivery => delivery.id)
   clinic_ids = awaited.map(delivery => delivery.clinic_id)
-  lots = stock.held_or_on_the_way(scope.stock, scope.deliveries)
+  lots = stock.held_or_on_the_way(scope.stock, scope.deliveries, calendar.today())
   rows = tx.all<Awaited>("""
     select delivery.id, held.*, cold_space_cm3, doses_per_vial, vial_cm3, is_injected, needs_mixing,
       keeps_open_days
@@ -198,7 +200,7 @@ fn find_warnings(edit tx: Tx, scope: Scope, deliveries: [Delivery]) -> Map<Int, 
     join (
       select clinic_id, vaccine_id, sum(vials)::bigint as vials, sum(syringes)::bigint as syringes,
         sum(diluents)::bigint as diluents, sum(mixing_syringes)::bigint as mixing_syringes,
-        (sum(sum(vials * vial_cm3)) over (partition by clinic_id))::bigint as used_cm3
+        (sum(sum({stock.lot_cm3})) over (partition by clinic_id))::bigint as used_cm3
       from {lots} join {access.vaccines()} on vaccine.id = vaccine_id
       where clinic_id = any({clinic_ids})
       group by clinic_id, vaccine_id) as held using (clinic_id, vaccine_id)

@@ -7,7 +7,8 @@
 // What enforces each rule in NOTES.md:
 // 1. The depot's stock: the claims on sharing.divide and stock.after_change, a constraint, and the
 //    database's rule stock_adds_up.
-// 2. Cold space: the claims on sharing.divide, and the database's rule delivery_fits.
+// 2. Cold space: the claims on sharing.divide, and the database's rule
+//    delivery_fits_with_open_vials.
 // 3. Fewest days first: the claims on sharing.raise, sharing.divide and proposal.decide.
 //    model.tests checks the statements that feed them.
 // 4. Supplies: the claims on sharing.divide and Vial.relies_on, and the database's rules

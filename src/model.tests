@@ -146,7 +146,9 @@ fn Model.estimate(self, shelf: Shelf, cover_days: Int) -> need.Need {
 fn Model.room_cm3(self, store: Int) -> Int {
   var free = @cold_spaces[store - 1]
   for at, vial in @vials {
-    free -= @promised(Shelf { store, vaccine: at + 1 })[0] * vial.vial_cm3
+    shelf = Shelf { store, vaccine: at + 1 }
+    free -= @promised(shelf)[0] * vial.vial_cm3
+    if @open_vial(shelf).doses > 0 { free -= vial.vial_cm3 }
   }
 
   free

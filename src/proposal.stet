@@ -53,7 +53,7 @@ pub fn make(edit tx: Tx, manager: Manager, request: Request) -> Proposal {
     clinics: tx.all<clinics.Clinic>("select * from {access.all_clinics(manager)} order by id"),
     plans: open_plans(edit tx, manager, request, day),
     history: past_sessions(edit tx, manager, request.vaccine_id, day),
-    holdings: holdings_by_clinic(edit tx, manager, request.vaccine_id),
+    holdings: holdings_by_clinic(edit tx, manager, request.vaccine_id, day),
     in_depot: stock.find(edit tx, access.depot(manager), request.vaccine_id) else Goods {},
   })
 }
@@ -203,11 +203,16 @@ fn past_sessions(
 // what's on its way.
 data Holding is Row { clinic_id: Int, held: Goods, used_cm3: Size }
 
-fn holdings_by_clinic(edit tx: Tx, manager: Manager, vaccine_id: Int) -> Map<Int, Holding> {
-  lots = stock.held_or_on_the_way(access.all_stock(manager), access.all_deliveries(manager))
+fn holdings_by_clinic(
+  edit tx: Tx,
+  manager: Manager,
+  vaccine_id: Int,
+  today: Date,
+) -> Map<Int, Holding> {
+  lots = stock.held_or_on_the_way(access.all_stock(manager), access.all_deliveries(manager), today)
   rows = tx.all<Holding>("""
     select clinic_id,
-      sum(vials * vial_cm3)::bigint as used_cm3,
+      sum({stock.lot_cm3})::bigint as used_cm3,
       sum(case when vaccine_id = {vaccine_id} then vials else 0 end)::bigint as vials,
       sum(case when vaccine_id = {vaccine_id} then syringes else 0 end)::bigint as syringes,
       sum(case when vaccine_id = {vaccine_id} then diluents else 0 end)::bigint as diluents,

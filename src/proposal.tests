@@ -1,7 +1,8 @@
 import keys
 import server/scenarios { Reply, day, kill, start, wait }
 import ./scenes {
-  add_measles, add_polio, add_site, bundles, enter, manager, stock_at, test_keys, with_server,
+  add_kept_polio, add_measles, add_polio, add_site, add_site_with, bundles, enter, manager,
+  stock_at, test_keys, with_server,
 }
 
 with scenarios
@@ -73,6 +74,16 @@ fn skip_days(days: Int) {
   kill()
   wait(day * days)
   start([])
+}
+
+test "another vaccine's open vial takes a whole vial's space until its last day is past" {
+  with_server(() => {
+    (measles, polio) = (add_measles(), add_kept_polio())
+    _ = add_site_with("Kinigi", polio, Goods { vials: 2 }, 100).report_kept(polio, -28, 1, 19, 1)
+    expect preview(measles).int_at("shares.0.free_cm3") == 80
+    skip_days(1)
+    expect preview(measles).int_at("shares.0.free_cm3") == 90
+  })
 }
 
 test "turnout and spilled doses count for 90 days" {
