@@ -339,5 +339,9 @@ pub Migrations is db.Schema {
         """,
     ),
     db_rules.drop("delivery_fits"),
+    db.step(
+      "add_share_open_doses_used",
+      "alter table share add open_doses_used item_count default 0",
+    ).block_rollback(),
   ]
 }

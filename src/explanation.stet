@@ -66,6 +66,10 @@ fn need_sentences(estimate: Need) -> List<Text> {
     )
   }
 
+  if estimate.open_doses_used > 0 {
+    sentences.push("{doses(estimate.open_doses_used)} will come from its open vial.")
+  }
+
   if estimate.doses_left_in_vials > 0 {
     sentences.push("{doses(estimate.doses_left_in_vials)} will be left in opened vials.")
   }

@@ -1,10 +1,15 @@
-import ./need { PastSession, SessionSize }
+import ./goods { Vial }
+import ./need { PastSession, PlannedSession, SessionSize }
+import ./open_vials { OpenVial }
+
+const measles = Vial { doses_per_vial: 10, vial_cm3: 25, is_injected: true, needs_mixing: true }
 
 fn share_for(planned: [SessionSize], past: [PastSession] = []) -> Share {
+  sessions = List.filled_by(planned.size, day => PlannedSession { day, doses: planned[day] })
   Share {
     clinic_id: Id<Clinics>(1),
     clinic_name: "Kinigi",
-    need: need.estimate(planned, past, 10),
+    need: need.estimate(sessions, past, measles, OpenVial {}),
     free_cm3: 1000,
     usable_before: 0,
     usable_after: 0,
@@ -42,7 +47,14 @@ test "a share that's short says by how much, and gives every reason" {
 }
 
 test "a share says how past sessions changed it, and when it's only supplies" {
-  half = PastSession { planned_doses: 100, vials_opened: 6, doses_given: 50, ran_out: false }
+  half = PastSession {
+    day: 0,
+    planned_doses: 100,
+    vials_opened: 6,
+    doses_given: 50,
+    ran_out: false,
+  }
+
   share = Share {
     ..share_for([100], [half, half, half]),
     usable_after: 6,

@@ -13,7 +13,7 @@
 //    model.tests checks the statements that feed them.
 // 4. Supplies: the claims on sharing.divide and Vial.relies_on, and the database's rules
 //    delivery_has_supplies and cancel_leaves_supplies.
-// 5. Need: the claims in need.stet.
+// 5. Need: the claims in need.stet, and on OpenVial.forecast.
 // 6. The books: serializable transactions, stock.change, and the database's rules stock_adds_up,
 //    delivery_ends_once and delivery_matches_receipt.
 // 7. Access: a statement can only name a table through access.stet, and main.tests tries each
@@ -22,6 +22,8 @@
 // 9. Warnings: the claims in warnings.stet. model.tests checks the statement that feeds them.
 // 10. Kept doses: the claims on OpenVial.follow, which sessions.open_vial_with calls for each
 //     change to a report. model.tests checks the statements that feed it.
+// 11. Vaccines that don't keep: the claims on need.estimate and need.extra_loss_percent, and
+//     NewReport.checked_doses_kept.
 
 import cores
 import keys

@@ -8,7 +8,7 @@ import keys
 import random
 import server/scenarios { move_clock }
 import ./goods { Goods, Vial }
-import ./need { PastSession, SessionSize }
+import ./need { PastSession, PlannedSession, SessionSize }
 import ./open_vials { OpenVial }
 import ./scenes {
   Site, add_site, add_vaccine, date_of, enter, manager, stock_at, test_keys, with_server,
@@ -126,20 +126,22 @@ fn Model.could_be_true(self, report: Report) -> Bool {
 }
 
 fn Model.estimate(self, shelf: Shelf, cover_days: Int) -> need.Need {
-  plans = @plans.filter(plan => plan.shelf == shelf)
+  plans = @plans.filter(plan => plan.shelf == shelf).sorted_by(plan => plan.day)
   to_come = plans.filter(plan => {
     @today <= plan.day < @today + cover_days and @report_on(shelf, plan.day) is none
   })
 
   recent = @reports.filter(report => report.shelf == shelf and @today - report.day <= 90)
-  past = recent.map(report => PastSession {
+  past = recent.sorted_by(report => report.day).map(report => PastSession {
+    day: report.day,
     planned_doses: plans.first_where(plan => plan.day == report.day)?.doses,
     vials_opened: report.opened,
     doses_given: report.given,
     ran_out: report.ran_out,
   })
 
-  need.estimate(to_come.map(plan => plan.doses), past, @vial(shelf).doses_per_vial)
+  planned = to_come.map(plan => PlannedSession { day: plan.day, doses: plan.doses })
+  need.estimate(planned, past, @vial(shelf), @open_vial(shelf))
 }
 
 // It's negative if the refrigerator would be overfull.

@@ -1,7 +1,8 @@
 // Estimates how many vials a clinic really needs, from its plans and from how past sessions went.
 import json { Json }
 import sql { Row }
-import ./goods { DosesPerVial, SessionCount, Vials }
+import ./goods { DosesPerVial, OpenDoses, SessionCount, Vial, Vials }
+import ./open_vials { Demand, Forecast, OpenVial, tally }
 
 // A clinic has at most one session a day for each vaccine.
 pub type SessionSize = Int where 1 <= it <= 5000
@@ -16,7 +17,11 @@ const min_sessions = 3
 // So that wasting vials can't earn a clinic much of the others' stock.
 const max_extra_loss_percent = 25
 
+// Days are numbered as in open_vials.stet.
+pub data PlannedSession is Row { day: Int, doses: SessionSize }
+
 pub data PastSession is Row {
+  day: Int,
   planned_doses: SessionSize?,
   vials_opened: SessionCount,
   doses_given: SessionCount,
@@ -28,7 +33,8 @@ pub data Need is Json, Row {
   planned_doses: Int,
   turnout_percent: Int,
   expected_doses: Int,
-  doses_left_in_vials: Int,  // These are lost when a session ends.
+  open_doses_used: OpenDoses,  // from the vial that's open today
+  doses_left_in_vials: Int,    // not given from the vials that the sessions open
   extra_loss_percent: Int,
   vials_needed: Vials,
 }
@@ -60,8 +66,13 @@ spec fn turnout_of(past: [PastSession]) -> Int {
   min((100 * past.sum(session => attendance(session))).ceil_div(planned), 100)
 }
 
-spec fn spills_of(past: [PastSession], per_vial: DosesPerVial) -> Int {
-  fewest = past.sum(session => session.doses_given.ceil_div(per_vial))
+spec fn fewest_for(past: [PastSession], vial: Vial) -> Int {
+  given = past.map(session => Demand { day: session.day, doses: session.doses_given })
+  tally(OpenVial {}, vial, given).vials_opened
+}
+
+spec fn spills_of(past: [PastSession], vial: Vial) -> Int {
+  fewest = fewest_for(past, vial)
   extra = max(past.sum(session => session.vials_opened) - fewest, 0)
   if past.size >= 3 and fewest > 0 { min(100 * extra / fewest, 25) } else { 0 }
 }
@@ -69,19 +80,19 @@ spec fn spills_of(past: [PastSession], per_vial: DosesPerVial) -> Int {
 // The doses that a session gives, if this much of its plan comes.
 spec fn given_at(size: Int, turnout: Int) -> Int { max((size * turnout).ceil_div(100), 1) }
 
-// The vials that it opens for them, if nothing is spilled.
+spec fn expected_at(planned: [PlannedSession], turnout: Int) -> [Demand] {
+  planned.map(plan => Demand {
+    day: plan.day,
+    doses: min(given_at(plan.doses, turnout), plan.doses),
+  })
+}
+
+// The vials that a session opens, if nothing is spilled or kept.
 spec fn opened_at(size: Int, turnout: Int, per_vial: DosesPerVial) -> Int {
   given_at(size, turnout).ceil_div(per_vial)
 }
 
 // ## Estimating
-
-// Returns the fewest vials that hold these doses.
-pub fn vials_for(doses: SessionCount, per_vial: DosesPerVial) -> SessionCount {
-  claim result * per_vial >= doses and (result - 1) * per_vial < doses
-
-  doses.ceil_div(per_vial)
-}
 
 // A busy day can make up for one quiet day of its size. If the clinic ran out, more people may have
 // come than got a dose, so that session counts as no less than planned.
@@ -107,10 +118,14 @@ fn turnout_percent(past: [PastSession]) -> Percent {
 }
 
 // Returns how many more vials a clinic opens than its doses take, as when a dose is spilled.
-fn extra_loss_percent(past: [PastSession], per_vial: DosesPerVial) -> Percent {
-  claim result <= 25 and result == spills_of(past, per_vial)
+fn extra_loss_percent(past: [PastSession], vial: Vial) -> Percent {
+  claim result <= 25 and result == spills_of(past, vial)
+  claim if vial.keeps_open_days == 0 {
+    fewest_for(past, vial) == past.sum(session => session.doses_given.ceil_div(vial.doses_per_vial))
+  }
 
-  fewest = past.sum(session => Int(vials_for(session.doses_given, per_vial)))
+  given = past.map(session => Demand { day: session.day, doses: session.doses_given })
+  fewest = OpenVial {}.forecast(vial, given).vials_opened
   opened = past.sum(session => Int(session.vials_opened))
   if past.size < min_sessions or fewest == 0 or opened <= fewest { return 0 }
   min(100 * (opened - fewest) / fewest, max_extra_loss_percent)
@@ -121,50 +136,61 @@ fn expected_doses(planned: SessionSize, turnout: Percent) -> SessionSize {
   max((planned * turnout).ceil_div(100), 1)
 }
 
-// `planned` has the size of each session that the allocation covers.
-pub fn estimate(planned: [SessionSize], past: [PastSession], per_vial: DosesPerVial) -> Need {
+// `planned` has each session that the allocation covers. It and `past` are in date order.
+pub fn estimate(
+  planned: [PlannedSession],
+  past: [PastSession],
+  vial: Vial,
+  open: OpenVial,
+) -> Need {
   require planned.size <= max_cover_days
-
-  // However small its sessions are, the clinic can open a vial at each, and give every dose that's
-  // expected there without using what an earlier session left.
-  claim result.vials_needed >= planned.size
-  claim result.vials_needed
-    >= planned.sum(size => opened_at(size, result.turnout_percent, per_vial))
+  spec per_vial = vial.doses_per_vial
 
   // Its need is just the vials that its turnout will open, and its allowance for spills.
-  spec opened = planned.sum(size => opened_at(size, turnout_of(past), per_vial))
-  claim result.vials_needed == opened + opened * spills_of(past, per_vial) / 100
+  spec rule = tally(open, vial, expected_at(planned, turnout_of(past)))
+  claim result.vials_needed == rule.vials_opened + rule.vials_opened * spills_of(past, vial) / 100
+  claim result.open_doses_used == rule.open_doses_used
+
+  // There's a dose for everyone who's expected, and the open vial only counts while it's in date.
+  claim result.vials_needed * per_vial + result.open_doses_used
+    >= result.expected_doses
+    >= planned.size
+  claim result.open_doses_used <= open.doses
+  claim if every plan in planned { plan.day > open.use_by } { result.open_doses_used == 0 }
+
+  // If nothing is kept, then however small its sessions are, the clinic can open a vial at each,
+  // and give every dose that's expected there without using what an earlier session left.
+  spec opened = planned.sum(plan => opened_at(plan.doses, turnout_of(past), per_vial))
+  claim if vial.keeps_open_days == 0 and open.doses == 0 {
+    rule.vials_opened == opened and result.vials_needed >= opened >= planned.size
+  }
 
   // The manager is shown the figures that decided it.
   claim result.planned_sessions == planned.size
-    and result.planned_doses == planned.sum(size => size)
+    and result.planned_doses == planned.sum(plan => plan.doses)
   claim result.turnout_percent == turnout_of(past)
-  claim result.extra_loss_percent == spills_of(past, per_vial)
-  claim result.expected_doses == planned.sum(size => given_at(size, turnout_of(past)))
-  claim result.expected_doses + result.doses_left_in_vials == opened * per_vial
+  claim result.extra_loss_percent == spills_of(past, vial)
+  claim result.expected_doses == planned.sum(plan => given_at(plan.doses, turnout_of(past)))
+  claim result.expected_doses + result.doses_left_in_vials
+    == rule.vials_opened * per_vial + result.open_doses_used
 
-  // It's never given over a quarter more than its own plans would open.
-  claim 4 * result.vials_needed <= 5 * planned.sum(size => size.ceil_div(per_vial))
+  // It's never given over a quarter more than its own plans would open if nothing were kept.
+  claim 4 * result.vials_needed <= 5 * planned.sum(plan => plan.doses.ceil_div(per_vial))
 
   turnout = turnout_percent(past)
-  var doses = 0, vials = 0
-  for at, size in planned {
-    invariant at <= vials <= planned[..at].sum(each_size => each_size.ceil_div(per_vial))
-    invariant vials == planned[..at].sum(each_size => opened_at(each_size, turnout, per_vial))
-    invariant doses == planned[..at].sum(each_size => given_at(each_size, turnout))
+  expected =
+    planned.map(plan => Demand { day: plan.day, doses: expected_doses(plan.doses, turnout) })
+  doses = expected.sum(session => Int(session.doses))
+  Forecast { vials_opened: vials, open_doses_used } = open.forecast(vial, expected)
 
-    expected = expected_doses(size, turnout)
-    doses += expected
-    vials += vials_for(expected, per_vial)
-  }
-
-  extra_loss = extra_loss_percent(past, per_vial)
+  extra_loss = extra_loss_percent(past, vial)
   Need {
     planned_sessions: planned.size,
-    planned_doses: planned.sum(size => Int(size)),
+    planned_doses: planned.sum(plan => Int(plan.doses)),
     turnout_percent: turnout,
     expected_doses: doses,
-    doses_left_in_vials: vials * per_vial - doses,
+    open_doses_used,
+    doses_left_in_vials: vials * vial.doses_per_vial + open_doses_used - doses,
     extra_loss_percent: extra_loss,
     vials_needed: vials + vials * extra_loss / 100,
   }

@@ -1,41 +1,61 @@
 fn held(planned: SessionSize?, opened: SessionCount, given: SessionCount) -> PastSession {
-  PastSession { planned_doses: planned, vials_opened: opened, doses_given: given, ran_out: false }
+  PastSession {
+    day: 0,
+    planned_doses: planned,
+    vials_opened: opened,
+    doses_given: given,
+    ran_out: false,
+  }
+}
+
+fn vial_of(doses_per_vial: DosesPerVial, keeps_open_days: goods.OpenDays = 0) -> Vial {
+  Vial { doses_per_vial, vial_cm3: 10, is_injected: false, needs_mixing: false, keeps_open_days }
+}
+
+fn daily(sizes: [SessionSize]) -> List<PlannedSession> {
+  List.filled_by(sizes.size, day => PlannedSession { day, doses: sizes[day] })
+}
+
+// The need for a vaccine that doesn't keep.
+fn unkept(sizes: [SessionSize], past: [PastSession], per_vial: DosesPerVial) -> Need {
+  estimate(daily(sizes), past, vial_of(per_vial), OpenVial {})
 }
 
 test "small sessions need more vials than one large one with the same doses" {
-  expect estimate([20], [], 20).vials_needed == 1
-  expect estimate([5, 5, 5, 5], [], 20) == Need {
+  expect unkept([20], [], 20).vials_needed == 1
+  expect unkept([5, 5, 5, 5], [], 20) == Need {
     planned_sessions: 4,
     planned_doses: 20,
     turnout_percent: 100,
     expected_doses: 20,
+    open_doses_used: 0,
     doses_left_in_vials: 60,
     extra_loss_percent: 0,
     vials_needed: 4,
   }
 
-  expect estimate([21], [], 20).vials_needed == 2
-  expect estimate([5, 5, 5, 5], [], 1).vials_needed == 20
+  expect unkept([21], [], 20).vials_needed == 2
+  expect unkept([5, 5, 5, 5], [], 1).vials_needed == 20
 }
 
 test "a clinic with no plans needs nothing" {
-  expect estimate([], List.filled(5, held(10, 2, 10)), 10).vials_needed == 0
+  expect unkept([], List.filled(5, held(10, 2, 10)), 10).vials_needed == 0
 }
 
 test "plans are marked down by the turnout, once three sessions show it" {
   half = held(40, 2, 20)
-  expect estimate([40, 40], [half, half], 10).vials_needed == 8
-  expect estimate([40, 40], [half, half, held(none, 2, 20)], 10).vials_needed == 8
+  expect unkept([40, 40], [half, half], 10).vials_needed == 8
+  expect unkept([40, 40], [half, half, held(none, 2, 20)], 10).vials_needed == 8
 
-  need = estimate([40, 40], [half, half, half], 10)
+  need = unkept([40, 40], [half, half, half], 10)
   expect need.turnout_percent == 50 and need.expected_doses == 40 and need.vials_needed == 4
 }
 
 test "a busy day makes up for one quiet day, and never raises a plan" {
   (empty, busy) = (held(10, 0, 0), held(10, 9, 90))
   expect turnout_percent([empty, empty, busy]) == 67
-  expect estimate([10], [busy, busy, busy], 10).vials_needed == 1
-  expect estimate([50, 50], [empty, empty, empty], 10).vials_needed == 2
+  expect unkept([10], [busy, busy, busy], 10).vials_needed == 1
+  expect unkept([50, 50], [empty, empty, empty], 10).vials_needed == 2
 }
 
 test "a session that ran out counts as fully attended" {
@@ -47,7 +67,7 @@ test "a session that ran out counts as fully attended" {
 
 // Returns the turnout, and the doses and vials for a plan of 200.
 fn plan_of_200(past: [PastSession]) -> (Int, Int, Int) {
-  need = estimate([200], past, 10)
+  need = unkept([200], past, 10)
   (need.turnout_percent, need.expected_doses, need.vials_needed)
 }
 
@@ -70,13 +90,56 @@ test "a session counts at most twice its plan, and at least its plan if it ran o
 
 test "extra vials that were opened are allowed for, up to a quarter" {
   (spilled, wasteful) = (held(100, 11, 100), held(100, 30, 100))
-  expect estimate([100, 100], [spilled, spilled], 10).vials_needed == 20
-  expect estimate([100, 100], [spilled, spilled, spilled], 10).vials_needed == 22
-  expect estimate([100, 100], [wasteful, wasteful, wasteful], 10).vials_needed == 25
-  expect extra_loss_percent(List.filled(3, held(none, 1, 0)), 10) == 0
+  expect unkept([100, 100], [spilled, spilled], 10).vials_needed == 20
+  expect unkept([100, 100], [spilled, spilled, spilled], 10).vials_needed == 22
+  expect unkept([100, 100], [wasteful, wasteful, wasteful], 10).vials_needed == 25
+  expect extra_loss_percent(List.filled(3, held(none, 1, 0)), vial_of(10)) == 0
 }
 
 test "the largest plans have an estimate" {
   past = List.filled(history_days + 1, held(1000, 5000, 1000))
-  expect estimate(List.filled(max_cover_days, 5000), past, 1).vials_needed == 562_500
+  expect unkept(List.filled(max_cover_days, 5000), past, 1).vials_needed == 562_500
+}
+
+test "small sessions share a vial for as long as it keeps" {
+  (keeps, vials) = each((0, 4), (1, 2), (2, 2), (3, 1))
+  expect estimate(daily([5, 5, 5, 5]), [], vial_of(20, keeps), OpenVial {}).vials_needed == vials
+}
+
+test "a clinic that began the 90 days with an open vial is allowed nothing for spills" {
+  past = List.filled_by(3, day => PastSession { ..held(none, 0, 5), day })
+  expect extra_loss_percent(past, vial_of(20, 28)) == 0
+}
+
+type Small = Int where 0 <= it <= 6
+
+test "need is what giving one dose at a time opens" (
+  spare_doses: Small,
+  keeps: Small,
+  kept: Small,
+  days_left: Small,
+  steps: List<(Small, Small)>,
+) {
+  vial = vial_of(1 + spare_doses, keeps)
+  open = OpenVial { doses: if keeps > 0 { min(kept, spare_doses) } else { 0 }, use_by: days_left }
+
+  var planned = List<PlannedSession>(), day = -1, opened = 0, used = 0, given = 0
+  var in_vial = Int(open.doses), use_by = open.use_by
+  for (gap, more_doses) in steps.first_items(max_cover_days) {
+    day += 1 + gap
+    planned.push(PlannedSession { day, doses: 1 + more_doses })
+    for _ in 0..=more_doses {
+      if in_vial == 0 or day > use_by {
+        (in_vial, use_by) = (vial.doses_per_vial, day + keeps)
+        opened += 1
+      }
+
+      in_vial -= 1
+      if opened == 0 { used += 1 } else { given += 1 }
+    }
+  }
+
+  need = estimate(planned, [], vial, open)
+  expect need.vials_needed == opened and need.open_doses_used == used
+  expect need.doses_left_in_vials == opened * vial.doses_per_vial - given
 }

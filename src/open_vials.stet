@@ -31,6 +31,8 @@ pub fn OpenVial.after(self, vial: Vial, usage: Usage) -> OpenVial {
   OpenVial { doses: usage.doses_kept, use_by }
 }
 
+// ## Reported sessions
+
 // What's open once these sessions have followed `start`.
 spec fn left_by(start: OpenVial, vial: Vial, sessions: [Usage]) -> (Int, Int) {
   last = sessions.last() else return (start.doses, start.use_by)
@@ -71,4 +73,105 @@ pub fn OpenVial.follow(self, vial: Vial, sessions: [Usage]) -> OpenVial? {
   }
 
   open
+}
+
+// ## Sessions that waste nothing
+// Each opens the fewest vials that it can, and keeps all that it may.
+
+pub data Demand { day: Int, doses: SessionCount }
+
+// `open_doses_used` are from the vial that was open at the start.
+pub data Forecast { vials_opened: Size, open_doses_used: OpenDoses }
+
+pub spec data Tally { vials_opened: Int, open_doses_used: Int, kept: Int, use_by: Int }
+
+pub spec fn tally(start: OpenVial, vial: Vial, sessions: [Demand]) -> Tally {
+  last = sessions.last() else return Tally {
+    vials_opened: 0,
+    open_doses_used: 0,
+    kept: start.doses,
+    use_by: start.use_by,
+  }
+
+  before = tally(start, vial, sessions[..sessions.size - 1])
+  at_hand = if last.day <= before.use_by { before.kept } else { 0 }
+  used = before.open_doses_used
+    + if before.vials_opened == 0 { min(at_hand, last.doses) } else { 0 }
+  if last.doses <= at_hand {
+    return Tally { ..before, open_doses_used: used, kept: at_hand - last.doses }
+  }
+
+  opened = (last.doses - at_hand).ceil_div(vial.doses_per_vial)
+  Tally {
+    vials_opened: before.vials_opened + opened,
+    open_doses_used: used,
+    kept: if vial.keeps_open_days > 0 {
+      at_hand + opened * vial.doses_per_vial - last.doses
+    } else {
+      0
+    },
+    use_by: last.day + vial.keeps_open_days,
+  }
+}
+
+spec fn doses_until(last_day: Int, sessions: [Demand]) -> Int {
+  sessions.sum(session => if session.day <= last_day { session.doses } else { 0 })
+}
+
+// The vials that they open, if each session loses what it doesn't give.
+spec fn opened_if_lost(vial: Vial, sessions: [Demand]) -> Int {
+  sessions.sum(session => session.doses.ceil_div(vial.doses_per_vial))
+}
+
+fn OpenVial.least_usage(self, vial: Vial, session: Demand) -> Usage {
+  // It could be reported as it is, and no fewer vials would do.
+  claim result.day == session.day and result.doses_given == session.doses
+  claim @allows(vial, result) and result.doses_kept < max(vial.doses_per_vial, @doses + 1)
+  claim result.vials_opened == 0
+    or @doses_on(session.day) + (result.vials_opened - 1) * vial.doses_per_vial < session.doses
+
+  at_hand = @doses_on(session.day)
+  opened = max(session.doses - at_hand, 0).ceil_div(vial.doses_per_vial)
+  rest = at_hand + opened * vial.doses_per_vial - session.doses
+  is_lost = opened > 0 and vial.keeps_open_days == 0
+  Usage {
+    day: session.day,
+    vials_opened: opened,
+    doses_given: session.doses,
+    doses_kept: if is_lost { 0 } else { rest },
+  }
+}
+
+// Returns what these sessions take, which are in date order, if they start with this vial.
+pub fn OpenVial.forecast(self, vial: Vial, sessions: [Demand]) -> Forecast {
+  claim result.vials_opened == tally(self, vial, sessions).vials_opened
+  claim result.open_doses_used == tally(self, vial, sessions).open_doses_used
+
+  // Every dose comes from somewhere, and none comes from the open vial twice or too late.
+  claim result.vials_opened * vial.doses_per_vial + result.open_doses_used
+    >= sessions.sum(session => session.doses)
+  claim result.open_doses_used <= min(@doses, doses_until(@use_by, sessions))
+
+  // Keeping vials never takes more of them, and where nothing is kept it changes nothing.
+  claim result.vials_opened <= opened_if_lost(vial, sessions)
+  claim if vial.keeps_open_days == 0 and @doses == 0 {
+    result.vials_opened == opened_if_lost(vial, sessions)
+  }
+
+  var open = self, opened = 0, used = 0
+  for at, session in sessions {
+    invariant tally(self, vial, sessions[..at]) == Tally {
+      vials_opened: opened,
+      open_doses_used: used,
+      kept: open.doses,
+      use_by: open.use_by,
+    }
+
+    usage = open.least_usage(vial, session)
+    if opened == 0 { used += min(open.doses_on(session.day), session.doses) }
+    opened += usage.vials_opened
+    open = open.after(vial, usage)
+  }
+
+  Forecast { vials_opened: opened, open_doses_used: used }
 }

@@ -8,7 +8,8 @@ import ./access { Clinics, Manager }
 import ./calendar
 import ./clinics
 import ./goods { Count, Goods, Item, Vial }
-import ./need { Need, PastSession, SessionSize }
+import ./need { Need, PastSession, PlannedSession }
+import ./open_vials { OpenVial }
 import ./sharing { Limit }
 import ./stock
 import ./vaccines
@@ -39,7 +40,7 @@ data Books {
   day: Date,
   vial: Vial,
   clinics: List<clinics.Clinic>,
-  plans: Map<Int, List<SessionSize>>,
+  plans: Map<Int, List<PlannedSession>>,
   history: Map<Int, List<PastSession>>,
   holdings: Map<Int, Holding>,
   in_depot: Goods,
@@ -61,6 +62,8 @@ pub fn make(edit tx: Tx, manager: Manager, request: Request) -> Proposal {
 // ## Deciding
 
 spec fn held_by(books: Books, id: Int) -> Goods { books.holdings.get(id)?.held else Goods {} }
+
+spec fn open_at(books: Books, id: Int) -> OpenVial { books.holdings.get(id)?.open else OpenVial {} }
 
 // The share's figures are this clinic's own.
 spec fn is_share_of(books: Books, share: Share, clinic: clinics.Clinic) -> Bool {
@@ -89,7 +92,8 @@ fn decide(books: Books) -> Proposal {
     share.need == need.estimate(
       books.plans.get(id) else [],
       books.history.get(id) else [],
-      books.vial.doses_per_vial,
+      books.vial,
+      open_at(books, id),
     )
   }
 
@@ -122,13 +126,16 @@ fn decide(books: Books) -> Proposal {
   Proposal { day: books.day, shares, left: division.left }
 }
 
+fn Books.holding_of(self, id: Int) -> Holding {
+  @holdings.get(id) else Holding { clinic_id: id, held: Goods {}, open: OpenVial {}, used_cm3: 0 }
+}
+
 fn Books.need_of(self, id: Int) -> Need {
-  need.estimate(@plans.get(id) else [], @history.get(id) else [], @vial.doses_per_vial)
+  need.estimate(@plans.get(id) else [], @history.get(id) else [], @vial, @holding_of(id).open)
 }
 
 fn Books.candidate(self, clinic: clinics.Clinic, estimate: Need) -> sharing.Clinic {
-  id = clinic.id.value
-  holding = @holdings.get(id) else Holding { clinic_id: id, held: Goods {}, used_cm3: 0 }
+  holding = @holding_of(clinic.id.value)
 
   // A refrigerator can be overfull, as when one of two has broken down.
   free_cm3 = max(clinic.cold_space_cm3 - holding.used_cm3, 0)
@@ -157,7 +164,7 @@ fn describe(
 // ## Reading the books
 // Each of these returns a Map by clinic id, without the clinics that have nothing to show.
 
-data Planned is Row { clinic_id: Int, sizes: List<SessionSize> }
+data Planned is Row { clinic_id: Int, session: PlannedSession }
 
 // A session that's been reported has already taken its vials from the stock.
 fn open_plans(
@@ -165,18 +172,22 @@ fn open_plans(
   manager: Manager,
   request: Request,
   today: Date,
-) -> Map<Int, List<SessionSize>> {
+) -> Map<Int, List<PlannedSession>> {
   rows = tx.all<Planned>("""
-    select clinic_id, array_agg(planned_doses) as sizes from {access.all_plans(manager)}
+    select clinic_id, day - {calendar.epoch} as day, planned_doses as doses
+    from {access.all_plans(manager)}
     where vaccine_id = {request.vaccine_id}
       and day >= {today} and day < {today}::date + {request.cover_days}::int
       and not exists (
         select 1 from {access.all_reports(manager)}
         where (report.clinic_id, report.vaccine_id, report.day)
           = (plan.clinic_id, plan.vaccine_id, plan.day))
-    group by clinic_id
+    order by plan.day
     """)
-  Map.of(rows, row => (row.clinic_id, row.sizes))
+
+  var sessions = Map<Int, List<PlannedSession>>()
+  for row in rows { sessions.get_or_insert(row.clinic_id, []).push(row.session) }
+  sessions
 }
 
 data Reported is Row { clinic_id: Int, session: PastSession }
@@ -188,10 +199,11 @@ fn past_sessions(
   today: Date,
 ) -> Map<Int, List<PastSession>> {
   rows = tx.all<Reported>("""
-    select clinic_id, planned_doses, vials_opened, doses_given, ran_out
+    select clinic_id, day - {calendar.epoch} as day, planned_doses, vials_opened, doses_given, ran_out
     from {access.all_reports(manager)}
     left join {access.all_plans(manager)} using (clinic_id, vaccine_id, day)
     where vaccine_id = {vaccine_id} and day >= {today}::date - {need.history_days}::int
+    order by report.day
     """)
 
   var sessions = Map<Int, List<PastSession>>()
@@ -199,9 +211,9 @@ fn past_sessions(
   sessions
 }
 
-// `held` is of the one vaccine, and `used_cm3` is the space that all vaccines take. Both include
-// what's on its way.
-data Holding is Row { clinic_id: Int, held: Goods, used_cm3: Size }
+// `held` and `open` are of the one vaccine, and `used_cm3` is the space that all vaccines take.
+// What's on its way is included.
+data Holding is Row { clinic_id: Int, held: Goods, open: OpenVial, used_cm3: Size }
 
 fn holdings_by_clinic(
   edit tx: Tx,
@@ -217,7 +229,10 @@ fn holdings_by_clinic(
       sum(case when vaccine_id = {vaccine_id} then syringes else 0 end)::bigint as syringes,
       sum(case when vaccine_id = {vaccine_id} then diluents else 0 end)::bigint as diluents,
       sum(case when vaccine_id = {vaccine_id} then mixing_syringes else 0 end)::bigint
-        as mixing_syringes
+        as mixing_syringes,
+      max(case when vaccine_id = {vaccine_id} then open_doses else 0 end) as doses,
+      coalesce(max(open_use_by - {calendar.epoch}) filter (where vaccine_id = {vaccine_id}), 0)
+        as use_by
     from {lots}
     join {access.vaccines()} on vaccine.id = vaccine_id
     group by clinic_id

@@ -1,8 +1,8 @@
 import keys
 import server/scenarios { Reply, day, kill, start, wait }
 import ./scenes {
-  add_kept_polio, add_measles, add_polio, add_site, add_site_with, bundles, enter, manager,
-  stock_at, test_keys, with_server,
+  add_kept_polio, add_measles, add_penta, add_polio, add_site, add_site_with, bundles, date_of,
+  enter, manager, stock_at, test_keys, with_server,
 }
 
 with scenarios
@@ -122,5 +122,53 @@ test "a clinic whose vials spoiled keeps its turnout, however late it enters the
     reply = preview(measles)
     expect reply.int_at("shares.0.need.turnout_percent") == 100
     expect reply.int_at("shares.0.need.vials_needed") == 10
+  })
+}
+
+test "small sessions that keep their vials leave enough for large ones" {
+  with_server(() => {
+    (small, large, polio) = (add_site("Kinigi"), add_site("Muko"), add_kept_polio())
+    _ = enter(manager(), "/depot", polio, "received", Goods { vials: 20 })
+    for ahead in 0..20 { _ = small.plan(polio, date_of(ahead), 4) }
+    for ahead in [1, 8, 15, 22] { _ = large.plan(polio, date_of(ahead), 80) }
+
+    reply = preview(polio)
+    for at, vials in [4, 16] {
+      expect reply.int_at("shares.{at}.send.vials") == vials
+      expect reply.int_at("shares.{at}.after.days") == 28
+    }
+  })
+}
+
+test "need starts with the open vial, and uses each vial until its last day" {
+  with_server(() => {
+    polio = add_kept_polio()
+    site = add_site_with("Kinigi", polio, Goods { vials: 1 })
+    _ = site.report_kept(polio, -25, 1, 4, 16)
+    for ahead in [33, 3, 32, 4] { _ = site.plan(polio, date_of(ahead), 5) }
+
+    reply = preview(polio, 40)
+    expect reply.int_at("shares.0.need.vials_needed") == 2
+    expect reply.int_at("shares.0.need.open_doses_used") == 5
+    expect reply.int_at("shares.0.need.doses_left_in_vials") == 25
+    expect reply.text_at("shares.0.explanation").contains("5 doses will come from its open vial.")
+  })
+}
+
+test "doses that could have been kept count as spills" {
+  with_server(() => {
+    (penta, held) = (add_penta(), Goods { vials: 5, syringes: 50 })
+    (losing, keeping) = (add_site_with("Kinigi", penta, held), add_site_with("Muko", penta, held))
+    for at, (opened, kept) in [(1, 2), (1, 4), (1, 6), (1, 8), (0, 0)] {
+      expect losing.report_kept(penta, at - 5, 1, 8, 0).status() == 200
+      expect keeping.report_kept(penta, at - 5, opened, 8, kept).status() == 200
+    }
+
+    for site in [losing, keeping] { _ = site.plan(penta, date_of(1), 40) }
+    reply = preview(penta)
+    for at, (percent, vials) in [(25, 5), (0, 4)] {
+      expect reply.int_at("shares.{at}.need.extra_loss_percent") == percent
+      expect reply.int_at("shares.{at}.need.vials_needed") == vials
+    }
   })
 }

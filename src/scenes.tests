@@ -76,6 +76,16 @@ pub fn add_kept_polio() -> Int {
   })
 }
 
+pub fn add_penta() -> Int {
+  add_vaccine("Penta", Vial {
+    doses_per_vial: 10,
+    vial_cm3: 25,
+    is_injected: true,
+    needs_mixing: false,
+    keeps_open_days: 28,
+  })
+}
+
 // Vials of measles vaccine, with all of their supplies.
 pub fn bundles(vials: Vials) -> Goods {
   Goods { vials, syringes: 10 * vials, diluents: vials, mixing_syringes: vials }
