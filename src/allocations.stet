@@ -15,6 +15,7 @@ import ./explanation { ShareView }
 import ./goods { Goods }
 import ./inputs { Paging }
 import ./proposal { CoverDays, Proposal, Request, Share }
+import ./vaccines
 
 // The division takes a step for each vial, so millions of them take seconds. It can't move to
 // another thread, since it runs inside the transaction.
@@ -51,10 +52,11 @@ fn summarize(request: Request, proposed: Proposal) -> Summary {
   }
 }
 
-fn view(summary: Summary, shares: [Share]) -> Allocation {
+fn view(edit tx: Tx, summary: Summary, shares: [Share]) -> Allocation {
+  vial = vaccines.find(edit tx, summary.vaccine_id).vial
   Allocation {
     summary: format.Flat(summary),
-    shares: shares.map(share => explanation.view(share, summary.cover_days)),
+    shares: shares.map(share => explanation.view(share, vial, summary.cover_days)),
   }
 }
 
@@ -66,7 +68,7 @@ data PreviewQuery is http.Query {
 fn preview(manager: Manager, edit tx: Tx, query: PreviewQuery) -> Allocation {
   request = Request { vaccine_id: query.vaccine_id, cover_days: query.cover_days }
   proposed = proposal.make(edit tx, manager, request)
-  view(summarize(request, proposed), proposed.shares)
+  view(edit tx, summarize(request, proposed), proposed.shares)
 }
 
 data SavedShare is Row { allocation_id: Int, share: Share }
@@ -87,7 +89,7 @@ fn allocate(manager: Manager, edit tx: Tx, request: Request) -> Created<Allocati
   saved = proposed.shares.map(share => SavedShare { allocation_id: id, share })
   _ = tx.insert_all(access.all_shares(manager), saved)
   deliveries.send(edit tx, manager, id, request.vaccine_id, proposed.shares)
-  Created(view(Summary { ..summarize(request, proposed), id }, proposed.shares))
+  Created(view(edit tx, Summary { ..summarize(request, proposed), id }, proposed.shares))
 }
 
 fn list_allocations(manager: Manager, paging: Paging) -> Page<Summary> {
@@ -100,5 +102,5 @@ fn show_allocation(manager: Manager, edit tx: Tx, id: Int) -> Allocation {
   shares = tx.all<Share>(
     "select * from {access.all_shares(manager)} where allocation_id = {id} order by clinic_id"
   )
-  view(summary, shares)
+  view(edit tx, summary, shares)
 }

@@ -2,7 +2,7 @@
 import json { Json }
 import server/row_ids { Id }
 import ./access { Clinics }
-import ./goods { Count, Goods }
+import ./goods { Count, Goods, Vial }
 import ./need { Need }
 import ./proposal { CoverDays, Share }
 import ./sharing { Limit }
@@ -22,20 +22,21 @@ pub data ShareView is Json {
 // A clinic that needs nothing has no days of supply to count.
 pub data Supply is Json { usable_vials: Count, days: Int? }
 
-fn supply(usable_vials: Count, estimate: Need, cover_days: CoverDays) -> Supply {
-  needed = estimate.vials_needed
-  Supply { usable_vials, days: if needed > 0 { usable_vials * cover_days / needed } else { none } }
+fn supply(usable_vials: Count, estimate: Need, vial: Vial, cover_days: CoverDays) -> Supply {
+  usable = usable_vials * vial.doses_per_vial + estimate.open_doses_used
+  needed = estimate.vials_needed * vial.doses_per_vial + estimate.open_doses_used
+  Supply { usable_vials, days: if needed > 0 { usable * cover_days / needed } else { none } }
 }
 
-pub fn view(share: Share, cover_days: CoverDays) -> ShareView {
+pub fn view(share: Share, vial: Vial, cover_days: CoverDays) -> ShareView {
   ShareView {
     clinic_id: share.clinic_id,
     clinic_name: share.clinic_name,
     send: share.sent,
     limited_by: share.limited_by,
     explanation: explain(share),
-    before: supply(share.usable_before, share.need, cover_days),
-    after: supply(share.usable_after, share.need, cover_days),
+    before: supply(share.usable_before, share.need, vial, cover_days),
+    after: supply(share.usable_after, share.need, vial, cover_days),
     free_cm3: share.free_cm3,
     need: share.need,
   }

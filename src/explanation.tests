@@ -19,7 +19,7 @@ fn share_for(planned: [SessionSize], past: [PastSession] = []) -> Share {
 }
 
 test "a clinic with no plans has no days of supply" {
-  shown = view(share_for([]), 28)
+  shown = view(share_for([]), measles, 28)
   expect shown.explanation == "It has no sessions planned for these days."
   expect shown.before.days is none and shown.after.days is none
 }
@@ -33,7 +33,7 @@ test "a share that's short says by how much, and gives every reason" {
     limited_by: [:cold_space, :depot_diluents],
   }
 
-  shown = view(share, 28)
+  shown = view(share, measles, 28)
   expect shown.before.days == 9 and shown.after.days == 18
   expect shown.explanation
     == [

@@ -290,6 +290,7 @@ fn Model.allocate(edit self, vaccine: Int, cover_days: Int) {
   clinics = shelves.map(shelf => sharing.Clinic {
     need: @estimate(shelf, cover_days).vials_needed,
     held: goods_of(@promised(shelf)),
+    open_doses_used: @estimate(shelf, cover_days).open_doses_used,
     free_cm3: max(@room_cm3(shelf.store), 0),
   })
 

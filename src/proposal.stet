@@ -77,7 +77,12 @@ spec fn is_share_of(books: Books, share: Share, clinic: clinics.Clinic) -> Bool 
 spec fn as_divided(books: Books, share: Share) -> sharing.Share {
   held = held_by(books, share.clinic_id.value)
   sharing.Share {
-    clinic: sharing.Clinic { need: share.need.vials_needed, held, free_cm3: share.free_cm3 },
+    clinic: sharing.Clinic {
+      need: share.need.vials_needed,
+      held,
+      open_doses_used: share.need.open_doses_used,
+      free_cm3: share.free_cm3,
+    },
     sent: share.sent,
     usable: share.usable_after,
   }
@@ -139,7 +144,12 @@ fn Books.candidate(self, clinic: clinics.Clinic, estimate: Need) -> sharing.Clin
 
   // A refrigerator can be overfull, as when one of two has broken down.
   free_cm3 = max(clinic.cold_space_cm3 - holding.used_cm3, 0)
-  sharing.Clinic { need: estimate.vials_needed, held: holding.held, free_cm3 }
+  sharing.Clinic {
+    need: estimate.vials_needed,
+    held: holding.held,
+    open_doses_used: estimate.open_doses_used,
+    free_cm3,
+  }
 }
 
 fn describe(

@@ -151,6 +151,7 @@ test "need starts with the open vial, and uses each vial until its last day" {
     expect reply.int_at("shares.0.need.vials_needed") == 2
     expect reply.int_at("shares.0.need.open_doses_used") == 5
     expect reply.int_at("shares.0.need.doses_left_in_vials") == 25
+    expect reply.int_at("shares.0.before.days") == 4
     expect reply.text_at("shares.0.explanation").contains("5 doses will come from its open vial.")
   })
 }
@@ -170,5 +171,21 @@ test "doses that could have been kept count as spills" {
       expect reply.int_at("shares.{at}.need.extra_loss_percent") == percent
       expect reply.int_at("shares.{at}.need.vials_needed") == vials
     }
+  })
+}
+
+test "the last vial goes to a clinic with nothing, ahead of one with an open vial" {
+  with_server(() => {
+    polio = add_kept_polio()
+    (opened, empty) = (add_site_with("Kinigi", polio, Goods { vials: 1 }), add_site("Muko"))
+    _ = enter(manager(), "/depot", polio, "received", Goods { vials: 1 })
+    _ = opened.report_kept(polio, -1, 1, 1, 19)
+    _ = opened.plan(polio, date_of(1), 59)
+    _ = empty.plan(polio, date_of(1), 20)
+
+    reply = preview(polio)
+    expect reply.int_at("shares.0.need.vials_needed") == 2
+    expect reply.int_at("shares.0.before.days") == 9
+    expect reply.int_at("shares.0.send.vials") == 0 and reply.int_at("shares.1.send.vials") == 1
   })
 }

@@ -4,12 +4,13 @@
 // with its supplies, but only the supplies if the clinic holds a vial that lacks them.
 import json { Json }
 import sql { Row }
-import ./goods { Count, Goods, Item, Vial, Vials, per_vial }
+import ./goods { Count, Goods, Item, OpenDoses, Vial, Vials, per_vial }
 import ./turns { Queue, Turn }
 
 pub data Clinic {
   need: Vials,  // for the days that the allocation covers, which are the same for every clinic
   held: Goods,  // including what's on its way
+  open_doses_used: OpenDoses,  // by the sessions in those days
   free_cm3: Size,
 }
 
@@ -58,9 +59,18 @@ pub spec fn is_eligible(vial: Vial, share: Share, left: Goods) -> Bool {
     }
 }
 
-// With this many usable vials, the first clinic would have no more days of supply than the other.
-spec fn has_no_more_days(usable: Int, share: Share, other: Share) -> Bool {
-  usable * other.clinic.need <= other.usable * share.clinic.need
+// A clinic's days of supply are the days covered, times the first of these over the second.
+spec fn supply_of(vial: Vial, share: Share) -> Int {
+  share.usable * vial.doses_per_vial + share.clinic.open_doses_used
+}
+
+spec fn demand_of(vial: Vial, share: Share) -> Int {
+  share.clinic.need * vial.doses_per_vial + share.clinic.open_doses_used
+}
+
+// With this many doses, the first clinic would have no more days of supply than the other.
+spec fn has_no_more_days(vial: Vial, doses: Int, share: Share, other: Share) -> Bool {
+  doses * demand_of(vial, other) <= supply_of(vial, other) * demand_of(vial, share)
 }
 
 // Nobody is passed over. If a clinic could have used one more of the depot's vials, then no vial
@@ -69,7 +79,7 @@ pub spec fn is_fair(vial: Vial, shares: [Share], left: Goods) -> Bool {
   every served in shares {
     every waiting in shares {
       if served.sent.vials > 0 and is_eligible(vial, waiting, Goods { ..left, vials: 1 }) {
-        has_no_more_days(served.usable - 1, served, waiting)
+        has_no_more_days(vial, supply_of(vial, served) - vial.doses_per_vial, served, waiting)
       }
     }
   }
@@ -104,7 +114,9 @@ fn raise(vial: Vial, edit shares: [Share], at: Size, edit left: Goods) -> Bool {
 
   // Each next vial goes to the eligible clinic with the fewest days of supply.
   proved require every other in shares {
-    if is_eligible(vial, other, left) { has_no_more_days(shares[at].usable, shares[at], other) }
+    if is_eligible(vial, other, left) {
+      has_no_more_days(vial, supply_of(vial, shares[at]), shares[at], other)
+    }
   }
 
   proved require is_safe(vial, shares[at]) and is_fair(vial, shares, left)
@@ -127,8 +139,24 @@ fn raise(vial: Vial, edit shares: [Share], at: Size, edit left: Goods) -> Bool {
   true
 }
 
-spec fn is_turn_of(turn: Turn, share: Share) -> Bool {
-  turn.usable == share.usable and turn.need == share.clinic.need
+spec fn is_turn_of(vial: Vial, turn: Turn, share: Share) -> Bool {
+  turn.doses == supply_of(vial, share)
+    and turn.doses_needed == demand_of(vial, share)
+    and turn.need == share.clinic.need
+}
+
+// A clinic only waits for a turn while it's short.
+fn Share.turn(self, vial: Vial, at: Size) -> Turn? {
+  claim (result is not none) == (@usable < @clinic.need)
+  claim if result is some(turn) { turn.at == at and is_turn_of(vial, turn, self) }
+
+  if @usable >= @clinic.need { return none }
+  Turn {
+    doses: @usable * vial.doses_per_vial + @clinic.open_doses_used,
+    doses_needed: @clinic.need * vial.doses_per_vial + @clinic.open_doses_used,
+    need: @clinic.need,
+    at,
+  }
 }
 
 // Returns a share for each clinic, in the same order.
@@ -154,12 +182,10 @@ pub fn divide(vial: Vial, stock: Goods, clinics: [Clinic]) -> Division {
   var queue = Queue.new()
   for at, share in shares {
     invariant every turn: Turn {
-      queue.has(turn) == (turn.at < at and is_turn_of(turn, shares[turn.at]))
+      queue.has(turn) == (turn.at < at and shares[turn.at].turn(vial, turn.at) == turn)
     }
 
-    if share.clinic.need > 0 {
-      queue.add(Turn { usable: share.usable, need: share.clinic.need, at })
-    }
+    if share.turn(vial, at) is some(first) { queue.add(first) }
   }
 
   var left = stock
@@ -173,20 +199,23 @@ pub fn divide(vial: Vial, stock: Goods, clinics: [Clinic]) -> Division {
 
     // The queue is never out of date, and no eligible clinic is missing from it.
     invariant every turn: Turn {
-      if queue.has(turn) { turn.at < shares.size and is_turn_of(turn, shares[turn.at]) }
+      if queue.has(turn) {
+        turn.at < shares.size and is_turn_of(vial, turn, shares[turn.at])
+      }
     }
 
     invariant every at, share in shares {
       if is_eligible(vial, share, left) {
-        queue.has(Turn { usable: share.usable, need: share.clinic.need, at })
+        share.turn(vial, at) is some(waiting) and queue.has(waiting)
       }
     }
 
     turn = queue.take_first() else break
 
     // The stock only falls, so a clinic that isn't eligible now won't be later.
-    if raise(vial, edit shares, turn.at, edit left) {
-      queue.add(Turn { ..turn, usable: shares[turn.at].usable })
+    if raise(vial, edit shares, turn.at, edit left)
+        and shares[turn.at].turn(vial, turn.at) is some(next) {
+      queue.add(next)
     }
   }
 

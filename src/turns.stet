@@ -1,13 +1,13 @@
 // The clinics that are waiting for a vial, with the fewest days of supply first.
-import ./goods { Count }
+import ./goods { Count, Vials }
 
 // `at` is the clinic's position among the clinics.
-pub data Turn { usable: Count, need: Count, at: Size } where need > 0
+pub data Turn { doses: Count, doses_needed: Count, need: Vials, at: Size } where doses_needed > 0
 
-// Days of supply are usable / need, times the days covered. They're compared without dividing, so
-// nothing is rounded. A tie goes to the greater need, and then to the earlier clinic.
+// Days of supply are doses / doses_needed, times the days covered. They're compared without
+// dividing, so nothing is rounded. A tie goes to the greater need, and then to the earlier clinic.
 fn is_ahead(a: Turn, b: Turn) -> Bool {
-  (a_days, b_days) = (a.usable * b.need, b.usable * a.need)
+  (a_days, b_days) = (a.doses * b.doses_needed, b.doses * a.doses_needed)
   if a_days != b_days { return a_days < b_days }
   if a.need != b.need { a.need > b.need } else { a.at < b.at }
 }
@@ -38,7 +38,7 @@ pub fn Queue.take_first(edit self) -> Turn? {
   claim if result is some(first) { (old self).has(first) }
   claim every turn: Turn {
     if (old self).has(turn) {
-      result is some(first) and first.usable * turn.need <= turn.usable * first.need
+      result is some(first) and first.doses * turn.doses_needed <= turn.doses * first.doses_needed
     }
   }
 
