@@ -343,5 +343,43 @@ pub Migrations is db.Schema {
       "add_share_open_doses_used",
       "alter table share add open_doses_used item_count default 0",
     ).block_rollback(),
+    // These add an open vial's syringes to delivery_has_supplies and cancel_leaves_supplies.
+    db_rules.on_insert(
+      "delivery_has_open_syringes",
+      "delivery",
+      """
+        new.vials = 0 or not exists (
+          select 1 from stock join vaccine on vaccine.id = stock.vaccine_id
+          where stock.clinic_id = new.clinic_id and stock.vaccine_id = new.vaccine_id
+            and vaccine.is_injected
+            and stock.open_use_by >= (select day from allocation where id = new.allocation_id)
+            and stock.open_doses > stock.syringes - stock.vials * vaccine.doses_per_vial + (
+              select coalesce(sum(syringes - vials * vaccine.doses_per_vial), 0) from delivery
+              where clinic_id = new.clinic_id and vaccine_id = new.vaccine_id
+                and status = 'on_the_way'))
+        """,
+    ),
+    // It stops counting a vial an hour before its last day ends in Rwanda, so that it doesn't
+    // overrule a server whose clock has just passed midnight.
+    db_rules.on_update(
+      "cancel_leaves_open_syringes",
+      "delivery",
+      """
+        new.status <> 'canceled'
+        or not exists (
+          select 1 from delivery
+          where clinic_id = new.clinic_id and vaccine_id = new.vaccine_id
+            and id > new.id and vials > 0 and status <> 'canceled')
+        or not exists (
+          select 1 from stock join vaccine on vaccine.id = stock.vaccine_id
+          where stock.clinic_id = new.clinic_id and stock.vaccine_id = new.vaccine_id
+            and vaccine.is_injected and new.syringes > new.vials * vaccine.doses_per_vial
+            and stock.open_use_by >= ((now() + interval '3 hours') at time zone 'UTC')::date
+            and stock.open_doses > stock.syringes - stock.vials * vaccine.doses_per_vial + (
+              select coalesce(sum(syringes - vials * vaccine.doses_per_vial), 0) from delivery
+              where clinic_id = new.clinic_id and vaccine_id = new.vaccine_id
+                and status = 'on_the_way'))
+        """,
+    ),
   ]
 }

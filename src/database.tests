@@ -1,4 +1,5 @@
 // No route should be able to break these rules, so the tests write to the tables directly.
+import json
 import keys
 import sql
 import server/scenarios
@@ -6,8 +7,8 @@ import server/test_db
 import ./goods { Goods }
 import ./main
 import ./scenes {
-  Site, add_kept_polio, add_measles, add_polio, add_site, add_site_with, allocate_now, bundles,
-  enter, manager, stock_at, test_keys, with_server, with_token,
+  Site, add_kept_polio, add_measles, add_penta, add_polio, add_site, add_site_with, allocate_now,
+  bundles, enter, manager, stock_at, test_keys, with_server, with_token,
 }
 
 with scenarios
@@ -65,6 +66,19 @@ test "the database refuses a vial that would lack a supply" {
     expect not accepts(Goods { ..bundles(1), diluents: 0 })
     expect not accepts(Goods { ..bundles(1), mixing_syringes: 0 })
     expect accepts(Goods { ..bundles(1), syringes: 9 })
+  })
+}
+
+test "the database counts an open vial's syringes while it's in date" {
+  with_server(() => {
+    penta = add_penta()
+    site = add_site_with("Kinigi", penta, Goods { vials: 1, syringes: 4 })
+    _ = site.report_kept(penta, -28, 1, 4, 6)
+    expect not accepts(Goods { vials: 1, syringes: 15 })
+    expect accepts(Goods { vials: 1, syringes: 16 })
+    expect not accepts(Goods { vials: 1, syringes: 4 })
+    scenarios.move_clock(24h)
+    expect accepts(Goods { vials: 1, syringes: 4 })
   })
 }
 
@@ -141,6 +155,14 @@ test "the database refuses a delivery that doesn't match its receipt" {
   })
 }
 
+fn cancel_first() -> sql.Statement {
+  """
+    with canceled as (update delivery set status = 'canceled' where id = 1 returning *)
+    insert into entry (vaccine_id, kind, vials, syringes, diluents, mixing_syringes)
+    select vaccine_id, 'lost', vials, syringes, diluents, mixing_syringes from canceled
+    """
+}
+
 test "neither the route nor the database cancels a supply that later vials need" {
   with_server(() => {
     (site, measles) = (add_site("Kinigi"), add_measles())
@@ -152,17 +174,33 @@ test "neither the route nor the database cancels a supply that later vials need"
       _ = allocate_now(measles)
     }
 
-    cancel: sql.Statement = """
-      with canceled as (update delivery set status = 'canceled' where id = 1 returning *)
-      insert into entry (vaccine_id, kind, vials, syringes, diluents, mixing_syringes)
-      select vaccine_id, 'lost', vials, syringes, diluents, mixing_syringes from canceled
-      """
-    expect refusal_of(cancel).contains("cancel_leaves_supplies")
+    expect refusal_of(cancel_first()).contains("cancel_leaves_supplies")
     expect site.receive(2).status() == 201
-    expect refusal_of(cancel).contains("cancel_leaves_supplies")
+    expect refusal_of(cancel_first()).contains("cancel_leaves_supplies")
     expect manager().post("/deliveries/1/cancel", "").text_at("code") == "supplies_needed"
 
     _ = enter(site.nurse, site.path, measles, "received", supply)
+    expect manager().post("/deliveries/1/cancel", "").status() == 200
+  })
+}
+
+test "nor do they cancel the syringes that an open vial takes, while it's in date" {
+  with_server(() => {
+    penta = add_penta()
+    site = add_site_with("Kinigi", penta, Goods { vials: 1, syringes: 4 })
+    _ = enter(manager(), "/depot", penta, "received", Goods { vials: 5, syringes: 100 })
+    _ = site.report_kept(penta, -28, 1, 4, 6)
+    for (day, syringes) in [("2027-03-02", 16), ("2027-03-03", 10)] {
+      _ = site.plan(penta, day, 10)
+      expect allocate_now(penta).json_at("shares.0.send")
+        == json.encode(Goods { vials: 1, syringes })
+    }
+
+    expect site.receive(2).status() == 201
+    expect refusal_of(cancel_first()).contains("cancel_leaves_open_syringes")
+    expect manager().post("/deliveries/1/cancel", "").text_at("code") == "supplies_needed"
+
+    scenarios.move_clock(13h)
     expect manager().post("/deliveries/1/cancel", "").status() == 200
   })
 }

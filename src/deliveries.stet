@@ -9,7 +9,7 @@ import server/http { Created }
 import server/verbs { Verbs }
 import ./access { AtClinic, Deliveries, Manager }
 import ./calendar
-import ./goods { Goods }
+import ./goods { Goods, OpenDoses }
 import ./inputs { Paging }
 import ./proposal { Share }
 import ./stock { Entry, NewEntry }
@@ -109,8 +109,8 @@ fn check_later_vials(edit tx: Tx, manager: Manager, canceled: Delivery) {
 
   if not later.has(:received) { return }
   vial = vaccines.find(edit tx, canceled.vaccine_id).vial
-  kept = held_or_on_the_way(edit tx, manager, canceled.clinic_id, canceled.vaccine_id)
-  if vial.relies_on(kept, canceled.goods) {
+  (kept, open_doses) = held_or_on_the_way(edit tx, manager, canceled.clinic_id, canceled.vaccine_id)
+  if vial.relies_on(kept, open_doses, canceled.goods) {
     fail error.conflict(
       "That clinic has since received vials that need this delivery's supplies.",
       code: "supplies_needed",
@@ -118,16 +118,21 @@ fn check_later_vials(edit tx: Tx, manager: Manager, canceled: Delivery) {
   }
 }
 
-fn held_or_on_the_way(edit tx: Tx, manager: Manager, clinic_id: Int, vaccine_id: Int) -> Goods {
+fn held_or_on_the_way(
+  edit tx: Tx,
+  manager: Manager,
+  clinic_id: Int,
+  vaccine_id: Int,
+) -> (Goods, OpenDoses) {
   today = calendar.today()
   lots = stock.held_or_on_the_way(access.all_stock(manager), access.all_deliveries(manager), today)
-  parts = tx.all<Goods>(
+  parts = tx.all<stock.Lot>(
     "select * from {lots} where clinic_id = {clinic_id} and vaccine_id = {vaccine_id}"
   )
 
   var total = Goods {}
-  for part in parts { total = total.plus(part) }
-  total
+  for part in parts { total = total.plus(part.goods) }
+  (total, parts.sum(part => Int(part.open_doses)))
 }
 
 // ## Delivery lists
@@ -200,6 +205,7 @@ fn find_warnings(edit tx: Tx, scope: Scope, deliveries: [Delivery]) -> Map<Int, 
     join (
       select clinic_id, vaccine_id, sum(vials)::bigint as vials, sum(syringes)::bigint as syringes,
         sum(diluents)::bigint as diluents, sum(mixing_syringes)::bigint as mixing_syringes,
+        max(open_doses) as open_doses,
         (sum(sum({stock.lot_cm3})) over (partition by clinic_id))::bigint as used_cm3
       from {lots} join {access.vaccines()} on vaccine.id = vaccine_id
       where clinic_id = any({clinic_ids})

@@ -2,8 +2,8 @@ import keys
 import tasks
 import server/scenarios { Reply }
 import ./scenes {
-  Site, add_measles, add_site, add_vaccine, allocate_now, bundles, enter, manager, stock_at,
-  test_keys, with_server,
+  Site, add_measles, add_penta, add_site, add_site_with, add_vaccine, allocate_now, bundles, enter,
+  manager, stock_at, test_keys, with_server,
 }
 
 with scenarios
@@ -209,5 +209,22 @@ test "a delivery has a warning for as long as its vials lack their supplies" {
 
     expect cancel_first().status() == 200
     expect warnings_at(site) == [`[]`, `[]`]
+  })
+}
+
+test "a delivery has a warning if an open vial would take its syringes" {
+  with_server(() => {
+    penta = add_penta()
+    site = add_site_with("Kinigi", penta, Goods { vials: 1, syringes: 10 })
+    _ = enter(manager(), "/depot", penta, "received", Goods { vials: 5, syringes: 100 })
+    _ = site.report_kept(penta, -28, 1, 4, 6)
+    _ = site.plan(penta, "2027-03-02", 10)
+    _ = allocate_now(penta)
+    expect warnings_at(site) == [`[]`]
+
+    _ = enter(site.nurse, site.path, penta, "lost", Goods { syringes: 1 })
+    expect warnings_at(site) == [`["supplies"]`]
+    scenarios.move_clock(24h)
+    expect warnings_at(site) == [`[]`]
   })
 }

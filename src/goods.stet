@@ -101,19 +101,29 @@ pub spec fn per_vial(vial: Vial, item: Item) -> Int {
   }
 }
 
-// Whether there are these vials, and the supplies to give every dose in them.
-pub spec fn can_use(vial: Vial, goods: Goods, vials: Int) -> Bool {
+// The same for these sealed vials and an open one, which is never mixed.
+pub spec fn taken_by(vial: Vial, open_doses: Int, vials: Int, item: Item) -> Int {
+  vials * per_vial(vial, item) + if item == :syringes and vial.is_injected { open_doses } else { 0 }
+}
+
+// Whether there are these vials, and the supplies to give every dose in them and in the open one.
+pub spec fn can_use(vial: Vial, goods: Goods, open_doses: Int, vials: Int) -> Bool {
   goods.vials >= vials
-    and (not vial.is_injected or goods.syringes >= vials * vial.doses_per_vial)
+    and (not vial.is_injected or goods.syringes >= open_doses + vials * vial.doses_per_vial)
     and (not vial.needs_mixing or (goods.diluents >= vials and goods.mixing_syringes >= vials))
 }
 
-// Returns how many of the vials have all of their supplies.
-pub fn Vial.usable(self, goods: Goods) -> Count {
-  claim can_use(self, goods, result) and not can_use(self, goods, result + 1)
+// Returns how many of the sealed vials have all of their supplies. An open vial takes its own
+// first.
+pub fn Vial.usable(self, goods: Goods, open_doses: OpenDoses) -> Count {
+  claim result == 0 or can_use(self, goods, open_doses, result)
+  claim not can_use(self, goods, open_doses, result + 1)
 
   var usable = goods.vials
-  if @is_injected { usable = min(usable, goods.syringes / @doses_per_vial) }
+  if @is_injected {
+    usable = min(usable, max(goods.syringes - open_doses, 0) / @doses_per_vial)
+  }
+
   if @needs_mixing {
     usable = min(usable, min(goods.diluents, goods.mixing_syringes))
   }
@@ -121,9 +131,9 @@ pub fn Vial.usable(self, goods: Goods) -> Count {
   usable
 }
 
-// Returns the least that has to be added to `held`, for this many vials to be usable.
-pub fn Vial.shortfall(self, held: Goods, vials: Vials) -> Goods {
-  wanted = @used_by(vials, vials * @doses_per_vial)
+// Returns the least that has to be added to `held`, to use the open vial and this many others.
+pub fn Vial.shortfall(self, held: Goods, open_doses: OpenDoses, vials: Vials) -> Goods {
+  wanted = @used_by(vials, open_doses + vials * @doses_per_vial)
   Goods {
     vials: max(wanted.vials - held.vials, 0),
     syringes: max(wanted.syringes - held.syringes, 0),
@@ -132,23 +142,25 @@ pub fn Vial.shortfall(self, held: Goods, vials: Vials) -> Goods {
   }
 }
 
-// Whether the vials in `kept` lack a supply that `other` has to spare.
-pub fn Vial.relies_on(self, kept: Goods, other: Goods) -> Bool {
+// Whether the vials in `kept`, and the open one beside them, lack a supply that `other` has to
+// spare.
+pub fn Vial.relies_on(self, kept: Goods, open_doses: OpenDoses, other: Goods) -> Bool {
   claim result == any item: Item {
-    kept.count(item) < kept.vials * per_vial(self, item)
+    kept.count(item) < taken_by(self, open_doses, kept.vials, item)
       and other.count(item) > other.vials * per_vial(self, item)
   }
 
   // If the two together have the supplies for all of their vials, then this says just whether a
   // vial would be of no use without `other`.
   spec is_supplied = every item: Item {
-    kept.count(item) + other.count(item) >= (kept.vials + other.vials) * per_vial(self, item)
+    kept.count(item) + other.count(item)
+      >= taken_by(self, open_doses, kept.vials + other.vials, item)
   }
 
-  claim if is_supplied { result == not can_use(self, kept, kept.vials) }
+  claim if is_supplied { result == not can_use(self, kept, open_doses, kept.vials) }
 
   (own, offered) = (@surplus(kept), @surplus(other))
-  (own.syringes < 0 and offered.syringes > 0)
+  (own.syringes < open_doses and offered.syringes > 0)
     or (own.diluents < 0 and offered.diluents > 0)
     or (own.mixing_syringes < 0 and offered.mixing_syringes > 0)
 }

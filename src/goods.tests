@@ -3,23 +3,39 @@ const polio = Vial { doses_per_vial: 20, vial_cm3: 20, is_injected: false, needs
 
 test "a vial is usable only with all of its supplies" {
   full = Goods { vials: 3, syringes: 30, diluents: 3, mixing_syringes: 3 }
-  expect measles.usable(full) == 3
-  expect measles.usable(Goods { ..full, syringes: 29 }) == 2
-  expect measles.usable(Goods { ..full, diluents: 1 }) == 1
-  expect measles.usable(Goods { ..full, mixing_syringes: 0 }) == 0
-  expect polio.usable(Goods { vials: 3 }) == 3
+  expect measles.usable(full, 0) == 3
+  expect measles.usable(Goods { ..full, syringes: 29 }, 0) == 2
+  expect measles.usable(Goods { ..full, diluents: 1 }, 0) == 1
+  expect measles.usable(Goods { ..full, mixing_syringes: 0 }, 0) == 0
+  expect polio.usable(Goods { vials: 3 }, 0) == 3
 }
 
 test "a shortfall counts the spares that are held" {
   held = Goods { vials: 1, syringes: 45, diluents: 2 }
-  expect measles.shortfall(held, 3) == Goods { vials: 2, diluents: 1, mixing_syringes: 3 }
-  expect polio.shortfall(Goods {}, 3) == Goods { vials: 3 }
+  expect measles.shortfall(held, 0, 3) == Goods { vials: 2, diluents: 1, mixing_syringes: 3 }
+  expect polio.shortfall(Goods {}, 0, 3) == Goods { vials: 3 }
 }
 
-test "a shortfall is enough, and has nothing to spare" (vial: Vial, held: Goods, vials: Vials) {
-  missing = vial.shortfall(held, vials)
+test "an open vial's doses take syringes before sealed vials do" {
+  penta = Vial { ..measles, needs_mixing: false, keeps_open_days: 28 }
+  (syringes, usable) = each((5, 0), (15, 0), (16, 1), (26, 2))
+  expect penta.usable(Goods { vials: 2, syringes }, 6) == usable
+  expect polio.usable(Goods { vials: 2 }, 6) == 2
+}
+
+fn is_enough(vial: Vial, goods: Goods, open_doses: OpenDoses, vials: Vials) -> Bool {
+  vial.usable(goods, open_doses) >= vials and (not vial.is_injected or goods.syringes >= open_doses)
+}
+
+test "a shortfall is enough, and has nothing to spare" (
+  vial: Vial,
+  held: Goods,
+  open_doses: OpenDoses,
+  vials: Vials,
+) {
+  missing = vial.shortfall(held, open_doses, vials)
   filled = held.plus(missing)
-  expect vial.usable(filled) >= vials
+  expect is_enough(vial, filled, open_doses, vials)
 
   ones = [
     Goods { vials: 1 },
@@ -28,6 +44,8 @@ test "a shortfall is enough, and has nothing to spare" (vial: Vial, held: Goods,
     Goods { mixing_syringes: 1 },
   ]
   for one in ones {
-    if missing.covers(one) { expect vial.usable(filled.minus(one)) < vials }
+    if missing.covers(one) {
+      expect not is_enough(vial, filled.minus(one), open_doses, vials)
+    }
   }
 }

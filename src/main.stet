@@ -12,7 +12,7 @@
 // 3. Fewest days first: the claims on sharing.raise, sharing.divide and proposal.decide.
 //    model.tests checks the statements that feed them.
 // 4. Supplies: the claims on sharing.divide and Vial.relies_on, and the database's rules
-//    delivery_has_supplies and cancel_leaves_supplies.
+//    delivery_has_supplies and cancel_leaves_supplies, with the two on an open vial's syringes.
 // 5. Need: the claims in need.stet, and on OpenVial.forecast.
 // 6. The books: serializable transactions, stock.change, and the database's rules stock_adds_up,
 //    delivery_ends_once and delivery_matches_receipt.

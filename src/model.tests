@@ -156,13 +156,19 @@ fn Model.room_cm3(self, store: Int) -> Int {
   free
 }
 
+// Returns what's left after every dose in these goods and in the clinic's open vial has been given.
+fn Model.after_using_all(self, shelf: Shelf, counts: Counts) -> Counts {
+  open = @taken_by(shelf, 0, @open_vial(shelf).doses)
+  total([@after_using(shelf, counts, counts[0]), negated(open)])
+}
+
 fn Model.warnings(self, sent: Delivery) -> List<Text> {
   var warnings = List<Text>()
   if sent.status != :on_the_way or sent.counts[0] == 0 { return warnings }
 
   promised = @promised(sent.shelf)
   if @room_cm3(sent.shelf.store) < 0 { warnings.push("cold_space") }
-  if not is_possible(@after_using(sent.shelf, promised, promised[0])) { warnings.push("supplies") }
+  if not is_possible(@after_using_all(sent.shelf, promised)) { warnings.push("supplies") }
   warnings
 }
 
@@ -272,7 +278,7 @@ fn Model.cancel(edit self, at: Size) {
   later = @deliveries[at + 1..].filter(other => other.shelf == sent.shelf and other.counts[0] > 0)
   kept = total([@promised(sent.shelf), negated(sent.counts)])
   is_needed = [1, 2, 3].any(item => {
-    @after_using(sent.shelf, kept, kept[0])[item] < 0
+    @after_using_all(sent.shelf, kept)[item] < 0
       and @after_using(sent.shelf, sent.counts, sent.counts[0])[item] > 0
   })
 
@@ -290,6 +296,7 @@ fn Model.allocate(edit self, vaccine: Int, cover_days: Int) {
   clinics = shelves.map(shelf => sharing.Clinic {
     need: @estimate(shelf, cover_days).vials_needed,
     held: goods_of(@promised(shelf)),
+    open_doses: @open_vial(shelf).doses,
     open_doses_used: @estimate(shelf, cover_days).open_doses_used,
     free_cm3: max(@room_cm3(shelf.store), 0),
   })

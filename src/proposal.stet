@@ -70,7 +70,7 @@ spec fn is_share_of(books: Books, share: Share, clinic: clinics.Clinic) -> Bool 
   id = clinic.id.value
   share.clinic_id.value == id
     and share.free_cm3 == max(clinic.cold_space_cm3 - (books.holdings.get(id)?.used_cm3 else 0), 0)
-    and share.usable_before == books.vial.usable(held_by(books, id))
+    and share.usable_before == books.vial.usable(held_by(books, id), open_at(books, id).doses)
 }
 
 // The share in the terms that sharing.stet states its rules in.
@@ -80,6 +80,7 @@ spec fn as_divided(books: Books, share: Share) -> sharing.Share {
     clinic: sharing.Clinic {
       need: share.need.vials_needed,
       held,
+      open_doses: open_at(books, share.clinic_id.value).doses,
       open_doses_used: share.need.open_doses_used,
       free_cm3: share.free_cm3,
     },
@@ -147,6 +148,7 @@ fn Books.candidate(self, clinic: clinics.Clinic, estimate: Need) -> sharing.Clin
   sharing.Clinic {
     need: estimate.vials_needed,
     held: holding.held,
+    open_doses: holding.open.doses,
     open_doses_used: estimate.open_doses_used,
     free_cm3,
   }
@@ -164,7 +166,7 @@ fn describe(
     clinic_name: clinic.name,
     need: estimate,
     free_cm3: share.clinic.free_cm3,
-    usable_before: vial.usable(share.clinic.held),
+    usable_before: vial.usable(share.clinic.held, share.clinic.open_doses),
     usable_after: share.usable,
     sent: share.sent,
     limited_by: share.limits(vial, left),

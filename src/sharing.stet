@@ -4,12 +4,13 @@
 // with its supplies, but only the supplies if the clinic holds a vial that lacks them.
 import json { Json }
 import sql { Row }
-import ./goods { Count, Goods, Item, OpenDoses, Vial, Vials, per_vial }
+import ./goods { Count, Goods, Item, OpenDoses, Vial, Vials, taken_by }
 import ./turns { Queue, Turn }
 
 pub data Clinic {
   need: Vials,  // for the days that the allocation covers, which are the same for every clinic
   held: Goods,  // including what's on its way
+  open_doses: OpenDoses,
   open_doses_used: OpenDoses,  // by the sessions in those days
   free_cm3: Size,
 }
@@ -24,9 +25,11 @@ pub data Division { shares: List<Share>, left: Goods }
 
 // ## The rules, as the claims state them
 
-// How many more of this item the clinic would have to be sent, to use this many vials.
+// How many more of this item the clinic would have to be sent, to use its open vial and this many
+// others.
 spec fn lacks(vial: Vial, share: Share, vials: Int, item: Item) -> Int {
-  max(vials * per_vial(vial, item) - share.clinic.held.count(item) - share.sent.count(item), 0)
+  taken = taken_by(vial, share.clinic.open_doses, vials, item)
+  max(taken - share.clinic.held.count(item) - share.sent.count(item), 0)
 }
 
 spec fn can_use(vial: Vial, share: Share, vials: Int) -> Bool {
@@ -35,7 +38,7 @@ spec fn can_use(vial: Vial, share: Share, vials: Int) -> Bool {
 
 pub spec fn is_safe(vial: Vial, share: Share) -> Bool {
   // Its days of supply are counted from exactly the vials that it can use.
-  can_use(vial, share, share.usable)
+  (can_use(vial, share, share.usable) or (share.usable == 0 and share.sent == Goods {}))
     and not can_use(vial, share, share.usable + 1)
     // What it's sent fits in its refrigerator.
     and share.sent.vials * vial.vial_cm3 <= share.clinic.free_cm3
@@ -44,8 +47,9 @@ pub spec fn is_safe(vial: Vial, share: Share) -> Bool {
     // It's sent nothing beyond its need, and no spares.
     and (share.sent == Goods {} or share.usable <= share.clinic.need)
     and every item: Item {
-      share.sent.count(item)
-        == max(share.usable * per_vial(vial, item) - share.clinic.held.count(item), 0)
+      taken = taken_by(vial, share.clinic.open_doses, share.usable, item)
+      share.sent == Goods {}
+        or share.sent.count(item) == max(taken - share.clinic.held.count(item), 0)
     }
 }
 
@@ -101,7 +105,7 @@ fn Share.next_step(self, vial: Vial, left: Goods) -> Goods? {
 }
 
 fn Share.missing_for_next(self, vial: Vial) -> Goods {
-  vial.shortfall(@clinic.held.plus(@sent), @usable + 1)
+  vial.shortfall(@clinic.held.plus(@sent), @clinic.open_doses, @usable + 1)
 }
 
 fn Share.has_room_for(self, vial: Vial, step: Goods) -> Bool {
@@ -176,7 +180,7 @@ pub fn divide(vial: Vial, stock: Goods, clinics: [Clinic]) -> Division {
   }
 
   var shares = clinics.map(clinic => {
-    Share { clinic, sent: Goods {}, usable: vial.usable(clinic.held) }
+    Share { clinic, sent: Goods {}, usable: vial.usable(clinic.held, clinic.open_doses) }
   })
 
   var queue = Queue.new()

@@ -5,7 +5,7 @@ fn bundles(vials: Vials) -> Goods {
 }
 
 fn needing(need: Vials, held: Goods = Goods {}, free_cm3: Size = 100_000) -> Clinic {
-  Clinic { need, held, open_doses_used: 0, free_cm3 }
+  Clinic { need, held, open_doses: 0, open_doses_used: 0, free_cm3 }
 }
 
 fn Division.vials(self) -> List<Int> { @shares.map(share => Int(share.sent.vials)) }
@@ -25,13 +25,13 @@ test "a tie goes to the greater need, and then to the earlier clinic" {
 }
 
 test "open doses count toward days of supply" {
-  opened = Clinic { ..needing(2, Goods { syringes: 9 }), open_doses_used: 9 }
+  opened = Clinic { ..needing(2, Goods { syringes: 9 }), open_doses: 9, open_doses_used: 9 }
   expect divide(measles, bundles(1), [opened, needing(1)]).vials() == [0, 1]
 
   // Each has a third of its doses, so the greater need wins.
   level = [
     needing(6, bundles(2)),
-    Clinic { ..needing(1, Goods { syringes: 5 }), open_doses_used: 5 },
+    Clinic { ..needing(1, Goods { syringes: 5 }), open_doses: 5, open_doses_used: 5 },
   ]
   expect divide(measles, bundles(1), level.reversed()).vials() == [0, 1]
 }

@@ -3,35 +3,42 @@
 import json { Json }
 import sql { Row }
 import ./clinics { ColdSpace }
-import ./goods { Goods, Item, Vial, can_use }
+import ./goods { Goods, Item, OpenDoses, Vial, can_use }
 import ./sharing
 
 pub type Warning = cold_space | supplies
 pub Warning is Json
 
-// A clinic as it will be once all that's on its way has arrived. `held` is of the one vaccine, and
-// `used_cm3` is the space that all vaccines take.
-pub data Outlook is Row { vial: Vial, held: Goods, used_cm3: Size, cold_space_cm3: ColdSpace }
+// A clinic as it will be once all that's on its way has arrived. `held` and `open_doses` are of the
+// one vaccine, and `used_cm3` is the space that all vaccines take.
+pub data Outlook is Row {
+  vial: Vial,
+  held: Goods,
+  open_doses: OpenDoses,
+  used_cm3: Size,
+  cold_space_cm3: ColdSpace,
+}
 
 // Returns the warnings for each delivery that's bringing the clinic vials of this vaccine.
 pub fn Outlook.warnings(self) -> List<Warning> {
   claim result.has(:cold_space) == (@used_cm3 > @cold_space_cm3)
-  claim result.has(:supplies) == not can_use(@vial, @held, @held.vials)
+  claim result.has(:supplies) == not can_use(@vial, @held, @open_doses, @held.vials)
   claim result.size <= 1 or result == [:cold_space, :supplies]
 
   var warnings = List<Warning>()
   if @used_cm3 > @cold_space_cm3 { warnings.push(:cold_space) }
-  if @vial.usable(@held) < @held.vials { warnings.push(:supplies) }
+  if @vial.usable(@held, @open_doses) < @held.vials { warnings.push(:supplies) }
   warnings
 }
 
 // Otherwise the manager would learn to ignore warnings.
 pub proof fn a_new_delivery_has_no_warning(before: Outlook, share: sharing.Share, after: Outlook) {
-  require share.clinic.held == before.held
+  require share.clinic.held == before.held and share.clinic.open_doses == before.open_doses
   require share.clinic.free_cm3 == max(before.cold_space_cm3 - before.used_cm3, 0)
   require sharing.is_safe(before.vial, share) and share.sent.vials > 0
 
   require after.vial == before.vial and after.cold_space_cm3 == before.cold_space_cm3
+  require after.open_doses == before.open_doses
   require after.used_cm3 == before.used_cm3 + share.sent.vials * before.vial.vial_cm3
   require every item: Item {
     after.held.count(item) == before.held.count(item) + share.sent.count(item)
