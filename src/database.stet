@@ -381,5 +381,9 @@ pub Migrations is db.Schema {
                 and status = 'on_the_way'))
         """,
     ),
+    db.step(
+      "add_share_open_syringes_missing",
+      "alter table share add open_syringes_missing item_count default 0",
+    ).block_rollback(),
   ]
 }

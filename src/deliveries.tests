@@ -228,3 +228,41 @@ test "a delivery has a warning if an open vial would take its syringes" {
     expect warnings_at(site) == [`[]`]
   })
 }
+
+test "an open vial gets its syringes first, and takes cold space until it's corrected away" {
+  with_server(() => {
+    penta = add_penta()
+    site = add_site_with("Kinigi", penta, Goods { vials: 1, syringes: 4 }, 50)
+    _ = site.report_kept(penta, -1, 1, 4, 6)
+    _ = site.plan(penta, "2027-03-02", 6)
+    _ = enter(manager(), "/depot", penta, "received", Goods { vials: 5, syringes: 5 })
+
+    refused = manager().get("/allocations/preview?vaccine_id={penta}")
+    expect refused.int_at("shares.0.need.vials_needed") == 0
+    expect refused.int_at("shares.0.before.days") == 0
+      and refused.int_at("shares.0.after.days") == 0
+    expect refused.json_at("shares.0.send") == json.encode(Goods {})
+    expect refused.json_at("shares.0.limited_by") == `["depot_syringes"]`
+    expect refused.text_at("shares.0.explanation")
+      .ends_with("gets 0 vials. It lacks 6 syringes for its open vial, and the depot has too few.")
+
+    _ = enter(manager(), "/depot", penta, "received", Goods { syringes: 95 })
+    supplied = manager().get("/allocations/preview?vaccine_id={penta}")
+    expect supplied.json_at("shares.0.send") == json.encode(Goods { syringes: 6 })
+    expect supplied.int_at("shares.0.after.days") == 28
+    expect supplied.text_at("shares.0.explanation")
+      .ends_with("It gets 6 syringes for its open vial. Its need is met.")
+
+    _ = site.plan(penta, "2027-03-02", 26)
+    made = allocate_now(penta)
+    expect made.json_at("shares.0.send") == json.encode(Goods { vials: 1, syringes: 16 })
+    expect made.int_at("shares.0.before.days") == 0 and made.int_at("shares.0.after.days") == 17
+    expect made.json_at("shares.0.limited_by") == `["cold_space"]` and warnings_at(site) == [`[]`]
+
+    set_cold_space(site, 49)
+    expect warnings_at(site) == [`["cold_space"]`]
+    _ = site.report_kept(penta, -1, 1, 4, 0)
+    expect warnings_at(site) == [`[]`]
+    expect manager().get("/allocations/{made.int_at("id")}").body == made.body
+  })
+}

@@ -22,10 +22,21 @@ pub data ShareView is Json {
 // A clinic that needs nothing has no days of supply to count.
 pub data Supply is Json { usable_vials: Count, days: Int? }
 
-fn supply(usable_vials: Count, estimate: Need, vial: Vial, cover_days: CoverDays) -> Supply {
+fn supply(
+  usable_vials: Count,
+  lacks_open_syringes: Bool,
+  estimate: Need,
+  vial: Vial,
+  cover_days: CoverDays,
+) -> Supply {
+  if lacks_open_syringes { return Supply { usable_vials, days: 0 } }
   usable = usable_vials * vial.doses_per_vial + estimate.open_doses_used
   needed = estimate.vials_needed * vial.doses_per_vial + estimate.open_doses_used
   Supply { usable_vials, days: if needed > 0 { usable * cover_days / needed } else { none } }
+}
+
+fn still_lacks_open_syringes(share: Share) -> Bool {
+  share.sent.syringes < share.open_syringes_missing
 }
 
 pub fn view(share: Share, vial: Vial, cover_days: CoverDays) -> ShareView {
@@ -35,8 +46,20 @@ pub fn view(share: Share, vial: Vial, cover_days: CoverDays) -> ShareView {
     send: share.sent,
     limited_by: share.limited_by,
     explanation: explain(share),
-    before: supply(share.usable_before, share.need, vial, cover_days),
-    after: supply(share.usable_after, share.need, vial, cover_days),
+    before: supply(
+      share.usable_before,
+      share.open_syringes_missing > 0,
+      share.need,
+      vial,
+      cover_days,
+    ),
+    after: supply(
+      share.usable_after,
+      still_lacks_open_syringes(share),
+      share.need,
+      vial,
+      cover_days,
+    ),
     free_cm3: share.free_cm3,
     need: share.need,
   }
@@ -47,13 +70,21 @@ fn explain(share: Share) -> Text {
 
   var sentences = need_sentences(share.need) + delivery_sentences(share)
   short = share.need.vials_needed - share.usable_after
-  sentences.push(if short > 0 { "It's still {vials(short)} short." } else { "Its need is met." })
-  for limit in share.limited_by { sentences.push(limit_sentence(limit)) }
+  if short > 0 { sentences.push("It's still {vials(short)} short.") }
+  if still_lacks_open_syringes(share) {
+    missing = syringes(share.open_syringes_missing)
+    sentences.push("It lacks {missing} for its open vial, and the depot has too few.")
+  } else {
+    if short <= 0 { sentences.push("Its need is met.") }
+    for limit in share.limited_by { sentences.push(limit_sentence(limit)) }
+  }
+
   sentences.join(" ")
 }
 
 fn vials(count: Int) -> Text { count.with_noun("vial", "vials") }
 fn doses(count: Int) -> Text { count.with_noun("dose", "doses") }
+fn syringes(count: Int) -> Text { count.with_noun("syringe", "syringes") }
 
 fn need_sentences(estimate: Need) -> List<Text> {
   sessions = estimate.planned_sessions.with_noun("session", "sessions")
@@ -87,6 +118,10 @@ fn delivery_sentences(share: Share) -> List<Text> {
   var sentences: List<Text> = [
     "It has {usable} in stock or on the way, and gets {vials(share.sent.vials)}.",
   ]
+
+  if share.open_syringes_missing > 0 and not still_lacks_open_syringes(share) {
+    sentences.push("It gets {syringes(share.open_syringes_missing)} for its open vial.")
+  }
 
   rescued = share.usable_after - share.usable_before - share.sent.vials
   if rescued > 0 {

@@ -11,6 +11,7 @@ fn share_for(planned: [SessionSize], past: [PastSession] = []) -> Share {
     clinic_name: "Kinigi",
     need: need.estimate(sessions, past, measles, OpenVial {}),
     free_cm3: 1000,
+    open_syringes_missing: 0,
     usable_before: 0,
     usable_after: 0,
     sent: Goods {},

@@ -144,6 +144,15 @@ fn Model.estimate(self, shelf: Shelf, cover_days: Int) -> need.Need {
   need.estimate(planned, past, @vial(shelf), @open_vial(shelf))
 }
 
+fn Model.days_of_supply(self, shelf: Shelf, held: Goods, cover_days: Int) -> Int? {
+  (vial, open, needed) = (@vial(shelf), @open_vial(shelf), @estimate(shelf, cover_days))
+  if needed.planned_sessions == 0 { return none }
+  if vial.is_injected and held.syringes < open.doses { return 0 }
+
+  doses = vial.usable(held, open.doses) * vial.doses_per_vial + needed.open_doses_used
+  cover_days * doses / (needed.vials_needed * vial.doses_per_vial + needed.open_doses_used)
+}
+
 // It's negative if the refrigerator would be overfull.
 fn Model.room_cm3(self, store: Int) -> Int {
   var free = @cold_spaces[store - 1]
@@ -312,6 +321,14 @@ fn Model.allocate(edit self, vaccine: Int, cover_days: Int) {
     expect made.json_at("shares.{at}.need") == json.encode(@estimate(shelves[at], cover_days))
     expect made.int_at("shares.{at}.free_cm3") == share.clinic.free_cm3
     expect made.int_at("shares.{at}.after.usable_vials") == share.usable
+    for (when, counts) in [
+      ("before", share.clinic.held),
+      ("after", share.clinic.held.plus(share.sent)),
+    ] {
+      expect json.parse(made.json_at("shares.{at}.{when}")).at("days").opt_int()
+        == @days_of_supply(shelves[at], counts, cover_days)
+    }
+
     expect made.json_at("shares.{at}.send") == json.encode(share.sent)
     expect made.json_at("shares.{at}.limited_by") == json.encode(share.limits(vial, division.left))
 

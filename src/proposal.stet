@@ -7,7 +7,7 @@ import server/row_ids { Id }
 import ./access { Clinics, Manager }
 import ./calendar
 import ./clinics
-import ./goods { Count, Goods, Item, Vial }
+import ./goods { Count, Goods, Item, OpenDoses, Vial }
 import ./need { Need, PastSession, PlannedSession }
 import ./open_vials { OpenVial }
 import ./sharing { Limit }
@@ -27,6 +27,7 @@ pub data Share is Row {
   clinic_name: Text,
   need: Need,
   free_cm3: Size,
+  open_syringes_missing: OpenDoses,  // before the delivery
   usable_before: Count,
   usable_after: Count,
   sent: Goods,
@@ -104,6 +105,10 @@ fn decide(books: Books) -> Proposal {
   }
 
   spec divided = result.shares.map(share => as_divided(books, share))
+  claim every at, share in result.shares {
+    share.open_syringes_missing == divided[at].clinic.open_syringes_missing(books.vial)
+  }
+
   claim sharing.is_fair(books.vial, divided, result.left)
   claim every share in divided {
     sharing.is_safe(books.vial, share) and not sharing.is_eligible(books.vial, share, result.left)
@@ -166,6 +171,7 @@ fn describe(
     clinic_name: clinic.name,
     need: estimate,
     free_cm3: share.clinic.free_cm3,
+    open_syringes_missing: share.clinic.open_syringes_missing(vial),
     usable_before: vial.usable(share.clinic.held, share.clinic.open_doses),
     usable_after: share.usable,
     sent: share.sent,

@@ -1,7 +1,8 @@
 // Divides the depot's stock of one vaccine among the clinics.
 //
 // A clinic is raised one usable vial at a time. Each step sends whatever that takes: usually a vial
-// with its supplies, but only the supplies if the clinic holds a vial that lacks them.
+// with its supplies, but only the supplies if the clinic holds a vial that lacks them. If it lacks
+// syringes for its open vial, its first step is just those.
 import json { Json }
 import sql { Row }
 import ./goods { Count, Goods, Item, OpenDoses, Vial, Vials, taken_by }
@@ -36,6 +37,20 @@ spec fn can_use(vial: Vial, share: Share, vials: Int) -> Bool {
   every item: Item { lacks(vial, share, vials, item) == 0 }
 }
 
+// Every covered session expects a dose, so a clinic has one just if it has any demand.
+pub spec fn awaits_open_syringes(vial: Vial, share: Share) -> Bool {
+  demand_of(vial, share) > 0 and lacks(vial, share, 0, :syringes) > 0
+}
+
+spec fn wants_more(vial: Vial, share: Share) -> Bool {
+  share.usable < share.clinic.need or awaits_open_syringes(vial, share)
+}
+
+// How many of this item the clinic's next step takes.
+spec fn next_takes(vial: Vial, share: Share, item: Item) -> Int {
+  lacks(vial, share, if awaits_open_syringes(vial, share) { 0 } else { share.usable + 1 }, item)
+}
+
 pub spec fn is_safe(vial: Vial, share: Share) -> Bool {
   // Its days of supply are counted from exactly the vials that it can use.
   (can_use(vial, share, share.usable) or (share.usable == 0 and share.sent == Goods {}))
@@ -45,7 +60,8 @@ pub spec fn is_safe(vial: Vial, share: Share) -> Bool {
     // If it's sent a vial, it will have the supplies for that and for every other that it holds.
     and (share.sent.vials == 0 or share.usable == share.clinic.held.vials + share.sent.vials)
     // It's sent nothing beyond its need, and no spares.
-    and (share.sent == Goods {} or share.usable <= share.clinic.need)
+    and (share.sent == Goods {}
+      or (share.usable <= share.clinic.need and demand_of(vial, share) > 0))
     and every item: Item {
       taken = taken_by(vial, share.clinic.open_doses, share.usable, item)
       share.sent == Goods {}
@@ -53,18 +69,17 @@ pub spec fn is_safe(vial: Vial, share: Share) -> Bool {
     }
 }
 
-// The clinic needs another usable vial, has the room, and the depot has what that would take.
+// The clinic needs another step, has the room, and the depot has what that would take.
 pub spec fn is_eligible(vial: Vial, share: Share, left: Goods) -> Bool {
-  share.usable < share.clinic.need
-    and (share.sent.vials + lacks(vial, share, share.usable + 1, :vials)) * vial.vial_cm3
+  wants_more(vial, share)
+    and (share.sent.vials + next_takes(vial, share, :vials)) * vial.vial_cm3
       <= share.clinic.free_cm3
-    and every item: Item {
-      lacks(vial, share, share.usable + 1, item) <= left.count(item)
-    }
+    and every item: Item { next_takes(vial, share, item) <= left.count(item) }
 }
 
 // A clinic's days of supply are the days covered, times the first of these over the second.
 spec fn supply_of(vial: Vial, share: Share) -> Int {
+  if awaits_open_syringes(vial, share) { return 0 }
   share.usable * vial.doses_per_vial + share.clinic.open_doses_used
 }
 
@@ -91,28 +106,42 @@ pub spec fn is_fair(vial: Vial, shares: [Share], left: Goods) -> Bool {
 
 // ## Dividing
 
-// Returns what the clinic's next usable vial would take from the depot, or none if it isn't
-// eligible.
+// Returns how many syringes the clinic lacks for its open vial, or 0 if it has no covered session.
+pub fn Clinic.open_syringes_missing(self, vial: Vial) -> OpenDoses {
+  has_session = @need > 0 or @open_doses_used > 0
+  if vial.is_injected and has_session { max(@open_doses - @held.syringes, 0) } else { 0 }
+}
+
+fn Share.lacks_open_syringes(self, vial: Vial) -> Bool {
+  claim result == awaits_open_syringes(vial, self)
+
+  @sent.syringes < @clinic.open_syringes_missing(vial)
+}
+
+fn Share.is_short(self, vial: Vial) -> Bool { @usable < @clinic.need or @lacks_open_syringes(vial) }
+
+// Returns what the clinic's next step would take from the depot, or none if it isn't eligible.
 fn Share.next_step(self, vial: Vial, left: Goods) -> Goods? {
   claim (result is not none) == is_eligible(vial, self, left)
   claim if result is some(step) {
-    every item: Item { step.count(item) == lacks(vial, self, @usable + 1, item) }
+    every item: Item { step.count(item) == next_takes(vial, self, item) }
   }
 
-  if @usable >= @clinic.need { return none }
+  if not @is_short(vial) { return none }
   step = @missing_for_next(vial)
   if @has_room_for(vial, step) and left.covers(step) { step } else { none }
 }
 
 fn Share.missing_for_next(self, vial: Vial) -> Goods {
-  vial.shortfall(@clinic.held.plus(@sent), @clinic.open_doses, @usable + 1)
+  vials = if @lacks_open_syringes(vial) { 0 } else { @usable + 1 }
+  vial.shortfall(@clinic.held.plus(@sent), @clinic.open_doses, vials)
 }
 
 fn Share.has_room_for(self, vial: Vial, step: Goods) -> Bool {
   (@sent.vials + step.vials) * vial.vial_cm3 <= @clinic.free_cm3
 }
 
-// Gives a clinic one more usable vial if it's eligible. Nothing else changes a share.
+// Gives a clinic its next step if it's eligible. Nothing else changes a share.
 fn raise(vial: Vial, edit shares: [Share], at: Size, edit left: Goods) -> Bool {
   require at < shares.size
 
@@ -128,7 +157,15 @@ fn raise(vial: Vial, edit shares: [Share], at: Size, edit left: Goods) -> Bool {
   claim result == is_eligible(vial, (old shares)[at], old left)
   claim shares == (old shares).with_item_at(at, shares[at])
   claim shares[at].clinic == (old shares)[at].clinic
-  claim shares[at].usable == (old shares)[at].usable + if result { 1 } else { 0 }
+
+  // That's one more usable vial, or else exactly the syringes that its open vial lacks.
+  spec before = (old shares)[at]
+  spec is_for_open_vial = awaits_open_syringes(vial, before)
+  claim shares[at].usable == before.usable + if result and not is_for_open_vial { 1 } else { 0 }
+  claim if result and is_for_open_vial {
+    shares[at].sent == Goods { syringes: before.clinic.open_doses - before.clinic.held.syringes }
+  }
+
   claim every item: Item {
     left.count(item) <= (old left).count(item)
       and shares[at].sent.count(item) + left.count(item)
@@ -138,8 +175,8 @@ fn raise(vial: Vial, edit shares: [Share], at: Size, edit left: Goods) -> Bool {
   edit share = shares[at]
   step = share.next_step(vial, left) else return false
   left = left.minus(step)
+  if not share.lacks_open_syringes(vial) { share.usable += 1 }
   share.sent = share.sent.plus(step)
-  share.usable += 1
   true
 }
 
@@ -151,12 +188,13 @@ spec fn is_turn_of(vial: Vial, turn: Turn, share: Share) -> Bool {
 
 // A clinic only waits for a turn while it's short.
 fn Share.turn(self, vial: Vial, at: Size) -> Turn? {
-  claim (result is not none) == (@usable < @clinic.need)
+  claim (result is not none) == wants_more(vial, self)
   claim if result is some(turn) { turn.at == at and is_turn_of(vial, turn, self) }
 
-  if @usable >= @clinic.need { return none }
+  if not @is_short(vial) { return none }
+  doses = @usable * vial.doses_per_vial + @clinic.open_doses_used
   Turn {
-    doses: @usable * vial.doses_per_vial + @clinic.open_doses_used,
+    doses: if @lacks_open_syringes(vial) { 0 } else { doses },
     doses_needed: @clinic.need * vial.doses_per_vial + @clinic.open_doses_used,
     need: @clinic.need,
     at,
@@ -229,15 +267,15 @@ pub fn divide(vial: Vial, stock: Goods, clinics: [Clinic]) -> Division {
 pub type Limit = cold_space | depot_vials | depot_syringes | depot_diluents | depot_mixing_syringes
 pub Limit is Json, Row
 
-// The depot has less of this item than the clinic's next usable vial would take.
+// The depot has less of this item than the clinic's next step would take.
 spec fn is_out_of(vial: Vial, share: Share, left: Goods, item: Item) -> Bool {
-  left.count(item) < lacks(vial, share, share.usable + 1, item)
+  left.count(item) < next_takes(vial, share, item)
 }
 
-// The clinic needs another usable vial, and this alone would be enough to stop it.
+// The clinic needs another step, and this alone would be enough to stop it.
 pub spec fn is_stopped_by(vial: Vial, share: Share, left: Goods, limit: Limit) -> Bool {
-  vials = share.sent.vials + lacks(vial, share, share.usable + 1, :vials)
-  share.usable < share.clinic.need and match limit {
+  vials = share.sent.vials + next_takes(vial, share, :vials)
+  wants_more(vial, share) and match limit {
     :cold_space => vials * vial.vial_cm3 > share.clinic.free_cm3
     :depot_vials => is_out_of(vial, share, left, :vials)
     :depot_syringes => is_out_of(vial, share, left, :syringes)
@@ -246,10 +284,10 @@ pub spec fn is_stopped_by(vial: Vial, share: Share, left: Goods, limit: Limit) -
   }
 }
 
-// Returns everything that stands between the clinic and one more usable vial, if it needs one.
+// Returns everything that stands between the clinic and its next step, if it needs one.
 pub fn Share.limits(self, vial: Vial, left: Goods) -> List<Limit> {
   // A clinic that's short and isn't eligible is always given a reason.
-  claim result.is_empty() == (@usable >= @clinic.need or is_eligible(vial, self, left))
+  claim result.is_empty() == (not wants_more(vial, self) or is_eligible(vial, self, left))
 
   // Each reason that's true is given once, and no other is given.
   claim every limit: Limit {
@@ -262,14 +300,20 @@ pub fn Share.limits(self, vial: Vial, left: Goods) -> List<Limit> {
       match limit {
         :cold_space => @clinic.free_cm3 - @sent.vials * vial.vial_cm3 < vial.vial_cm3
         :depot_vials => left.vials == 0
-        :depot_syringes => vial.is_injected and left.syringes < vial.doses_per_vial
+        :depot_syringes => vial.is_injected
+          and left.syringes
+            < if awaits_open_syringes(vial, self) {
+              @clinic.open_doses
+            } else {
+              vial.doses_per_vial
+            }
         :depot_diluents => vial.needs_mixing and left.diluents == 0
         :depot_mixing_syringes => vial.needs_mixing and left.mixing_syringes == 0
       }
     }
   }
 
-  if @usable >= @clinic.need { return [] }
+  if not @is_short(vial) { return [] }
   step = @missing_for_next(vial)
 
   var limits = List<Limit>()

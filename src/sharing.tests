@@ -64,6 +64,20 @@ test "vials that a clinic can't use get their supplies, even if its refrigerator
   expect division.limits(0) == [:cold_space]
 }
 
+const penta = Vial { ..measles, needs_mixing: false, keeps_open_days: 28 }
+
+test "an open vial's missing syringes are a step of their own, for a clinic that has a session" {
+  lacking = Clinic { ..needing(1, Goods { syringes: 2 }), open_doses: 6 }
+  idle = Clinic { ..lacking, need: 0 }
+  half_supplied = needing(2, Goods { vials: 1, syringes: 10 })
+  division = divide(penta, Goods { vials: 5, syringes: 13 }, [idle, half_supplied, lacking])
+  expect division.shares.map(share => share.sent) == [Goods {}, Goods {}, Goods { syringes: 4 }]
+
+  refused = divide(penta, Goods { syringes: 3 }, [idle, lacking])
+  expect refused.left.syringes == 3
+  expect refused.shares.map(share => share.limits(penta, refused.left)) == [[], [:depot_syringes]]
+}
+
 test "each shortage is named" {
   plenty = bundles(9)
   (stock, limit) = each(
@@ -82,7 +96,7 @@ test "each shortage is named" {
 
 type Few = Int where 0 <= it <= 12
 type Doses = Int where 1 <= it <= 3
-data Site { need: Few, held: [Few; 4], free_cm3: Few }
+data Site { need: Few, held: [Few; 4], free_cm3: Few, open_doses: Few, open_doses_used: Few }
 
 fn model_usable(per_vial: [Int; 4], held: [Int; 4]) -> Int {
   var vials = 0
@@ -90,13 +104,29 @@ fn model_usable(per_vial: [Int; 4], held: [Int; 4]) -> Int {
   vials
 }
 
-fn model(per_vial: [Int; 4], vial_cm3: Int, stock: [Few; 4], sites: [Site]) -> List<[Int; 4]> {
+fn model(
+  per_vial: [Int; 4],
+  doses: Int,
+  vial_cm3: Int,
+  stock: [Few; 4],
+  sites: [Site],
+) -> List<[Int; 4]> {
   var sent: List<[Int; 4]> = List.filled(sites.size, [0; 4])
   loop {
     var offers = List<(F64, Int, Int, [Int; 4])>()
     for at, site in sites {
       var held = [0; 4], step = [0; 4], is_in_stock = true
       for item in 0..4 { held[item] = site.held[item] + sent[at][item] }
+      if per_vial[1] > 0 { held[1] -= site.open_doses }
+      needed = site.need * doses + site.open_doses_used
+      if held[1] < 0 {
+        if needed > 0 and sent.sum(goods => goods[1]) - held[1] <= stock[1] {
+          offers.push((0.0, -site.need, at, [0, -held[1], 0, 0]))
+        }
+
+        continue
+      }
+
       usable = model_usable(per_vial, held)
       for item in 0..4 {
         step[item] = max((usable + 1) * per_vial[item] - held[item], 0)
@@ -105,7 +135,8 @@ fn model(per_vial: [Int; 4], vial_cm3: Int, stock: [Few; 4], sites: [Site]) -> L
 
       fits = (sent[at][0] + step[0]) * vial_cm3 <= site.free_cm3
       if usable < site.need and fits and is_in_stock {
-        offers.push((F64(28 * usable) / F64(site.need), -site.need, at, step))
+        days = F64(28 * (usable * doses + site.open_doses_used)) / F64(needed)
+        offers.push((days, -site.need, at, step))
       }
     }
 
@@ -124,14 +155,26 @@ test "the shares are those of the plain model" (
   is_injected: Bool,
   needs_mixing: Bool,
   stock: [Few; 4],
-  sites: List<Site>,
+  drawn: List<Site>,
 ) {
-  vial = Vial { doses_per_vial: doses, vial_cm3, is_injected, needs_mixing }
-  clinics = sites.map(site => needing(site.need, goods_of(site.held), site.free_cm3))
+  keeps_open_days = if needs_mixing { 0 } else { each(0, 28) }
+  vial = Vial { doses_per_vial: doses, vial_cm3, is_injected, needs_mixing, keeps_open_days }
+  sites = drawn.map(site => {
+    open_doses = if keeps_open_days > 0 { site.open_doses % doses } else { 0 }
+    Site { ..site, open_doses, open_doses_used: site.open_doses_used % (open_doses + 1) }
+  })
+
+  clinics = sites.map(site => Clinic {
+    ..needing(site.need, goods_of(site.held), site.free_cm3),
+    open_doses: site.open_doses,
+    open_doses_used: site.open_doses_used,
+  })
+
   sent = divide(vial, goods_of(stock), clinics).shares.map(share => share.sent)
 
   mixed = if needs_mixing { 1 } else { 0 }
-  expected = model([1, if is_injected { doses } else { 0 }, mixed, mixed], vial_cm3, stock, sites)
+  expected =
+    model([1, if is_injected { doses } else { 0 }, mixed, mixed], doses, vial_cm3, stock, sites)
   expect sent == expected.map(counts => {
     Goods { vials: counts[0], syringes: counts[1], diluents: counts[2], mixing_syringes: counts[3] }
   })
