@@ -276,3 +276,25 @@ test "a report that an older build judged from the books keeps its ran_out" {
     expect stock_at("/clinics/1", 1) == bundles(1)
   })
 }
+
+test "vaccines, reports and allocations from before vials were kept show that nothing is" {
+  old_books: Sql = """
+    insert into clinic values (1, 'Kinigi', 1000);
+    insert into vaccine values (1, 'Polio', 20, 10, false, false);
+    insert into stock values (11, 1, 1, 0, 0, 0, 0);
+    with received as (insert into entry values (11, 1, 1, 'received', 1, 0, 0, 0))
+    insert into report values (1, 1, '2027-02-28', 1, 4, false);
+    insert into allocation values (1, 1, '2027-02-01', 28, 0, 0, 0, 0);
+    insert into share
+    values (1, 1, 'Kinigi', 3, 12, 100, 12, 48, 0, 3, 990, 1, 1, 0, 0, 0, 0, array['depot_vials'])
+    """
+  test_db.run(main.main, Migrations.steps[..19], inserts: [old_books], () => {
+    expect manager().get("/vaccines").int_at("items.0.vial.keeps_open_days") == 0
+    expect manager().get("/clinics/1/reports").int_at("items.0.doses_kept") == 0
+    expect manager().get("/clinics/1/stock").json_at("items.0.open_vial") == "null"
+
+    saved = manager().get("/allocations/1")
+    expect saved.int_at("shares.0.need.open_doses_used") == 0
+    expect saved.int_at("shares.0.before.days") == 9
+  })
+}

@@ -2,30 +2,11 @@
 """Allocates the most stock among the most clinics, each with a session every day."""
 import concurrent.futures
 import sys
-import time
 
 sys.dont_write_bytecode = True
-from support.server import ITEMS, PORT, call, must, running, sql
+from support.server import ITEMS, PORT, call, load, must, running, sql, timed
 
 CLINICS, VACCINES, ENTRIES, STOCK = 2000, 200, 1000, 10_000_000
-
-
-def timed(method, path, body=None):
-    began = time.monotonic()
-    reply = must(method, path, body)
-    print(f"{method} {path}: {time.monotonic() - began:.1f} s")
-    return reply
-
-
-def load(statements):
-    """Adds rows that have no receipts behind them, without the check that the books add up."""
-    def set_tracking(verb):
-        for table in ["stock", "entry", "report"]:
-            sql(f"alter table {table} {verb} trigger track_discrepancy")
-
-    set_tracking("disable")
-    sql(statements)
-    set_tracking("enable")
 
 
 def while_a_clinic_reports(vaccine, work):

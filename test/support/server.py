@@ -31,6 +31,24 @@ def sql(statement):
     return subprocess.check_output(command, text=True).strip()
 
 
+def timed(method, path, body=None):
+    began = time.monotonic()
+    reply = must(method, path, body)
+    print(f"{method} {path}: {time.monotonic() - began:.1f} s")
+    return reply
+
+
+def load(statements):
+    """Adds rows that have no receipts behind them, without the check that the books add up."""
+    def set_tracking(verb):
+        for table in ["stock", "entry", "report"]:
+            sql(f"alter table {table} {verb} trigger track_discrepancy")
+
+    set_tracking("disable")
+    sql(statements)
+    set_tracking("enable")
+
+
 @contextlib.contextmanager
 def running(port=PORT):
     settings = {**os.environ, "ADMIN_TOKEN": TOKEN, "PORT": str(port)}
