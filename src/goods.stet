@@ -131,6 +131,11 @@ pub fn Vial.usable(self, goods: Goods, open_doses: OpenDoses) -> Count {
   usable
 }
 
+// Whether every dose in these vials and in the open one has its supplies.
+pub fn Vial.is_supplied(self, goods: Goods, open_doses: OpenDoses) -> Bool {
+  @usable(goods, open_doses) == goods.vials and (not @is_injected or goods.syringes >= open_doses)
+}
+
 // Returns the least that has to be added to `held`, to use the open vial and this many others.
 pub fn Vial.shortfall(self, held: Goods, open_doses: OpenDoses, vials: Vials) -> Goods {
   wanted = @used_by(vials, open_doses + vials * @doses_per_vial)

@@ -181,7 +181,14 @@ pub fn estimate(
   expected =
     planned.map(plan => Demand { day: plan.day, doses: expected_doses(plan.doses, turnout) })
   doses = expected.sum(session => Int(session.doses))
+  prove expected == expected_at(planned, turnout_of(past))
   Forecast { vials_opened: vials, open_doses_used } = open.forecast(vial, expected)
+  prove expected.sum(session => session.doses.ceil_div(per_vial)) == opened
+  prove every plan in planned {
+    opened_at(plan.doses, turnout, per_vial) <= plan.doses.ceil_div(per_vial)
+  }
+
+  prove vials <= planned.sum(plan => plan.doses.ceil_div(per_vial))
 
   extra_loss = extra_loss_percent(past, vial)
   Need {

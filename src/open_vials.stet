@@ -46,6 +46,17 @@ spec fn is_possible(start: OpenVial, vial: Vial, earlier: [Usage], usage: Usage)
   carried <= 0 or (carried <= doses and usage.day <= use_by)
 }
 
+// The last day of whichever vial was opened most recently.
+spec fn last_day(start: OpenVial, vial: Vial, sessions: [Usage]) -> Int {
+  newest = sessions.filter(usage => usage.vials_opened > 0).last() else return start.use_by
+  newest.day + vial.keeps_open_days
+}
+
+spec fn gives_nothing_late(start: OpenVial, vial: Vial, earlier: [Usage], usage: Usage) -> Bool {
+  usage.day <= last_day(start, vial, earlier)
+    or usage.doses_given <= usage.vials_opened * vial.doses_per_vial
+}
+
 // Returns what's open after these sessions, which are in date order, or none if one is impossible.
 pub fn OpenVial.follow(self, vial: Vial, sessions: [Usage]) -> OpenVial? {
   claim (result is not none)
@@ -59,14 +70,18 @@ pub fn OpenVial.follow(self, vial: Vial, sessions: [Usage]) -> OpenVial? {
       <= @doses + sessions.sum(usage => usage.vials_opened) * vial.doses_per_vial
   }
 
-  // However often a vial is put back, nothing is given from it after its last day.
-  claim if result is not none and every usage in sessions { usage.vials_opened == 0 } {
-    every usage in sessions { usage.day <= @use_by or usage.doses_given == 0 }
+  // However often a vial is put back, a session that finds none in date gives only what it opens.
+  claim if result is not none {
+    every at, usage in sessions { gives_nothing_late(self, vial, sessions[..at], usage) }
   }
 
   var open = self
   for at, usage in sessions {
     invariant (open.doses, open.use_by) == left_by(self, vial, sessions[..at])
+    invariant open.use_by == last_day(self, vial, sessions[..at])
+    invariant every done in 0..at {
+      gives_nothing_late(self, vial, sessions[..done], sessions[done])
+    }
 
     if not open.allows(vial, usage) { return none }
     open = open.after(vial, usage)
@@ -165,6 +180,16 @@ pub fn OpenVial.forecast(self, vial: Vial, sessions: [Demand]) -> Forecast {
       open_doses_used: used,
       kept: open.doses,
       use_by: open.use_by,
+    }
+
+    // Until a vial is opened, what's kept is in the first one. After that, it's in a new one.
+    invariant if opened == 0 { open.use_by == @use_by and used + open.doses <= @doses }
+    invariant sessions[..at].sum(done => done.doses) + (if opened > 0 { open.doses } else { 0 })
+      <= opened * vial.doses_per_vial + used
+    invariant 0 <= used <= min(@doses, doses_until(@use_by, sessions[..at]))
+    invariant 0 <= opened <= opened_if_lost(vial, sessions[..at])
+    invariant if vial.keeps_open_days == 0 and @doses == 0 {
+      open.doses == 0 and opened == opened_if_lost(vial, sessions[..at])
     }
 
     usage = open.least_usage(vial, session)

@@ -27,7 +27,7 @@ pub fn Outlook.warnings(self) -> List<Warning> {
 
   var warnings = List<Warning>()
   if @used_cm3 > @cold_space_cm3 { warnings.push(:cold_space) }
-  if @vial.usable(@held, @open_doses) < @held.vials { warnings.push(:supplies) }
+  if not @vial.is_supplied(@held, @open_doses) { warnings.push(:supplies) }
   warnings
 }
 
