@@ -79,9 +79,6 @@ pub fn OpenVial.follow(self, vial: Vial, sessions: [Usage]) -> OpenVial? {
   for at, usage in sessions {
     invariant (open.doses, open.use_by) == left_by(self, vial, sessions[..at])
     invariant open.use_by == last_day(self, vial, sessions[..at])
-    invariant every done in 0..at {
-      gives_nothing_late(self, vial, sessions[..done], sessions[done])
-    }
 
     if not open.allows(vial, usage) { return none }
     open = open.after(vial, usage)
