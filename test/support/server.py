@@ -40,13 +40,13 @@ def timed(method, path, body=None):
 
 def load(statements):
     """Adds rows that have no receipts behind them, without the check that the books add up."""
-    def set_tracking(verb):
+    def set_triggers(verb):
         for table in ["stock", "entry", "report"]:
-            sql(f"alter table {table} {verb} trigger track_discrepancy")
+            sql(f"alter table {table} {verb} trigger user")
 
-    set_tracking("disable")
+    set_triggers("disable")
     sql(statements)
-    set_tracking("enable")
+    set_triggers("enable")
 
 
 @contextlib.contextmanager
