@@ -1,7 +1,7 @@
 # Notes
 
 ## Open questions
-None.
+- When the depot has too few syringes for a clinic's open vial, should `limited_by` also list what its next vial would lack, such as cold space? The ticket names only `depot_syringes`, so that's all it lists.
 
 ## Rules that must always hold
 1. The depot never promises a vial, a syringe or mixing liquid that it doesn't have, and never promises the same one twice.
@@ -22,7 +22,6 @@ None.
 - A clinic has at most one open vial of each vaccine, and a session finishes it, if it's in date, before opening another. What a report neither gives nor keeps is lost, so one of all zeros ends the open vial.
 - A `doses_kept` of null gets 400, whatever the vaccine. A report is judged by itself first (400), then against later ones (`later_report`), and then against the stock (`not_in_stock`).
 - An open vial takes its cold space and a syringe for each of its doses for as long as it's shown, even if no covered session will use them. Syringes on the way count toward those.
-- A clinic whose open vial's syringes the depot can't supply is limited by `depot_syringes` alone, whatever else its next vial would lack.
 - A tie in days of supply goes by the vials needed, and not by doses.
 - Batches and expiry dates aren't tracked. Expired vials are entered as lost.
 - Vials stay on a clinic's books until it reports them, so a clinic that's late with its reports looks better supplied than it is.

@@ -2,16 +2,25 @@
 
 An HTTP service on Postgres that divides a depot's limited vaccine among clinics. Clinics report their receipts, planned sessions, vials opened and doses given, with no patient details. The manager gets delivery lists with matching syringes and mixing liquid, and the reason for each share.
 
-- **Need** is the whole vials that a clinic's planned sessions will open, so four sessions of 5 doses need four vials of 20, and not one. It's marked down if fewer people have been coming than planned, and up if the clinic spills doses.
-- **Days of supply** are the vials that a clinic can use, in stock or on the way, over its need, times the days covered.
+- **Need** is the whole vials that a clinic's planned sessions will open, so four sessions of 5 doses need four vials of 20, unless the vaccine keeps once it's opened. It's marked down if fewer people have been coming than planned, and up if the clinic spills doses.
+- **Days of supply** are the days covered, times the doses in a clinic's usable vials, in stock or on the way, over the doses in those that it needs. `open_doses_used` is added to both.
 - **Each next vial** goes to the eligible clinic with the fewest days. A clinic is eligible if it needs a vial, has cold space for it, and will have its supplies. A tie goes to the greater need, and then to the clinic that was added first. Vials that a clinic already holds get their missing supplies in the same order.
 
 **Cover only the days until the depot can next send vaccine,** by setting an allocation's `cover_days`. Need is spread evenly over those days, so with more of them a session in four weeks can get the last vial ahead of tomorrow's.
 
 NOTES.md has the smaller rules.
 
+## Open vials
+A vaccine's `vial` may have `keeps_open_days`, from 0 to 28. It's 0 if it's left out, and has to be if the vaccine needs mixing. With 0, nothing is kept. Otherwise a vial's `use_by`, the last day that it may be used, is that many days after it was opened.
+
+- **A report** of such a vaccine has to give `doses_kept`: what went back in the refrigerator, which is less than a full vial. A session starts with what the previous report by day kept, if that's in date, and can't give and keep more than that and the vials it opened. A report, correction or withdrawal that would make a later report impossible gets 409 `later_report`.
+- **A clinic's stock** shows the `doses` and `use_by` of each `open_vial`, or null if nothing was kept or it's out of date. `vials` and `usable_vials` count only sealed vials. While it's shown, an open vial takes a whole vial's cold space, and its doses take syringes before sealed vials do.
+- **Record a spoiled open vial by correcting `doses_kept`** in the latest report. An entry for a loss only takes sealed vials.
+- **The estimate expects clinics to keep what they may.** It takes the covered sessions in date order, starting with the open vial, and has each open the fewest vials that it can. `open_doses_used` is what they take from today's open vial, and `doses_left_in_vials` is what they don't give from those that they open. Vials that were opened because doses weren't kept count as spills.
+- **A clinic that lacks syringes for its open vial** has 0 days, if it has a covered session. Its first step is exactly those syringes. If the depot has too few, it gets nothing, and is limited by `depot_syringes`.
+
 ## Running it
-Build it with `stet build`. It needs an empty database on Postgres 14 or later, whose URL is in `DATABASE_URL`, and makes its own tables. To upgrade, stop the old build first. A build from before `ran_out` was required won't start on an upgraded database. The new build won't start on stock that doesn't add up from its records, and the table `discrepancy` then shows where.
+Build it with `stet build`. It needs an empty database on Postgres 14 or later, whose URL is in `DATABASE_URL`, and makes its own tables. To upgrade, stop the old build first. A build from before vials were kept open won't start on an upgraded database. The new build won't start on stock that doesn't add up from its records, and the table `discrepancy` then shows where.
 
     export ADMIN_TOKEN=$(openssl rand -hex 16)
     tmp/main &
@@ -57,28 +66,30 @@ Bodies are JSON. `goods` counts `vials`, `syringes`, `diluents` (ampoules of mix
 |-|-|
 | `GET /stock`; `GET`, `POST /entries` | As for the depot: opening stock, other receipts and losses |
 | `GET /plans`; `PUT`, `DELETE /plans/:vaccine_id/:day` | `planned_doses` |
-| `GET /reports`; `PUT`, `DELETE /reports/:vaccine_id/:day` | `vials_opened`, `doses_given`, and `ran_out` as true or false. A second report corrects the first |
+| `GET /reports`; `PUT`, `DELETE /reports/:vaccine_id/:day` | `vials_opened`, `doses_given`, `doses_kept` if the vaccine keeps, and `ran_out` as true or false. A second report corrects the first |
 | `GET /deliveries`; `POST /deliveries/:id/receipt` | `{}` if it all arrived, or else the `goods` that did |
 
 In both lists, each delivery has `warnings`, from the books as they are when it's read, so look at them just before loading a truck. They block nothing. The list is empty unless the delivery is on its way and has vials, and then it has, in this order:
-- `cold_space`, if the clinic's vials of all vaccines, in stock and on the way, take more than its cold space.
-- `supplies`, if the clinic's supplies for that vaccine don't cover every dose in all its vials of it, counting both stock and what's on the way.
+- `cold_space`, if the clinic's vials of all vaccines, open, in stock and on the way, take more than its cold space.
+- `supplies`, if the clinic's supplies for that vaccine don't cover every dose in all its vials of it, counting its open vial, its stock and what's on the way.
 
 Anyone who's signed in can `GET /vaccines`, and `GET /clinics` or `/clinics/:id` for those that they may act for. `/healthz` is public, and doesn't check the database.
 
 ## What's proved, and what isn't
 The proofs are about calculations, and cover the calls that return. They stop at the SQL that reads their inputs and saves their results.
 
-**Proved** of an allocation's shares, for any books that have been read:
+**Proved** of an allocation's shares, for any books that have been read, with their open vials counted:
 - Each clinic's share is worked out from its own plans, reports, holdings and cold space.
 - What's sent and what's left add up to the depot's stock, for vials and for each supply.
-- A clinic's vials fit in its free cold space, and it's sent nothing beyond its need.
+- A clinic's vials fit in its free cold space, and it's sent nothing beyond its need and its open vial's syringes.
 - A clinic that's sent a vial will have the supplies for every dose in all of its vials, if all that's on its way arrives and nothing is lost.
 - Each step goes to an eligible clinic with the fewest days of supply, and none is still eligible at the end. If a clinic is left waiting only for a vial, then no vial went to one that already had more days than the waiting clinic ends up with.
-- A clinic that's left short is given at least one reason. `limited_by` has everything that stands between it and another usable vial, and nothing else.
+- A clinic that's left short is given at least one reason. `limited_by` has everything that stands between it and its next step, and nothing else. That step is its open vial's missing syringes, or else another usable vial.
 
 **Proved** of the estimate:
-- The need is exactly the whole vials for each session at the clinic's turnout, plus its allowance for spills, as NOTES.md defines those two. That's at most a quarter more than its plans would open.
+- The need is exactly the vials that its sessions open at the clinic's turnout, keeping what they may, plus its allowance for spills, as NOTES.md defines those two. That's at most a quarter more than its plans would open if nothing were kept. Putting the sessions in date order is only tested.
+- The vials needed and the open doses used cover every dose that's expected. No more open doses are used than the vial holds, or than the sessions up to its `use_by` expect.
+- For a vaccine that doesn't keep, and so has no open vial, need and spills count whole vials for each session.
 - Adding a session that ran out never lowers a clinic's turnout, and leaves it no lower than a fully attended one would. Nor is it lowered by changing just a report's `ran_out` to true.
 - A clinic's turnout is never less than the share of its reported sessions' planned doses that it gave, whatever their sizes. That leaves out doses beyond a session's plan.
 - If a clinic has three or more reported sessions, and each had a plan and didn't run out, then its turnout is at most their total doses given over their total planned, rounded up. Plans that are dropped or never reported aren't counted, and `ran_out` is taken on trust.
@@ -86,6 +97,7 @@ The proofs are about calculations, and cover the calls that return. They stop at
 **Proved** of the books:
 - The sum for a change to stock is exact, and is refused just when a count would go below zero or over the limit.
 - If a clinic would have the supplies for all of its vials, the test for canceling a delivery says exactly whether some would then lack them. Finding what the clinic holds, and whether later vials were sent, are only tested.
+- Given what was open before them, a run of reports passes exactly when each had the doses that it gave and kept. Then no dose is given twice, and none from a vial that's past its `use_by`. Reading those reports, finding what was open before them, and saving and showing the open vial are only tested.
 
 **Proved** of warnings, for any totals that have been read:
 - Each is given exactly when its condition holds, and in order. Adding up a clinic's totals, and choosing the deliveries that can have warnings, are only tested.
@@ -93,13 +105,14 @@ The proofs are about calculations, and cover the calls that return. They stop at
 
 **Checked by the database** at every commit, and not proved:
 - Each store's stock adds up from its entries, reports and deliveries, and no count is negative.
-- A new delivery fits its clinic's refrigerator and has its supplies.
-- If vials were sent after a delivery, canceling it doesn't take away a spare supply that the clinic's vials need.
+- A new delivery fits its clinic's refrigerator and has its supplies, counting open vials.
+- If vials were sent after a delivery, canceling it doesn't take away a spare supply that the clinic's vials need. In an open vial's last hour, only the route counts its syringes.
 - A delivery ends once. It has one receipt if it was received, at its own clinic and for no more than was sent, and otherwise none.
 
 **Only tested:**
 - Reading the books and saving an allocation. Random runs of requests are compared with a plain model (src/model.tests), which also says which of them have to be accepted.
 - That a report has to give `ran_out`, and that only its own correction changes that.
+- Which values of `keeps_open_days` and `doses_kept` are refused, and that an open vial stops taking space and syringes after its `use_by`.
 - How ties are broken, and an explanation's words and days of supply.
 - Who may see and change what, and that no reply to a clinic depends on another's figures while the depot has enough for both. A clinic can still learn something of the others from the size of a scarce share, and from gaps in ids.
 - That a token stops working when it's ended or replaced, and can't then make another.

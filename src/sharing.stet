@@ -295,18 +295,18 @@ pub fn Share.limits(self, vial: Vial, left: Goods) -> List<Limit> {
   }
 
   // The manager is never told that something has run out, when there's enough for another vial.
+  spec doses = if awaits_open_syringes(vial, self) {
+    @clinic.open_doses
+  } else {
+    vial.doses_per_vial
+  }
+
   claim if is_safe(vial, self) {
     every limit in result {
       match limit {
         :cold_space => @clinic.free_cm3 - @sent.vials * vial.vial_cm3 < vial.vial_cm3
         :depot_vials => left.vials == 0
-        :depot_syringes => vial.is_injected
-          and left.syringes
-            < if awaits_open_syringes(vial, self) {
-              @clinic.open_doses
-            } else {
-              vial.doses_per_vial
-            }
+        :depot_syringes => vial.is_injected and left.syringes < doses
         :depot_diluents => vial.needs_mixing and left.diluents == 0
         :depot_mixing_syringes => vial.needs_mixing and left.mixing_syringes == 0
       }
