@@ -1,7 +1,8 @@
 # Notes
 
 ## Open questions
-- When the depot has too few syringes for a clinic's open vial, should `limited_by` also list what its next vial would lack, such as cold space? The ticket names only `depot_syringes`, so that's all it lists.
+- Should raising `keeps_open_days` bring back an open vial whose `use_by` is already past? It doesn't, by rule 10: the clinic has probably thrown it away, and would be sent too little. A clinic that still has it has to withdraw that vial's reports and send them again.
+- After `keeps_open_days` is lowered, should a report still be correctable by its old number? A correction goes by the new one, as any report does. So one that kept or gave doses that the new number forbids can't have just its `ran_out` corrected.
 
 ## Rules that must always hold
 1. The depot never promises a vial, a syringe or mixing liquid that it doesn't have, and never promises the same one twice.
@@ -13,8 +14,11 @@
 7. A clinic sees and changes only its own records. Only a manager changes the depot's stock or allocates it.
 8. Only a correction of that report changes its `ran_out`.
 9. A delivery has a warning exactly when its condition in README.md holds, so none has one at the moment that it's allocated.
-10. A kept dose is given at most once, and never counted after its `use_by`, in whatever order reports are sent, corrected or withdrawn.
+10. A kept dose is given at most once, and never counted after its `use_by`, in whatever order reports are sent, corrected or withdrawn, and however `keeps_open_days` changes. A stored report keeps the doses that were in date when it was accepted.
 11. Where no vaccine keeps, every figure is that of losing each opened vial when its session ends.
+12. Only a manager changes a vaccine, and only its `keeps_open_days`.
+13. A vaccine that needs mixing never keeps.
+14. A change to a vaccine moves no sealed vial or supply, and alters no saved allocation.
 
 ## Other rules
 - A day is a day in Rwanda (UTC+2). A clinic has one plan and one report for each vaccine and day.
@@ -22,6 +26,9 @@
 - A clinic has at most one open vial of each vaccine, and a session finishes it, if it's in date, before opening another. What a report neither gives nor keeps is lost, so one of all zeros ends the open vial.
 - A `doses_kept` of null gets 400, whatever the vaccine. A report is judged by itself first (400), then against later ones (`later_report`), and then against the stock (`not_in_stock`).
 - An open vial takes its cold space and a syringe for each of its doses for as long as it's shown, even if no covered session will use them. Syringes on the way count toward those.
+- When the depot has too few syringes for a clinic's open vial, `limited_by` lists only `depot_syringes`, whatever its next vial would lack.
+- A stored report that used a vial for longer than a lowered `keeps_open_days` allows doesn't stand in the way of other reports. But a change that takes its doses, or leaves it with another vial that's out of date by the new number, gets `later_report`, even if the number is now 0.
+- A correction doesn't move the `use_by` of a vial that its report had already opened and kept.
 - A tie in days of supply goes by the vials needed, and not by doses.
 - Batches and expiry dates aren't tracked. Expired vials are entered as lost.
 - Vials stay on a clinic's books until it reports them, so a clinic that's late with its reports looks better supplied than it is.
@@ -38,7 +45,7 @@
 - A delivery is confirmed by its own route, and an entry for the same goods would count them twice. What didn't arrive is lost, and doesn't go back to the depot. An item that's left out of a partial receipt didn't arrive.
 - A delivery can't be canceled while a later one with vials of the same vaccine is on its way to that clinic. Once a later one has been received, it can't be canceled if it has a spare supply that the clinic's other vials, open or sealed, would then lack. If it will never arrive, confirm it with empty `goods`.
 - A saved allocation shows what was decided then. Its deliveries show what has happened since.
-- A vaccine can't be changed or removed. Nor can a clinic be removed: to stop sending it vials, set its cold space to 0.
+- A vaccine can't be removed. Nor can a clinic: to stop sending it vials, set its cold space to 0.
 - A manager may act for any clinic. Another clinic's records get 404.
 - Managers are trusted with accounts, and rate limits are left to a proxy.
 - A request that's under way when its token is ended or replaced may still finish, but can't change an account or a token.
