@@ -385,5 +385,18 @@ pub Migrations is db.Schema {
       "add_share_open_syringes_missing",
       "alter table share add open_syringes_missing item_count default 0",
     ).block_rollback(),
+    // The last day of the vial that a report opened and kept. It can't be worked out from the
+    // vaccine's keeps_open_days once that has changed.
+    db.step(
+      "add_report_use_by",
+      """
+        alter table report add use_by date;
+        update report
+        set use_by = day + (select keeps_open_days::int from vaccine where id = vaccine_id)
+        where vials_opened > 0 and doses_kept > 0;
+        alter table report add constraint kept_vial_has_date
+          check ((vials_opened > 0 and doses_kept > 0) = (use_by is not null))
+        """,
+    ).block_rollback(),
   ]
 }

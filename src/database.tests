@@ -298,3 +298,19 @@ test "vaccines, reports and allocations from before vials were kept show that no
     expect saved.int_at("shares.0.before.days") == 9
   })
 }
+
+test "a vial that an older build kept has the same last day" {
+  old_books: Sql = """
+    insert into clinic values (1, 'Kinigi', 1000);
+    insert into vaccine values (1, 'Polio', 20, 10, false, false, 7);
+    insert into stock values (11, 1, 1, 0, 0, 0, 0, 12, '2027-03-05');
+    with received as (insert into entry values (11, 1, 1, 'received', 2, 0, 0, 0))
+    insert into report values (1, 1, '2027-02-25', 1, 4, false, 0),
+      (1, 1, '2027-02-26', 1, 4, false, 16), (1, 1, '2027-02-28', 0, 4, false, 12)
+    """
+  test_db.run(main.main, Migrations.steps[..28], inserts: [old_books], () => {
+    site = Site { id: 1, path: "/clinics/1", nurse: manager() }
+    expect site.report_kept(1, 0, 0, 4, 8).status() == 200
+    expect site.open_vial(1) == (8, "2027-03-05")
+  })
+}

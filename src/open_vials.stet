@@ -11,7 +11,10 @@ pub data Usage is Row {
   vials_opened: SessionCount,
   doses_given: SessionCount,
   doses_kept: OpenDoses,
+  use_by: Int,  // of the vial that it opened and kept, if there is one
 }
+
+pub fn Usage.keeps_new_vial(self) -> Bool { @vials_opened > 0 and @doses_kept > 0 }
 
 pub fn OpenVial.doses_on(self, day: Int) -> OpenDoses {
   claim result == if day > @use_by { 0 } else { @doses }
@@ -26,34 +29,34 @@ pub fn OpenVial.allows(self, vial: Vial, usage: Usage) -> Bool {
 }
 
 // A session finishes the open vial before it opens another, so what it keeps is in the newest.
-pub fn OpenVial.after(self, vial: Vial, usage: Usage) -> OpenVial {
-  use_by = if usage.vials_opened > 0 { usage.day + vial.keeps_open_days } else { @use_by }
+pub fn OpenVial.after(self, usage: Usage) -> OpenVial {
+  use_by = if usage.vials_opened > 0 { usage.use_by } else { @use_by }
   OpenVial { doses: usage.doses_kept, use_by }
 }
 
 // ## Reported sessions
 
 // What's open once these sessions have followed `start`.
-spec fn left_by(start: OpenVial, vial: Vial, sessions: [Usage]) -> (Int, Int) {
+spec fn left_by(start: OpenVial, sessions: [Usage]) -> (Int, Int) {
   last = sessions.last() else return (start.doses, start.use_by)
-  if last.vials_opened > 0 { return (last.doses_kept, last.day + vial.keeps_open_days) }
-  (last.doses_kept, left_by(start, vial, sessions[..sessions.size - 1]).1)
+  if last.vials_opened > 0 { return (last.doses_kept, last.use_by) }
+  (last.doses_kept, left_by(start, sessions[..sessions.size - 1]).1)
 }
 
 spec fn is_possible(start: OpenVial, vial: Vial, earlier: [Usage], usage: Usage) -> Bool {
-  (doses, use_by) = left_by(start, vial, earlier)
+  (doses, use_by) = left_by(start, earlier)
   carried = usage.doses_given + usage.doses_kept - usage.vials_opened * vial.doses_per_vial
   carried <= 0 or (carried <= doses and usage.day <= use_by)
 }
 
 // The last day of whichever vial was opened most recently.
-spec fn last_day(start: OpenVial, vial: Vial, sessions: [Usage]) -> Int {
+spec fn last_day(start: OpenVial, sessions: [Usage]) -> Int {
   newest = sessions.filter(usage => usage.vials_opened > 0).last() else return start.use_by
-  newest.day + vial.keeps_open_days
+  newest.use_by
 }
 
 spec fn gives_nothing_late(start: OpenVial, vial: Vial, earlier: [Usage], usage: Usage) -> Bool {
-  usage.day <= last_day(start, vial, earlier)
+  usage.day <= last_day(start, earlier)
     or usage.doses_given <= usage.vials_opened * vial.doses_per_vial
 }
 
@@ -62,7 +65,7 @@ pub fn OpenVial.follow(self, vial: Vial, sessions: [Usage]) -> OpenVial? {
   claim (result is not none)
     == every at, usage in sessions { is_possible(self, vial, sessions[..at], usage) }
 
-  claim if result is some(left) { (left.doses, left.use_by) == left_by(self, vial, sessions) }
+  claim if result is some(left) { (left.doses, left.use_by) == left_by(self, sessions) }
 
   // No dose is given twice, or both given and kept.
   claim if result is some(left) {
@@ -77,11 +80,11 @@ pub fn OpenVial.follow(self, vial: Vial, sessions: [Usage]) -> OpenVial? {
 
   var open = self
   for at, usage in sessions {
-    invariant (open.doses, open.use_by) == left_by(self, vial, sessions[..at])
-    invariant open.use_by == last_day(self, vial, sessions[..at])
+    invariant (open.doses, open.use_by) == left_by(self, sessions[..at])
+    invariant open.use_by == last_day(self, sessions[..at])
 
     if not open.allows(vial, usage) { return none }
-    open = open.after(vial, usage)
+    open = open.after(usage)
   }
 
   open
@@ -151,6 +154,7 @@ fn OpenVial.least_usage(self, vial: Vial, session: Demand) -> Usage {
     vials_opened: opened,
     doses_given: session.doses,
     doses_kept: if is_lost { 0 } else { rest },
+    use_by: session.day + vial.keeps_open_days,
   }
 }
 
@@ -192,7 +196,7 @@ pub fn OpenVial.forecast(self, vial: Vial, sessions: [Demand]) -> Forecast {
     usage = open.least_usage(vial, session)
     if opened == 0 { used += min(open.doses_on(session.day), session.doses) }
     opened += usage.vials_opened
-    open = open.after(vial, usage)
+    open = open.after(usage)
   }
 
   Forecast { vials_opened: opened, open_doses_used: used }

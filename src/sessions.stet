@@ -124,14 +124,18 @@ fn check_report_day(day: Date) {
   }
 }
 
+const usage_columns: Sql = """
+  day - {calendar.epoch} as day, vials_opened, doses_given, doses_kept,
+  coalesce(use_by, day) - {calendar.epoch} as use_by
+  """
+
 // Returns the other reports that bear on this day's, or that it bears on, in date order. A vial
 // that was opened before the first of them is out of date by this day.
 fn reports_around(edit tx: Tx, at: AtClinic, vaccine: Vaccine, day: Date) -> List<Usage> {
   keeps_open_days = vaccine.vial.keeps_open_days
   if keeps_open_days == 0 { return [] }
   tx.all<Usage>("""
-    select day - {calendar.epoch} as day, vials_opened, doses_given, doses_kept
-    from {access.reports_of(at)}
+    select {usage_columns} from {access.reports_of(at)}
     where vaccine_id = {vaccine.id} and day >= {day}::date - {keeps_open_days}::int and day <> {day}
     order by day
     """)
@@ -143,7 +147,7 @@ fn open_vial_with(edit tx: Tx, at: AtClinic, vaccine: Vaccine, day: Date, new: U
   (vial, others) = (vaccine.vial, reports_around(edit tx, at, vaccine, day))
   earlier = others.count(other => other.day < day.day_number())
   var open = OpenVial {}
-  for usage in others[..earlier] { open = open.after(vial, usage) }
+  for usage in others[..earlier] { open = open.after(usage) }
 
   if new is some(usage) {
     open = open.follow(vial, [usage]) else fail too_many_doses(vial)
@@ -173,6 +177,7 @@ fn save_report(at: AtClinic, edit tx: Tx, vaccine_id: Int, day: Date, new: NewRe
     vials_opened: new.vials_opened,
     doses_given: new.doses_given,
     doses_kept: new.checked_doses_kept(vial),
+    use_by: day.day_number() + vial.keeps_open_days,
   }
 
   open = open_vial_with(edit tx, at, vaccine, day, usage)
@@ -186,14 +191,15 @@ fn save_report(at: AtClinic, edit tx: Tx, vaccine_id: Int, day: Date, new: NewRe
   )
 
   if vial.keeps_open_days > 0 { stock.set_open_vial(edit tx, at, vaccine_id, open) }
+  use_by: Date? = if usage.keeps_new_vial() { Date.from_day_number(usage.use_by) } else { none }
   tx.execute("""
     insert into {access.reports_of(at)}
-      (clinic_id, vaccine_id, day, vials_opened, doses_given, doses_kept, ran_out)
+      (clinic_id, vaccine_id, day, vials_opened, doses_given, doses_kept, use_by, ran_out)
     values ({at.clinic_id}, {vaccine_id}, {day}, {new.vials_opened}, {new.doses_given},
-      {usage.doses_kept}, {new.ran_out})
+      {usage.doses_kept}, {use_by}, {new.ran_out})
     on conflict (clinic_id, vaccine_id, day) do update
     set vials_opened = excluded.vials_opened, doses_given = excluded.doses_given,
-      doses_kept = excluded.doses_kept, ran_out = excluded.ran_out
+      doses_kept = excluded.doses_kept, use_by = excluded.use_by, ran_out = excluded.ran_out
     """)
   row.required(find_report(edit tx, at, vaccine_id, day))
 }

@@ -28,7 +28,8 @@ with running():
         insert into plan
         select id, {vaccine}, date '{TODAY}' + n, 3000 + id from clinic, generate_series(0, 90) n;
         insert into report
-        select id, {vaccine}, date '{TODAY}' - n, n % 2, 1, false, n % 2
+        select id, {vaccine}, date '{TODAY}' - n, n % 2, 1, false, n % 2,
+          case when n % 2 = 1 then date '{TODAY}' - n + 28 end
         from clinic, generate_series(1, case id when 1 then 365 else 91 end) n;
         analyze vaccine, clinic, stock, plan, report""")
 
