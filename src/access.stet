@@ -114,7 +114,11 @@ pub fn own_clinic(at: AtClinic) -> sql.Rows<Clinics> {
 }
 
 pub type Vaccines {}
-Vaccines is tables.Shared { name = "vaccine" }
+
+Vaccines is tables.Shared {
+  name = "vaccine"
+  fixed = ["name", "doses_per_vial", "vial_cm3", "is_injected", "needs_mixing"]
+}
 
 pub Vaccines is row_ids.Table {
   Key = Int

@@ -55,8 +55,14 @@ fn set_up_clinic(name: Str) -> Customer {
     people: [site.nurse],
     staff: [manager()],
     staff_only: [
-      "/accounts/*", "/depot/*", "/allocations/*", "/deliveries/*", "POST /vaccines",
-      "POST /clinics", "PATCH /clinics/:id",
+      "/accounts/*",
+      "/depot/*",
+      "/allocations/*",
+      "/deliveries/*",
+      "POST /vaccines",
+      "PATCH /vaccines/:id",
+      "POST /clinics",
+      "PATCH /clinics/:id",
     ],
   }
 }
@@ -97,6 +103,7 @@ const ungenerated_writes: [Str] = [
   "POST /accounts/:id/token",
   "DELETE /accounts/:id/token",
   "POST /vaccines",
+  "PATCH /vaccines/:id",
   "POST /depot/entries",
   "POST /allocations",
   "POST /deliveries/:id/cancel",

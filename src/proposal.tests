@@ -1,16 +1,12 @@
 import keys
-import server/scenarios { Reply, day, kill, start, wait }
+import server/scenarios { day, kill, start, wait }
 import ./scenes {
   add_kept_polio, add_measles, add_penta, add_polio, add_site, add_site_with, bundles, date_of,
-  enter, manager, stock_at, test_keys, with_server,
+  enter, manager, preview, stock_at, test_keys, with_server,
 }
 
 with scenarios
 with Keys, keys.KeyChecks = test_keys()
-
-fn preview(vaccine: Int, cover_days: Int = 28) -> Reply {
-  manager().get("/allocations/preview?vaccine_id={vaccine}&cover_days={cover_days}")
-}
 
 test "a preview shares out the depot's stock by need, and changes nothing" {
   with_server(() => {

@@ -48,6 +48,11 @@ pub fn add_vaccine(name: Str, vial: Vial) -> Int {
     .int_at("id")
 }
 
+pub fn set_keeps(vaccine: Int, days: Int) {
+  body = json.object().put("keeps_open_days", days).finish()
+  expect manager().patch("/vaccines/{vaccine}", body).int_at("vial.keeps_open_days") == days
+}
+
 pub fn add_measles() -> Int {
   add_vaccine("Measles", Vial {
     doses_per_vial: 10,
@@ -148,6 +153,10 @@ pub fn Site.report_kept(self, vaccine: Int, day: Int, opened: Int, given: Int, k
 
 pub fn Site.withdraw(self, vaccine: Int, day: Int) -> Reply {
   @nurse.delete("{@path}/reports/{vaccine}/{date_of(day)}")
+}
+
+pub fn preview(vaccine: Int, cover_days: Int = 28) -> Reply {
+  manager().get("/allocations/preview?vaccine_id={vaccine}&cover_days={cover_days}")
 }
 
 pub fn allocate_now(vaccine: Int) -> Reply {

@@ -1,5 +1,5 @@
-// The vaccines that the depot keeps. One can't be changed, since all that's been counted and sent
-// depends on what its vials are like.
+// The vaccines that the depot keeps. Only how long one keeps can be changed, since all that's been
+// counted and sent depends on the rest of what its vials are like.
 import error
 import json { Json }
 import sql { Row }
@@ -9,12 +9,13 @@ import server/row
 import server/row_ids { Id }
 import server/verbs { Verbs }
 import ./access { Manager, Vaccines }
-import ./goods { Vial }
+import ./goods { OpenDays, Vial }
 import ./inputs { Name, Paging }
 
 pub fn add_routes(edit router: http.Router<access.Login>) {
   router.read("GET /vaccines", list_vaccines)
   router.change("POST /vaccines", add_vaccine)
+  router.change("PATCH /vaccines/:id", change_vaccine)
 }
 
 // A store's stock is listed whole, with a line for each vaccine.
@@ -47,4 +48,22 @@ fn add_vaccine(manager: Manager, edit tx: Tx, new: NewVaccine) -> Created<Vaccin
     on conflict (name) do nothing returning *
     """)
   Created(added else fail error.conflict("Another vaccine has that name.", code: "name_taken"))
+}
+
+data Keeping is Json { keeps_open_days: OpenDays }
+
+fn change_vaccine(manager: Manager, edit tx: Tx, id: Int, patch: http.Patch<Keeping>) -> Vaccine {
+  stored = find(edit tx, id)
+  days = patch.applied_to(Keeping { keeps_open_days: stored.vial.keeps_open_days }).keeps_open_days
+  if days == stored.vial.keeps_open_days { return stored }
+  if days > 0 and stored.vial.needs_mixing {
+    refusal = error.bad_request("A vaccine that needs mixing can't be kept once it's opened.")
+    fail error.with_field(refusal, "keeps_open_days")
+  }
+
+  row.required(
+    tx.execute_one<Vaccine>(
+      "update {access.all_vaccines(manager)} set keeps_open_days = {days} where id = {id} returning *"
+    )
+  )
 }
