@@ -133,6 +133,7 @@ pub check Store { pub readonly clinic_id: Int? }
 
 pub fn depot(_: Manager) -> Store { Store { clinic_id: none } }
 pub fn store_of(at: AtClinic) -> Store { Store { clinic_id: at.clinic_id } }
+pub fn clinic_store(_: Manager, clinic_id: Int) -> Store { Store { clinic_id } }
 
 pub type Stock {}
 
@@ -147,6 +148,7 @@ pub fn stock_in(store: Store) -> Table<Stock> {
 }
 
 pub fn all_stock(_: Manager) -> sql.Rows<Stock> { Stock.rows().read_only() }
+pub fn clinics_stock(_: Manager) -> Table<Stock> { Stock.rows().where("clinic_id is not null") }
 
 pub type Entries {}
 Entries is tables.Shared { name = "entry" }
@@ -173,6 +175,7 @@ pub fn reports_of(at: AtClinic) -> Table<Reports> {
 }
 
 pub fn all_reports(_: Manager) -> sql.Rows<Reports> { Reports.rows().read_only() }
+pub fn reports_to_redate(_: Manager) -> Table<Reports> { Reports.rows() }
 
 pub type Allocations {}
 Allocations is tables.Shared { name = "allocation" }

@@ -60,8 +60,10 @@ pub type DosesPerVial = Int where 1 <= it <= 100
 // The room that one vial takes in a refrigerator, with its packaging, in cubic centimeters.
 pub type VialVolume = Int where 1 <= it <= 10_000
 
+pub const max_open_days = 28
+
 // How many days after it's opened a vial may still be used. With 0, nothing is kept.
-pub type OpenDays = Int where 0 <= it <= 28
+pub type OpenDays = Int where 0 <= it <= max_open_days
 
 // What a vaccine's vials are like.
 pub data Vial is Json, Row {

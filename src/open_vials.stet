@@ -5,13 +5,14 @@ import ./goods { OpenDoses, SessionCount, Vial }
 // With no doses, there's no open vial. Days are numbered as by Date.day_number.
 pub data OpenVial { doses: OpenDoses = 0, use_by: Int = 0 }
 
-// What one session did. Any other doses in its vials were lost.
+// What one session did. Any other doses in its vials were lost. If it opened and kept a vial,
+// `use_by` is the last day on which that was or will be in date, even for part of the day.
 pub data Usage is Row {
   day: Int,
   vials_opened: SessionCount,
   doses_given: SessionCount,
   doses_kept: OpenDoses,
-  use_by: Int,  // of the vial that it opened and kept, if there is one
+  use_by: Int,
 }
 
 pub fn Usage.keeps_new_vial(self) -> Bool { @vials_opened > 0 and @doses_kept > 0 }
@@ -88,6 +89,17 @@ pub fn OpenVial.follow(self, vial: Vial, sessions: [Usage]) -> OpenVial? {
   }
 
   open
+}
+
+// Returns what can be counted on after these sessions, which are in date order. If keeps_open_days
+// has been lowered since they were reported, that may be less than they kept.
+pub fn left_open(vial: Vial, sessions: [Usage]) -> OpenVial {
+  if vial.keeps_open_days == 0 { return OpenVial {} }
+  opening = sessions.last_where(usage => usage.vials_opened > 0) else return OpenVial {}
+  OpenVial {
+    doses: sessions[sessions.size - 1].doses_kept,
+    use_by: min(opening.use_by, opening.day + vial.keeps_open_days),
+  }
 }
 
 // ## Sessions that waste nothing

@@ -3,8 +3,8 @@ import tasks
 import server/scenarios { move_clock }
 import ./goods { Goods }
 import ./scenes {
-  add_kept_polio, add_polio, add_site_with, date_of, enter, manager, stock_at, test_keys,
-  with_server,
+  add_kept_polio, add_penta, add_polio, add_site_with, date_of, enter, manager, preview, set_keeps,
+  stock_at, test_keys, with_server,
 }
 
 with scenarios
@@ -132,5 +132,92 @@ test "a spoiled open vial is recorded by a correction, and the depot's stock sho
 
     _ = enter(manager(), "/depot", polio, "received", Goods { vials: 1 })
     expect not manager().get("/depot/stock").contains("open_vial")
+  })
+}
+
+// ## When keeps_open_days changes
+
+test "a change dates each clinic's open vial of that vaccine from the day that it was opened" {
+  with_server(() => {
+    (polio, penta) = (add_kept_polio(), add_penta())
+    kinigi = add_site_with("Kinigi", polio, Goods { vials: 3 })
+    muko = add_site_with("Muko", polio, Goods { vials: 3 })
+    _ = enter(muko.nurse, muko.path, penta, "received", Goods { vials: 1, syringes: 10 })
+    _ = kinigi.report_kept(polio, -5, 1, 4, 16)
+    _ = kinigi.report_kept(polio, -1, 0, 4, 12)
+    for vaccine in [polio, penta] { _ = muko.report_kept(vaccine, -2, 1, 1, 9) }
+
+    for days in [5, 20] {
+      set_keeps(polio, days)
+      expect kinigi.open_vial(polio) == (12, date_of(days - 5))
+      expect muko.open_vial(polio) == (9, date_of(days - 2))
+      expect muko.open_vial(penta) == (9, date_of(26))
+    }
+  })
+}
+
+test "a vial that a lower number ends gives no doses, and takes no space or syringes" {
+  with_server(() => {
+    penta = add_penta()
+    site = add_site_with("Kinigi", penta, Goods { vials: 2, syringes: 14 }, 100)
+    (opened_on, days) = each((-5, 4), (0, 0))
+    stored = site.report_kept(penta, opened_on, 1, 4, 6)
+    _ = site.plan(penta, date_of(1), 6)
+
+    set_keeps(penta, days)
+    expect site.open_vial(penta) is none
+    expect stock_at(site.path, penta) == Goods { vials: 1, syringes: 10 }
+    expect site.nurse.get("{site.path}/reports").json_at("items.0") == stored.body
+
+    reply = preview(penta)
+    expect reply.int_at("shares.0.need.vials_needed") == 1
+    expect reply.int_at("shares.0.before.usable_vials") == 1
+    expect reply.int_at("shares.0.free_cm3") == 75
+  })
+}
+
+test "a higher number extends a vial on its last day, but doesn't revive one that's past it" {
+  with_server(() => {
+    polio = add_polio()
+    set_keeps(polio, 7)
+    site = add_site_with("Kinigi", polio, Goods { vials: 1 })
+    opened_on = each(-7, -8)
+    _ = site.report_kept(polio, opened_on, 1, 4, 16)
+
+    set_keeps(polio, 28)
+    expect site.open_vial(polio) == if opened_on == -7 { some((16, date_of(21))) } else { none }
+  })
+}
+
+test "a lower number can be undone until the day ends in Rwanda" {
+  with_server(() => {
+    polio = add_kept_polio()
+    site = add_site_with("Kinigi", polio, Goods { vials: 1 })
+    _ = site.report_kept(polio, -5, 1, 4, 16)
+    lower = each(0, 2)
+
+    set_keeps(polio, lower)
+    move_clock(12h)
+    set_keeps(polio, 28)
+    expect site.open_vial(polio) == (16, date_of(23))
+
+    set_keeps(polio, lower)
+    move_clock(1h)
+    set_keeps(polio, 28)
+    expect site.open_vial(polio) is none
+  })
+}
+
+test "a report that arrives together with a change leaves no vial on the old number" {
+  with_server(() => {
+    polio = add_kept_polio()
+    sites = List.filled_by(4, at => add_site_with("Clinic {at}", polio, Goods { vials: 1 }))
+    changer = each(0..4)
+    _ = tasks.map_index(4, at => {
+      if at == changer { set_keeps(polio, 3) }
+      sites[at].report_kept(polio, -1, 1, 4, 16)
+    })
+
+    for site in sites { expect site.open_vial(polio) == (16, date_of(2)) }
   })
 }

@@ -8,7 +8,7 @@ import server/db { Page, Tx }
 import server/http
 import server/row
 import server/verbs { Verbs }
-import ./access { AtClinic }
+import ./access { AtClinic, Manager }
 import ./calendar
 import ./goods { Goods, OpenDoses, SessionCount, Vial }
 import ./inputs { Paging }
@@ -182,15 +182,16 @@ fn save_report(at: AtClinic, edit tx: Tx, vaccine_id: Int, day: Date, new: NewRe
 
   open = open_vial_with(edit tx, at, vaccine, day, usage)
   earlier = find_report(edit tx, at, vaccine_id, day)
+  store = access.store_of(at)
   stock.change(
     edit tx,
-    access.store_of(at),
+    store,
     vaccine_id,
     added: earlier.map(report => report.used(vial)) else Goods {},
     removed: vial.used_by(new.vials_opened, new.doses_given),
   )
 
-  if vial.keeps_open_days > 0 { stock.set_open_vial(edit tx, at, vaccine_id, open) }
+  if vial.keeps_open_days > 0 { stock.set_open_vial(edit tx, store, vaccine_id, open) }
   use_by: Date? = if usage.keeps_new_vial() { Date.from_day_number(usage.use_by) } else { none }
   tx.execute("""
     insert into {access.reports_of(at)}
@@ -209,9 +210,39 @@ fn delete_report(at: AtClinic, edit tx: Tx, vaccine_id: Int, day: Date) {
   check_report_day(day)
   vaccine = vaccines.find(edit tx, vaccine_id)
   open = open_vial_with(edit tx, at, vaccine, day, none)
-  stock.change(edit tx, access.store_of(at), vaccine_id, added: report.used(vaccine.vial))
-  if vaccine.vial.keeps_open_days > 0 { stock.set_open_vial(edit tx, at, vaccine_id, open) }
+  store = access.store_of(at)
+  stock.change(edit tx, store, vaccine_id, added: report.used(vaccine.vial))
+  if vaccine.vial.keeps_open_days > 0 { stock.set_open_vial(edit tx, store, vaccine_id, open) }
   tx.must_change(
     "delete from {access.reports_of(at)} where vaccine_id = {vaccine_id} and day = {day}"
   )
+}
+
+// ## A change to how long a vaccine keeps
+
+data ClinicUsage is Row { clinic_id: Int, usage: Usage }
+
+// Has each clinic's open vial go by the vaccine's new keeps_open_days.
+pub fn redate_open_vials(edit tx: Tx, manager: Manager, vaccine: Vaccine) {
+  today = calendar.today()
+  recent = access.reports_to_redate(manager)
+    .where("vaccine_id = {vaccine.id} and day >= {today}::date - {goods.max_open_days}::int")
+
+  // As in save_report, the stock is locked before its reports, or the two could deadlock.
+  _ = tx.execute_all<Int>(
+    "select id from {access.clinics_stock(manager)} where vaccine_id = {vaccine.id} for update"
+  )
+
+  // A vial whose last day is past may have been thrown away, so it keeps that day. One that this
+  // change ends was in date until today, and stored reports may have used it until then.
+  tx.execute("""
+    update {recent} set use_by = greatest(day + {vaccine.vial.keeps_open_days}::int, {today})
+    where use_by >= {today}
+    """)
+
+  rows = tx.all<ClinicUsage>("select clinic_id, {usage_columns} from {recent} order by day")
+  for clinic_id, own in rows.group_by(found => found.clinic_id) {
+    open = open_vials.left_open(vaccine.vial, own.map(found => found.usage))
+    stock.set_open_vial(edit tx, access.clinic_store(manager, clinic_id), vaccine.id.value, open)
+  }
 }

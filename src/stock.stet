@@ -96,11 +96,11 @@ pub fn change(
 data NewStock is Row { clinic_id: Int?, vaccine_id: Int, goods: Goods }
 
 // Call this after `change`, which adds the row.
-pub fn set_open_vial(edit tx: Tx, at: AtClinic, vaccine_id: Int, open: OpenVial) {
+pub fn set_open_vial(edit tx: Tx, store: Store, vaccine_id: Int, open: OpenVial) {
   doses = open.doses_on(calendar.today().day_number())
   use_by: Date? = if doses > 0 { Date.from_day_number(open.use_by) } else { none }
   tx.must_change("""
-    update {access.stock_in(access.store_of(at))} set open_doses = {doses}, open_use_by = {use_by}
+    update {access.stock_in(store)} set open_doses = {doses}, open_use_by = {use_by}
     where vaccine_id = {vaccine_id}
     """)
 }
