@@ -221,3 +221,57 @@ test "a report that arrives together with a change leaves no vial on the old num
     for site in sites { expect site.open_vial(polio) == (16, date_of(2)) }
   })
 }
+
+test "reports that a lower number would refuse keep their doses, and block nothing else" {
+  with_server(() => {
+    polio = add_kept_polio()
+    site = add_site_with("Kinigi", polio, Goods { vials: 3 })
+    for (day, opened, kept) in [(-20, 1, 16), (-10, 0, 12), (-1, 0, 8)] {
+      expect site.report_kept(polio, day, opened, 4, kept).status() == 200
+    }
+
+    set_keeps(polio, each(0, 3))
+    expect site.report_kept(polio, 0, 0, 4, 0).status() == 400
+    expect site.report_kept(polio, -1, 0, 4, 0).status() == 400
+    expect site.withdraw(polio, -20).text_at("code") == "later_report"
+    expect site.report_kept(polio, -20, 1, 20, 0).text_at("code") == "later_report"
+    expect site.report_kept(polio, -5, 0, 0, 0).text_at("code") == "later_report"
+
+    expect site.report_kept(polio, -25, 1, 20, 0).status() == 200
+    for day in [-10, -1, -20] {
+      expect site.withdraw(polio, day).status() == 204 and site.open_vial(polio) is none
+    }
+
+    expect stock_at(site.path, polio).vials == 2
+  })
+}
+
+test "a withdrawal can't leave a report with a vial that a lower number has ended" {
+  with_server(() => {
+    polio = add_kept_polio()
+    site = add_site_with("Kinigi", polio, Goods { vials: 2 })
+    _ = site.report_kept(polio, -10, 1, 4, 16)
+
+    set_keeps(polio, 3)
+    _ = site.report_kept(polio, -2, 1, 4, 16)
+    expect site.report_kept(polio, -1, 0, 4, 12).status() == 200
+    expect site.withdraw(polio, -2).text_at("code") == "later_report"
+  })
+}
+
+test "a vial that was past its last day only comes back if it's reported afresh" {
+  with_server(() => {
+    polio = add_polio()
+    set_keeps(polio, 7)
+    site = add_site_with("Kinigi", polio, Goods { vials: 1 })
+    _ = site.report_kept(polio, -8, 1, 4, 16)
+
+    set_keeps(polio, 28)
+    expect site.report_kept(polio, 0, 0, 4, 12).status() == 400
+    expect site.report_kept(polio, -8, 1, 5, 15).status() == 200 and site.open_vial(polio) is none
+
+    _ = site.withdraw(polio, -8)
+    _ = site.report_kept(polio, -8, 1, 5, 15)
+    expect site.open_vial(polio) == (15, date_of(20))
+  })
+}

@@ -129,34 +129,50 @@ const usage_columns: Sql = """
   coalesce(use_by, day) - {calendar.epoch} as use_by
   """
 
-// Returns the other reports that bear on this day's, or that it bears on, in date order. A vial
-// that was opened before the first of them is out of date by this day.
-fn reports_around(edit tx: Tx, at: AtClinic, vaccine: Vaccine, day: Date) -> List<Usage> {
-  keeps_open_days = vaccine.vial.keeps_open_days
-  if keeps_open_days == 0 { return [] }
-  tx.all<Usage>("""
+// One day's stored report, and those that bear on it or that it bears on, in date order.
+data Around { earlier: List<Usage> = [], stored: Usage? = none, later: List<Usage> = [] }
+
+// Stored reports may have kept doses for longer than the vaccine now keeps, unless it never could.
+fn reports_around(edit tx: Tx, at: AtClinic, vaccine: Vaccine, day: Date) -> Around {
+  if vaccine.vial.needs_mixing { return Around {} }
+  found = tx.all<Usage>("""
     select {usage_columns} from {access.reports_of(at)}
-    where vaccine_id = {vaccine.id} and day >= {day}::date - {keeps_open_days}::int and day <> {day}
+    where vaccine_id = {vaccine.id} and day >= {day}::date - {goods.max_open_days}::int
     order by day
     """)
+  Around {
+    earlier: found.filter(usage => usage.day < day.day_number()),
+    stored: found.first_where(usage => usage.day == day.day_number()),
+    later: found.filter(usage => usage.day > day.day_number()),
+  }
+}
+
+// A vial that's already on the books keeps its date, so that a correction can't revive it.
+fn Around.use_by_if_opened(self, vial: Vial, day: Date) -> Int {
+  if @stored is some(stored) and stored.keeps_new_vial() { return stored.use_by }
+  day.day_number() + vial.keeps_open_days
 }
 
 // Returns what the latest report would leave open, if this day's were `new`, or were withdrawn.
 // It fails if that one or any later report would then be impossible.
-fn open_vial_with(edit tx: Tx, at: AtClinic, vaccine: Vaccine, day: Date, new: Usage?) -> OpenVial {
-  (vial, others) = (vaccine.vial, reports_around(edit tx, at, vaccine, day))
-  earlier = others.count(other => other.day < day.day_number())
-  var open = OpenVial {}
-  for usage in others[..earlier] { open = open.after(usage) }
+fn Around.open_vial_with(self, vial: Vial, new: Usage?) -> OpenVial {
+  var open = open_vials.left_open(vial, @earlier)
+  if new is some(usage) and not open.allows(vial, usage) { fail too_many_doses(vial) }
 
-  if new is some(usage) {
-    open = open.follow(vial, [usage]) else fail too_many_doses(vial)
+  // Later reports that already count on an earlier vial have it for as long as it was in date.
+  if (@stored?.vials_opened else 0) == 0 {
+    for usage in @earlier { open = open.after(usage) }
   }
 
-  open.follow(vial, others[earlier..]) else fail error.conflict(
-    "A later report counts on doses that would then be gone or out of date. Correct that first.",
-    code: "later_report",
-  )
+  rest: List<Usage> = if new is some(usage) { [usage] + @later } else { @later }
+  if open.follow(vial, rest) is none {
+    fail error.conflict(
+      "A later report counts on doses that would then be gone or out of date. Correct that first.",
+      code: "later_report",
+    )
+  }
+
+  open_vials.left_open(vial, @earlier + rest)
 }
 
 fn too_many_doses(vial: Vial) -> error.Error {
@@ -172,15 +188,16 @@ fn save_report(at: AtClinic, edit tx: Tx, vaccine_id: Int, day: Date, new: NewRe
   vaccine = vaccines.find(edit tx, vaccine_id)
   vial = vaccine.vial
   check_report_day(day)
+  around = reports_around(edit tx, at, vaccine, day)
   usage = Usage {
     day: day.day_number(),
     vials_opened: new.vials_opened,
     doses_given: new.doses_given,
     doses_kept: new.checked_doses_kept(vial),
-    use_by: day.day_number() + vial.keeps_open_days,
+    use_by: around.use_by_if_opened(vial, day),
   }
 
-  open = open_vial_with(edit tx, at, vaccine, day, usage)
+  open = around.open_vial_with(vial, usage)
   earlier = find_report(edit tx, at, vaccine_id, day)
   store = access.store_of(at)
   stock.change(
@@ -209,7 +226,7 @@ fn delete_report(at: AtClinic, edit tx: Tx, vaccine_id: Int, day: Date) {
   report = error.found(find_report(edit tx, at, vaccine_id, day))
   check_report_day(day)
   vaccine = vaccines.find(edit tx, vaccine_id)
-  open = open_vial_with(edit tx, at, vaccine, day, none)
+  open = reports_around(edit tx, at, vaccine, day).open_vial_with(vaccine.vial, none)
   store = access.store_of(at)
   stock.change(edit tx, store, vaccine_id, added: report.used(vaccine.vial))
   if vaccine.vial.keeps_open_days > 0 { stock.set_open_vial(edit tx, store, vaccine_id, open) }
