@@ -7,7 +7,7 @@ import json
 import keys
 import random
 import server/scenarios { move_clock }
-import ./goods { Goods, Vial }
+import ./goods { Goods, OpenDays, Vial }
 import ./need { PastSession, PlannedSession, SessionSize }
 import ./open_vials { OpenVial }
 import ./scenes {
@@ -43,7 +43,16 @@ data Entry { shelf: Shelf, counts: Counts }
 
 // Day 0 is the day that the scene begins on.
 data Plan { shelf: Shelf, day: Int, doses: SessionSize }
-data Report { shelf: Shelf, day: Int, opened: Int, given: Int, kept: Int, ran_out: Bool }
+
+data Report {
+  shelf: Shelf,
+  day: Int,
+  opened: Int,
+  given: Int,
+  kept: Int,
+  ran_out: Bool,
+  ended_on: Int? = none,  // the last day of the vial that it opened, once that day is over
+}
 
 type Status = on_the_way | received | canceled
 data Delivery { shelf: Shelf, counts: Counts, status: Status }
@@ -52,6 +61,7 @@ data Model {
   sites: List<Site>,
   cold_spaces: List<Int>,
   vials: List<Vial>,
+  changes_keeping: Bool,
   today: Int = 0,
   entries: List<Entry> = [],
   plans: List<Plan> = [],
@@ -108,10 +118,14 @@ fn Model.open_vial(self, shelf: Shelf) -> OpenVial {
 }
 
 fn Model.open_on(self, shelf: Shelf, day: Int, reports: [Report]) -> OpenVial {
-  openings = reports.filter(report => report.opened > 0).map(report => report.day)
-  use_by = (openings.max() else return OpenVial {}) + @vial(shelf).keeps_open_days
+  keeps = @vial(shelf).keeps_open_days
+  openings = reports.filter(report => report.opened > 0)
+  newest = openings.max_by(report => report.day) else return OpenVial {}
+  if newest.ended_on is some(ended) and day > ended { return OpenVial {} }
+
+  use_by = newest.day + keeps
   doses = reports.max_by(report => report.day)?.kept else 0
-  if doses > 0 and day <= use_by { OpenVial { doses, use_by } } else { OpenVial {} }
+  if keeps > 0 and doses > 0 and day <= use_by { OpenVial { doses, use_by } } else { OpenVial {} }
 }
 
 // The doses that the session had, and didn't give.
@@ -123,6 +137,24 @@ fn Model.not_given(self, report: Report) -> Int {
 
 fn Model.could_be_true(self, report: Report) -> Bool {
   report.kept < @vial(report.shelf).doses_per_vial and report.kept <= @not_given(report)
+}
+
+// The day on which the last vial before this session was opened, and the doses that were kept in
+// it.
+fn vial_before(session: Report, reports: [Report]) -> (Int?, Int) {
+  earlier = reports.filter(report => report.shelf == session.shelf and report.day < session.day)
+  openings = earlier.filter(report => report.opened > 0).map(report => report.day)
+  (openings.max(), earlier.max_by(report => report.day)?.kept else 0)
+}
+
+// A report that still has the vial that it had `before` only needs enough doses in it.
+fn Model.is_consistent(self, before: [Report]) -> Bool {
+  @reports.all(report => {
+    (opened_on, doses) = vial_before(report, @reports)
+    at_hand = doses + report.opened * @vial(report.shelf).doses_per_vial
+    @could_be_true(report)
+      or (opened_on == vial_before(report, before).0 and report.given + report.kept <= at_hand)
+  })
 }
 
 fn Model.estimate(self, shelf: Shelf, cover_days: Int) -> need.Need {
@@ -205,6 +237,14 @@ fn Model.set_room(edit self, store: Int, room_cm3: Int) {
   @cold_spaces[store - 1] = space
 }
 
+fn Model.set_keeps(edit self, vaccine: Int, days: OpenDays) {
+  is_allowed = days == 0 or not @vials[vaccine - 1].needs_mixing
+  body = json.object().put("keeps_open_days", days).finish()
+  expect manager().patch("/vaccines/{vaccine}", body).status() == if is_allowed { 200 } else { 400 }
+  if is_allowed { @vials[vaccine - 1].keeps_open_days = days }
+  for site in @sites { @check_open_vial(Shelf { store: site.id, vaccine }) }
+}
+
 // With no doses, it drops the plan.
 fn Model.plan(edit self, shelf: Shelf, day: Int, doses: Int) {
   site = @sites[shelf.store - 1]
@@ -239,11 +279,17 @@ fn Model.report(edit self, new: Report) {
     return
   }
 
+  last_day = new.day + @vial(shelf).keeps_open_days
+  var ended_on: Int? = if last_day < @today { last_day } else { none }
+  if @report_on(shelf, new.day) is some(stored) and stored.opened > 0 and stored.kept > 0 {
+    ended_on = stored.ended_on
+  }
+
   before = @reports
   @reports.retain(report => report.shelf != shelf or report.day != new.day)
-  @reports.push(new)
+  @reports.push(Report { ..new, ended_on })
 
-  is_consistent = @reports.all(report => @could_be_true(report))
+  is_consistent = @is_consistent(before)
   is_allowed = is_consistent and is_possible(@stock(shelf))
   expect reply.status() == if is_allowed { 200 } else { 409 }
   if is_allowed { return }
@@ -258,9 +304,10 @@ fn Model.report_without_ran_out(self, new: Report) {
 }
 
 fn Model.withdraw(edit self, at: Size) {
+  before = @reports
   report = @reports.remove(at)
   reply = manager().delete(@path_of(report))
-  if @reports.all(other => @could_be_true(other)) {
+  if @is_consistent(before) {
     expect reply.status() == 204
   } else {
     expect reply.status() == 409 and reply.text_at("code") == "later_report"
@@ -365,7 +412,13 @@ fn Model.some_report(self, edit rng: random.Rng, take drawn: Report) -> Report {
   report
 }
 
+fn Model.maybe_set_keeps(edit self, edit rng: random.Rng) {
+  if not @changes_keeping or rng.below(8) > 0 { return }
+  @set_keeps(1 + favor_first(edit rng, @vials.size), [0, 1, 2, 4, 28][rng.below(5)])
+}
+
 fn Model.act(edit self, edit rng: random.Rng) {
+  @maybe_set_keeps(edit rng)
   shelf = Shelf { store: 1 + favor_first(edit rng, 3), vaccine: 1 + favor_first(edit rng, 2) }
   depot = Shelf { ..shelf, store: 0 }
   recent = Size.of(@deliveries.size - 1 - rng.below(6))
@@ -428,12 +481,20 @@ fn Model.check_warnings(self, path: Str, expected: [Delivery]) {
 }
 
 fn Model.skip(edit self, days: Int) {
+  for at in 0..@reports.size {
+    last_day = max(@reports[at].day + @vial(@reports[at].shelf).keeps_open_days, @today)
+    if @reports[at].ended_on is none and last_day < @today + days {
+      @reports[at].ended_on = last_day
+    }
+  }
+
   move_clock(24h * days)
   @today += days
 }
 
-// Each run takes about a second. In the first 48, no vaccine keeps.
-type Seed = u8 where it < 96
+// Each run takes about a second. In the first 48 no vaccine keeps, and in the last 48 a manager
+// changes how long they do.
+type Seed = u8 where it < 144
 
 test "the books and every allocation are those of the plain model" (seed: Seed) {
   set_time_limit(5m)
@@ -456,7 +517,7 @@ test "the books and every allocation are those of the plain model" (seed: Seed) 
 
     for at, vial in vials { _ = add_vaccine("Vaccine {at + 1}", vial) }
     sites = List.filled_by(3, at => add_site("Clinic {at + 1}", cold_spaces[at]))
-    var model = Model { sites, cold_spaces, vials }
+    var model = Model { sites, cold_spaces, vials, changes_keeping: seed >= 96 }
 
     // In half of the runs it's just after midnight in Rwanda, and still the day before in UTC.
     if seed % 2 == 1 {
@@ -487,9 +548,16 @@ test "open vials are those of the plain model, in whatever order reports come an
 
     (site, vaccine) = (add_site("Kinigi"), add_vaccine("Polio", vial))
     shelf = Shelf { store: site.id, vaccine }
-    var model = Model { sites: [site], cold_spaces: [100_000], vials: [vial] }
+    var model = Model {
+      sites: [site],
+      cold_spaces: [100_000],
+      vials: [vial],
+      changes_keeping: seed >= 96,
+    }
+
     model.enter(shelf, "received", [100, 0, 0, 0])
     for _ in 0..100 {
+      model.maybe_set_keeps(edit rng)
       (day, opened) = (model.today - rng.below(8), rng.below(2))
       report = Report { shelf, day, opened, given: opened, kept: 0, ran_out: false }
       match rng.below(16) {
