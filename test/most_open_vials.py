@@ -51,3 +51,10 @@ with running():
     listed = timed("GET", "/deliveries")["items"]
     assert len(listed) == 200 and not any(delivery["warnings"] for delivery in listed)
     timed("POST", f"/deliveries/{listed[0]['id']}/cancel")
+
+    # Each change redates four weeks of every clinic's reports.
+    for days, expected in [(0, None), (1, {**open_vial, "use_by": str(TODAY)}), (28, open_vial)]:
+        timed("PATCH", f"/vaccines/{vaccine}", {"keeps_open_days": days})
+        for clinic in [1, CLINICS]:
+            lines = must("GET", f"/clinics/{clinic}/stock")["items"]
+            assert [line["open_vial"] for line in lines[:2]] == [expected, open_vial]
