@@ -91,9 +91,30 @@ pub fn OpenVial.follow(self, vial: Vial, sessions: [Usage]) -> OpenVial? {
   open
 }
 
+// One of these sessions opened a vial that's in date on this day, both by its own last day and by
+// the number that the vaccine has now.
+pub spec fn has_vial_in_date(vial: Vial, sessions: [Usage], day: Int) -> Bool {
+  vial.keeps_open_days > 0 and any usage in sessions {
+    usage.vials_opened > 0 and day <= usage.use_by and day - usage.day <= vial.keeps_open_days
+  }
+}
+
 // Returns what can be counted on after these sessions, which are in date order. If keeps_open_days
 // has been lowered since they were reported, that may be less than they kept.
 pub fn left_open(vial: Vial, sessions: [Usage]) -> OpenVial {
+  spec openings = sessions.filter(usage => usage.vials_opened > 0)
+  claim if vial.keeps_open_days > 0 and openings.last() is some(newest) {
+    result.doses == sessions[sessions.size - 1].doses_kept
+      and result.use_by == min(newest.use_by, newest.day + vial.keeps_open_days)
+  } else {
+    result.doses == 0
+  }
+
+  // Whichever way the number has changed, no dose counts once its vial is out of date.
+  claim every day: Int {
+    if result.doses_on(day) > 0 { has_vial_in_date(vial, sessions, day) }
+  }
+
   if vial.keeps_open_days == 0 { return OpenVial {} }
   opening = sessions.last_where(usage => usage.vials_opened > 0) else return OpenVial {}
   OpenVial {

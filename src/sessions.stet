@@ -156,6 +156,12 @@ fn Around.use_by_if_opened(self, vial: Vial, day: Date) -> Int {
 // Returns what the latest report would leave open, if this day's were `new`, or were withdrawn.
 // It fails if that one or any later report would then be impossible.
 fn Around.open_vial_with(self, vial: Vial, new: Usage?) -> OpenVial {
+  // Whatever stored reports were allowed, a new one goes by the number that the vaccine has now.
+  claim if succeeds and new is some(usage) {
+    usage.doses_given + usage.doses_kept <= usage.vials_opened * vial.doses_per_vial
+      or open_vials.has_vial_in_date(vial, @earlier, usage.day)
+  }
+
   var open = open_vials.left_open(vial, @earlier)
   if new is some(usage) and not open.allows(vial, usage) { fail too_many_doses(vial) }
 
