@@ -19,8 +19,16 @@ A vaccine's `vial` may have `keeps_open_days`, from 0 to 28. It's 0 if it's left
 - **The estimate expects clinics to keep what they may.** It takes the covered sessions in date order, starting with the open vial, and has each open the fewest vials that it can. `open_doses_used` is what they take from today's open vial, and `doses_left_in_vials` is what they don't give from those that they open. Vials that were opened because doses weren't kept count as spills.
 - **A clinic that lacks syringes for its open vial** has 0 days, if it has a covered session. Its first step is exactly those syringes. If the depot has too few, it gets nothing, and is limited by `depot_syringes`.
 
+## Changing how long a vaccine keeps
+A manager can raise or lower the number at any time, by `PATCH /vaccines/:id` with a body such as `{"keeps_open_days": 28}`. It has a new vaccine's limits, and nothing else about a vaccine can be changed.
+
+- **Reports, corrections and estimates then go by the new number,** whatever day they're for. That includes whether a report has to give `doses_kept`. Stored reports, saved allocations and deliveries keep their figures.
+- **Raising the number can raise the allowance for spills for a while.** All 90 days of reports are judged by it, so vials that clinics couldn't keep at the time count as spills until those reports are too old to count.
+- **An open vial gets a new `use_by`,** counted from the day that it was opened. If that's past, or the number is 0, it's no longer shown or counted. Raising the number again on the same day brings it back.
+- **Otherwise a vial that's out of date stays so,** since it may have been thrown away. A clinic that still has it can withdraw that vial's reports, latest first, and send them again.
+
 ## Running it
-Build it with `stet build`. It needs an empty database on Postgres 14 or later, whose URL is in `DATABASE_URL`, and makes its own tables. To upgrade, stop the old build first. A build from before vials were kept open won't start on an upgraded database. The new build won't start on stock that doesn't add up from its records, and the table `discrepancy` then shows where.
+Build it with `stet build`. It needs an empty database on Postgres 14 or later, whose URL is in `DATABASE_URL`, and makes its own tables. To upgrade, stop the old build first. A build from before vaccines could be changed won't start on an upgraded database. The new build won't start on stock that doesn't add up from its records, and the table `discrepancy` then shows where.
 
     export ADMIN_TOKEN=$(openssl rand -hex 16)
     tmp/main &
@@ -53,7 +61,7 @@ Bodies are JSON. `goods` counts `vials`, `syringes`, `diluents` (ampoules of mix
 
 | For managers | |
 |-|-|
-| `POST /vaccines`, `POST /clinics`, `PATCH /clinics/:id` | As above |
+| `POST /vaccines`, `PATCH /vaccines/:id`, `POST /clinics`, `PATCH /clinics/:id` | As above |
 | `GET`, `POST /accounts` | `name`, and a `role` of `manager`, or of `clinic` with a `clinic_id` |
 | `POST`, `DELETE /accounts/:id/token` | Replaces or ends an account's bearer token. For the admin's, change `ADMIN_TOKEN` and restart |
 | `GET /depot/stock`; `GET`, `POST /depot/entries` | `vaccine_id`, `goods`, and a `kind` of `received` or `lost` |
@@ -98,6 +106,7 @@ The proofs are about calculations, and cover the calls that return. They stop at
 - The sum for a change to stock is exact, and is refused just when a count would go below zero or over the limit.
 - If a clinic would have the supplies for all of its vials, the test for canceling a delivery says exactly whether some would then lack them. Finding what the clinic holds, and whether later vials were sent, are only tested.
 - Given what was open before them, a run of reports passes exactly when each had the doses that it gave and kept. Then no dose is given twice, and none from a vial that's past its `use_by`. Reading those reports, finding what was open before them, and saving and showing the open vial are only tested.
+- The vial that reports leave open only counts until its stored last day, and for no longer than the vaccine now keeps, so not at all if that's 0. A new report takes kept doses only if an earlier one opened a vial that's in date by both. Setting that stored day, and moving it when the number changes, are only tested.
 
 **Proved** of warnings, for any totals that have been read:
 - Each is given exactly when its condition holds, and in order. Adding up a clinic's totals, and choosing the deliveries that can have warnings, are only tested.
@@ -105,6 +114,7 @@ The proofs are about calculations, and cover the calls that return. They stop at
 
 **Checked by the database** at every commit, and not proved:
 - Each store's stock adds up from its entries, reports and deliveries, and no count is negative.
+- A vaccine that needs mixing never keeps.
 - A new delivery fits its clinic's refrigerator and has its supplies, counting open vials.
 - If vials were sent after a delivery, canceling it doesn't take away a spare supply that the clinic's vials need. In an open vial's last hour, only the route counts its syringes.
 - A delivery ends once. It has one receipt if it was received, at its own clinic and for no more than was sent, and otherwise none.
@@ -113,9 +123,10 @@ The proofs are about calculations, and cover the calls that return. They stop at
 - Reading the books and saving an allocation. Random runs of requests are compared with a plain model (src/model.tests), which also says which of them have to be accepted.
 - That a report has to give `ran_out`, and that only its own correction changes that.
 - Which values of `keeps_open_days` and `doses_kept` are refused, and that an open vial stops taking space and syringes after its `use_by`.
+- That changing `keeps_open_days` moves no sealed vial or supply, and alters no stored report or saved allocation.
 - How ties are broken, and an explanation's words and days of supply.
 - Who may see and change what, and that no reply to a clinic depends on another's figures while the depot has enough for both. A clinic can still learn something of the others from the size of a scarce share, and from gaps in ids.
 - That a token stops working when it's ended or replaced, and can't then make another.
 - That a request counts once through retries, crashes and two servers racing.
 
-The largest allocation that the limits allow, of 40 million items among 2,000 clinics, takes 5 to 7 seconds, and holds up other requests on its core for most of that. If clinics change their stock meanwhile, it's tried about four times, and other writes wait during the last.
+The largest allocation that the limits allow, of 40 million items among 2,000 clinics, takes 5 to 7 seconds, and holds up other requests on its core for most of that. If clinics change their stock meanwhile, it's tried about four times, and other writes wait during the last. Changing `keeps_open_days` takes about 3 seconds if each of those clinics has kept a new vial every day.

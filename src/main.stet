@@ -20,10 +20,14 @@
 //    route. access.accounts_to_change keeps a token that has ended from making another.
 // 8. `ran_out`: only sessions.save_report writes it, and model.tests checks it after each request.
 // 9. Warnings: the claims in warnings.stet. model.tests checks the statement that feeds them.
-// 10. Kept doses: the claims on OpenVial.follow, which sessions.open_vial_with calls for each
-//     change to a report. model.tests checks the statements that feed it.
-// 11. Vaccines that don't keep: the claims on need.estimate and need.extra_loss_percent, and
-//     NewReport.checked_doses_kept.
+// 10. Kept doses: the claims on OpenVial.follow and open_vials.left_open, and on
+//     Around.open_vial_with, which calls them for each change to a report. model.tests checks the
+//     statements that feed them, and sessions.redate_open_vials.
+// 11. Vaccines that don't keep: the claims on need.estimate, need.extra_loss_percent and
+//     open_vials.left_open, and NewReport.checked_doses_kept.
+// 12. Changing a vaccine: access.all_vaccines, and the columns that access.Vaccines fixes.
+// 13. Mixed vaccines: Vial's `where`, and the constraint mixed_is_not_kept.
+// 14. What a change leaves alone: the database's rule stock_adds_up, and vaccines.tests.
 
 import cores
 import keys
