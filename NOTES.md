@@ -1,7 +1,7 @@
 # Notes
 
 ## Open questions
-- Should raising `keeps_open_days` bring back an open vial whose `use_by` is already past? It doesn't, by rule 10: the clinic has probably thrown it away, and would be sent too little. A clinic that still has it has to withdraw that vial's reports and send them again.
+- Should raising `keeps_open_days` bring back an open vial whose `use_by` is already past? It doesn't, by rule 10: the clinic has probably thrown it away, and would be sent too little. A clinic that still has it has to withdraw that vial's reports and send them again. A vial that a lower number ended does come back if it's raised on the same day, so that a slip can be undone.
 - After `keeps_open_days` is lowered, should a report still be correctable by its old number? A correction goes by the new one, as any report does. So one that kept or gave doses that the new number forbids can't have just its `ran_out` corrected.
 
 ## Rules that must always hold

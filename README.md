@@ -129,4 +129,4 @@ The proofs are about calculations, and cover the calls that return. They stop at
 - That a token stops working when it's ended or replaced, and can't then make another.
 - That a request counts once through retries, crashes and two servers racing.
 
-The largest allocation that the limits allow, of 40 million items among 2,000 clinics, takes 5 to 7 seconds, and holds up other requests on its core for most of that. If clinics change their stock meanwhile, it's tried about four times, and other writes wait during the last. Changing `keeps_open_days` takes about 3 seconds if each of those clinics has kept a new vial every day.
+The largest allocation that the limits allow, of 40 million items among 2,000 clinics, takes 5 to 7 seconds, and holds up other requests on its core for most of that. If clinics change their stock meanwhile, it's tried about four times, and other writes wait during the last. Changing `keeps_open_days` takes about 2 seconds if each of those clinics has kept a new vial every day.
