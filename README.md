@@ -84,18 +84,19 @@ In both lists, each delivery has `warnings`, from the books as they are when it'
 Anyone who's signed in can `GET /vaccines`, and `GET /clinics` or `/clinics/:id` for those that they may act for. `/healthz` is public, and doesn't check the database.
 
 ## What's proved, and what isn't
-The proofs are about calculations, and cover the calls that return. They stop at the SQL that reads their inputs and saves their results.
+The proofs are about calculations, and cover the calls that return. They stop at the SQL that reads their inputs and saves their results. So choosing the plans and reports that count, putting them in date order, and saving and showing an open vial are only tested.
 
 **Proved** of an allocation's shares, for any books that have been read, with their open vials counted:
 - Each clinic's share is worked out from its own plans, reports, holdings and cold space.
 - What's sent and what's left add up to the depot's stock, for vials and for each supply.
-- A clinic's vials fit in its free cold space, and it's sent nothing beyond its need and its open vial's syringes.
+- The vials that a clinic is sent fit in its free cold space, and it's sent nothing beyond its need and its open vial's syringes.
 - A clinic that's sent a vial will have the supplies for every dose in all of its vials, if all that's on its way arrives and nothing is lost.
 - Each step goes to an eligible clinic with the fewest days of supply, and none is still eligible at the end. If a clinic is left waiting only for a vial, then no vial went to one that already had more days than the waiting clinic ends up with.
 - A clinic that's left short is given at least one reason. `limited_by` has everything that stands between it and its next step, and nothing else. That step is its open vial's missing syringes, or else another usable vial.
 
 **Proved** of the estimate:
-- The need is exactly the vials that its sessions open at the clinic's turnout, keeping what they may, plus its allowance for spills, as NOTES.md defines those two. That's at most a quarter more than its plans would open if nothing were kept. Putting the sessions in date order is only tested.
+- The need is exactly the vials that its sessions open at the clinic's turnout, keeping what they may, plus its allowance for spills, as NOTES.md defines those two. But the allowance is first rounded down to a whole percent, which can cost a vial: 1 in 7 counts as 14%, and so adds nothing to 7 vials.
+- The need is at most a quarter more than its plans would open if nothing were kept.
 - The vials needed and the open doses used cover every dose that's expected. No more open doses are used than the vial holds, or than the sessions up to its `use_by` expect.
 - For a vaccine that doesn't keep, and so has no open vial, need and spills count whole vials for each session.
 - Adding a session that ran out never lowers a clinic's turnout, and leaves it no lower than a fully attended one would. Nor is it lowered by changing just a report's `ran_out` to true.
@@ -104,9 +105,14 @@ The proofs are about calculations, and cover the calls that return. They stop at
 
 **Proved** of the books:
 - The sum for a change to stock is exact, and is refused just when a count would go below zero or over the limit.
-- If a clinic would have the supplies for all of its vials, the test for canceling a delivery says exactly whether some would then lack them. Finding what the clinic holds, and whether later vials were sent, are only tested.
-- Given what was open before them, a run of reports passes exactly when each had the doses that it gave and kept. Then no dose is given twice, and none from a vial that's past its `use_by`. Reading those reports, finding what was open before them, and saving and showing the open vial are only tested.
-- The vial that reports leave open only counts until its stored last day, and for no longer than the vaccine now keeps, so not at all if that's 0. A new report takes kept doses only if an earlier one opened a vial that's in date by both. Setting that stored day, and moving it when the number changes, are only tested.
+- If a clinic would have the supplies for all of its vials, the check on canceling a delivery says exactly whether that would leave a vial without them. Finding what the clinic holds, and whether later vials were sent, are only tested.
+
+**Proved** of kept doses:
+- The check on a series of reports, given the vial that was open before them, passes exactly when each had the doses that it gave and kept. Then no dose is given twice, or after its vial's stored last day. That every report, correction and withdrawal goes through this check, along with all later reports, is only tested.
+- An open vial's `use_by` is worked out as its stored last day, or sooner if the vaccine now keeps for less time. If the vaccine doesn't keep, there's no open vial.
+- A new report or a correction can use kept doses only if an earlier report opened some vial that's in date, both by its stored last day and by how long the vaccine now keeps.
+
+A vial's stored last day is saved with the report that opened it. Setting that day, and moving it when `keeps_open_days` changes, are only tested.
 
 **Proved** of warnings, for any totals that have been read:
 - Each is given exactly when its condition holds, and in order. Adding up a clinic's totals, and choosing the deliveries that can have warnings, are only tested.
