@@ -27,3 +27,27 @@ README.md or NOTES.md names each of these, but each could hurt a clinic. I saw t
 6. **A correction while the number is 0 can't be undone by raising it.** With (1, 4, 16) for day -1 and 28 set to 0, correcting `ran_out` means giving up the 16 kept doses. Setting 28 again that day shows no open vial.
 7. **A delivery is easy to book wrongly.** Entering its 5 vials as a receipt and also confirming it shows 10. Confirming 5 vials and 50 syringes with `{"goods":{"vials":4}}` writes off all the syringes.
 8. **The vaccine that's allocated first can fill a refrigerator.** With room for 5 vials and a need for 5 of each of two vaccines, the second gets none.
+
+## 2027-01-08, at 0c92d9e
+I found no new bug. The code is as it was at the review above, so its bug and its eight gaps still stand. Days and reports are written as they are there.
+
+### What I tried
+I looked where that review didn't, over HTTP against the built program, except for midnight.
+- **Upgrades** from four earlier builds (83caaca, 90ad051, a070374 and 3509920), each filled by random requests. Every list, stock, saved allocation and preview kept its figures, and tokens and a repeated key still worked. Each old build then refused to start.
+- **Midnight,** on a test's simulated clock. An allocation, a raised `keeps_open_days` and a report were each begun at 14 moments in the day's last 2 seconds. The answers were right, even for an allocation that ended on the next day.
+- **Deliveries,** in about 23,000 random requests over two servers. Every warning and about 1,100 answers to canceling matched a separate model. About 3,900 allocations matched their previews, saved copies and delivery lists, and their explanations agreed with `limited_by` and the days of supply.
+- **Two busy servers** with 2,000 clinics. 6,000 receipts from 32 callers all went through, and one allocation sent four times with the same key was made once. Six allocations at once, with clinics reporting, took up to 24 s. In one of those two runs, two got 503 and saved nothing.
+- **Three years of records** (720,000 deliveries and 2.9 million reports). An allocation took about 1 s, and each list under 0.1 s. A database 20 ms away changed little.
+- **Database connections cut** about five times a second, during 800 entries that were retried with their keys. Each counted once.
+- Mistyped receipts and filters, long and odd names, and a clinic that holds the most of 185 vaccines.
+
+### For the owner to decide
+NOTES.md allows each of these, but each could hurt a clinic. I saw them all, setting past plans and an allocation's date in the database.
+
+9. **Holding sessions a day late can cut a clinic to one vial.** With 10 doses a vial, it plans 200 on days -21, -14 and -7. Each time it reports (0, 0, 0), not run out, and then (20, 200, 0) for the next day, which has no plan. Its turnout is 0%, though it gave all 600 doses. For 200 on day 1 it gets 1 vial and "Its need is met", while the depot has 99 left. Three sessions that are called off and reported do the same.
+10. **Scarce syringes go to an open vial that will never be used.** An injected vaccine has 20 doses a vial and keeps 3 days. A clinic reports (1, 4, 16) for day -3, has nothing else left, and plans 20 doses on day 2. The depot has 5 vials and 20 syringes. It's sent 16 syringes and no vial, though its open vial ends today. Had it kept nothing, it would get a vial and all 20. Likewise such a vial blocks a refrigerator that has room for just one.
+11. **A delivery that never arrives counts as supply for good.** A clinic whose 5 vials were allocated 200 days ago, and never confirmed, gets nothing for 50 doses tomorrow, with "Its need is met". The delivery list shows no date or warning.
+12. **Any report for today takes today's whole plan out of the need.** A clinic with no sealed vial that plans 100 doses today, and sends (0, 0, 0) to end a spoiled open vial, goes from 5 vials to none, with "It has no sessions planned for these days". So does one that gave 10 of its 100 and ran out: the 90 who were turned away count only if it plans another day for them.
+13. **Syringes that are booked to one vaccine are no use to another.** With 1,000 at the depot and 1,000 at the clinic under one vaccine, a second vaccine's vials are held back for `depot_syringes`. A true report of giving the second with those syringes gets 409 `not_in_stock`.
+
+Also, "the last 90 days" of reports are 91 dates, since day -90 and today both count.
