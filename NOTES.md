@@ -1,9 +1,5 @@
 # Notes
 
-## Open questions
-- Should raising `keeps_open_days` bring back an open vial whose `use_by` is already past? It doesn't, by rule 10: the clinic has probably thrown it away, and would be sent too little. A clinic that still has it has to withdraw that vial's reports and send them again. A vial that a lower number ended does come back if it's raised on the same day, so that a slip can be undone.
-- After `keeps_open_days` is lowered, should a report still be correctable by its old number? A correction goes by the new one, as any report does. So one that kept or gave doses that the new number forbids can't have just its `ran_out` corrected.
-
 ## Rules that must always hold
 1. The depot never promises a vial, a syringe or mixing liquid that it doesn't have, and never promises the same one twice.
 2. A clinic is never sent more vials than fit in its refrigerator, beside all that it holds, open or sealed, and all that's on its way.
@@ -22,12 +18,15 @@
 
 ## Other rules
 - A day is a day in Rwanda (UTC+2). A clinic has one plan and one report for each vaccine and day.
+- "The last 90 days" are today and the 90 days before it.
 - A plan can be up to 366 days ahead, and is fixed once its day is past or has a report. A report can be sent, corrected or withdrawn until it's 366 days old.
 - A clinic has at most one open vial of each vaccine, and a session finishes it, if it's in date, before opening another. What a report neither gives nor keeps is lost, so one of all zeros ends the open vial.
 - A `doses_kept` of null gets 400, whatever the vaccine. A report is judged by itself first (400), then against later ones (`later_report`), and then against the stock (`not_in_stock`).
 - An open vial takes its cold space and a syringe for each of its doses for as long as it's shown, even if no covered session will use them. Syringes on the way count toward those.
 - When the depot has too few syringes for a clinic's open vial, `limited_by` lists only `depot_syringes`, whatever its next vial would lack.
 - A stored report that used a vial for longer than a lowered `keeps_open_days` allows doesn't stand in the way of other reports. But a change that takes its doses, or leaves it with another vial that's out of date by the new number, gets `later_report`, even if the number is now 0.
+- Raising `keeps_open_days` doesn't bring back an open vial whose `use_by` is past, unless a lower number ended it that same day.
+- A correction goes by the vaccine's number as it is now. So a report that kept or gave doses that a lowered number forbids can't have just its `ran_out` corrected.
 - A correction doesn't move the `use_by` of a vial that its report had already opened and kept.
 - A tie in days of supply goes by the vials needed, and not by doses.
 - Batches and expiry dates aren't tracked. Expired vials are entered as lost.
