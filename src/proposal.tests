@@ -1,8 +1,8 @@
 import keys
 import server/scenarios { day, kill, start, wait }
 import ./scenes {
-  add_kept_polio, add_measles, add_penta, add_polio, add_site, add_site_with, bundles, date_of,
-  enter, manager, preview, stock_at, test_keys, with_server,
+  add_kept_polio, add_measles, add_penta, add_polio, add_site, add_site_with, add_stocked_rota,
+  bundles, date_of, enter, manager, preview, stock_at, test_keys, with_server,
 }
 
 with scenarios
@@ -183,5 +183,50 @@ test "the last vial goes to a clinic with nothing, ahead of one with an open via
     expect reply.int_at("shares.0.need.vials_needed") == 2
     expect reply.int_at("shares.0.before.days") == 9
     expect reply.int_at("shares.0.send.vials") == 0 and reply.int_at("shares.1.send.vials") == 1
+  })
+}
+
+test "sessions that were put off or called off don't lower turnout" {
+  with_server(() => {
+    rota = add_stocked_rota()
+    (late, idle) = (add_site_with("Kinigi", rota, Goods { vials: 60 }), add_site("Muko"))
+    for site in [late, idle] {
+      site.plan_days(rota, [-21, -14, -7, 1], 200)
+      for planned in [-21, -14, -7] {
+        expect site.report(rota, date_of(planned), 0, 0).status() == 200
+      }
+    }
+
+    for held in [-20, -13, -6] {
+      expect late.report(rota, date_of(held), 20, 200).status() == 200
+    }
+
+    reply = preview(rota)
+    for at in 0..2 {
+      expect reply.int_at("shares.{at}.need.turnout_percent") == 100
+      expect reply.int_at("shares.{at}.send.vials") == 20
+    }
+  })
+}
+
+fn turnout_and_need(vaccine: Int) -> (Int, Int) {
+  reply = preview(vaccine)
+  (reply.int_at("shares.0.need.turnout_percent"), reply.int_at("shares.0.need.vials_needed"))
+}
+
+test "a session that wasn't held isn't one of the three that turnout takes" {
+  with_server(() => {
+    rota = add_stocked_rota()
+    site = add_site_with("Kinigi", rota, Goods { vials: 15 })
+    site.plan_days(rota, [-4, -3, -2, -1], 100)
+    _ = site.plan(rota, date_of(1), 200)
+    for held in [-4, -3] { _ = site.report(rota, date_of(held), 5, 50) }
+    _ = site.report(rota, date_of(-2), 0, 0)
+    expect turnout_and_need(rota) == (100, 20)
+
+    _ = site.report(rota, date_of(-1), 5, 50)
+    expect turnout_and_need(rota) == (50, 10)
+    _ = site.report(rota, date_of(-2), 0, 0, ran_out: true)
+    expect turnout_and_need(rota) == (63, 13)
   })
 }

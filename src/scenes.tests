@@ -4,7 +4,7 @@ import json
 import keys { FakeKeys }
 import time { Date }
 import server/db { Schema }
-import server/scenarios { Reply, TestClient, as_user }
+import server/scenarios { Reply, TestClient, as_user, move_clock }
 import server/test_db
 import ./database
 import ./goods { Goods, Vial, Vials }
@@ -22,6 +22,13 @@ pub fn with_server(scene: fn()) { test_db.run(main.main, database.Migrations.ste
 // Day 0 is the day that the scene begins on.
 pub fn date_of(day: Int) -> Text {
   "{Date.of(2027, 3, 1)?.plus_days(day) else panic("no such day")}"
+}
+
+// Takes these steps on another day, and then comes back to day 0.
+pub fn on_day(day: Int, steps: fn()) {
+  move_clock(24h * day)
+  steps()
+  move_clock(24h * -day)
 }
 
 pub fn with_token(name: Str, token: Str) -> TestClient {
@@ -91,6 +98,14 @@ pub fn add_penta() -> Int {
   })
 }
 
+// The depot has plenty of this one.
+pub fn add_stocked_rota() -> Int {
+  vial = Vial { doses_per_vial: 10, vial_cm3: 10, is_injected: false, needs_mixing: false }
+  rota = add_vaccine("Rota", vial)
+  expect enter(manager(), "/depot", rota, "received", Goods { vials: 1000 }).status() == 201
+  rota
+}
+
 // Vials of measles vaccine, with all of their supplies.
 pub fn bundles(vials: Vials) -> Goods {
   Goods { vials, syringes: 10 * vials, diluents: vials, mixing_syringes: vials }
@@ -132,6 +147,13 @@ pub fn Site.open_vial(self, vaccine: Int) -> (Int, Text)? {
 
 pub fn Site.plan(self, vaccine: Int, day: Str, doses: Int) -> Reply {
   @nurse.put("{@path}/plans/{vaccine}/{day}", json.object().put("planned_doses", doses).finish())
+}
+
+// Each plan is made on its own day, so it can be in the past.
+pub fn Site.plan_days(self, vaccine: Int, days: [Int], doses: Int) {
+  for day in days {
+    on_day(day, () => { expect @plan(vaccine, date_of(day), doses).status() == 200 })
+  }
 }
 
 pub fn Site.report(
