@@ -249,6 +249,17 @@ pub proof fn admitting_a_stock_out_costs_nothing(others: [PastSession], session:
     >= turnout_of(others + [session])
 }
 
+// A clinic neither loses nor gains by saying that a session wasn't held, wherever that falls among
+// its reports.
+pub proof fn calling_a_session_off_leaves_turnout_alone(
+  earlier: [PastSession],
+  called_off: PastSession,
+  later: [PastSession],
+) {
+  require called_off.doses_given == 0 and not called_off.ran_out
+  claim turnout_of(earlier + [called_off] + later) == turnout_of(earlier + later)
+}
+
 // Whatever the sizes of its sessions, a clinic that repeats its plans is expected to give as many
 // of their doses as it did before.
 pub proof fn turnout_covers_the_doses_given(past: [PastSession]) {
