@@ -15,6 +15,7 @@
 12. Only a manager changes a vaccine, and only its `keeps_open_days`.
 13. A vaccine that needs mixing never keeps.
 14. A change to a vaccine moves no sealed vial or supply, and alters no saved allocation.
+15. Reporting that a session wasn't held leaves turnout as if it had never been planned.
 
 ## Other rules
 - A day is a day in Rwanda (UTC+2). A clinic has one plan and one report for each vaccine and day.
@@ -33,7 +34,8 @@
 - Vials stay on a clinic's books until it reports them, so a clinic that's late with its reports looks better supplied than it is.
 - Every report and correction has to give `ran_out` as true or false, or it gets 400 and changes nothing. The clinic's word is taken, even when it has no vial left. A report from an older build keeps the value that it had.
 - A clinic's plans are what it asks for. Its turnout and spills come from its reports of the last 90 days, so a plan that's dropped or never reported doesn't count.
-- Turnout is the total counted doses of the planned and reported sessions, over their total planned doses. A session counts the doses that it gave, but at most twice its plan, and at least its plan if it ran out. Turnout is rounded up once, to a whole percent, and is at most 100%. It's only used once 3 such sessions haven't run out. Every session expects at least one dose.
+- A session that wasn't held is only left out of turnout. Its report still closes its plan and counts toward spills, with any vials that it opened.
+- Turnout is the total counted doses of the sessions that were planned, held and reported, over their total planned doses. A session counts the doses that it gave, but at most twice its plan, and at least its plan if it ran out. Turnout is rounded up once, to a whole percent, and is at most 100%. It's only used once 3 such sessions haven't run out. Every session expects at least one dose.
 - The allowance for spills is the share of vials opened beyond the fewest that the reported doses took, in date order, starting with no open vial and keeping all that may be kept. It takes 3 reported sessions, is at most 25%, and is rounded down to whole vials.
 - Need is spread evenly over the days covered, whatever the sessions' dates.
 - An allocation is for one vaccine, and counts the space that all the others take. So the vaccine that's allocated first gets the cold space.

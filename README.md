@@ -3,6 +3,7 @@
 An HTTP service on Postgres that divides a depot's limited vaccine among clinics. Clinics report their receipts, planned sessions, vials opened and doses given, with no patient details. The manager gets delivery lists with matching syringes and mixing liquid, and the reason for each share.
 
 - **Need** is the whole vials that a clinic's planned sessions will open, so four sessions of 5 doses need four vials of 20, unless the vaccine keeps once it's opened. It's marked down if fewer people have been coming than planned, and up if the clinic spills doses.
+- **Turnout** is how much of its planned doses a clinic has been giving. It leaves out a session that wasn't held, which is one whose report gave no doses and didn't run out. So a session that nobody came to is left out too.
 - **Days of supply** are the days covered, times the doses in a clinic's usable vials, in stock or on the way, over the doses in those that it needs. `open_doses_used` is added to both.
 - **Each next vial** goes to the eligible clinic with the fewest days. A clinic is eligible if it needs a vial, has cold space for it, and will have its supplies. A tie goes to the greater need, and then to the clinic that was added first. Vials that a clinic already holds get their missing supplies in the same order.
 
@@ -100,8 +101,9 @@ The proofs are about calculations, and cover the calls that return. They stop at
 - The vials needed and the open doses used cover every dose that's expected. No more open doses are used than the vial holds, or than the sessions up to its `use_by` expect.
 - For a vaccine that doesn't keep, and so has no open vial, need and spills count whole vials for each session.
 - Adding a session that ran out never lowers a clinic's turnout, and leaves it no lower than a fully attended one would. Nor is it lowered by changing just a report's `ran_out` to true.
-- A clinic's turnout is never less than the share of its reported sessions' planned doses that it gave, whatever their sizes. That leaves out doses beyond a session's plan.
-- If a clinic has three or more reported sessions, and each had a plan and didn't run out, then its turnout is at most their total doses given over their total planned, rounded up. Plans that are dropped or never reported aren't counted, and `ran_out` is taken on trust.
+- Adding a session that wasn't held, whatever its plan, doesn't change a clinic's turnout.
+- A clinic's turnout is never less than the share of its reported sessions' planned doses that it gave, whatever their sizes. That leaves out sessions that weren't held, and doses beyond a session's plan.
+- If a clinic has three or more reported sessions, and each had a plan, gave a dose and didn't run out, then its turnout is at most their total doses given over their total planned, rounded up. Plans that are dropped or never reported aren't counted, and `ran_out` is taken on trust.
 
 **Proved** of the books:
 - The sum for a change to stock is exact, and is refused just when a count would go below zero or over the limit.

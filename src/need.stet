@@ -44,20 +44,23 @@ type Percent = Int where 0 <= it <= 100
 // ## The rules, as the claims state them
 // These have the numbers from NOTES.md written out, so that a slip in a constant isn't shared.
 
+// The plan that a session is measured against. It's 0 if there was none, or if it wasn't held.
+spec fn plan_of(session: PastSession) -> Int {
+  if session.doses_given == 0 and not session.ran_out { 0 } else { session.planned_doses else 0 }
+}
+
 // The doses that a session counts for. One with no plan adds nothing to the total.
 spec fn attendance(session: PastSession) -> Int {
-  planned = session.planned_doses else return 0
+  planned = plan_of(session)
   least = if session.ran_out { planned } else { 0 }
   max(least, min(session.doses_given, 2 * planned))
 }
 
-spec fn total_planned(past: [PastSession]) -> Int {
-  past.sum(session => session.planned_doses else 0)
-}
+spec fn total_planned(past: [PastSession]) -> Int { past.sum(session => plan_of(session)) }
 
-// Enough planned sessions had vaccine for everyone who came.
+// Enough planned sessions were held, and had vaccine for everyone who came.
 spec fn shows_turnout(past: [PastSession]) -> Bool {
-  past.count(session => session.planned_doses is not none and not session.ran_out) >= 3
+  past.count(session => plan_of(session) > 0 and not session.ran_out) >= 3
 }
 
 spec fn turnout_of(past: [PastSession]) -> Int {
@@ -94,12 +97,18 @@ spec fn opened_at(size: Int, turnout: Int, per_vial: DosesPerVial) -> Int {
 
 // ## Estimating
 
+// A session that wasn't held says nothing about turnout, so it counts as one with no plan.
+fn PastSession.counted_plan(self) -> SessionSize? {
+  was_held = @doses_given > 0 or @ran_out
+  if was_held { @planned_doses } else { none }
+}
+
 // A busy day can make up for one quiet day of its size. If the clinic ran out, more people may have
 // come than got a dose, so that session counts as no less than planned.
 fn PastSession.counted_doses(self) -> Int {
   claim 0 <= result <= 2 * (@planned_doses else 0) and result == attendance(self)
 
-  planned = @planned_doses else return 0
+  planned = @counted_plan() else return 0
   doses = min(@doses_given, 2 * planned)
   if @ran_out { max(doses, planned) } else { doses }
 }
@@ -109,10 +118,10 @@ fn PastSession.counted_doses(self) -> Int {
 fn turnout_percent(past: [PastSession]) -> Percent {
   claim result == turnout_of(past)
 
-  complete = past.count(session => session.planned_doses is not none and not session.ran_out)
+  complete = past.count(session => session.counted_plan() is not none and not session.ran_out)
   if complete < min_sessions { return 100 }
 
-  planned = past.sum(session => Int(session.planned_doses else 0))
+  planned = past.sum(session => Int(session.counted_plan() else 0))
   counted = past.sum(session => session.counted_doses())
   min((100 * counted).ceil_div(planned), 100)
 }
@@ -271,7 +280,10 @@ pub proof fn turnout_covers_the_doses_given(past: [PastSession]) {
 // hide that.
 pub proof fn padded_plans_are_marked_down(past: [PastSession], percent: Size) {
   require past.size >= 3
-  require every session in past { not session.ran_out and session.planned_doses is not none }
+  require every session in past {
+    session.planned_doses is not none and session.doses_given > 0 and not session.ran_out
+  }
+
   require 100 * past.sum(session => session.doses_given) <= percent * total_planned(past)
   claim turnout_percent(past) <= percent
 }

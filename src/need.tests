@@ -52,10 +52,16 @@ test "plans are marked down by the turnout, once three sessions show it" {
 }
 
 test "a busy day makes up for one quiet day, and never raises a plan" {
-  (empty, busy) = (held(10, 0, 0), held(10, 9, 90))
-  expect turnout_percent([empty, empty, busy]) == 67
+  (quiet, busy) = (held(10, 1, 1), held(10, 9, 90))
+  expect turnout_percent([quiet, quiet, busy]) == 74
   expect unkept([10], [busy, busy, busy], 10).vials_needed == 1
-  expect unkept([50, 50], [empty, empty, empty], 10).vials_needed == 2
+  expect unkept([50, 50], List.filled(3, held(5000, 1, 1)), 10).vials_needed == 2
+}
+
+test "a session that wasn't held is left out of turnout, and still counts toward spills" {
+  (full, called_off) = (held(100, 10, 100), held(100, 2, 0))
+  expect turnout_percent([full, full, full, called_off]) == 100
+  expect unkept([100], [full, full, called_off], 10).vials_needed == 11
 }
 
 test "a session that ran out counts as fully attended" {
