@@ -2,7 +2,7 @@ import keys
 import server/scenarios { day, kill, start, wait }
 import ./scenes {
   add_kept_polio, add_measles, add_penta, add_polio, add_site, add_site_with, add_stocked_rota,
-  bundles, date_of, enter, manager, preview, stock_at, test_keys, with_server,
+  allocate_now, bundles, date_of, enter, manager, preview, stock_at, test_keys, with_server,
 }
 
 with scenarios
@@ -228,5 +228,32 @@ test "a session that wasn't held isn't one of the three that turnout takes" {
     expect turnout_and_need(rota) == (50, 10)
     _ = site.report(rota, date_of(-2), 0, 0, ran_out: true)
     expect turnout_and_need(rota) == (63, 13)
+  })
+}
+
+test "a share says how many of the last 90 days' sessions are unreported" {
+  with_server(() => {
+    rota = add_stocked_rota()
+    site = add_site_with("Kinigi", rota, Goods { vials: 10 })
+    site.plan_days(rota, [-91, -90, -1, 2], 100)
+
+    made = allocate_now(rota)
+    expect made.text_at("shares.0.explanation").ends_with(
+      "gets 0 vials. It has 2 unreported sessions, so it may have less than the books show."
+    )
+    expect made.int_at("shares.0.unreported_sessions") == 2
+    expect made.int_at("shares.0.send.vials") == 0
+
+    _ = site.report(rota, date_of(-90), 0, 0)
+    _ = site.report(rota, date_of(-1), 10, 100)
+    reply = preview(rota)
+    expect reply.int_at("shares.0.unreported_sessions") == 0
+    expect reply.int_at("shares.0.send.vials") == 10
+    expect reply.text_at("shares.0.explanation").ends_with("gets 10 vials. Its need is met.")
+    expect manager().get("/allocations/1").body == made.body
+
+    site.plan_days(rota, [0], 100)
+    site.plan_days(add_polio(), [-1], 100)
+    expect preview(rota).int_at("shares.0.unreported_sessions") == 0
   })
 }
