@@ -176,6 +176,12 @@ fn Model.estimate(self, shelf: Shelf, cover_days: Int) -> need.Need {
   need.estimate(planned, past, @vial(shelf), @open_vial(shelf))
 }
 
+fn Model.unreported_sessions(self, shelf: Shelf) -> Int {
+  @plans.count(plan => {
+    plan.shelf == shelf and 1 <= @today - plan.day <= 90 and @report_on(shelf, plan.day) is none
+  })
+}
+
 fn Model.days_of_supply(self, shelf: Shelf, held: Goods, cover_days: Int) -> Int? {
   (vial, open, needed) = (@vial(shelf), @open_vial(shelf), @estimate(shelf, cover_days))
   if needed.planned_sessions == 0 { return none }
@@ -378,6 +384,7 @@ fn Model.allocate(edit self, vaccine: Int, cover_days: Int) {
 
     expect made.json_at("shares.{at}.send") == json.encode(share.sent)
     expect made.json_at("shares.{at}.limited_by") == json.encode(share.limits(vial, division.left))
+    @check_doubts(shelves[at], made.json_at("shares.{at}"))
 
     sent = share.sent
     counts: Counts = [sent.vials, sent.syringes, sent.diluents, sent.mixing_syringes]
@@ -387,6 +394,21 @@ fn Model.allocate(edit self, vaccine: Int, cover_days: Int) {
       expect @warnings(delivery).is_empty()
     }
   }
+}
+
+// A need is only said to be met if nothing limited the share, and its books aren't in doubt.
+fn Model.check_doubts(self, shelf: Shelf, share_json: Str) {
+  share = json.parse(share_json)
+  words = share.at("explanation").text()
+  unreported = @unreported_sessions(shelf)
+  is_in_doubt = unreported > 0
+  is_covered =
+    share.at("need").at("planned_sessions").int() > 0 and share.at("limited_by").json() == "[]"
+  expect words.contains("Its need is met") == (is_covered and not is_in_doubt)
+  expect words.contains("may have less than the books show") == is_in_doubt
+
+  expect share.at("unreported_sessions").int() == unreported
+  expect words.contains(" {unreported} unreported session") == (unreported > 0)
 }
 
 // ## Random runs
