@@ -11,6 +11,12 @@ An HTTP service on Postgres that divides a depot's limited vaccine among clinics
 
 NOTES.md has the smaller rules.
 
+## When the books may be wrong
+The service doesn't guess what a clinic has used or lost. Instead each share counts, for its clinic and vaccine:
+- `unreported_sessions`: the plans from 90 days ago to yesterday that have no report.
+
+If a count is above 0, the explanation gives it, says that the clinic may have less than the books show, and leaves out "Its need is met". What's sent is the same, so have the books put right and allocate again. A saved allocation keeps the counts and words that it had. One from before these were counted shows null.
+
 ## Open vials
 A vaccine's `vial` may have `keeps_open_days`, from 0 to 28. It's 0 if it's left out, and has to be if the vaccine needs mixing. With 0, nothing is kept. Otherwise a vial's `use_by`, the last day that it may be used, is that many days after it was opened.
 
@@ -29,7 +35,7 @@ A manager can raise or lower the number at any time, by `PATCH /vaccines/:id` wi
 - **Otherwise a vial that's out of date stays so,** since it may have been thrown away. A clinic that still has it can withdraw that vial's reports, latest first, and send them again.
 
 ## Running it
-Build it with `stet build`. It needs an empty database on Postgres 14 or later, whose URL is in `DATABASE_URL`, and makes its own tables. To upgrade, stop the old build first. A build from before vaccines could be changed won't start on an upgraded database. The new build won't start on stock that doesn't add up from its records, and the table `discrepancy` then shows where.
+Build it with `stet build`. It needs an empty database on Postgres 14 or later, whose URL is in `DATABASE_URL`, and makes its own tables. To upgrade, stop the old build first. It won't start on an upgraded database. The new build won't start on stock that doesn't add up from its records, and the table `discrepancy` then shows where.
 
     export ADMIN_TOKEN=$(openssl rand -hex 16)
     tmp/main &

@@ -398,5 +398,11 @@ pub Migrations is db.Schema {
           check ((vials_opened > 0 and doses_kept > 0) = (use_by is not null))
         """,
     ).block_rollback(),
+    // It's null in the shares that are already saved. An older build would show a new share without
+    // its count, and could say that its need is met.
+    db.step(
+      "add_share_unreported_sessions",
+      "alter table share add unreported_sessions bigint check (unreported_sessions >= 0)",
+    ).block_rollback(),
   ]
 }

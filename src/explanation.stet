@@ -7,7 +7,7 @@ import ./need { Need }
 import ./proposal { CoverDays, Share }
 import ./sharing { Limit }
 
-pub data ShareView is Json {
+pub data ShareView {
   clinic_id: Id<Clinics>,
   clinic_name: Text,
   send: Goods,
@@ -17,7 +17,10 @@ pub data ShareView is Json {
   after: Supply,
   free_cm3: Size,  // before the delivery
   need: Need,
+  unreported_sessions: Count?,
 }
+
+pub ShareView is Json { writes_null = true }
 
 // A clinic that needs nothing has no days of supply to count.
 pub data Supply is Json { usable_vials: Count, days: Int? }
@@ -62,11 +65,33 @@ pub fn view(share: Share, vial: Vial, cover_days: CoverDays) -> ShareView {
     ),
     free_cm3: share.free_cm3,
     need: share.need,
+    unreported_sessions: share.unreported_sessions,
   }
 }
 
+// Only a share's figures are saved, so new words for the same figures would rewrite old
+// allocations.
 fn explain(share: Share) -> Text {
-  if share.need.planned_sessions == 0 { return "It has no sessions planned for these days." }
+  doubts = doubts_about(share)
+  var sentences = share_sentences(share, is_in_doubt: not doubts.is_empty())
+  if not doubts.is_empty() {
+    sentences.push("It has {doubts.join(" and ")}, so it may have less than the books show.")
+  }
+
+  sentences.join(" ")
+}
+
+fn doubts_about(share: Share) -> List<Text> {
+  var doubts = List<Text>()
+  if share.unreported_sessions is some(count) and count > 0 {
+    doubts.push(count.with_noun("unreported session", "unreported sessions"))
+  }
+
+  doubts
+}
+
+fn share_sentences(share: Share, is_in_doubt: Bool) -> List<Text> {
+  if share.need.planned_sessions == 0 { return ["It has no sessions planned for these days."] }
 
   var sentences = need_sentences(share.need) + delivery_sentences(share)
   short = share.need.vials_needed - share.usable_after
@@ -75,11 +100,11 @@ fn explain(share: Share) -> Text {
     missing = syringes(share.open_syringes_missing)
     sentences.push("It lacks {missing} for its open vial, and the depot has too few.")
   } else {
-    if short <= 0 { sentences.push("Its need is met.") }
+    if short <= 0 and not is_in_doubt { sentences.push("Its need is met.") }
     for limit in share.limited_by { sentences.push(limit_sentence(limit)) }
   }
 
-  sentences.join(" ")
+  sentences
 }
 
 fn vials(count: Int) -> Text { count.with_noun("vial", "vials") }

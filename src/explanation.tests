@@ -16,6 +16,7 @@ fn share_for(planned: [SessionSize], past: [PastSession] = []) -> Share {
     usable_after: 0,
     sent: Goods {},
     limited_by: [],
+    unreported_sessions: 0,
   }
 }
 

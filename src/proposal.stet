@@ -32,6 +32,9 @@ pub data Share is Row {
   usable_after: Count,
   sent: Goods,
   limited_by: List<Limit>,
+
+  // Why it may have less than the books show. Shares that older builds saved have no counts.
+  unreported_sessions: Count?,
 }
 
 pub data Proposal { day: Date, shares: List<Share>, left: Goods }
@@ -44,6 +47,7 @@ data Books {
   plans: Map<Int, List<PlannedSession>>,
   history: Map<Int, List<PastSession>>,
   holdings: Map<Int, Holding>,
+  unreported_sessions: Map<Int, Count>,
   in_depot: Goods,
 }
 
@@ -56,6 +60,7 @@ pub fn make(edit tx: Tx, manager: Manager, request: Request) -> Proposal {
     plans: open_plans(edit tx, manager, request, day),
     history: past_sessions(edit tx, manager, request.vaccine_id, day),
     holdings: holdings_by_clinic(edit tx, manager, request.vaccine_id, day),
+    unreported_sessions: count_unreported(edit tx, manager, request.vaccine_id, day),
     in_depot: stock.find(edit tx, access.depot(manager), request.vaccine_id) else Goods {},
   })
 }
@@ -72,6 +77,7 @@ spec fn is_share_of(books: Books, share: Share, clinic: clinics.Clinic) -> Bool 
   share.clinic_id.value == id
     and share.free_cm3 == max(clinic.cold_space_cm3 - (books.holdings.get(id)?.used_cm3 else 0), 0)
     and share.usable_before == books.vial.usable(held_by(books, id), open_at(books, id).doses)
+    and share.unreported_sessions == (books.unreported_sessions.get(id) else 0)
 }
 
 // The share in the terms that sharing.stet states its rules in.
@@ -130,7 +136,7 @@ fn decide(books: Books) -> Proposal {
   candidates = List.filled_by(needs.size, at => books.candidate(books.clinics[at], needs[at]))
   division = sharing.divide(books.vial, books.in_depot, candidates)
   shares = List.filled_by(needs.size, at => {
-    describe(books.clinics[at], needs[at], division.shares[at], books.vial, division.left)
+    books.describe(books.clinics[at], needs[at], division.shares[at], division.left)
   })
 
   prove shares.map(share => as_divided(books, share)) == division.shares
@@ -159,11 +165,11 @@ fn Books.candidate(self, clinic: clinics.Clinic, estimate: Need) -> sharing.Clin
   }
 }
 
-fn describe(
+fn Books.describe(
+  self,
   clinic: clinics.Clinic,
   estimate: Need,
   share: sharing.Share,
-  vial: Vial,
   left: Goods,
 ) -> Share {
   Share {
@@ -171,16 +177,26 @@ fn describe(
     clinic_name: clinic.name,
     need: estimate,
     free_cm3: share.clinic.free_cm3,
-    open_syringes_missing: share.clinic.open_syringes_missing(vial),
-    usable_before: vial.usable(share.clinic.held, share.clinic.open_doses),
+    open_syringes_missing: share.clinic.open_syringes_missing(@vial),
+    usable_before: @vial.usable(share.clinic.held, share.clinic.open_doses),
     usable_after: share.usable,
     sent: share.sent,
-    limited_by: share.limits(vial, left),
+    limited_by: share.limits(@vial, left),
+    unreported_sessions: @unreported_sessions.get(clinic.id.value) else 0,
   }
 }
 
 // ## Reading the books
 // Each of these returns a Map by clinic id, without the clinics that have nothing to show.
+
+fn unreported_plans(manager: Manager) -> sql.Rows<access.Plans> {
+  access.all_plans(manager).where("""
+    not exists (
+      select 1 from {access.all_reports(manager)}
+      where (report.clinic_id, report.vaccine_id, report.day)
+        = (plan.clinic_id, plan.vaccine_id, plan.day))
+    """)
+}
 
 data Planned is Row { clinic_id: Int, session: PlannedSession }
 
@@ -193,13 +209,9 @@ fn open_plans(
 ) -> Map<Int, List<PlannedSession>> {
   rows = tx.all<Planned>("""
     select clinic_id, day - {calendar.epoch} as day, planned_doses as doses
-    from {access.all_plans(manager)}
+    from {unreported_plans(manager)}
     where vaccine_id = {request.vaccine_id}
       and day >= {today} and day < {today}::date + {request.cover_days}::int
-      and not exists (
-        select 1 from {access.all_reports(manager)}
-        where (report.clinic_id, report.vaccine_id, report.day)
-          = (plan.clinic_id, plan.vaccine_id, plan.day))
     order by plan.day
     """)
 
@@ -256,4 +268,21 @@ fn holdings_by_clinic(
     group by clinic_id
     """)
   Map.of(rows, row => (row.clinic_id, row))
+}
+
+data Counted is Row { clinic_id: Int, count: Count }
+
+fn count_unreported(
+  edit tx: Tx,
+  manager: Manager,
+  vaccine_id: Int,
+  today: Date,
+) -> Map<Int, Count> {
+  rows = tx.all<Counted>("""
+    select clinic_id, count(*) from {unreported_plans(manager)}
+    where vaccine_id = {vaccine_id}
+      and day >= {today}::date - {need.history_days}::int and day < {today}
+    group by clinic_id
+    """)
+  Map.of(rows, row => (row.clinic_id, row.count))
 }
