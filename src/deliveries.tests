@@ -2,8 +2,8 @@ import keys
 import tasks
 import server/scenarios { Reply }
 import ./scenes {
-  Site, add_measles, add_penta, add_site, add_site_with, add_vaccine, allocate_now, bundles, enter,
-  manager, stock_at, test_keys, with_server,
+  Site, add_measles, add_penta, add_site, add_site_with, add_stocked_rota, add_vaccine,
+  allocate_now, bundles, date_of, enter, manager, on_day, preview, stock_at, test_keys, with_server,
 }
 
 with scenarios
@@ -264,5 +264,52 @@ test "an open vial gets its syringes first, and takes cold space until it's corr
     _ = site.report_kept(penta, -1, 1, 4, 0)
     expect warnings_at(site) == [`[]`]
     expect manager().get("/allocations/{made.int_at("id")}").body == made.body
+  })
+}
+
+test "a delivery is overdue after 14 days, and its clinic's share says so" {
+  with_server(() => {
+    (site, rota) = (add_site("Kinigi"), add_stocked_rota())
+    _ = site.plan(rota, date_of(2), 50)
+    on_day(-14, () => { expect allocate_now(rota).int_at("shares.0.send.vials") == 5 })
+    made = allocate_now(rota)
+    expect warnings_at(site) == [`[]`]
+    expect manager().get("/deliveries").text_at("items.0.allocated_on") == date_of(-14)
+    expect preview(rota).int_at("shares.0.overdue_deliveries") == 0
+
+    scenarios.move_clock(13h)  // It's now just past midnight in Rwanda.
+    expect warnings_at(site) == [`["overdue"]`]
+    waiting = preview(rota)
+    expect waiting.int_at("shares.0.overdue_deliveries") == 1
+    expect waiting.int_at("shares.0.send.vials") == 0
+    expect waiting.text_at("shares.0.explanation").ends_with(
+      "gets 0 vials. It has 1 overdue delivery, so it may have less than the books show."
+    )
+    expect manager().get("/allocations/2").body == made.body
+
+    set_cold_space(site, 0)
+    expect warnings_at(site) == [`["cold_space","overdue"]`]
+    set_cold_space(site, 100_000)
+    expect cancel_first().status() == 200 and warnings_at(site) == [`[]`]
+    expect preview(rota).int_at("shares.0.overdue_deliveries") == 0
+    expect preview(rota).int_at("shares.0.send.vials") == 5
+  })
+}
+
+test "supplies can be overdue too, and only count for their own vaccine" {
+  with_server(() => {
+    vial = goods.Vial { doses_per_vial: 10, vial_cm3: 25, is_injected: true, needs_mixing: false }
+    (hpv, rota) = (add_vaccine("HPV", vial), add_stocked_rota())
+    site = add_site_with("Kinigi", hpv, Goods { vials: 2 })
+    _ = enter(manager(), "/depot", hpv, "received", Goods { vials: 10, syringes: 100 })
+    _ = site.plan(hpv, date_of(2), 20)
+    on_day(-15, () => {
+      expect allocate_now(hpv).json_at("shares.0.send") == json.encode(Goods { syringes: 20 })
+    })
+
+    expect warnings_at(site) == [`["overdue"]`]
+    expect preview(hpv).int_at("shares.0.overdue_deliveries") == 1
+    expect preview(rota).int_at("shares.0.overdue_deliveries") == 0
+    expect site.receive(1).status() == 201 and warnings_at(site) == [`[]`]
   })
 }
