@@ -55,7 +55,7 @@ data Report {
 }
 
 type Status = on_the_way | received | canceled
-data Delivery { shelf: Shelf, counts: Counts, status: Status }
+data Delivery { shelf: Shelf, counts: Counts, status: Status, allocated_on: Int }
 
 data Model {
   sites: List<Site>,
@@ -209,13 +209,19 @@ fn Model.after_using_all(self, shelf: Shelf, counts: Counts) -> Counts {
   total([@after_using(shelf, counts, counts[0]), negated(open)])
 }
 
+fn Model.is_overdue(self, sent: Delivery) -> Bool {
+  sent.status == :on_the_way and @today - sent.allocated_on > 14
+}
+
 fn Model.warnings(self, sent: Delivery) -> List<Text> {
   var warnings = List<Text>()
-  if sent.status != :on_the_way or sent.counts[0] == 0 { return warnings }
+  if sent.status == :on_the_way and sent.counts[0] > 0 {
+    promised = @promised(sent.shelf)
+    if @room_cm3(sent.shelf.store) < 0 { warnings.push("cold_space") }
+    if not is_possible(@after_using_all(sent.shelf, promised)) { warnings.push("supplies") }
+  }
 
-  promised = @promised(sent.shelf)
-  if @room_cm3(sent.shelf.store) < 0 { warnings.push("cold_space") }
-  if not is_possible(@after_using_all(sent.shelf, promised)) { warnings.push("supplies") }
+  if @is_overdue(sent) { warnings.push("overdue") }
   warnings
 }
 
@@ -389,7 +395,7 @@ fn Model.allocate(edit self, vaccine: Int, cover_days: Int) {
     sent = share.sent
     counts: Counts = [sent.vials, sent.syringes, sent.diluents, sent.mixing_syringes]
     if counts != [0; 4] {
-      delivery = Delivery { shelf: shelves[at], counts, status: :on_the_way }
+      delivery = Delivery { shelf: shelves[at], counts, status: :on_the_way, allocated_on: @today }
       @deliveries.push(delivery)
       expect @warnings(delivery).is_empty()
     }
@@ -401,7 +407,8 @@ fn Model.check_doubts(self, shelf: Shelf, share_json: Str) {
   share = json.parse(share_json)
   words = share.at("explanation").text()
   unreported = @unreported_sessions(shelf)
-  is_in_doubt = unreported > 0
+  overdue = @deliveries.count(sent => sent.shelf == shelf and @is_overdue(sent))
+  is_in_doubt = unreported > 0 or overdue > 0
   is_covered =
     share.at("need").at("planned_sessions").int() > 0 and share.at("limited_by").json() == "[]"
   expect words.contains("Its need is met") == (is_covered and not is_in_doubt)
@@ -409,6 +416,8 @@ fn Model.check_doubts(self, shelf: Shelf, share_json: Str) {
 
   expect share.at("unreported_sessions").int() == unreported
   expect words.contains(" {unreported} unreported session") == (unreported > 0)
+  expect share.at("overdue_deliveries").int() == overdue
+  expect words.contains(" {overdue} overdue deliver") == (overdue > 0)
 }
 
 // ## Random runs
@@ -500,6 +509,8 @@ fn Model.check_warnings(self, path: Str, expected: [Delivery]) {
   listed = json.parse(manager().get(path).body)
   shown = listed.at("items").items().map(item => item.at("warnings").decode<List<Text>>())
   expect shown.reversed() == expected.map(sent => @warnings(sent))
+  days = listed.at("items").items().map(item => item.at("allocated_on").decode<Text>())
+  expect days.reversed() == expected.map(sent => date_of(sent.allocated_on))
 }
 
 fn Model.skip(edit self, days: Int) {
@@ -548,6 +559,10 @@ test "the books and every allocation are those of the plain model" (seed: Seed) 
     }
 
     for _ in 0..120 { model.act(edit rng) }
+
+    // The first deliveries now become overdue.
+    model.skip(10)
+    for _ in 0..40 { model.act(edit rng) }
 
     // The first sessions now pass out of the 90 days that count.
     model.skip(90 - model.today)
