@@ -16,7 +16,7 @@
 13. A vaccine that needs mixing never keeps.
 14. A change to a vaccine moves no sealed vial or supply, and alters no saved allocation.
 15. Reporting that a session wasn't held leaves turnout as if it had never been planned.
-16. No new share says that a need is met while it has an unreported session, and that count doesn't change what's sent.
+16. No new share says that a need is met while it has an unreported session or an overdue delivery, and neither count changes what's sent.
 
 ## Other rules
 - A day is a day in Rwanda (UTC+2). A clinic has one plan and one report for each vaccine and day.

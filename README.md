@@ -14,6 +14,7 @@ NOTES.md has the smaller rules.
 ## When the books may be wrong
 The service doesn't guess what a clinic has used or lost. Instead each share counts, for its clinic and vaccine:
 - `unreported_sessions`: the plans from 90 days ago to yesterday that have no report.
+- `overdue_deliveries`: those with the warning `overdue`. They still count as supply and take cold space, until they're confirmed or canceled.
 
 If a count is above 0, the explanation gives it, says that the clinic may have less than the books show, and leaves out "Its need is met". What's sent is the same, so have the books put right and allocate again. A saved allocation keeps the counts and words that it had. One from before these were counted shows null.
 
@@ -84,9 +85,10 @@ Bodies are JSON. `goods` counts `vials`, `syringes`, `diluents` (ampoules of mix
 | `GET /reports`; `PUT`, `DELETE /reports/:vaccine_id/:day` | `vials_opened`, `doses_given`, `doses_kept` if the vaccine keeps, and `ran_out` as true or false. A second report corrects the first |
 | `GET /deliveries`; `POST /deliveries/:id/receipt` | `{}` if it all arrived, or else the `goods` that did |
 
-In both lists, each delivery has `warnings`, from the books as they are when it's read, so look at them just before loading a truck. They block nothing. The list is empty unless the delivery is on its way and has vials, and then it has, in this order:
-- `cold_space`, if the clinic's vials of all vaccines, open, in stock and on the way, take more than its cold space.
-- `supplies`, if the clinic's supplies for that vaccine don't cover every dose in all its vials of it, counting its open vial, its stock and what's on the way.
+In both lists, each delivery has `allocated_on`, which is its allocation's day. It also has `warnings`, from the books as they are when it's read, so look at them just before loading a truck. They block nothing. The list is empty unless the delivery is on its way, and then it has, in this order:
+- `cold_space`, if it has vials, and the clinic's vials of all vaccines, open, in stock and on the way, take more than its cold space.
+- `supplies`, if it has vials, and the clinic's supplies for that vaccine don't cover every dose in all its vials of it, counting its open vial, its stock and what's on the way.
+- `overdue`, if today is more than 14 days after `allocated_on`.
 
 Anyone who's signed in can `GET /vaccines`, and `GET /clinics` or `/clinics/:id` for those that they may act for. `/healthz` is public, and doesn't check the database.
 
@@ -122,9 +124,9 @@ The proofs are about calculations, and cover the calls that return. They stop at
 
 A vial's stored last day is saved with the report that opened it. Setting that day, and moving it when `keeps_open_days` changes, are only tested.
 
-**Proved** of warnings, for any totals that have been read:
+**Proved** of the warnings `cold_space` and `supplies`, for any totals that have been read:
 - Each is given exactly when its condition holds, and in order. Adding up a clinic's totals, and choosing the deliveries that can have warnings, are only tested.
-- A share with vials, added to the totals that it was worked out from, gives no warning.
+- A share with vials, added to the totals that it was worked out from, gives neither.
 
 **Checked by the database** at every commit, and not proved:
 - Each store's stock adds up from its entries, reports and deliveries, and no count is negative.
@@ -138,6 +140,7 @@ A vial's stored last day is saved with the report that opened it. Setting that d
 - That a report has to give `ran_out`, and that only its own correction changes that.
 - Which values of `keeps_open_days` and `doses_kept` are refused, and that an open vial stops taking space and syringes after its `use_by`.
 - That changing `keeps_open_days` moves no sealed vial or supply, and alters no stored report or saved allocation.
+- Which deliveries are overdue, the counts of those and of unreported sessions, and that a share with either never says that its need is met.
 - How ties are broken, and an explanation's words and days of supply.
 - Who may see and change what, and that no reply to a clinic depends on another's figures while the depot has enough for both. A clinic can still learn something of the others from the size of a scarce share, and from gaps in ids.
 - That a token stops working when it's ended or replaced, and can't then make another.

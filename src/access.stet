@@ -5,6 +5,7 @@ import error
 import json { Json }
 import keys
 import sql { Row }
+import time { Date }
 import server/auth
 import server/db { Tx }
 import server/http { SignedIn, Staff }
@@ -181,6 +182,13 @@ pub type Allocations {}
 Allocations is tables.Shared { name = "allocation" }
 
 pub fn all_allocations(_: Manager) -> Table<Allocations> { Allocations.rows() }
+
+pub data AllocationDay is Row { allocation_id: Int, allocated_on: Date }
+
+// A clinic's deliveries show their allocation's day. The rest of an allocation is for managers.
+pub fn allocation_days() -> sql.Rows<AllocationDay> {
+  "select id as allocation_id, day as allocated_on from {Allocations.rows()}"
+}
 
 pub type Shares {}
 Shares is tables.Shared { name = "share" }

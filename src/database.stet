@@ -404,5 +404,9 @@ pub Migrations is db.Schema {
       "add_share_unreported_sessions",
       "alter table share add unreported_sessions bigint check (unreported_sessions >= 0)",
     ).block_rollback(),
+    db.step(
+      "add_share_overdue_deliveries",
+      "alter table share add overdue_deliveries bigint check (overdue_deliveries >= 0)",
+    ).block_rollback(),
   ]
 }

@@ -297,6 +297,7 @@ test "vaccines, reports and allocations from before vials were kept show that no
     expect saved.int_at("shares.0.need.open_doses_used") == 0
     expect saved.int_at("shares.0.before.days") == 9
     expect saved.json_at("shares.0.unreported_sessions") == "null"
+    expect saved.json_at("shares.0.overdue_deliveries") == "null"
   })
 }
 

@@ -4,6 +4,7 @@ import error
 import format
 import json { Json }
 import sql { Row }
+import time { Date }
 import server/db { Page, Tx }
 import server/http { Created }
 import server/verbs { Verbs }
@@ -137,7 +138,13 @@ fn held_or_on_the_way(
 
 // ## Delivery lists
 
-data Named is Json, Row { delivery: format.Flat<Delivery>, clinic_name: Text, vaccine_name: Text }
+data Named is Json, Row {
+  delivery: format.Flat<Delivery>,
+  allocated_on: Date,
+  clinic_name: Text,
+  vaccine_name: Text,
+}
+
 data Listed is Json { named: format.Flat<Named>, warnings: List<Warning> }
 data Filter is http.Query { allocation_id: Int?, status: Status? }
 
@@ -170,8 +177,9 @@ fn list_for_clinic(at: AtClinic, edit tx: Tx, filter: Filter, paging: Paging) ->
 
 fn list(edit tx: Tx, scope: Scope, filter: Filter, paging: Paging) -> Page<Listed> {
   var rows: sql.Rows<Named> = """
-    select delivery.*, clinic.name as clinic_name, vaccine.name as vaccine_name
+    select delivery.*, allocated_on, clinic.name as clinic_name, vaccine.name as vaccine_name
     from {scope.deliveries}
+    join {access.allocation_days()} using (allocation_id)
     join {scope.clinics} on clinic.id = delivery.clinic_id
     join {access.vaccines()} on vaccine.id = delivery.vaccine_id
     """
@@ -179,25 +187,42 @@ fn list(edit tx: Tx, scope: Scope, filter: Filter, paging: Paging) -> Page<Liste
   if filter.status is some(status) { rows = rows.where("status = {status}") }
   page = tx.page<Named>(rows, "id desc", paging.page())
 
-  found = find_warnings(edit tx, scope, page.items.map(named => named.delivery.value))
+  today = calendar.today()
+  found = find_warnings(edit tx, scope, page.items.map(named => named.delivery.value), today)
   items = page.items.map(named => {
-    Listed { named: format.Flat(named), warnings: found.get(named.delivery.value.id) else [] }
+    var listed = Listed {
+      named: format.Flat(named),
+      warnings: found.get(named.delivery.value.id) else [],
+    }
+
+    if named.is_overdue(today) { listed.warnings.push(:overdue) }
+    listed
   })
 
   Page { items, next: page.next }
 }
 
+fn Named.is_overdue(self, today: Date) -> Bool {
+  @delivery.value.status is :on_the_way
+    and time.days_between(@allocated_on, today) > warnings.days_to_arrive
+}
+
 data Awaited is Row { id: Int, outlook: Outlook }
 
 // Returns a Map by id, of just those deliveries that are on their way and have vials.
-fn find_warnings(edit tx: Tx, scope: Scope, deliveries: [Delivery]) -> Map<Int, List<Warning>> {
+fn find_warnings(
+  edit tx: Tx,
+  scope: Scope,
+  deliveries: [Delivery],
+  today: Date,
+) -> Map<Int, List<Warning>> {
   awaited =
     deliveries.filter(delivery => delivery.status is :on_the_way and delivery.goods.vials > 0)
   if awaited.is_empty() { return Map() }
 
   ids = awaited.map(delivery => delivery.id)
   clinic_ids = awaited.map(delivery => delivery.clinic_id)
-  lots = stock.held_or_on_the_way(scope.stock, scope.deliveries, calendar.today())
+  lots = stock.held_or_on_the_way(scope.stock, scope.deliveries, today)
   rows = tx.all<Awaited>("""
     select delivery.id, held.*, cold_space_cm3, doses_per_vial, vial_cm3, is_injected, needs_mixing,
       keeps_open_days

@@ -18,6 +18,7 @@ pub data ShareView {
   free_cm3: Size,  // before the delivery
   need: Need,
   unreported_sessions: Count?,
+  overdue_deliveries: Count?,
 }
 
 pub ShareView is Json { writes_null = true }
@@ -66,6 +67,7 @@ pub fn view(share: Share, vial: Vial, cover_days: CoverDays) -> ShareView {
     free_cm3: share.free_cm3,
     need: share.need,
     unreported_sessions: share.unreported_sessions,
+    overdue_deliveries: share.overdue_deliveries,
   }
 }
 
@@ -85,6 +87,10 @@ fn doubts_about(share: Share) -> List<Text> {
   var doubts = List<Text>()
   if share.unreported_sessions is some(count) and count > 0 {
     doubts.push(count.with_noun("unreported session", "unreported sessions"))
+  }
+
+  if share.overdue_deliveries is some(count) and count > 0 {
+    doubts.push(count.with_noun("overdue delivery", "overdue deliveries"))
   }
 
   doubts

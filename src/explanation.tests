@@ -17,6 +17,7 @@ fn share_for(planned: [SessionSize], past: [PastSession] = []) -> Share {
     sent: Goods {},
     limited_by: [],
     unreported_sessions: 0,
+    overdue_deliveries: 0,
   }
 }
 
@@ -83,4 +84,13 @@ test "each reason has its own sentence" {
     (Limit.depot_mixing_syringes, "The depot has no mixing syringes left."),
   )
   expect explain(Share { ..share_for([4]), limited_by: [limit] }).ends_with("short. {sentence}")
+}
+
+test "both counts are given, even if the clinic is short or has no plans" {
+  doubts =
+    "It has 1 unreported session and 2 overdue deliveries, so it may have less than the books show."
+  for share in [share_for([]), Share { ..share_for([4]), limited_by: [:depot_vials] }] {
+    doubted = Share { ..share, unreported_sessions: 1, overdue_deliveries: 2 }
+    expect explain(doubted) == "{explain(share)} {doubts}"
+  }
 }

@@ -13,6 +13,7 @@ import ./open_vials { OpenVial }
 import ./sharing { Limit }
 import ./stock
 import ./vaccines
+import ./warnings
 
 // The allocation is for the sessions in this many days, beginning with today.
 pub type CoverDays = Int where 1 <= it <= need.max_cover_days
@@ -35,6 +36,7 @@ pub data Share is Row {
 
   // Why it may have less than the books show. Shares that older builds saved have no counts.
   unreported_sessions: Count?,
+  overdue_deliveries: Count?,
 }
 
 pub data Proposal { day: Date, shares: List<Share>, left: Goods }
@@ -48,6 +50,7 @@ data Books {
   history: Map<Int, List<PastSession>>,
   holdings: Map<Int, Holding>,
   unreported_sessions: Map<Int, Count>,
+  overdue_deliveries: Map<Int, Count>,
   in_depot: Goods,
 }
 
@@ -61,6 +64,7 @@ pub fn make(edit tx: Tx, manager: Manager, request: Request) -> Proposal {
     history: past_sessions(edit tx, manager, request.vaccine_id, day),
     holdings: holdings_by_clinic(edit tx, manager, request.vaccine_id, day),
     unreported_sessions: count_unreported(edit tx, manager, request.vaccine_id, day),
+    overdue_deliveries: count_overdue(edit tx, manager, request.vaccine_id, day),
     in_depot: stock.find(edit tx, access.depot(manager), request.vaccine_id) else Goods {},
   })
 }
@@ -78,6 +82,7 @@ spec fn is_share_of(books: Books, share: Share, clinic: clinics.Clinic) -> Bool 
     and share.free_cm3 == max(clinic.cold_space_cm3 - (books.holdings.get(id)?.used_cm3 else 0), 0)
     and share.usable_before == books.vial.usable(held_by(books, id), open_at(books, id).doses)
     and share.unreported_sessions == (books.unreported_sessions.get(id) else 0)
+    and share.overdue_deliveries == (books.overdue_deliveries.get(id) else 0)
 }
 
 // The share in the terms that sharing.stet states its rules in.
@@ -183,6 +188,7 @@ fn Books.describe(
     sent: share.sent,
     limited_by: share.limits(@vial, left),
     unreported_sessions: @unreported_sessions.get(clinic.id.value) else 0,
+    overdue_deliveries: @overdue_deliveries.get(clinic.id.value) else 0,
   }
 }
 
@@ -282,6 +288,17 @@ fn count_unreported(
     select clinic_id, count(*) from {unreported_plans(manager)}
     where vaccine_id = {vaccine_id}
       and day >= {today}::date - {need.history_days}::int and day < {today}
+    group by clinic_id
+    """)
+  Map.of(rows, row => (row.clinic_id, row.count))
+}
+
+fn count_overdue(edit tx: Tx, manager: Manager, vaccine_id: Int, today: Date) -> Map<Int, Count> {
+  rows = tx.all<Counted>("""
+    select clinic_id, count(*) from {access.all_deliveries(manager)}
+    join {access.allocation_days()} using (allocation_id)
+    where vaccine_id = {vaccine_id} and status = 'on_the_way'
+      and allocated_on < {today}::date - {warnings.days_to_arrive}::int
     group by clinic_id
     """)
   Map.of(rows, row => (row.clinic_id, row.count))

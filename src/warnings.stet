@@ -1,13 +1,16 @@
 // Says what would be unsafe about a delivery, since its clinic may have lost cold space or supplies
-// after it was allocated.
+// after it was allocated, or it may never have come.
 import json { Json }
 import sql { Row }
 import ./clinics { ColdSpace }
 import ./goods { Goods, Item, OpenDoses, Vial, can_use }
 import ./sharing
 
-pub type Warning = cold_space | supplies
+pub type Warning = cold_space | supplies | overdue
 pub Warning is Json
+
+// A delivery is overdue if it's still on its way more than this long after its allocation's day.
+pub const days_to_arrive = 14
 
 // A clinic as it will be once all that's on its way has arrived. `held` and `open_doses` are of the
 // one vaccine, and `used_cm3` is the space that all vaccines take.
@@ -19,10 +22,11 @@ pub data Outlook is Row {
   cold_space_cm3: ColdSpace,
 }
 
-// Returns the warnings for each delivery that's bringing the clinic vials of this vaccine.
+// Returns the warnings that every delivery of this vaccine's vials to the clinic has, however new.
 pub fn Outlook.warnings(self) -> List<Warning> {
   claim result.has(:cold_space) == (@used_cm3 > @cold_space_cm3)
   claim result.has(:supplies) == not can_use(@vial, @held, @open_doses, @held.vials)
+  claim not result.has(:overdue)
   claim result.size <= 1 or result == [:cold_space, :supplies]
 
   var warnings = List<Warning>()
