@@ -48,6 +48,45 @@ test "what didn't arrive is made up by the next allocation" {
   })
 }
 
+test "a receipt's goods need a number for every item that was sent" {
+  with_server(() => {
+    (site, measles) = (add_site("Kinigi"), add_measles())
+    _ = enter(manager(), "/depot", measles, "received", bundles(10))
+    _ = site.plan(measles, date_of(1), 50)
+    expect allocate_now(measles).json_at("shares.0.send") == json.encode(bundles(5))
+
+    for (body, missing) in [
+      (`{"goods":{"vials":4}}`, "goods.syringes"),
+      (`{"goods":{}}`, "goods.vials"),
+      (`{"goods":{"vials":6,"syringes":50,"diluents":5}}`, "goods.mixing_syringes"),
+      (`{"goods":{"vials":4,"syringes":50,"diluents":null,"mixing_syringes":5}}`, "goods.diluents"),
+    ] {
+      refused = site.receive(1, body)
+      expect refused.status() == 400 and refused.text_at("field") == missing
+    }
+
+    expect manager().get("/deliveries").text_at("items.0.status") == "on_the_way"
+    whole = `{"goods":{"vials":4,"syringes":50,"diluents":5,"mixing_syringes":5}}`
+    expect site.receive(1, whole).status() == 201
+    expect preview(measles).int_at("shares.0.before.usable_vials") == 4
+    expect site.receive(1, `{"goods":{"vials":4}}`).text_at("code") == "delivery_ended"
+  })
+}
+
+test "a receipt may leave out what wasn't sent, and an entry may leave out any item" {
+  with_server(() => {
+    (site, rota, vials) = (add_site("Kinigi"), add_stocked_rota(), each(4, 0))
+    _ = site.plan(rota, date_of(1), 50)
+    _ = allocate_now(rota)
+    body = json.object().object("goods", json.object().put("vials", vials)).finish()
+    expect site.receive(1, body).status() == 201
+
+    entry = `{"vaccine_id":1,"kind":"received","goods":{"syringes":1}}`
+    expect site.nurse.post("{site.path}/entries", entry).status() == 201
+    expect stock_at(site.path, rota) == Goods { vials, syringes: 1 }
+  })
+}
+
 test "a canceled delivery goes back to the depot, and can be allocated again" {
   with_server(() => {
     (site, measles) = send_four()
