@@ -327,15 +327,23 @@ fn Model.withdraw(edit self, at: Size) {
   }
 }
 
-fn Model.receive(edit self, at: Size, missing: Counts) {
+// The receipt has no number for the items that are `left_out`.
+fn Model.receive(edit self, at: Size, missing: Counts, left_out: [Int]) {
   sent = @deliveries[at]
   var arrived = sent.counts
   for item in 0..4 { arrived[item] = max(arrived[item] - missing[item], 0) }
 
-  body = json.object().put("goods", goods_of(arrived)).finish()
+  var numbers = json.object()
+  for item, name in ["vials", "syringes", "diluents", "mixing_syringes"] {
+    if not left_out.has(item) { numbers = numbers.put(name, arrived[item]) }
+  }
+
+  body = json.object().object("goods", numbers).finish()
   reply = @sites[sent.shelf.store - 1].receive(at + 1, body)
-  expect reply.status() == if sent.status == :on_the_way { 201 } else { 409 }
-  if sent.status != :on_the_way { return }
+  is_complete = left_out.all(item => sent.counts[item] == 0)
+  status = if sent.status != :on_the_way { 409 } else if is_complete { 201 } else { 400 }
+  expect reply.status() == status
+  if status != 201 { return }
 
   @deliveries[at].status = :received
   @entries.push(Entry { shelf: sent.shelf, counts: arrived })
@@ -471,7 +479,10 @@ fn Model.act(edit self, edit rng: random.Rng) {
       @report(@some_report(edit rng, late))
     }
     13 => if not @reports.is_empty() { @withdraw(rng.below(@reports.size)) }
-    14..=15 => if recent is some(at) { @receive(at, some_goods(edit rng, opened / 2)) }
+    14..=15 => if recent is some(at) {
+      left_out = List.filled_by(favor_first(edit rng, 3), _ => Int(rng.below(4)))
+      @receive(at, some_goods(edit rng, opened / 2), left_out)
+    }
     16..=17 => if recent is some(at) { @cancel(at) }
     18..=21 => @allocate(shelf.vaccine, 1 + rng.below(5))
     22 => @report_without_ran_out(Report { ..report, day: @today - rng.below(4) })
