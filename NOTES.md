@@ -17,6 +17,7 @@
 14. A change to a vaccine moves no sealed vial or supply, and alters no saved allocation.
 15. Reporting that a session wasn't held leaves turnout as if it had never been planned.
 16. No new share says that a need is met while it has an unreported session or an overdue delivery, and neither count changes what's sent.
+17. A receipt writes off an item only if it gives a lower number for that item.
 
 ## Other rules
 - A day is a day in Rwanda (UTC+2). A clinic has one plan and one report for each vaccine and day.
@@ -44,8 +45,8 @@
 - An entry or a report that would take a count below zero is refused. A mistaken entry is put right by one of the other kind.
 - A clinic's receipts are recorded even if they overfill its refrigerator. It then gets no vials until there's room. Mixing liquid takes no cold space.
 - Rules 2 and 4 are checked when a delivery is allocated. If the clinic then loses cold space or supplies, the delivery only gets a warning, and a later one that just replaces those supplies can still be canceled.
-- A delivery is confirmed by its own route, and an entry for the same goods would count them twice. What didn't arrive is lost, and doesn't go back to the depot. An item that's left out of a partial receipt didn't arrive.
-- A delivery can't be canceled while a later one with vials of the same vaccine is on its way to that clinic. Once a later one has been received, it can't be canceled if it has a spare supply that the clinic's other vials, open or sealed, would then lack. If it will never arrive, confirm it with empty `goods`.
+- A delivery is confirmed by its own route, and an entry for the same goods would count them twice. What didn't arrive is lost, and doesn't go back to the depot.
+- A delivery can't be canceled while a later one with vials of the same vaccine is on its way to that clinic. Once a later one has been received, it can't be canceled if it has a spare supply that the clinic's other vials, open or sealed, would then lack. If it will never arrive, confirm it with zeros.
 - A saved allocation shows what was decided then. Its deliveries show what has happened since.
 - A vaccine can't be removed. Nor can a clinic: to stop sending it vials, set its cold space to 0.
 - A manager may act for any clinic. Another clinic's records get 404.

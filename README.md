@@ -85,6 +85,8 @@ Bodies are JSON. `goods` counts `vials`, `syringes`, `diluents` (ampoules of mix
 | `GET /reports`; `PUT`, `DELETE /reports/:vaccine_id/:day` | `vials_opened`, `doses_given`, `doses_kept` if the vaccine keeps, and `ran_out` as true or false. A second report corrects the first |
 | `GET /deliveries`; `POST /deliveries/:id/receipt` | `{}` if it all arrived, or else the `goods` that did |
 
+A receipt's `goods` has to have a number for every item that the delivery has any of. Otherwise it gets 400, whose `field` names a missing one, and changes nothing. So confirm a delivery that never came with zeros. An entry may leave items out.
+
 In both lists, each delivery has `allocated_on`, which is its allocation's day. It also has `warnings`, from the books as they are when it's read, so look at them just before loading a truck. They block nothing. The list is empty unless the delivery is on its way, and then it has, in this order:
 - `cold_space`, if it has vials, and the clinic's vials of all vaccines, open, in stock and on the way, take more than its cold space.
 - `supplies`, if it has vials, and the clinic's supplies for that vaccine don't cover every dose in all its vials of it, counting its open vial, its stock and what's on the way.
@@ -115,6 +117,7 @@ The proofs are about calculations, and cover the calls that return. They stop at
 
 **Proved** of the books:
 - The sum for a change to stock is exact, and is refused just when a count would go below zero or over the limit.
+- What a receipt says has arrived is the number that it gives for each item, or else all that was sent of it. Its `goods` is refused just when it leaves out an item that was sent, or has more than was sent.
 - If a clinic would have the supplies for all of its vials, the check on canceling a delivery says exactly whether that would leave a vial without them. Finding what the clinic holds, and whether later vials were sent, are only tested.
 
 **Proved** of kept doses:
