@@ -316,3 +316,37 @@ test "a vial that an older build kept has the same last day" {
     expect site.open_vial(1) == (8, "2027-03-05")
   })
 }
+
+test "a share that an older build saved reads as it did, and the next makes up its lost vial" {
+  old_books: Sql = """
+    insert into clinic values (1, 'Kinigi', 1000);
+    insert into vaccine values (1, 'Rota', 10, 10, false, false, 0);
+    insert into plan select 1, 1, date '2027-03-01' + n, 10 from generate_series(1, 7) n;
+    insert into allocation values (1, 1, '2027-03-01', 28, 43, 0, 0, 0);
+    insert into share
+    values (1, 1, 'Kinigi', 7, 70, 100, 70, 0, 14, 7, 1000, 0, 7, 7, 0, 0, 0, array[]::text[]);
+    with received as (
+        insert into entry
+        values (11, null, 1, 'received', 50, 0, 0, 0), (12, 1, 1, 'received', 8, 0, 0, 0)),
+      sent as (insert into delivery values (1, 1, 1, 1, 7, 0, 0, 0)),
+      held as (insert into stock values (11, null, 1, 43, 0, 0, 0), (12, 1, 1, 0, 0, 0, 0))
+    insert into report
+    select 1, 1, date '2027-03-01' - n, 1 + (n = 1)::int, 10, false from generate_series(1, 7) n
+    """
+  test_db.run(main.main, Migrations.steps[..29], inserts: [old_books], () => {
+    saved = manager().get("/allocations/1")
+    expect saved.int_at("shares.0.need.vials_needed") == 7
+    expect saved.text_at("shares.0.explanation")
+      == [
+        "It needs 7 vials to give 70 doses in 7 sessions.",
+        "It's allowed 14% more vials for other losses.",
+        "It has 0 usable vials in stock or on the way, and gets 7 vials.",
+        "Its need is met.",
+      ].join(" ")
+    expect saved.json_at("shares.0.unreported_sessions") == "null"
+    expect saved.json_at("shares.0.overdue_deliveries") == "null"
+
+    expect manager().get("/deliveries").text_at("items.0.allocated_on") == "2027-03-01"
+    expect scenes.preview(1).int_at("shares.0.send.vials") == 1
+  })
+}

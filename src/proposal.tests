@@ -257,3 +257,29 @@ test "a share says how many of the last 90 days' sessions are unreported" {
     expect preview(rota).int_at("shares.0.unreported_sessions") == 0
   })
 }
+
+// A clinic that has opened all of its vials, in daily sessions of this size up to yesterday.
+fn add_site_that_opened(name: Str, vaccine: Int, opened: [Int], doses: Int) -> scenes.Site {
+  site = add_site_with(name, vaccine, Goods { vials: opened.sum() })
+  for at, vials in opened {
+    expect site.report(vaccine, date_of(at - opened.size), vials, doses).status() == 200
+  }
+
+  site
+}
+
+test "the allowance for spills is rounded down once, to whole vials" {
+  with_server(() => {
+    rota = add_stocked_rota()
+    add_site_that_opened("Kinigi", rota, [1, 1, 1, 1, 1, 1, 2], 10)
+      .plan_days(rota, [1, 2, 3, 4, 5, 6, 7], 10)
+    add_site_that_opened("Muko", rota, [57, 57, 57, 58], 500).plan_days(rota, [1, 2, 3, 4], 500)
+    add_site_that_opened("Busogo", rota, [2, 2, 2], 10).plan_days(rota, [1], 110)
+
+    reply = preview(rota)
+    for at, (vials, percent) in [(8, 14), (229, 14), (13, 25)] {
+      expect reply.int_at("shares.{at}.need.vials_needed") == vials
+      expect reply.int_at("shares.{at}.need.extra_loss_percent") == percent
+    }
+  })
+}
