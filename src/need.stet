@@ -80,6 +80,19 @@ spec fn spills_of(past: [PastSession], vial: Vial) -> Int {
   if past.size >= 3 and fewest > 0 { min(100 * extra / fewest, 25) } else { 0 }
 }
 
+// Adding `extra` to these vials adds no more than the share that the clinic spills, or a quarter.
+spec fn is_within_spills(past: [PastSession], vial: Vial, vials: Int, extra: Int) -> Bool {
+  fewest = fewest_for(past, vial)
+  if past.size < 3 or fewest <= 0 { return extra <= 0 }
+  spilled = max(past.sum(session => session.vials_opened) - fewest, 0)
+  extra * fewest <= vials * spilled and 4 * extra <= vials
+}
+
+// The most that may be added. Nothing here divides, so no rounding can hide in it.
+spec fn is_allowance(past: [PastSession], vial: Vial, vials: Int, extra: Int) -> Bool {
+  is_within_spills(past, vial, vials, extra) and not is_within_spills(past, vial, vials, extra + 1)
+}
+
 // The doses that a session gives, if this much of its plan comes.
 spec fn given_at(size: Int, turnout: Int) -> Int { max((size * turnout).ceil_div(100), 1) }
 
@@ -158,6 +171,7 @@ pub fn estimate(
   // Its need is just the vials that its turnout will open, and its allowance for spills.
   spec rule = tally(open, vial, expected_at(planned, turnout_of(past)))
   claim result.vials_needed == rule.vials_opened + rule.vials_opened * spills_of(past, vial) / 100
+  claim is_allowance(past, vial, rule.vials_opened, result.vials_needed - rule.vials_opened)
   claim result.open_doses_used == rule.open_doses_used
 
   // There's a dose for everyone who's expected, and the open vial only counts while it's in date.
