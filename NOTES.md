@@ -38,7 +38,7 @@
 - A clinic's plans are what it asks for. Its turnout and spills come from its reports of the last 90 days, so a plan that's dropped or never reported doesn't count.
 - A session that wasn't held is only left out of turnout. Its report still closes its plan and counts toward spills, with any vials that it opened.
 - Turnout is the total counted doses of the sessions that were planned, held and reported, over their total planned doses. A session counts the doses that it gave, but at most twice its plan, and at least its plan if it ran out. Turnout is rounded up once, to a whole percent, and is at most 100%. It's only used once 3 such sessions haven't run out. Every session expects at least one dose.
-- The allowance for spills is the share of vials opened beyond the fewest that the reported doses took, in date order, starting with no open vial and keeping all that may be kept. It takes 3 reported sessions, is at most 25%, and is rounded down to whole vials.
+- The allowance for spills is the share of vials opened beyond the fewest that the reported doses took, in date order, starting with no open vial and keeping all that may be kept. It takes 3 reported sessions, and is at most a quarter. The exact share is used, and rounded down once, to whole vials. `extra_loss_percent` shows it rounded down, so a share under 1% shows as 0 and isn't in the explanation, even if it adds vials.
 - Need is spread evenly over the days covered, whatever the sessions' dates.
 - An allocation is for one vaccine, and counts the space that all the others take. So the vaccine that's allocated first gets the cold space.
 - Syringes and mixing liquid stay with the vaccine that they came for.

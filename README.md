@@ -106,7 +106,7 @@ The proofs are about calculations, and cover the calls that return. They stop at
 - A clinic that's left short is given at least one reason. `limited_by` has everything that stands between it and its next step, and nothing else. That step is its open vial's missing syringes, or else another usable vial.
 
 **Proved** of the estimate:
-- The need is exactly the vials that its sessions open at the clinic's turnout, keeping what they may, plus its allowance for spills, as NOTES.md defines those two. But the allowance is first rounded down to a whole percent, which can cost a vial: 1 in 7 counts as 14%, and so adds nothing to 7 vials.
+- The need is exactly the vials that its sessions open at the clinic's turnout, keeping what they may, plus its allowance for spills, as NOTES.md defines those two.
 - The need is at most a quarter more than its plans would open if nothing were kept.
 - The vials needed and the open doses used cover every dose that's expected. No more open doses are used than the vial holds, or than the sessions up to its `use_by` expect.
 - For a vaccine that doesn't keep, and so has no open vial, need and spills count whole vials for each session.

@@ -23,7 +23,7 @@
 // 10. Kept doses: the claims on OpenVial.follow and open_vials.left_open, and on
 //     Around.open_vial_with, which calls them for each change to a report. model.tests checks the
 //     statements that feed them, and sessions.redate_open_vials.
-// 11. Vaccines that don't keep: the claims on need.estimate, need.extra_loss_percent and
+// 11. Vaccines that don't keep: the claims on need.estimate, need.extra_vials and
 //     open_vials.left_open, and NewReport.checked_doses_kept.
 // 12. Changing a vaccine: access.all_vaccines, and the columns that access.Vaccines fixes.
 // 13. Mixed vaccines: Vial's `where`, and the constraint mixed_is_not_kept.

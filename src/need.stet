@@ -74,12 +74,6 @@ spec fn fewest_for(past: [PastSession], vial: Vial) -> Int {
   tally(OpenVial {}, vial, given).vials_opened
 }
 
-spec fn spills_of(past: [PastSession], vial: Vial) -> Int {
-  fewest = fewest_for(past, vial)
-  extra = max(past.sum(session => session.vials_opened) - fewest, 0)
-  if past.size >= 3 and fewest > 0 { min(100 * extra / fewest, 25) } else { 0 }
-}
-
 // Adding `extra` to these vials adds no more than the share that the clinic spills, or a quarter.
 spec fn is_within_spills(past: [PastSession], vial: Vial, vials: Int, extra: Int) -> Bool {
   fewest = fewest_for(past, vial)
@@ -139,9 +133,10 @@ fn turnout_percent(past: [PastSession]) -> Percent {
   min((100 * counted).ceil_div(planned), 100)
 }
 
-// Returns how many more vials a clinic opens than its doses take, as when a dose is spilled.
-fn extra_loss_percent(past: [PastSession], vial: Vial) -> Percent {
-  claim result <= 25 and result == spills_of(past, vial)
+// Returns how many more vials a clinic opens where its doses take this many, as when it spills
+// some.
+fn extra_vials(past: [PastSession], vial: Vial, vials: Vials) -> Vials {
+  claim 4 * result <= vials and is_allowance(past, vial, vials, result)
   claim if vial.keeps_open_days == 0 {
     fewest_for(past, vial) == past.sum(session => session.doses_given.ceil_div(vial.doses_per_vial))
   }
@@ -150,7 +145,7 @@ fn extra_loss_percent(past: [PastSession], vial: Vial) -> Percent {
   fewest = OpenVial {}.forecast(vial, given).vials_opened
   opened = past.sum(session => Int(session.vials_opened))
   if past.size < min_sessions or fewest == 0 or opened <= fewest { return 0 }
-  min(100 * (opened - fewest) / fewest, max_extra_loss_percent)
+  min(vials * (opened - fewest) / fewest, vials * max_extra_loss_percent / 100)
 }
 
 // Every planned session expects someone, so that a clinic with a poor turnout can recover.
@@ -170,7 +165,6 @@ pub fn estimate(
 
   // Its need is just the vials that its turnout will open, and its allowance for spills.
   spec rule = tally(open, vial, expected_at(planned, turnout_of(past)))
-  claim result.vials_needed == rule.vials_opened + rule.vials_opened * spills_of(past, vial) / 100
   claim is_allowance(past, vial, rule.vials_opened, result.vials_needed - rule.vials_opened)
   claim result.open_doses_used == rule.open_doses_used
 
@@ -192,7 +186,7 @@ pub fn estimate(
   claim result.planned_sessions == planned.size
     and result.planned_doses == planned.sum(plan => plan.doses)
   claim result.turnout_percent == turnout_of(past)
-  claim result.extra_loss_percent == spills_of(past, vial)
+  claim is_allowance(past, vial, 100, result.extra_loss_percent)
   claim result.expected_doses == planned.sum(plan => given_at(plan.doses, turnout_of(past)))
   claim result.expected_doses + result.doses_left_in_vials
     == rule.vials_opened * per_vial + result.open_doses_used
@@ -213,7 +207,6 @@ pub fn estimate(
 
   prove vials <= planned.sum(plan => plan.doses.ceil_div(per_vial))
 
-  extra_loss = extra_loss_percent(past, vial)
   Need {
     planned_sessions: planned.size,
     planned_doses: planned.sum(plan => Int(plan.doses)),
@@ -221,8 +214,8 @@ pub fn estimate(
     expected_doses: doses,
     open_doses_used,
     doses_left_in_vials: vials * vial.doses_per_vial + open_doses_used - doses,
-    extra_loss_percent: extra_loss,
-    vials_needed: vials + vials * extra_loss / 100,
+    extra_loss_percent: extra_vials(past, vial, 100),
+    vials_needed: vials + extra_vials(past, vial, vials),
   }
 }
 

@@ -99,7 +99,12 @@ test "extra vials that were opened are allowed for, up to a quarter" {
   expect unkept([100, 100], [spilled, spilled], 10).vials_needed == 20
   expect unkept([100, 100], [spilled, spilled, spilled], 10).vials_needed == 22
   expect unkept([100, 100], [wasteful, wasteful, wasteful], 10).vials_needed == 25
-  expect extra_loss_percent(List.filled(3, held(none, 1, 0)), vial_of(10)) == 0
+  expect extra_vials(List.filled(3, held(none, 1, 0)), vial_of(10), 100) == 0
+}
+
+test "spills of under one percent can still add a vial" {
+  need = unkept([3000], [held(none, 100, 1000), held(none, 100, 1000), held(none, 101, 1000)], 10)
+  expect need.vials_needed == 301 and need.extra_loss_percent == 0
 }
 
 test "the largest plans have an estimate" {
@@ -114,7 +119,7 @@ test "small sessions share a vial for as long as it keeps" {
 
 test "a clinic that began the 90 days with an open vial is allowed nothing for spills" {
   past = List.filled_by(3, day => PastSession { ..held(none, 0, 5), day })
-  expect extra_loss_percent(past, vial_of(20, 28)) == 0
+  expect extra_vials(past, vial_of(20, 28), 100) == 0
 }
 
 type Small = Int where 0 <= it <= 6
