@@ -98,7 +98,7 @@ Anyone who's signed in can `GET /vaccines`, and `GET /clinics` or `/clinics/:id`
 The proofs are about calculations, and cover the calls that return. They stop at the SQL that reads their inputs and saves their results. So choosing the plans and reports that count, putting them in date order, and saving and showing an open vial are only tested.
 
 **Proved** of an allocation's shares, for any books that have been read, with their open vials counted:
-- Each clinic's share is worked out from its own plans, reports, holdings and cold space.
+- Each clinic's share is worked out from its own plans, reports, holdings and cold space. `unreported_sessions` and `overdue_deliveries` play no part in what's sent.
 - What's sent and what's left add up to the depot's stock, for vials and for each supply.
 - The vials that a clinic is sent fit in its free cold space, and it's sent nothing beyond its need and its open vial's syringes.
 - A clinic that's sent a vial will have the supplies for every dose in all of its vials, if all that's on its way arrives and nothing is lost.

@@ -19,7 +19,8 @@
 // 7. Access: a statement can only name a table through access.stet, and main.tests tries each
 //    route. access.accounts_to_change keeps a token that has ended from making another.
 // 8. `ran_out`: only sessions.save_report writes it, and model.tests checks it after each request.
-// 9. Warnings: the claims in warnings.stet. model.tests checks the statement that feeds them.
+// 9. Warnings: the claims in warnings.stet. model.tests checks the statement that feeds them, and
+//    `overdue`.
 // 10. Kept doses: the claims on OpenVial.follow and open_vials.left_open, and on
 //     Around.open_vial_with, which calls them for each change to a report. model.tests checks the
 //     statements that feed them, and sessions.redate_open_vials.
@@ -28,6 +29,10 @@
 // 12. Changing a vaccine: access.all_vaccines, and the columns that access.Vaccines fixes.
 // 13. Mixed vaccines: Vial's `where`, and the constraint mixed_is_not_kept.
 // 14. What a change leaves alone: the database's rule stock_adds_up, and vaccines.tests.
+// 15. Sessions that weren't held: need.calling_a_session_off_leaves_turnout_alone.
+// 16. Books in doubt: the claims on proposal.decide, for what's sent. model.tests checks each
+//     share's counts and words.
+// 17. Receipts: the claims on Receipt.arrived.
 
 import cores
 import keys

@@ -120,6 +120,10 @@ fn decide(books: Books) -> Proposal {
     share.open_syringes_missing == divided[at].clinic.open_syringes_missing(books.vial)
   }
 
+  // Nothing else decides what's sent, so a share's two counts can't change it.
+  claim divided
+    == sharing.divide(books.vial, books.in_depot, divided.map(share => share.clinic)).shares
+
   claim sharing.is_fair(books.vial, divided, result.left)
   claim every share in divided {
     sharing.is_safe(books.vial, share) and not sharing.is_eligible(books.vial, share, result.left)
