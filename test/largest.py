@@ -78,3 +78,19 @@ with running():
     for path, count in [("/deliveries", 200), ("/clinics/1/deliveries", 1)]:
         warnings = [delivery["warnings"] for delivery in timed("GET", path)["items"]]
         assert warnings == [["cold_space", "supplies"]] * count
+
+    # Now no session has been reported, and each clinic has a year of weekly deliveries overdue.
+    load(f"""
+        delete from report;
+        insert into allocation (vaccine_id, day, cover_days, {", ".join(ITEMS)})
+        select {vaccine}, current_date - 14 - 7 * n, 7, 0, 0, 0, 0 from generate_series(1, 52) n;
+        alter table delivery disable trigger user;
+        insert into delivery (allocation_id, clinic_id, vaccine_id, {", ".join(ITEMS)})
+        select allocation.id, clinic.id, {vaccine}, 1, 0, 0, 0
+        from allocation, clinic where allocation.id <> {made["id"]};
+        alter table delivery enable trigger user""")
+    shares = timed("POST", "/allocations", request)["shares"]
+    counts = [(share["unreported_sessions"], share["overdue_deliveries"]) for share in shares]
+    assert counts == [(90, 52)] * CLINICS
+    warnings = [delivery["warnings"] for delivery in timed("GET", "/deliveries")["items"]]
+    assert warnings == [["cold_space", "supplies", "overdue"]] * 200
