@@ -199,15 +199,6 @@ fn Books.describe(
 // ## Reading the books
 // Each of these returns a Map by clinic id, without the clinics that have nothing to show.
 
-fn unreported_plans(manager: Manager) -> sql.Rows<access.Plans> {
-  access.all_plans(manager).where("""
-    not exists (
-      select 1 from {access.all_reports(manager)}
-      where (report.clinic_id, report.vaccine_id, report.day)
-        = (plan.clinic_id, plan.vaccine_id, plan.day))
-    """)
-}
-
 data Planned is Row { clinic_id: Int, session: PlannedSession }
 
 // A session that's been reported has already taken its vials from the stock.
@@ -219,9 +210,13 @@ fn open_plans(
 ) -> Map<Int, List<PlannedSession>> {
   rows = tx.all<Planned>("""
     select clinic_id, day - {calendar.epoch} as day, planned_doses as doses
-    from {unreported_plans(manager)}
+    from {access.all_plans(manager)}
     where vaccine_id = {request.vaccine_id}
       and day >= {today} and day < {today}::date + {request.cover_days}::int
+      and not exists (
+        select 1 from {access.all_reports(manager)}
+        where (report.clinic_id, report.vaccine_id, report.day)
+          = (plan.clinic_id, plan.vaccine_id, plan.day))
     order by plan.day
     """)
 
@@ -282,6 +277,7 @@ fn holdings_by_clinic(
 
 data Counted is Row { clinic_id: Int, count: Count }
 
+// A join would be very slow for a vaccine that Postgres has no statistics on yet.
 fn count_unreported(
   edit tx: Tx,
   manager: Manager,
@@ -289,9 +285,14 @@ fn count_unreported(
   today: Date,
 ) -> Map<Int, Count> {
   rows = tx.all<Counted>("""
-    select clinic_id, count(*) from {unreported_plans(manager)}
-    where vaccine_id = {vaccine_id}
-      and day >= {today}::date - {need.history_days}::int and day < {today}
+    select clinic_id, count(*) from (
+      select clinic_id, day from {access.all_plans(manager)}
+      where vaccine_id = {vaccine_id}
+        and day >= {today}::date - {need.history_days}::int and day < {today}
+      except
+      select clinic_id, day from {access.all_reports(manager)}
+      where vaccine_id = {vaccine_id} and day >= {today}::date - {need.history_days}::int
+    ) as unreported
     group by clinic_id
     """)
   Map.of(rows, row => (row.clinic_id, row.count))
