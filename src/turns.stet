@@ -12,7 +12,6 @@ fn is_ahead(a: Turn, b: Turn) -> Bool {
   if a.need != b.need { a.need > b.need } else { a.at < b.at }
 }
 
-// The heap only yields the first turn if this holds.
 proof fn turns_are_ordered(turns: [Turn]) { claim is_strict_weak_order(turns, is_ahead) }
 
 pub type Queue { heap: Heap<Turn> }
@@ -43,6 +42,7 @@ pub fn Queue.take_first(edit self) -> Turn? {
     }
   }
 
+  // The heap only yields the first turn if this holds.
   proof turns_are_ordered(@heap.items())
   @heap.pop(is_ahead)
 }
