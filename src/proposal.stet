@@ -198,6 +198,8 @@ fn Books.describe(
 
 // ## Reading the books
 // Each of these returns a Map by clinic id, without the clinics that have nothing to show.
+// None joins plans to reports. For a vaccine that Postgres has no statistics on yet, it would
+// search all of one for each of the other.
 
 data Planned is Row { clinic_id: Int, session: PlannedSession }
 
@@ -213,10 +215,9 @@ fn open_plans(
     from {access.all_plans(manager)}
     where vaccine_id = {request.vaccine_id}
       and day >= {today} and day < {today}::date + {request.cover_days}::int
-      and not exists (
-        select 1 from {access.all_reports(manager)}
-        where (report.clinic_id, report.vaccine_id, report.day)
-          = (plan.clinic_id, plan.vaccine_id, plan.day))
+      and (clinic_id, day) not in (
+        select report.clinic_id, report.day from {access.all_reports(manager)}
+        where report.vaccine_id = {request.vaccine_id} and report.day >= {today})
     order by plan.day
     """)
 
@@ -235,10 +236,21 @@ fn past_sessions(
 ) -> Map<Int, List<PastSession>> {
   rows = tx.all<Reported>("""
     select clinic_id, day - {calendar.epoch} as day, planned_doses, vials_opened, doses_given, ran_out
-    from {access.all_reports(manager)}
-    left join {access.all_plans(manager)} using (clinic_id, vaccine_id, day)
-    where vaccine_id = {vaccine_id} and day >= {today}::date - {need.history_days}::int
-    order by report.day
+    from (
+      select clinic_id, day, vials_opened, doses_given, ran_out, is_report,
+        max(planned_doses) over (partition by day, clinic_id) as planned_doses
+      from (
+        select clinic_id, vaccine_id, day, null as planned_doses, vials_opened, doses_given, ran_out,
+          true as is_report
+        from {access.all_reports(manager)}
+        union all
+        select clinic_id, vaccine_id, day, planned_doses, 0, 0, false, false
+        from {access.all_plans(manager)}) as records
+      where vaccine_id = {vaccine_id}
+        and day >= {today}::date - {need.history_days}::int and (is_report or day <= {today})
+    ) as paired
+    where is_report
+    order by paired.day
     """)
 
   var sessions = Map<Int, List<PastSession>>()
@@ -277,7 +289,6 @@ fn holdings_by_clinic(
 
 data Counted is Row { clinic_id: Int, count: Count }
 
-// A join would be very slow for a vaccine that Postgres has no statistics on yet.
 fn count_unreported(
   edit tx: Tx,
   manager: Manager,
