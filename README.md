@@ -11,30 +11,6 @@ An HTTP service on Postgres that divides a depot's limited vaccine among clinics
 
 NOTES.md has the smaller rules.
 
-## When the books may be wrong
-The service doesn't guess what a clinic has used or lost. Instead each share counts, for its clinic and vaccine:
-- `unreported_sessions`: the plans from 90 days ago to yesterday that have no report.
-- `overdue_deliveries`: those with the warning `overdue`. They still count as supply and take cold space, until they're confirmed or canceled.
-
-If a count is above 0, the explanation gives it, says that the clinic may have less than the books show, and leaves out "Its need is met". What's sent is the same, so have the books put right and allocate again. A saved allocation keeps the counts and words that it had. One from before these were counted shows null.
-
-## Open vials
-A vaccine's `vial` may have `keeps_open_days`, from 0 to 28. It's 0 if it's left out, and has to be if the vaccine needs mixing. With 0, nothing is kept. Otherwise a vial's `use_by`, the last day that it may be used, is that many days after it was opened.
-
-- **A report** of such a vaccine has to give `doses_kept`: what went back in the refrigerator, which is less than a full vial. A session starts with what the previous report by day kept, if that's in date, and can't give and keep more than that and the vials it opened. A report, correction or withdrawal that would make a later report impossible gets 409 `later_report`.
-- **A clinic's stock** shows the `doses` and `use_by` of each `open_vial`, or null if nothing was kept or it's out of date. `vials` and `usable_vials` count only sealed vials. While it's shown, an open vial takes a whole vial's cold space, and its doses take syringes before sealed vials do.
-- **Record a spoiled open vial by correcting `doses_kept`** in the latest report. An entry for a loss only takes sealed vials.
-- **The estimate expects clinics to keep what they may.** It takes the covered sessions in date order, starting with the open vial, and has each open the fewest vials that it can. `open_doses_used` is what they take from today's open vial, and `doses_left_in_vials` is what they don't give from those that they open. Vials that were opened because doses weren't kept count as spills.
-- **A clinic that lacks syringes for its open vial** has 0 days, if it has a covered session. Its first step is exactly those syringes. If the depot has too few, it gets nothing, and is limited by `depot_syringes`.
-
-## Changing how long a vaccine keeps
-A manager can raise or lower the number at any time, by `PATCH /vaccines/:id` with a body such as `{"keeps_open_days": 28}`. It has a new vaccine's limits, and nothing else about a vaccine can be changed.
-
-- **Reports, corrections and estimates then go by the new number,** whatever day they're for. That includes whether a report has to give `doses_kept`. Stored reports, saved allocations and deliveries keep their figures.
-- **Raising the number can raise the allowance for spills for a while.** All 90 days of reports are judged by it, so vials that clinics couldn't keep at the time count as spills until those reports are too old to count.
-- **An open vial gets a new `use_by`,** counted from the day that it was opened. If that's past, or the number is 0, it's no longer shown or counted. Raising the number again on the same day brings it back.
-- **Otherwise a vial that's out of date stays so,** since it may have been thrown away. A clinic that still has it can withdraw that vial's reports, latest first, and send them again.
-
 ## Running it
 Build it with `stet build`. It needs an empty database on Postgres 14 or later, whose URL is in `DATABASE_URL`, and makes its own tables. To upgrade, stop the old build first. It won't start on an upgraded database. The new build won't start on stock that doesn't add up from its records, and the table `discrepancy` then shows where.
 
@@ -84,6 +60,12 @@ Bodies are JSON. `goods` counts `vials`, `syringes`, `diluents` (ampoules of mix
 | `GET /plans`; `PUT`, `DELETE /plans/:vaccine_id/:day` | `planned_doses` |
 | `GET /reports`; `PUT`, `DELETE /reports/:vaccine_id/:day` | `vials_opened`, `doses_given`, `doses_kept` if the vaccine keeps, and `ran_out` as true or false. A second report corrects the first |
 | `GET /deliveries`; `POST /deliveries/:id/receipt` | `{}` if it all arrived, or else the `goods` that did |
+
+A vaccine's `vial` may have `keeps_open_days`, which is how many days after it's opened a vial may still be used. It's 0 to 28, and is 0 if it's left out, which means that nothing is kept. A manager can raise or lower it at any time, by a `PATCH` such as `{"keeps_open_days": 28}`.
+
+A report's `doses_kept` is what went back in the refrigerator, which is less than a full vial. A clinic's stock then shows the `doses` of that `open_vial` and its `use_by`, the last day that it may be used. It shows null if nothing was kept or the vial is out of date. `vials`, `usable_vials` and entries count only sealed vials, so record a spoiled open vial by correcting `doses_kept` in the latest report.
+
+The service doesn't guess what a clinic has used or lost. Instead each share counts, for its clinic and vaccine, the `overdue_deliveries` and the `unreported_sessions`, which are the plans from 90 days ago to yesterday that have no report. If either is above 0, have the books put right and allocate again.
 
 A receipt's `goods` has to have a number for every item that the delivery has any of. Otherwise it gets 400, whose `field` names a missing one, and changes nothing. So confirm a delivery that never came with zeros. An entry may leave items out.
 

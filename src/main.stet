@@ -13,26 +13,25 @@
 //    model.tests checks the statements that feed them.
 // 4. Supplies: the claims on sharing.divide and Vial.relies_on, and the database's rules
 //    delivery_has_supplies and cancel_leaves_supplies, with the two on an open vial's syringes.
-// 5. Need: the claims in need.stet, and on OpenVial.forecast.
-// 6. The books: serializable transactions, stock.change, and the database's rules stock_adds_up,
+// 5. Books in doubt: the claims on proposal.decide, for what's sent. model.tests checks each
+//    share's counts and words.
+// 6. Whole vials: the claims on need.estimate, need.extra_vials, OpenVial.forecast and
+//    open_vials.left_open, and NewReport.checked_doses_kept.
+// 7. Turnout: the claim on need.turnout_percent, and the proofs at the end of need.stet.
+// 8. The books: serializable transactions, stock.change, and the database's rules stock_adds_up,
 //    delivery_ends_once and delivery_matches_receipt.
-// 7. Access: a statement can only name a table through access.stet, and main.tests tries each
-//    route. access.accounts_to_change keeps a token that has ended from making another.
-// 8. `ran_out`: only sessions.save_report writes it, and model.tests checks it after each request.
-// 9. Warnings: the claims in warnings.stet. model.tests checks the statement that feeds them, and
-//    `overdue`.
-// 10. Kept doses: the claims on OpenVial.follow and open_vials.left_open, and on
+// 9. Receipts: the claims on Receipt.arrived.
+// 10. Warnings: the claims in warnings.stet. model.tests checks the statement that feeds them, and
+//     `overdue`.
+// 11. `ran_out`: only sessions.save_report writes it, and model.tests checks it after each request.
+// 12. Kept doses: the claims on OpenVial.follow and open_vials.left_open, and on
 //     Around.open_vial_with, which calls them for each change to a report. model.tests checks the
 //     statements that feed them, and sessions.redate_open_vials.
-// 11. Vaccines that don't keep: the claims on need.estimate, need.extra_vials and
-//     open_vials.left_open, and NewReport.checked_doses_kept.
-// 12. Changing a vaccine: access.all_vaccines, and the columns that access.Vaccines fixes.
-// 13. Mixed vaccines: Vial's `where`, and the constraint mixed_is_not_kept.
-// 14. What a change leaves alone: the database's rule stock_adds_up, and vaccines.tests.
-// 15. Sessions that weren't held: need.calling_a_session_off_leaves_turnout_alone.
-// 16. Books in doubt: the claims on proposal.decide, for what's sent. model.tests checks each
-//     share's counts and words.
-// 17. Receipts: the claims on Receipt.arrived.
+// 13. Changing a vaccine: access.all_vaccines, the columns that access.Vaccines fixes, the
+//     database's rule stock_adds_up, and vaccines.tests.
+// 14. Mixed vaccines: Vial's `where`, and the constraint mixed_is_not_kept.
+// 15. Access: a statement can only name a table through access.stet, and main.tests tries each
+//     route. access.accounts_to_change keeps a token that has ended from making another.
 
 import cores
 import keys
