@@ -18,7 +18,7 @@ test "an allocation is its preview, saved, with a delivery for each clinic that 
   with_server(() => {
     (kinigi, muko, measles) = (add_site("Kinigi"), add_site("Muko"), add_measles())
     _ = enter(manager(), "/depot", measles, "received", bundles(10))
-    _ = muko.plan(measles, "2027-03-02", 35)
+    _ = muko.plan(measles, 1, 35)
 
     previewed = manager().get("/allocations/preview?vaccine_id={measles}")
     made = allocate_now(measles)
@@ -32,7 +32,7 @@ test "an allocation is its preview, saved, with a delivery for each clinic that 
     expect kinigi.nurse.get("{kinigi.path}/deliveries").int_at("items.size") == 0
     expect manager().get("/deliveries?allocation_id=99").int_at("items.size") == 0
 
-    _ = muko.plan(measles, "2027-03-02", 90)
+    _ = muko.plan(measles, 1, 90)
     expect manager().get("/allocations/{made.int_at("id")}").body == made.body
     expect manager().get("/allocations").int_at("items.0.left_at_depot.vials") == 6
   })
@@ -48,7 +48,7 @@ test "what's on its way counts as supply, even for allocations that are made tog
   with_server(() => {
     (site, measles) = (add_site("Kinigi"), add_measles())
     _ = enter(manager(), "/depot", measles, "received", bundles(10))
-    _ = site.plan(measles, "2027-03-02", 40)
+    _ = site.plan(measles, 1, 40)
 
     expect tasks.map_index(3, _ => allocate_now(measles)).all(reply => reply.status() == 201)
     expect vials_on_the_way() == [4] and stock_at("/depot", measles) == bundles(6)
@@ -60,7 +60,7 @@ test "two vaccines that are allocated together can't both have the same cold spa
     (site, both) = (add_site("Kinigi", 100), [add_measles(), add_polio()])
     for vaccine in both {
       _ = enter(manager(), "/depot", vaccine, "received", bundles(50))
-      _ = site.plan(vaccine, "2027-03-02", 500)
+      _ = site.plan(vaccine, 1, 500)
     }
 
     expect tasks.map_index(2, at => allocate_now(both[at])).all(reply => reply.status() == 201)
@@ -73,8 +73,8 @@ test "an allocation is saved whole or not at all, whatever fails" {
   with_server(() => {
     (kinigi, muko, measles) = (add_site("Kinigi"), add_site("Muko"), add_measles())
     _ = enter(manager(), "/depot", measles, "received", bundles(10))
-    _ = kinigi.plan(measles, "2027-03-09", 30)
-    _ = muko.plan(measles, "2027-03-09", 30)
+    _ = kinigi.plan(measles, 8, 30)
+    _ = muko.plan(measles, 8, 30)
 
     _ = simulate(() => allocate_now(measles))
     expect scenarios.becomes_true(5m, () => allocate_now(measles).end is :status(201))

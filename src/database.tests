@@ -50,7 +50,7 @@ test "the database refuses a delivery that wouldn't fit" {
 test "the database counts an open vial's cold space while it's in date" {
   with_server(() => {
     (_, polio) = (add_measles(), add_kept_polio())
-    _ = add_site_with("Kinigi", polio, Goods { vials: 1 }, 59).report_kept(polio, -28, 1, 4, 16)
+    _ = add_site_with("Kinigi", polio, Goods { vials: 1 }, 59).report(polio, -28, 1, 4, 16)
     expect accepts(bundles(1))
     expect not accepts(bundles(1))
     scenarios.move_clock(24h)
@@ -73,7 +73,7 @@ test "the database counts an open vial's syringes while it's in date" {
   with_server(() => {
     penta = add_penta()
     site = add_site_with("Kinigi", penta, Goods { vials: 1, syringes: 4 })
-    _ = site.report_kept(penta, -28, 1, 4, 6)
+    _ = site.report(penta, -28, 1, 4, 6)
     expect not accepts(Goods { vials: 1, syringes: 15 })
     expect accepts(Goods { vials: 1, syringes: 16 })
     expect not accepts(Goods { vials: 1, syringes: 4 })
@@ -86,10 +86,10 @@ test "the database counts an open vial's syringes while it's in date" {
 fn fill_books() {
   (site, _, measles, _) = (add_site("Kinigi"), add_site("Muko"), add_measles(), add_polio())
   _ = enter(manager(), "/depot", measles, "received", bundles(10))
-  _ = site.plan(measles, "2027-03-02", 40)
+  _ = site.plan(measles, 1, 40)
   _ = allocate_now(measles)
   expect site.receive(1).status() == 201
-  expect site.report(measles, "2027-03-01", 1, 10).status() == 200
+  expect site.report(measles, 0, 1, 10).status() == 200
   expect allocate_now(measles).int_at("shares.0.send.vials") == 1
 }
 
@@ -169,7 +169,7 @@ test "neither the route nor the database cancels a supply that later vials need"
     supply = each(Goods { syringes: 1 }, Goods { diluents: 1 }, Goods { mixing_syringes: 1 })
     _ = enter(manager(), "/depot", measles, "received", bundles(10))
     _ = enter(site.nurse, site.path, measles, "received", bundles(1).minus(supply))
-    for day in ["2027-03-02", "2027-03-03"] {
+    for day in [1, 2] {
       _ = site.plan(measles, day, 10)
       _ = allocate_now(measles)
     }
@@ -189,8 +189,8 @@ test "nor do they cancel the syringes that an open vial takes, while it's in dat
     penta = add_penta()
     site = add_site_with("Kinigi", penta, Goods { vials: 1, syringes: 4 })
     _ = enter(manager(), "/depot", penta, "received", Goods { vials: 5, syringes: 100 })
-    _ = site.report_kept(penta, -28, 1, 4, 6)
-    for (day, syringes) in [("2027-03-02", 16), ("2027-03-03", 10)] {
+    _ = site.report(penta, -28, 1, 4, 6)
+    for (day, syringes) in [(1, 16), (2, 10)] {
       _ = site.plan(penta, day, 10)
       expect allocate_now(penta).json_at("shares.0.send")
         == json.encode(Goods { vials: 1, syringes })
@@ -218,7 +218,7 @@ test "books that were kept before the database checked them are taken over" {
     """
   test_db.run(main.main, Migrations.steps[..11], inserts: [old_books], () => {
     site = Site { id: 1, path: "/clinics/1", nurse: manager() }
-    expect site.receive(1).status() == 201 and site.report(1, "2027-02-27", 1, 10).status() == 200
+    expect site.receive(1).status() == 201 and site.report(1, -2, 1, 10).status() == 200
     expect stock_at(site.path, 1) == bundles(5)
     expect site.nurse.get("{site.path}/reports").json_at("items.0.ran_out") == "true"
     expect refusal_of("delete from report").contains("stock_adds_up")
@@ -312,7 +312,7 @@ test "a vial that an older build kept has the same last day" {
     """
   test_db.run(main.main, Migrations.steps[..28], inserts: [old_books], () => {
     site = Site { id: 1, path: "/clinics/1", nurse: manager() }
-    expect site.report_kept(1, 0, 0, 4, 8).status() == 200
+    expect site.report(1, 0, 0, 4, 8).status() == 200
     expect site.open_vial(1) == (8, "2027-03-05")
   })
 }

@@ -13,7 +13,7 @@ with Keys, keys.KeyChecks = test_keys()
 fn send_four() -> (Site, Int) {
   (site, measles) = (add_site("Kinigi"), add_measles())
   _ = enter(manager(), "/depot", measles, "received", bundles(10))
-  _ = site.plan(measles, "2027-03-02", 40)
+  _ = site.plan(measles, 1, 40)
   _ = allocate_now(measles)
   (site, measles)
 }
@@ -52,7 +52,7 @@ test "a receipt's goods need a number for every item that was sent" {
   with_server(() => {
     (site, measles) = (add_site("Kinigi"), add_measles())
     _ = enter(manager(), "/depot", measles, "received", bundles(10))
-    _ = site.plan(measles, date_of(1), 50)
+    _ = site.plan(measles, 1, 50)
     expect allocate_now(measles).json_at("shares.0.send") == json.encode(bundles(5))
 
     for (body, missing) in [
@@ -76,7 +76,7 @@ test "a receipt's goods need a number for every item that was sent" {
 test "a receipt may leave out what wasn't sent, and an entry may leave out any item" {
   with_server(() => {
     (site, rota, vials) = (add_site("Kinigi"), add_stocked_rota(), each(4, 0))
-    _ = site.plan(rota, date_of(1), 50)
+    _ = site.plan(rota, 1, 50)
     _ = allocate_now(rota)
     body = json.object().object("goods", json.object().put("vials", vials)).finish()
     expect site.receive(1, body).status() == 201
@@ -103,7 +103,7 @@ test "a delivery can't be canceled while later vials count on its supplies" {
     (site, measles) = (add_site("Kinigi"), add_measles())
     _ = enter(manager(), "/depot", measles, "received", bundles(10))
     _ = enter(site.nurse, site.path, measles, "received", Goods { vials: 4 })
-    _ = site.plan(measles, "2027-03-02", 40)
+    _ = site.plan(measles, 1, 40)
     expect allocate_now(measles).int_at("shares.0.send.syringes") == 40
 
     _ = enter(site.nurse, site.path, measles, "lost", Goods { vials: 4 })
@@ -117,7 +117,7 @@ test "a delivery can't be canceled while later vials count on its supplies" {
 
 // Delivery 2 has one more vial for the clinic, and gets there before delivery 1.
 fn overtake_first(site: Site, measles: Int) {
-  _ = site.plan(measles, "2027-03-03", 10)
+  _ = site.plan(measles, 2, 10)
   expect allocate_now(measles).json_at("shares.0.send") == json.encode(bundles(1))
   expect site.receive(2).status() == 201
 }
@@ -127,7 +127,7 @@ test "a delivery can't be canceled once the vials that count on its supplies hav
     (site, measles) = (add_site("Kinigi"), add_measles())
     _ = enter(manager(), "/depot", measles, "received", bundles(10))
     _ = enter(site.nurse, site.path, measles, "received", Goods { vials: 2 })
-    _ = site.plan(measles, "2027-03-02", 20)
+    _ = site.plan(measles, 1, 20)
     _ = allocate_now(measles)
     overtake_first(site, measles)
 
@@ -154,12 +154,12 @@ test "a cancellation counts only the part of a later delivery that arrived" {
     (site, measles) = (add_site("Kinigi"), add_measles())
     _ = enter(manager(), "/depot", measles, "received", bundles(10))
     _ = enter(site.nurse, site.path, measles, "received", Goods { ..bundles(1), diluents: 0 })
-    _ = site.plan(measles, "2027-03-02", 10)
+    _ = site.plan(measles, 1, 10)
     _ = allocate_now(measles)
 
     // Delivery 2 then has a vial, and a diluent to spare.
     _ = enter(site.nurse, site.path, measles, "received", Goods { ..bundles(1), diluents: 0 })
-    _ = site.plan(measles, "2027-03-02", 30)
+    _ = site.plan(measles, 1, 30)
     expect allocate_now(measles).int_at("shares.0.send.diluents") == 2
     expect site.receive(2, json.object().put("goods", bundles(1)).finish()).status() == 201
     _ = enter(site.nurse, site.path, measles, "received", Goods { diluents: 1 })
@@ -172,7 +172,7 @@ test "supplies can be canceled once the vials that followed them have been" {
     (site, measles) = (add_site("Kinigi"), add_measles())
     _ = enter(manager(), "/depot", measles, "received", bundles(10))
     _ = enter(site.nurse, site.path, measles, "received", Goods { vials: 1 })
-    for day in ["2027-03-02", "2027-03-03"] {
+    for day in [1, 2] {
       _ = site.plan(measles, day, 10)
       _ = allocate_now(measles)
     }
@@ -209,7 +209,7 @@ test "a delivery that no longer fits has a warning, and can still be confirmed" 
   with_server(() => {
     (site, measles) = (add_site("Kinigi", 100), add_measles())
     _ = enter(manager(), "/depot", measles, "received", bundles(10))
-    _ = site.plan(measles, "2027-03-02", 40)
+    _ = site.plan(measles, 1, 40)
     expect allocate_now(measles).int_at("shares.0.send.vials") == 4
     expect warnings_at(site) == [`[]`]
 
@@ -232,7 +232,7 @@ test "a delivery has a warning for as long as its vials lack their supplies" {
     syringes = Goods { syringes: 20 }
     _ = enter(manager(), "/depot", measles, "received", bundles(10))
     _ = enter(site.nurse, site.path, measles, "received", syringes)
-    _ = site.plan(measles, "2027-03-02", 20)
+    _ = site.plan(measles, 1, 20)
     expect allocate_now(measles).json_at("shares.0.send") == json.encode(bundles(2).minus(syringes))
     expect warnings_at(site) == [`[]`]
 
@@ -256,8 +256,8 @@ test "a delivery has a warning if an open vial would take its syringes" {
     penta = add_penta()
     site = add_site_with("Kinigi", penta, Goods { vials: 1, syringes: 10 })
     _ = enter(manager(), "/depot", penta, "received", Goods { vials: 5, syringes: 100 })
-    _ = site.report_kept(penta, -28, 1, 4, 6)
-    _ = site.plan(penta, "2027-03-02", 10)
+    _ = site.report(penta, -28, 1, 4, 6)
+    _ = site.plan(penta, 1, 10)
     _ = allocate_now(penta)
     expect warnings_at(site) == [`[]`]
 
@@ -272,8 +272,8 @@ test "an open vial gets its syringes first, and takes cold space until it's corr
   with_server(() => {
     penta = add_penta()
     site = add_site_with("Kinigi", penta, Goods { vials: 1, syringes: 4 }, 50)
-    _ = site.report_kept(penta, -1, 1, 4, 6)
-    _ = site.plan(penta, "2027-03-02", 6)
+    _ = site.report(penta, -1, 1, 4, 6)
+    _ = site.plan(penta, 1, 6)
     _ = enter(manager(), "/depot", penta, "received", Goods { vials: 5, syringes: 5 })
 
     refused = manager().get("/allocations/preview?vaccine_id={penta}")
@@ -292,7 +292,7 @@ test "an open vial gets its syringes first, and takes cold space until it's corr
     expect supplied.text_at("shares.0.explanation")
       .ends_with("It gets 6 syringes for its open vial. Its need is met.")
 
-    _ = site.plan(penta, "2027-03-02", 26)
+    _ = site.plan(penta, 1, 26)
     made = allocate_now(penta)
     expect made.json_at("shares.0.send") == json.encode(Goods { vials: 1, syringes: 16 })
     expect made.int_at("shares.0.before.days") == 0 and made.int_at("shares.0.after.days") == 17
@@ -300,7 +300,7 @@ test "an open vial gets its syringes first, and takes cold space until it's corr
 
     set_cold_space(site, 49)
     expect warnings_at(site) == [`["cold_space"]`]
-    _ = site.report_kept(penta, -1, 1, 4, 0)
+    _ = site.report(penta, -1, 1, 4, 0)
     expect warnings_at(site) == [`[]`]
     expect manager().get("/allocations/{made.int_at("id")}").body == made.body
   })
@@ -309,7 +309,7 @@ test "an open vial gets its syringes first, and takes cold space until it's corr
 test "a delivery is overdue after 14 days, and its clinic's share says so" {
   with_server(() => {
     (site, rota) = (add_site("Kinigi"), add_stocked_rota())
-    _ = site.plan(rota, date_of(2), 50)
+    _ = site.plan(rota, 2, 50)
     on_day(-14, () => { expect allocate_now(rota).int_at("shares.0.send.vials") == 5 })
     made = allocate_now(rota)
     expect warnings_at(site) == [`[]`]
@@ -341,7 +341,7 @@ test "supplies can be overdue too, and only count for their own vaccine" {
     (hpv, rota) = (add_vaccine("HPV", vial), add_stocked_rota())
     site = add_site_with("Kinigi", hpv, Goods { vials: 2 })
     _ = enter(manager(), "/depot", hpv, "received", Goods { vials: 10, syringes: 100 })
-    _ = site.plan(hpv, date_of(2), 20)
+    _ = site.plan(hpv, 2, 20)
     on_day(-15, () => {
       expect allocate_now(hpv).json_at("shares.0.send") == json.encode(Goods { syringes: 20 })
     })

@@ -38,8 +38,8 @@ fn set_up_clinic(name: Str) -> Customer {
   _ = manager().post("/accounts", `{"name":"deputy","role":"manager"}`)
   _ = enter(site.nurse, site.path, measles, "received", bundles(3))
   _ = enter(site.nurse, site.path, measles, "lost", Goods { syringes: 1 })
-  for day in ["2027-02-27", "2027-02-28"] { _ = site.report(measles, day, 1, 7) }
-  _ = site.plan(measles, "2027-03-02", 25)
+  for day in [-2, -1] { _ = site.report(measles, day, 1, 7) }
+  _ = site.plan(measles, 1, 25)
   _ = allocate_now(measles)
   delivery = site.nurse.get("{site.path}/deliveries").int_at("items.0.id")
   _ = site.receive(
@@ -48,7 +48,7 @@ fn set_up_clinic(name: Str) -> Customer {
       .put("goods", Goods { vials: 1, syringes: 1, diluents: 1, mixing_syringes: 1 })
       .finish(),
   )
-  _ = site.plan(measles, "2027-03-03", 15)
+  _ = site.plan(measles, 2, 15)
   _ = allocate_now(measles)
 
   Customer {
@@ -84,9 +84,9 @@ test "a clinic can't plan or report for another" {
   with_depot(() => {
     _ = set_up_clinic("Kinigi")
     (intruder, measles) = (Site { ..add_site("Muko"), path: "/clinics/10001" }, 20_001)
-    expect intruder.plan(measles, "2027-03-02", 1).status() == 404
-    expect intruder.report(measles, "2027-02-28", 0, 0).status() == 404
-    expect Site { ..intruder, nurse: manager() }.plan(measles, "2027-03-02", 1).status() == 200
+    expect intruder.plan(measles, 1, 1).status() == 404
+    expect intruder.report(measles, -1, 0, 0).status() == 404
+    expect Site { ..intruder, nurse: manager() }.plan(measles, 1, 1).status() == 200
   })
 }
 
@@ -115,29 +115,29 @@ test "a clinic can't tell what another holds, plans, reports or is sent" {
   two_worlds.run(scenes.with_server, worlds => {
     (kinigi, muko, measles) = (add_site("Kinigi"), add_site("Muko"), add_measles())
     _ = enter(manager(), "/depot", measles, "received", bundles(50))
-    _ = keep_books(muko, measles, 2, "2027-02-28")
+    _ = keep_books(muko, measles, 2, -1)
     _ = worlds.secretly_either(
       owner: kinigi.nurse,
       outsiders: [muko.nurse, scenarios.anonymous()],
-      () => keep_books(kinigi, measles, 1, "2027-02-28"),
-      () => keep_books(kinigi, measles, 3, "2027-03-01"),
+      () => keep_books(kinigi, measles, 1, -1),
+      () => keep_books(kinigi, measles, 3, 0),
     )
 
     for site in [Site { ..kinigi, nurse: muko.nurse }, muko] {
-      for day in ["2027-02-28", "2027-03-01", "2027-03-02"] {
+      for day in [-1, 0, 1] {
         _ = site.plan(measles, day, 5)
         _ = site.report(measles, day, 1, 5)
-        _ = site.nurse.delete("{site.path}/reports/{measles}/{day}")
-        _ = site.nurse.delete("{site.path}/plans/{measles}/{day}")
+        _ = site.withdraw(measles, day)
+        _ = site.drop_plan(measles, day)
       }
     }
   }, except: ungenerated_writes)
 }
 
-fn keep_books(site: Site, vaccine: Int, vials: Vials, reported_day: Str) -> scenarios.Reply {
+fn keep_books(site: Site, vaccine: Int, vials: Vials, reported_day: Int) -> scenarios.Reply {
   _ = enter(site.nurse, site.path, vaccine, "received", bundles(vials))
   _ = site.report(vaccine, reported_day, 1, vials)
-  _ = site.plan(vaccine, "2027-03-02", 20 * vials)
+  _ = site.plan(vaccine, 1, 20 * vials)
   _ = allocate_now(vaccine)
   site.nurse.get("{site.path}/deliveries")
 }

@@ -261,9 +261,9 @@ fn Model.set_keeps(edit self, vaccine: Int, days: OpenDays) {
 fn Model.plan(edit self, shelf: Shelf, day: Int, doses: Int) {
   site = @sites[shelf.store - 1]
   reply = if doses == 0 {
-    site.nurse.delete("{site.path}/plans/{shelf.vaccine}/{date_of(day)}")
+    site.drop_plan(shelf.vaccine, day)
   } else {
-    site.plan(shelf.vaccine, date_of(day), doses)
+    site.plan(shelf.vaccine, day, doses)
   }
 
   if day < @today or @report_on(shelf, day) is not none {

@@ -1,5 +1,5 @@
 import keys
-import server/scenarios { day, kill, start, wait }
+import server/scenarios { kill, start, wait }
 import ./scenes {
   add_kept_polio, add_measles, add_penta, add_polio, add_site, add_site_with, add_stocked_rota,
   allocate_now, bundles, date_of, enter, manager, preview, stock_at, test_keys, with_server,
@@ -12,9 +12,9 @@ test "a preview shares out the depot's stock by need, and changes nothing" {
   with_server(() => {
     (small, large, measles) = (add_site("Kinigi"), add_site("Muko"), add_measles())
     _ = enter(manager(), "/depot", measles, "received", bundles(6))
-    for date in ["2027-03-02", "2027-03-09", "2027-03-16", "2027-03-23"] {
-      _ = small.plan(measles, date, 3)
-      _ = large.plan(measles, date, 20)
+    for day in [1, 8, 15, 22] {
+      _ = small.plan(measles, day, 3)
+      _ = large.plan(measles, day, 20)
     }
 
     reply = preview(measles)
@@ -31,17 +31,15 @@ test "a preview shares out the depot's stock by need, and changes nothing" {
 test "need counts this vaccine's sessions that are still to come in the days covered" {
   with_server(() => {
     (site, measles, polio) = (add_site("Kinigi"), add_measles(), add_polio())
-    for (date, doses) in [("2027-03-01", 1), ("2027-03-28", 10), ("2027-03-29", 100)] {
-      _ = site.plan(measles, date, doses)
-    }
+    for (day, doses) in [(0, 1), (27, 10), (28, 100)] { _ = site.plan(measles, day, doses) }
 
-    _ = site.plan(polio, "2027-03-02", 1000)
+    _ = site.plan(polio, 1, 1000)
     expect preview(measles).int_at("shares.0.need.planned_doses") == 11
     expect preview(measles, 29).int_at("shares.0.need.planned_doses") == 111
 
-    _ = site.report(polio, "2027-03-01", 0, 0)
+    _ = site.report(polio, 0, 0, 0)
     expect preview(measles).int_at("shares.0.need.planned_doses") == 11
-    _ = site.report(measles, "2027-03-01", 0, 0)
+    _ = site.report(measles, 0, 0, 0)
     expect preview(measles).int_at("shares.0.need.planned_doses") == 10
   })
 }
@@ -52,7 +50,7 @@ test "a clinic's stock counts as its supply, and other vaccines only fill its re
     _ = enter(manager(), "/depot", measles, "received", bundles(50))
     _ = enter(site.nurse, site.path, measles, "received", bundles(2))
     _ = enter(site.nurse, site.path, polio, "received", Goods { vials: 3, syringes: 500 })
-    _ = site.plan(measles, "2027-03-02", 100)
+    _ = site.plan(measles, 1, 100)
 
     reply = preview(measles)
     expect reply.int_at("shares.0.before.usable_vials") == 2
@@ -68,14 +66,14 @@ test "a clinic's stock counts as its supply, and other vaccines only fill its re
 // Time passes quickest while the server is off.
 fn skip_days(days: Int) {
   kill()
-  wait(day * days)
+  wait(24h * days)
   start([])
 }
 
 test "another vaccine's open vial takes a whole vial's space until its last day is past" {
   with_server(() => {
     (measles, polio) = (add_measles(), add_kept_polio())
-    _ = add_site_with("Kinigi", polio, Goods { vials: 2 }, 100).report_kept(polio, -28, 1, 19, 1)
+    _ = add_site_with("Kinigi", polio, Goods { vials: 2 }, 100).report(polio, -28, 1, 19, 1)
     expect preview(measles).int_at("shares.0.free_cm3") == 80
     skip_days(1)
     expect preview(measles).int_at("shares.0.free_cm3") == 90
@@ -86,12 +84,12 @@ test "turnout and spilled doses count for 90 days" {
   with_server(() => {
     (site, measles) = (add_site("Kinigi"), add_measles())
     _ = enter(site.nurse, site.path, measles, "received", bundles(20))
-    past = ["2027-03-01", "2027-03-02", "2027-03-03"]
-    for date in past[..] + ["2027-03-04"] { _ = site.plan(measles, date, 100) }
-    _ = site.plan(measles, "2027-06-01", 200)
+    past = [0, 1, 2]
+    for day in past[..] + [3] { _ = site.plan(measles, day, 100) }
+    _ = site.plan(measles, 92, 200)
 
     skip_days(90)
-    for date in past { expect site.report(measles, date, 6, 50).status() == 200 }
+    for day in past { expect site.report(measles, day, 6, 50).status() == 200 }
     reply = preview(measles)
     expect reply.int_at("shares.0.need.turnout_percent") == 50
     expect reply.int_at("shares.0.need.extra_loss_percent") == 20
@@ -106,12 +104,12 @@ test "a clinic whose vials spoiled keeps its turnout, however late it enters the
   with_server(() => {
     (site, measles) = (add_site("Kinigi"), add_measles())
     _ = enter(site.nurse, site.path, measles, "received", bundles(30))
-    past = ["2027-03-01", "2027-03-02", "2027-03-03"]
-    for date in past[..] + ["2027-03-10"] { _ = site.plan(measles, date, 100) }
+    past = [0, 1, 2]
+    for day in past[..] + [9] { _ = site.plan(measles, day, 100) }
 
     skip_days(3)
-    for date in past {
-      expect site.report(measles, date, 1, 10, ran_out: true).status() == 200
+    for day in past {
+      expect site.report(measles, day, 1, 10, ran_out: true).status() == 200
     }
 
     _ = enter(site.nurse, site.path, measles, "lost", Goods { vials: 27 })
@@ -125,8 +123,8 @@ test "small sessions that keep their vials leave enough for large ones" {
   with_server(() => {
     (small, large, polio) = (add_site("Kinigi"), add_site("Muko"), add_kept_polio())
     _ = enter(manager(), "/depot", polio, "received", Goods { vials: 20 })
-    for ahead in 0..20 { _ = small.plan(polio, date_of(ahead), 4) }
-    for ahead in [1, 8, 15, 22] { _ = large.plan(polio, date_of(ahead), 80) }
+    for day in 0..20 { _ = small.plan(polio, day, 4) }
+    for day in [1, 8, 15, 22] { _ = large.plan(polio, day, 80) }
 
     reply = preview(polio)
     for at, vials in [4, 16] {
@@ -140,8 +138,8 @@ test "need starts with the open vial, and uses each vial until its last day" {
   with_server(() => {
     polio = add_kept_polio()
     site = add_site_with("Kinigi", polio, Goods { vials: 1 })
-    _ = site.report_kept(polio, -25, 1, 4, 16)
-    for ahead in [33, 3, 32, 4] { _ = site.plan(polio, date_of(ahead), 5) }
+    _ = site.report(polio, -25, 1, 4, 16)
+    for day in [33, 3, 32, 4] { _ = site.plan(polio, day, 5) }
 
     reply = preview(polio, 40)
     expect reply.int_at("shares.0.need.vials_needed") == 2
@@ -157,11 +155,11 @@ test "doses that could have been kept count as spills" {
     (penta, held) = (add_penta(), Goods { vials: 5, syringes: 50 })
     (losing, keeping) = (add_site_with("Kinigi", penta, held), add_site_with("Muko", penta, held))
     for at, (opened, kept) in [(1, 2), (1, 4), (1, 6), (1, 8), (0, 0)] {
-      expect losing.report_kept(penta, at - 5, 1, 8, 0).status() == 200
-      expect keeping.report_kept(penta, at - 5, opened, 8, kept).status() == 200
+      expect losing.report(penta, at - 5, 1, 8, 0).status() == 200
+      expect keeping.report(penta, at - 5, opened, 8, kept).status() == 200
     }
 
-    for site in [losing, keeping] { _ = site.plan(penta, date_of(1), 40) }
+    for site in [losing, keeping] { _ = site.plan(penta, 1, 40) }
     reply = preview(penta)
     for at, (percent, vials) in [(25, 5), (0, 4)] {
       expect reply.int_at("shares.{at}.need.extra_loss_percent") == percent
@@ -175,9 +173,9 @@ test "the last vial goes to a clinic with nothing, ahead of one with an open via
     polio = add_kept_polio()
     (opened, empty) = (add_site_with("Kinigi", polio, Goods { vials: 1 }), add_site("Muko"))
     _ = enter(manager(), "/depot", polio, "received", Goods { vials: 1 })
-    _ = opened.report_kept(polio, -1, 1, 1, 19)
-    _ = opened.plan(polio, date_of(1), 59)
-    _ = empty.plan(polio, date_of(1), 20)
+    _ = opened.report(polio, -1, 1, 1, 19)
+    _ = opened.plan(polio, 1, 59)
+    _ = empty.plan(polio, 1, 20)
 
     reply = preview(polio)
     expect reply.int_at("shares.0.need.vials_needed") == 2
@@ -192,14 +190,10 @@ test "sessions that were put off or called off don't lower turnout" {
     (late, idle) = (add_site_with("Kinigi", rota, Goods { vials: 60 }), add_site("Muko"))
     for site in [late, idle] {
       site.plan_days(rota, [-21, -14, -7, 1], 200)
-      for planned in [-21, -14, -7] {
-        expect site.report(rota, date_of(planned), 0, 0).status() == 200
-      }
+      for planned in [-21, -14, -7] { expect site.report(rota, planned, 0, 0).status() == 200 }
     }
 
-    for held in [-20, -13, -6] {
-      expect late.report(rota, date_of(held), 20, 200).status() == 200
-    }
+    for held in [-20, -13, -6] { expect late.report(rota, held, 20, 200).status() == 200 }
 
     reply = preview(rota)
     for at in 0..2 {
@@ -219,14 +213,14 @@ test "a session that wasn't held isn't one of the three that turnout takes" {
     rota = add_stocked_rota()
     site = add_site_with("Kinigi", rota, Goods { vials: 15 })
     site.plan_days(rota, [-4, -3, -2, -1], 100)
-    _ = site.plan(rota, date_of(1), 200)
-    for held in [-4, -3] { _ = site.report(rota, date_of(held), 5, 50) }
-    _ = site.report(rota, date_of(-2), 0, 0)
+    _ = site.plan(rota, 1, 200)
+    for held in [-4, -3] { _ = site.report(rota, held, 5, 50) }
+    _ = site.report(rota, -2, 0, 0)
     expect turnout_and_need(rota) == (100, 20)
 
-    _ = site.report(rota, date_of(-1), 5, 50)
+    _ = site.report(rota, -1, 5, 50)
     expect turnout_and_need(rota) == (50, 10)
-    _ = site.report(rota, date_of(-2), 0, 0, ran_out: true)
+    _ = site.report(rota, -2, 0, 0, ran_out: true)
     expect turnout_and_need(rota) == (63, 13)
   })
 }
@@ -244,8 +238,8 @@ test "a share says how many of the last 90 days' sessions are unreported" {
     expect made.int_at("shares.0.unreported_sessions") == 2
     expect made.int_at("shares.0.send.vials") == 0
 
-    _ = site.report(rota, date_of(-90), 0, 0)
-    _ = site.report(rota, date_of(-1), 10, 100)
+    _ = site.report(rota, -90, 0, 0)
+    _ = site.report(rota, -1, 10, 100)
     reply = preview(rota)
     expect reply.int_at("shares.0.unreported_sessions") == 0
     expect reply.int_at("shares.0.send.vials") == 10
@@ -262,7 +256,7 @@ test "a share says how many of the last 90 days' sessions are unreported" {
 fn add_site_that_opened(name: Str, vaccine: Int, opened: [Int], doses: Int) -> scenes.Site {
   site = add_site_with(name, vaccine, Goods { vials: opened.sum() })
   for at, vials in opened {
-    expect site.report(vaccine, date_of(at - opened.size), vials, doses).status() == 200
+    expect site.report(vaccine, at - opened.size, vials, doses).status() == 200
   }
 
   site

@@ -1,5 +1,6 @@
 // Helpers for the tests that run the real server beside an empty database, on a simulated network
-// and clock. A scene begins on 2027-03-01, just after 11:00 in Rwanda.
+// and clock. A scene begins on 2027-03-01, just after 11:00 in Rwanda. Every helper takes a day as
+// a number, and that's day 0.
 import json
 import keys { FakeKeys }
 import time { Date }
@@ -19,7 +20,6 @@ pub fn test_keys() -> FakeKeys {
 
 pub fn with_server(scene: fn()) { test_db.run(main.main, database.Migrations.steps, scene) }
 
-// Day 0 is the day that the scene begins on.
 pub fn date_of(day: Int) -> Text {
   "{Date.of(2027, 3, 1)?.plus_days(day) else panic("no such day")}"
 }
@@ -145,32 +145,35 @@ pub fn Site.open_vial(self, vaccine: Int) -> (Int, Text)? {
   none
 }
 
-pub fn Site.plan(self, vaccine: Int, day: Str, doses: Int) -> Reply {
-  @nurse.put("{@path}/plans/{vaccine}/{day}", json.object().put("planned_doses", doses).finish())
+pub fn Site.plan(self, vaccine: Int, day: Int, doses: Int) -> Reply {
+  body = json.object().put("planned_doses", doses)
+  @nurse.put("{@path}/plans/{vaccine}/{date_of(day)}", body.finish())
+}
+
+pub fn Site.drop_plan(self, vaccine: Int, day: Int) -> Reply {
+  @nurse.delete("{@path}/plans/{vaccine}/{date_of(day)}")
 }
 
 // Each plan is made on its own day, so it can be in the past.
 pub fn Site.plan_days(self, vaccine: Int, days: [Int], doses: Int) {
   for day in days {
-    on_day(day, () => { expect @plan(vaccine, date_of(day), doses).status() == 200 })
+    on_day(day, () => { expect @plan(vaccine, day, doses).status() == 200 })
   }
 }
 
+// Without `kept`, the report leaves out doses_kept.
 pub fn Site.report(
   self,
   vaccine: Int,
-  day: Str,
+  day: Int,
   opened: Int,
   given: Int,
+  kept: Int? = none,
   ran_out: Bool = false,
 ) -> Reply {
-  body = json.object().put("vials_opened", opened).put("doses_given", given).put("ran_out", ran_out)
-  @nurse.put("{@path}/reports/{vaccine}/{day}", body.finish())
-}
-
-pub fn Site.report_kept(self, vaccine: Int, day: Int, opened: Int, given: Int, kept: Int) -> Reply {
-  body = json.object().put("vials_opened", opened).put("doses_given", given).put("doses_kept", kept)
-  @nurse.put("{@path}/reports/{vaccine}/{date_of(day)}", body.put("ran_out", false).finish())
+  var body = json.object().put("vials_opened", opened).put("doses_given", given)
+  if kept is some(doses) { body = body.put("doses_kept", doses) }
+  @nurse.put("{@path}/reports/{vaccine}/{date_of(day)}", body.put("ran_out", ran_out).finish())
 }
 
 pub fn Site.withdraw(self, vaccine: Int, day: Int) -> Reply {

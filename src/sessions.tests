@@ -2,13 +2,14 @@ import keys
 import tasks
 import server/scenarios { move_clock }
 import ./scenes {
-  Site, add_measles, add_polio, add_site, bundles, enter, manager, stock_at, test_keys, with_server,
+  Site, add_measles, add_polio, add_site, bundles, date_of, enter, manager, stock_at, test_keys,
+  with_server,
 }
 
 with scenarios
 with Keys, keys.KeyChecks = test_keys()
 
-const today: Str = "2027-03-01"
+const today = 0
 
 fn site_with(vaccine: Int, held: Goods) -> Site {
   site = add_site("Kinigi")
@@ -19,21 +20,22 @@ fn site_with(vaccine: Int, held: Goods) -> Site {
 test "a plan can be changed or dropped until its session is over" {
   with_server(() => {
     (site, measles) = (add_site("Kinigi"), add_measles())
-    for (day, doses) in [(today, 5), ("2027-03-08", 12), ("2027-03-08", 30), ("2027-03-15", 8)] {
+    for (day, doses) in [(today, 5), (7, 12), (7, 30), (14, 8)] {
       expect site.plan(measles, day, doses).status() == 200
     }
 
-    expect site.nurse.delete("{site.path}/plans/{measles}/2027-03-15").status() == 204
+    expect site.drop_plan(measles, 14).status() == 204
     plans = site.nurse.get("{site.path}/plans")
     expect plans.int_at("items.size") == 2 and plans.int_at("items.0.planned_doses") == 30
 
     _ = site.report(measles, today, 0, 0)
     expect site.plan(measles, today, 1).text_at("code") == "session_over"
-    expect site.nurse.delete("{site.path}/plans/{measles}/{today}").status() == 409
-    expect site.plan(measles, "2027-02-28", 1).text_at("code") == "session_over"
-    expect site.plan(measles, "9999-12-31", 1).status() == 400
-    expect site.plan(measles, "2027-03-08", 0).status() == 400
-    expect site.plan(99, "2027-03-08", 1).status() == 404
+    expect site.drop_plan(measles, today).status() == 409
+    expect site.plan(measles, -1, 1).text_at("code") == "session_over"
+    last_day = "{site.path}/plans/{measles}/9999-12-31"
+    expect site.nurse.put(last_day, `{"planned_doses":1}`).status() == 400
+    expect site.plan(measles, 7, 0).status() == 400
+    expect site.plan(99, 7, 1).status() == 404
   })
 }
 
@@ -61,8 +63,8 @@ test "a report that's repeated, corrected or withdrawn is never counted twice" {
 
     _ = site.report(measles, today, 2, 20)
     expect stock_at(site.path, measles) == bundles(3)
-    expect site.nurse.delete("{site.path}/reports/{measles}/{today}").status() == 204
-    expect site.nurse.delete("{site.path}/reports/{measles}/{today}").status() == 404
+    expect site.withdraw(measles, today).status() == 204
+    expect site.withdraw(measles, today).status() == 404
     expect stock_at(site.path, measles) == bundles(5)
   })
 }
@@ -73,11 +75,13 @@ test "a report that can't be right, or that names a patient, is refused" {
     site = site_with(measles, bundles(2))
     expect site.report(measles, today, 1, 11).status() == 400
     expect site.report(measles, today, 3, 5).text_at("code") == "not_in_stock"
-    expect site.report(measles, "2027-03-02", 1, 5).status() == 400
-    expect site.report(measles, "0000-01-01", 1, 5).status() == 400
+    expect site.report(measles, 1, 1, 5).status() == 400
+
+    plain = `{"vials_opened":1,"doses_given":5,"ran_out":false}`
+    expect site.nurse.put("{site.path}/reports/{measles}/0000-01-01", plain).status() == 400
 
     named = `{"vials_opened":1,"doses_given":1,"ran_out":false,"patient":"Keza"}`
-    expect site.nurse.put("{site.path}/reports/{measles}/{today}", named).status() == 400
+    expect site.nurse.put("{site.path}/reports/{measles}/{date_of(today)}", named).status() == 400
     expect stock_at(site.path, measles) == bundles(2)
   })
 }
@@ -88,7 +92,7 @@ test "a report that's over a year old can't be withdrawn" {
     site = site_with(measles, bundles(5))
     _ = site.report(measles, today, 5, 50)
     move_clock(24h * 367)
-    expect site.nurse.delete("{site.path}/reports/{measles}/{today}").status() == 400
+    expect site.withdraw(measles, today).status() == 400
     expect stock_at(site.path, measles).is_empty()
   })
 }
@@ -104,7 +108,7 @@ test "a report can be sent, corrected and withdrawn for the same 366 days" {
     replies = [
       site.report(polio, today, 0, 0),
       site.report(measles, today, 4, 40),
-      site.nurse.delete("{site.path}/reports/{measles}/{today}"),
+      site.withdraw(measles, today),
     ]
     for reply in replies { expect (reply.status() < 300) == (age <= 366) }
     expect stock_at(site.path, measles) == bundles(if age <= 366 { 5 } else { 0 })
@@ -121,7 +125,7 @@ test "a report or a correction that doesn't say whether it ran out is refused" {
   with_server(() => {
     measles = add_measles()
     site = site_with(measles, bundles(3))
-    path = "{site.path}/reports/{measles}/{today}"
+    path = "{site.path}/reports/{measles}/{date_of(today)}"
     silent = each(
       `{"vials_opened":1,"doses_given":10}`,
       `{"vials_opened":1,"doses_given":10,"ran_out":null}`,
@@ -147,13 +151,13 @@ test "a clinic's word on running out stands, until it corrects that report" {
     measles = add_measles()
     site = site_with(measles, bundles(1))
     ran_out = each(false, true)
-    expect site.report(measles, today, 1, 10, ran_out).json_at("ran_out") == "{ran_out}"
+    expect site.report(measles, today, 1, 10, ran_out: ran_out).json_at("ran_out") == "{ran_out}"
 
     expect enter(site.nurse, site.path, measles, "received", bundles(2)).status() == 201
     expect stock_outs_at(site) == [ran_out]
     expect enter(site.nurse, site.path, measles, "lost", bundles(1)).status() == 201
     expect stock_outs_at(site) == [ran_out]
-    _ = site.report(measles, "2027-02-27", 1, 10)
+    _ = site.report(measles, -2, 1, 10)
     expect stock_outs_at(site) == [ran_out, false]
 
     _ = site.report(measles, today, 1, 10, ran_out: not ran_out)

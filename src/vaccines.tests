@@ -105,8 +105,8 @@ test "a change has a new vaccine's limits, and one that's refused changes nothin
 fn add_scarce_polio() -> Int {
   (small, large, polio) = (add_site("Kinigi"), add_site("Muko"), add_polio())
   _ = enter(manager(), "/depot", polio, "received", Goods { vials: 20 })
-  for day in 0..20 { _ = small.plan(polio, date_of(day), 4) }
-  for day in [1, 8, 15, 22] { _ = large.plan(polio, date_of(day), 80) }
+  for day in 0..20 { _ = small.plan(polio, day, 4) }
+  for day in [1, 8, 15, 22] { _ = large.plan(polio, day, 80) }
   polio
 }
 
@@ -146,13 +146,13 @@ test "once a vaccine keeps, a report has to say what it kept, and stored ones re
   with_server(() => {
     polio = add_polio()
     site = add_site_with("Kinigi", polio, Goods { vials: 3 })
-    stored = site.report_kept(polio, -1, 1, 4, 0)
+    stored = site.report(polio, -1, 1, 4, 0)
 
     set_keeps(polio, 28)
     expect stock_at(site.path, polio).vials == 2 and site.open_vial(polio) is none
     expect site.nurse.get("{site.path}/reports").json_at("items.0") == stored.body
-    expect site.report(polio, date_of(0), 1, 4).status() == 400
-    expect site.report_kept(polio, 0, 1, 4, 16).status() == 200
+    expect site.report(polio, 0, 1, 4).status() == 400
+    expect site.report(polio, 0, 1, 4, 16).status() == 200
     expect stock_at(site.path, polio).vials == 1 and site.open_vial(polio) == (16, date_of(28))
   })
 }
@@ -162,8 +162,8 @@ test "once a vaccine no longer keeps, a report can't keep doses" {
     polio = add_kept_polio()
     set_keeps(polio, 0)
     site = add_site_with("Kinigi", polio, Goods { vials: 1 })
-    expect site.report_kept(polio, 0, 1, 4, 16).status() == 400
-    expect site.report(polio, date_of(0), 1, 4).status() == 200 and site.open_vial(polio) is none
+    expect site.report(polio, 0, 1, 4, 16).status() == 400
+    expect site.report(polio, 0, 1, 4).status() == 200 and site.open_vial(polio) is none
   })
 }
 
@@ -171,8 +171,8 @@ test "the allowance for spills goes by the new number, even for earlier reports"
   with_server(() => {
     polio = add_polio()
     site = add_site_with("Kinigi", polio, Goods { vials: 5 })
-    for day in -5..0 { _ = site.report_kept(polio, day, 1, 4, 0) }
-    _ = site.plan(polio, date_of(1), 80)
+    for day in -5..0 { _ = site.report(polio, day, 1, 4, 0) }
+    _ = site.plan(polio, 1, 80)
     for (days, percent, vials) in [(0, 0, 4), (28, 25, 5)] {
       set_keeps(polio, days)
       reply = preview(polio)
