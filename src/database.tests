@@ -6,9 +6,10 @@ import server/scenarios
 import server/test_db
 import ./goods { Goods }
 import ./main
+import ./samples { bundles }
 import ./scenes {
   Site, add_kept_polio, add_measles, add_penta, add_polio, add_site, add_site_with, allocate_now,
-  bundles, enter, manager, stock_at, test_keys, with_server, with_token,
+  enter, manager, stock_at, test_keys, with_server, with_token,
 }
 
 with scenarios

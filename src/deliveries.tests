@@ -1,9 +1,10 @@
 import keys
 import tasks
 import server/scenarios { Reply }
+import ./samples { bundles, measles_vial }
 import ./scenes {
   Site, add_measles, add_penta, add_site, add_site_with, add_stocked_rota, add_vaccine,
-  allocate_now, bundles, date_of, enter, manager, on_day, preview, stock_at, test_keys, with_server,
+  allocate_now, date_of, enter, manager, on_day, preview, stock_at, test_keys, with_server,
 }
 
 with scenarios
@@ -213,8 +214,8 @@ test "a delivery that no longer fits has a warning, and can still be confirmed" 
     expect allocate_now(measles).int_at("shares.0.send.vials") == 4
     expect warnings_at(site) == [`[]`]
 
-    vial = goods.Vial { doses_per_vial: 10, vial_cm3: 25, is_injected: true, needs_mixing: true }
-    _ = enter(site.nurse, site.path, add_vaccine("BCG", vial), "received", Goods { vials: 1 })
+    bcg = add_vaccine("BCG", measles_vial)
+    _ = enter(site.nurse, site.path, bcg, "received", Goods { vials: 1 })
     expect warnings_at(site) == [`["cold_space"]`]
     set_cold_space(site, 125)
     expect warnings_at(site) == [`[]`]
@@ -337,7 +338,7 @@ test "a delivery is overdue after 14 days, and its clinic's share says so" {
 
 test "supplies can be overdue too, and only count for their own vaccine" {
   with_server(() => {
-    vial = goods.Vial { doses_per_vial: 10, vial_cm3: 25, is_injected: true, needs_mixing: false }
+    vial = goods.Vial { ..measles_vial, needs_mixing: false }
     (hpv, rota) = (add_vaccine("HPV", vial), add_stocked_rota())
     site = add_site_with("Kinigi", hpv, Goods { vials: 2 })
     _ = enter(manager(), "/depot", hpv, "received", Goods { vials: 10, syringes: 100 })

@@ -1,15 +1,13 @@
-import ./goods { Vial }
 import ./need { PastSession, PlannedSession, SessionSize }
 import ./open_vials { OpenVial }
-
-const measles = Vial { doses_per_vial: 10, vial_cm3: 25, is_injected: true, needs_mixing: true }
+import ./samples { measles_vial }
 
 fn share_for(planned: [SessionSize], past: [PastSession] = []) -> Share {
   sessions = List.filled_by(planned.size, day => PlannedSession { day, doses: planned[day] })
   Share {
     clinic_id: Id<Clinics>(1),
     clinic_name: "Kinigi",
-    need: need.estimate(sessions, past, measles, OpenVial {}),
+    need: need.estimate(sessions, past, measles_vial, OpenVial {}),
     free_cm3: 1000,
     open_syringes_missing: 0,
     usable_before: 0,
@@ -22,7 +20,7 @@ fn share_for(planned: [SessionSize], past: [PastSession] = []) -> Share {
 }
 
 test "a clinic with no plans has no days of supply" {
-  shown = view(share_for([]), measles, 28)
+  shown = view(share_for([]), measles_vial, 28)
   expect shown.explanation == "It has no sessions planned for these days."
   expect shown.before.days is none and shown.after.days is none
 }
@@ -36,7 +34,7 @@ test "a share that's short says by how much, and gives every reason" {
     limited_by: [:cold_space, :depot_diluents],
   }
 
-  shown = view(share, measles, 28)
+  shown = view(share, measles_vial, 28)
   expect shown.before.days == 9 and shown.after.days == 18
   expect shown.explanation
     == [

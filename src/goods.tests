@@ -1,26 +1,24 @@
-const measles = Vial { doses_per_vial: 10, vial_cm3: 25, is_injected: true, needs_mixing: true }
-const polio = Vial { doses_per_vial: 20, vial_cm3: 20, is_injected: false, needs_mixing: false }
+import ./samples { measles_vial, penta_vial, polio_vial }
 
 test "a vial is usable only with all of its supplies" {
   full = Goods { vials: 3, syringes: 30, diluents: 3, mixing_syringes: 3 }
-  expect measles.usable(full, 0) == 3
-  expect measles.usable(Goods { ..full, syringes: 29 }, 0) == 2
-  expect measles.usable(Goods { ..full, diluents: 1 }, 0) == 1
-  expect measles.usable(Goods { ..full, mixing_syringes: 0 }, 0) == 0
-  expect polio.usable(Goods { vials: 3 }, 0) == 3
+  expect measles_vial.usable(full, 0) == 3
+  expect measles_vial.usable(Goods { ..full, syringes: 29 }, 0) == 2
+  expect measles_vial.usable(Goods { ..full, diluents: 1 }, 0) == 1
+  expect measles_vial.usable(Goods { ..full, mixing_syringes: 0 }, 0) == 0
+  expect polio_vial.usable(Goods { vials: 3 }, 0) == 3
 }
 
 test "a shortfall counts the spares that are held" {
   held = Goods { vials: 1, syringes: 45, diluents: 2 }
-  expect measles.shortfall(held, 0, 3) == Goods { vials: 2, diluents: 1, mixing_syringes: 3 }
-  expect polio.shortfall(Goods {}, 0, 3) == Goods { vials: 3 }
+  expect measles_vial.shortfall(held, 0, 3) == Goods { vials: 2, diluents: 1, mixing_syringes: 3 }
+  expect polio_vial.shortfall(Goods {}, 0, 3) == Goods { vials: 3 }
 }
 
 test "an open vial's doses take syringes before sealed vials do" {
-  penta = Vial { ..measles, needs_mixing: false, keeps_open_days: 28 }
   (syringes, usable) = each((5, 0), (15, 0), (16, 1), (26, 2))
-  expect penta.usable(Goods { vials: 2, syringes }, 6) == usable
-  expect polio.usable(Goods { vials: 2 }, 6) == 2
+  expect penta_vial.usable(Goods { vials: 2, syringes }, 6) == usable
+  expect polio_vial.usable(Goods { vials: 2 }, 6) == 2
 }
 
 fn is_enough(vial: Vial, goods: Goods, open_doses: OpenDoses, vials: Vials) -> Bool {

@@ -8,9 +8,10 @@ import server/request_search
 import server/scenarios
 import server/test_db
 import server/two_worlds
-import ./goods { Goods, Vial, Vials }
+import ./goods { Goods, Vials }
+import ./samples { bundles, measles_vial }
 import ./scenes {
-  Site, add_measles, add_site, add_vaccine, allocate_now, bundles, enter, manager, test_keys,
+  Site, add_measles, add_site, add_vaccine, allocate_now, enter, manager, test_keys,
 }
 
 with scenarios
@@ -31,8 +32,7 @@ fn with_depot(scene: fn()) {
 // vaccine of its own, or the allocations that set up one clinic would rightly supply the other too.
 fn set_up_clinic(name: Str) -> Customer {
   site = add_site(name, 300)
-  vial = Vial { doses_per_vial: 10, vial_cm3: 25, is_injected: true, needs_mixing: true }
-  measles = add_vaccine("Measles {site.id}", vial)
+  measles = add_vaccine("Measles {site.id}", measles_vial)
   _ = enter(manager(), "/depot", measles, "received", bundles(10))
   _ = enter(manager(), "/depot", measles, "lost", bundles(1))
   _ = manager().post("/accounts", `{"name":"deputy","role":"manager"}`)

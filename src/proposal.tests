@@ -1,8 +1,9 @@
 import keys
 import server/scenarios { kill, start, wait }
+import ./samples { bundles }
 import ./scenes {
   add_kept_polio, add_measles, add_penta, add_polio, add_site, add_site_with, add_stocked_rota,
-  allocate_now, bundles, date_of, enter, manager, preview, stock_at, test_keys, with_server,
+  allocate_now, date_of, enter, manager, preview, stock_at, test_keys, with_server,
 }
 
 with scenarios

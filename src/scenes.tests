@@ -8,8 +8,9 @@ import server/db { Schema }
 import server/scenarios { Reply, TestClient, as_user, move_clock }
 import server/test_db
 import ./database
-import ./goods { Goods, Vial, Vials }
+import ./goods { Goods, Vial }
 import ./main
+import ./samples { measles_vial, penta_vial, polio_vial, rota_vial }
 
 const admin_token: Str = "the admin's token for tests"
 
@@ -60,55 +61,19 @@ pub fn set_keeps(vaccine: Int, days: Int) {
   expect manager().patch("/vaccines/{vaccine}", body).int_at("vial.keeps_open_days") == days
 }
 
-pub fn add_measles() -> Int {
-  add_vaccine("Measles", Vial {
-    doses_per_vial: 10,
-    vial_cm3: 25,
-    is_injected: true,
-    needs_mixing: true,
-  })
-}
-
-pub fn add_polio() -> Int {
-  add_vaccine("Polio", Vial {
-    doses_per_vial: 20,
-    vial_cm3: 20,
-    is_injected: false,
-    needs_mixing: false,
-  })
-}
+pub fn add_measles() -> Int { add_vaccine("Measles", measles_vial) }
+pub fn add_penta() -> Int { add_vaccine("Penta", penta_vial) }
+pub fn add_polio() -> Int { add_vaccine("Polio", polio_vial) }
 
 pub fn add_kept_polio() -> Int {
-  add_vaccine("Oral polio", Vial {
-    doses_per_vial: 20,
-    vial_cm3: 10,
-    is_injected: false,
-    needs_mixing: false,
-    keeps_open_days: 28,
-  })
-}
-
-pub fn add_penta() -> Int {
-  add_vaccine("Penta", Vial {
-    doses_per_vial: 10,
-    vial_cm3: 25,
-    is_injected: true,
-    needs_mixing: false,
-    keeps_open_days: 28,
-  })
+  add_vaccine("Oral polio", Vial { ..polio_vial, vial_cm3: 10, keeps_open_days: 28 })
 }
 
 // The depot has plenty of this one.
 pub fn add_stocked_rota() -> Int {
-  vial = Vial { doses_per_vial: 10, vial_cm3: 10, is_injected: false, needs_mixing: false }
-  rota = add_vaccine("Rota", vial)
+  rota = add_vaccine("Rota", rota_vial)
   expect enter(manager(), "/depot", rota, "received", Goods { vials: 1000 }).status() == 201
   rota
-}
-
-// Vials of measles vaccine, with all of their supplies.
-pub fn bundles(vials: Vials) -> Goods {
-  Goods { vials, syringes: 10 * vials, diluents: vials, mixing_syringes: vials }
 }
 
 // `store` is "/depot" or a clinic's path.

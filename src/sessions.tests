@@ -1,21 +1,16 @@
 import keys
 import tasks
 import server/scenarios { move_clock }
+import ./samples { bundles }
 import ./scenes {
-  Site, add_measles, add_polio, add_site, bundles, date_of, enter, manager, stock_at, test_keys,
-  with_server,
+  Site, add_measles, add_polio, add_site, add_site_with, date_of, enter, manager, stock_at,
+  test_keys, with_server,
 }
 
 with scenarios
 with Keys, keys.KeyChecks = test_keys()
 
 const today = 0
-
-fn site_with(vaccine: Int, held: Goods) -> Site {
-  site = add_site("Kinigi")
-  _ = enter(site.nurse, site.path, vaccine, "received", held)
-  site
-}
 
 test "a plan can be changed or dropped until its session is over" {
   with_server(() => {
@@ -42,7 +37,7 @@ test "a plan can be changed or dropped until its session is over" {
 test "a report uses whole vials and diluents, and a syringe for each dose" {
   with_server(() => {
     (measles, polio) = (add_measles(), add_polio())
-    site = site_with(measles, bundles(5))
+    site = add_site_with("Kinigi", measles, bundles(5))
     _ = enter(site.nurse, site.path, polio, "received", Goods { vials: 2 })
 
     expect site.report(measles, today, 2, 13).status() == 200
@@ -56,7 +51,7 @@ test "a report uses whole vials and diluents, and a syringe for each dose" {
 test "a report that's repeated, corrected or withdrawn is never counted twice" {
   with_server(() => {
     measles = add_measles()
-    site = site_with(measles, bundles(5))
+    site = add_site_with("Kinigi", measles, bundles(5))
     repeats = tasks.map_index(3, _ => site.report(measles, today, 4, 40))
     expect repeats.all(reply => reply.status() == 200)
     expect stock_at(site.path, measles) == bundles(1)
@@ -72,7 +67,7 @@ test "a report that's repeated, corrected or withdrawn is never counted twice" {
 test "a report that can't be right, or that names a patient, is refused" {
   with_server(() => {
     measles = add_measles()
-    site = site_with(measles, bundles(2))
+    site = add_site_with("Kinigi", measles, bundles(2))
     expect site.report(measles, today, 1, 11).status() == 400
     expect site.report(measles, today, 3, 5).text_at("code") == "not_in_stock"
     expect site.report(measles, 1, 1, 5).status() == 400
@@ -89,7 +84,7 @@ test "a report that can't be right, or that names a patient, is refused" {
 test "a report that's over a year old can't be withdrawn" {
   with_server(() => {
     measles = add_measles()
-    site = site_with(measles, bundles(5))
+    site = add_site_with("Kinigi", measles, bundles(5))
     _ = site.report(measles, today, 5, 50)
     move_clock(24h * 367)
     expect site.withdraw(measles, today).status() == 400
@@ -100,7 +95,7 @@ test "a report that's over a year old can't be withdrawn" {
 test "a report can be sent, corrected and withdrawn for the same 366 days" {
   with_server(() => {
     (measles, polio) = (add_measles(), add_polio())
-    site = site_with(measles, bundles(5))
+    site = add_site_with("Kinigi", measles, bundles(5))
     _ = site.report(measles, today, 5, 50)
     age = each(0, 1, 91, 365, 366, 367, 4000)
     move_clock(24h * age)
@@ -124,7 +119,7 @@ fn stock_outs_at(site: Site) -> List<Bool> {
 test "a report or a correction that doesn't say whether it ran out is refused" {
   with_server(() => {
     measles = add_measles()
-    site = site_with(measles, bundles(3))
+    site = add_site_with("Kinigi", measles, bundles(3))
     path = "{site.path}/reports/{measles}/{date_of(today)}"
     silent = each(
       `{"vials_opened":1,"doses_given":10}`,
@@ -149,7 +144,7 @@ test "a report or a correction that doesn't say whether it ran out is refused" {
 test "a clinic's word on running out stands, until it corrects that report" {
   with_server(() => {
     measles = add_measles()
-    site = site_with(measles, bundles(1))
+    site = add_site_with("Kinigi", measles, bundles(1))
     ran_out = each(false, true)
     expect site.report(measles, today, 1, 10, ran_out: ran_out).json_at("ran_out") == "{ran_out}"
 

@@ -1,56 +1,52 @@
-const measles = Vial { doses_per_vial: 10, vial_cm3: 25, is_injected: true, needs_mixing: true }
-
-fn bundles(vials: Vials) -> Goods {
-  Goods { vials, syringes: 10 * vials, diluents: vials, mixing_syringes: vials }
-}
+import ./samples { bundles, measles_vial, penta_vial }
 
 fn needing(need: Vials, held: Goods = Goods {}, free_cm3: Size = 100_000) -> Clinic {
   Clinic { need, held, open_doses: 0, open_doses_used: 0, free_cm3 }
 }
 
 fn Division.vials(self) -> List<Int> { @shares.map(share => Int(share.sent.vials)) }
-fn Division.limits(self, at: Int) -> List<Limit> { @shares[at].limits(measles, @left) }
+fn Division.limits(self, at: Int) -> List<Limit> { @shares[at].limits(measles_vial, @left) }
 
 test "scarce vials give clinics the same days of supply" {
-  division = divide(measles, bundles(20), [needing(10), needing(30)])
+  division = divide(measles_vial, bundles(20), [needing(10), needing(30)])
   expect division.vials() == [5, 15] and division.left.is_empty()
 }
 
 test "the worst supplied clinic is raised first" {
-  expect divide(measles, bundles(8), [needing(10, bundles(6)), needing(10)]).vials() == [1, 7]
+  expect divide(measles_vial, bundles(8), [needing(10, bundles(6)), needing(10)]).vials() == [1, 7]
 }
 
 test "a tie goes to the greater need, and then to the earlier clinic" {
-  expect divide(measles, bundles(1), [needing(2), needing(9), needing(9)]).vials() == [0, 1, 0]
+  expect divide(measles_vial, bundles(1), [needing(2), needing(9), needing(9)]).vials() == [0, 1, 0]
 }
 
 test "open doses count toward days of supply" {
   opened = Clinic { ..needing(2, Goods { syringes: 9 }), open_doses: 9, open_doses_used: 9 }
-  expect divide(measles, bundles(1), [opened, needing(1)]).vials() == [0, 1]
+  expect divide(measles_vial, bundles(1), [opened, needing(1)]).vials() == [0, 1]
 
   // Each has a third of its doses, so the greater need wins.
   level = [
     needing(6, bundles(2)),
     Clinic { ..needing(1, Goods { syringes: 5 }), open_doses: 5, open_doses_used: 5 },
   ]
-  expect divide(measles, bundles(1), level.reversed()).vials() == [0, 1]
+  expect divide(measles_vial, bundles(1), level.reversed()).vials() == [0, 1]
 }
 
 test "nobody gets more than they need" {
-  division = divide(measles, bundles(50), [needing(4), needing(0), needing(3, bundles(7))])
+  division = divide(measles_vial, bundles(50), [needing(4), needing(0), needing(3, bundles(7))])
   expect division.vials() == [4, 0, 0] and division.left == bundles(46)
   expect division.limits(each(0..3)).is_empty()
-  expect divide(measles, bundles(5), []).left == bundles(5)
+  expect divide(measles_vial, bundles(5), []).left == bundles(5)
 }
 
 test "what doesn't fit in one refrigerator goes to the other clinics" {
-  division = divide(measles, bundles(10), [needing(10, free_cm3: 74), needing(8)])
+  division = divide(measles_vial, bundles(10), [needing(10, free_cm3: 74), needing(8)])
   expect division.vials() == [2, 8]
   expect division.limits(0).has(:cold_space) and division.limits(1).is_empty()
 }
 
 test "without the depot's supplies, vials go only to a clinic that has its own" {
-  division = divide(measles, Goods { ..bundles(10), syringes: 9 }, [
+  division = divide(measles_vial, Goods { ..bundles(10), syringes: 9 }, [
     needing(10),
     needing(10, Goods { syringes: 31 }),
   ])
@@ -59,23 +55,22 @@ test "without the depot's supplies, vials go only to a clinic that has its own" 
 }
 
 test "vials that a clinic can't use get their supplies, even if its refrigerator is full" {
-  division = divide(measles, bundles(10), [needing(5, Goods { vials: 3, diluents: 3 }, 0)])
+  division = divide(measles_vial, bundles(10), [needing(5, Goods { vials: 3, diluents: 3 }, 0)])
   expect division.shares[0].sent == Goods { syringes: 30, mixing_syringes: 3 }
   expect division.limits(0) == [:cold_space]
 }
-
-const penta = Vial { ..measles, needs_mixing: false, keeps_open_days: 28 }
 
 test "an open vial's missing syringes are a step of their own, for a clinic that has a session" {
   lacking = Clinic { ..needing(1, Goods { syringes: 2 }), open_doses: 6 }
   idle = Clinic { ..lacking, need: 0 }
   half_supplied = needing(2, Goods { vials: 1, syringes: 10 })
-  division = divide(penta, Goods { vials: 5, syringes: 13 }, [idle, half_supplied, lacking])
+  division = divide(penta_vial, Goods { vials: 5, syringes: 13 }, [idle, half_supplied, lacking])
   expect division.shares.map(share => share.sent) == [Goods {}, Goods {}, Goods { syringes: 4 }]
 
-  refused = divide(penta, Goods { syringes: 3 }, [idle, lacking])
+  refused = divide(penta_vial, Goods { syringes: 3 }, [idle, lacking])
   expect refused.left.syringes == 3
-  expect refused.shares.map(share => share.limits(penta, refused.left)) == [[], [:depot_syringes]]
+  expect refused.shares.map(share => share.limits(penta_vial, refused.left))
+    == [[], [:depot_syringes]]
 }
 
 test "each shortage is named" {
@@ -86,7 +81,7 @@ test "each shortage is named" {
     (Goods { ..plenty, diluents: 2 }, Limit.depot_diluents),
     (Goods { ..plenty, mixing_syringes: 2 }, Limit.depot_mixing_syringes),
   )
-  division = divide(measles, stock, [needing(5)])
+  division = divide(measles_vial, stock, [needing(5)])
   expect division.vials() == [2] and division.limits(0) == [limit]
 }
 

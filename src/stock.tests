@@ -1,8 +1,9 @@
 import keys
 import tasks
 import server/scenarios
+import ./samples { bundles }
 import ./scenes {
-  add_measles, add_polio, add_site, bundles, enter, manager, stock_at, test_keys, with_server,
+  add_measles, add_polio, add_site, enter, manager, stock_at, test_keys, with_server,
 }
 
 with scenarios
