@@ -206,6 +206,22 @@ test "nor do they cancel the syringes that an open vial takes, while it's in dat
   })
 }
 
+// ## Upgrades
+
+// How many of the migrations each old build had.
+table OldBuild                 | step_count: Int {
+  before_books_were_checked    | 11
+  before_ran_out_was_required  | 18
+  before_vials_were_kept       | 19
+  before_last_days_were_stored | 28
+  before_doubts_were_counted   | 29
+}
+
+// Runs today's server on a database that the old build left with these rows.
+fn upgrade_from(build: OldBuild, rows: Sql, autostart: Bool = true, scene: fn()) {
+  test_db.run(main.main, Migrations.steps[..build.step_count], autostart, inserts: [rows], scene)
+}
+
 test "books that were kept before the database checked them are taken over" {
   old_books: Sql = """
     insert into clinic values (1, 'Kinigi', 1000);
@@ -217,7 +233,7 @@ test "books that were kept before the database checked them are taken over" {
       (11, null, 1, 'received', 10, 100, 10, 10), (12, 1, 1, 'received', 3, 30, 3, 3);
     insert into report values (1, 1, '2027-02-28', 1, 10, true)
     """
-  test_db.run(main.main, Migrations.steps[..11], inserts: [old_books], () => {
+  upgrade_from(:before_books_were_checked, old_books, () => {
     site = Site { id: 1, path: "/clinics/1", nurse: manager() }
     expect site.receive(1).status() == 201 and site.report(1, -2, 1, 10).status() == 200
     expect stock_at(site.path, 1) == bundles(5)
@@ -232,7 +248,7 @@ test "the server doesn't start on old books that don't add up" {
     insert into stock values (1, null, 1, 6, 0, 0, 0);
     insert into entry values (1, null, 1, 'received', 10, 0, 0, 0)
     """
-  test_db.run(main.main, Migrations.steps[..11], autostart: false, inserts: [old_books], () => {
+  upgrade_from(:before_books_were_checked, old_books, autostart: false, () => {
     since = scenarios.checkpoint()
     scenarios.start([])
     scenarios.wait(1m)
@@ -247,7 +263,7 @@ test "the upgrade ends a token that was stored for the admin, and no other" {
     insert into account (name, role, token_hash)
     values ('Aline', 'manager', sha256('an old token of a deputy'))
     """
-  test_db.run(main.main, Migrations.steps[..11], inserts: [old_tokens], () => {
+  upgrade_from(:before_books_were_checked, old_tokens, () => {
     expect with_token("admin", "an old token of the admin").get("/accounts").status() == 401
     expect with_token("aline", "an old token of a deputy").get("/accounts").status() == 200
   })
@@ -264,7 +280,7 @@ test "a report that an older build judged from the books keeps its ran_out" {
     values (1, 1, '2027-02-26', 1, 10, false, true), (1, 1, '2027-02-27', 1, 10, false, true),
       (1, 1, '2027-02-28', 1, 10, true, true)
     """
-  test_db.run(main.main, Migrations.steps[..18], inserts: [old_books], () => {
+  upgrade_from(:before_ran_out_was_required, old_books, () => {
     reports = manager().get("/clinics/1/reports")
     expect reports.json_at("items.0.ran_out") == "true"
     expect reports.json_at("items.1.ran_out") == "false"
@@ -289,7 +305,7 @@ test "vaccines, reports and allocations from before vials were kept show that no
     insert into share
     values (1, 1, 'Kinigi', 3, 12, 100, 12, 48, 0, 3, 990, 1, 1, 0, 0, 0, 0, array['depot_vials'])
     """
-  test_db.run(main.main, Migrations.steps[..19], inserts: [old_books], () => {
+  upgrade_from(:before_vials_were_kept, old_books, () => {
     expect manager().get("/vaccines").int_at("items.0.vial.keeps_open_days") == 0
     expect manager().get("/clinics/1/reports").int_at("items.0.doses_kept") == 0
     expect manager().get("/clinics/1/stock").json_at("items.0.open_vial") == "null"
@@ -311,7 +327,7 @@ test "a vial that an older build kept has the same last day" {
     insert into report values (1, 1, '2027-02-25', 1, 4, false, 0),
       (1, 1, '2027-02-26', 1, 4, false, 16), (1, 1, '2027-02-28', 0, 4, false, 12)
     """
-  test_db.run(main.main, Migrations.steps[..28], inserts: [old_books], () => {
+  upgrade_from(:before_last_days_were_stored, old_books, () => {
     site = Site { id: 1, path: "/clinics/1", nurse: manager() }
     expect site.report(1, 0, 0, 4, 8).status() == 200
     expect site.open_vial(1) == (8, "2027-03-05")
@@ -334,7 +350,7 @@ test "a share that an older build saved reads as it did, and the next makes up i
     insert into report
     select 1, 1, date '2027-03-01' - n, 1 + (n = 1)::int, 10, false from generate_series(1, 7) n
     """
-  test_db.run(main.main, Migrations.steps[..29], inserts: [old_books], () => {
+  upgrade_from(:before_doubts_were_counted, old_books, () => {
     saved = manager().get("/allocations/1")
     expect saved.int_at("shares.0.need.vials_needed") == 7
     expect saved.text_at("shares.0.explanation")
