@@ -4,14 +4,14 @@ import concurrent.futures
 import sys
 
 sys.dont_write_bytecode = True
-from support.server import ITEMS, PORT, call, load, must, running, sql, timed
+from support.server import ITEMS, PORT, call, day, load, must, running, sql, timed
 
 CLINICS, VACCINES, ENTRIES, STOCK = 2000, 200, 1000, 10_000_000
 
 
 def while_a_clinic_reports(vaccine, work):
     """Returns work(). Meanwhile a clinic corrects a report every second, on another server."""
-    path = f"/clinics/4/reports/{vaccine}/{sql('select current_date - 1')}"
+    path = f"/clinics/4/reports/{vaccine}/{day(-1)}"
     with running(PORT + 1), concurrent.futures.ThreadPoolExecutor() as pool:
         working, doses = pool.submit(work), 3000
         while concurrent.futures.wait([working], timeout=1).not_done:
@@ -35,9 +35,10 @@ with running():
         select id, {vaccine}, {", ".join(f"(id % 4 <> {i})::int * 1000000" for i in range(4))}
         from clinic;
         insert into plan
-        select id, {vaccine}, current_date + n, 3000 + id from clinic, generate_series(-91, 91) n;
+        select id, {vaccine}, date '{day(0)}' + n, 3000 + id
+        from clinic, generate_series(-91, 91) n;
         insert into report
-        select id, {vaccine}, current_date + n, 3300, 3000, false
+        select id, {vaccine}, date '{day(0)}' + n, 3300, 3000, false
         from clinic, generate_series(-91, -1) n;
         insert into vaccine (name, doses_per_vial, vial_cm3, is_injected, needs_mixing)
         select n::text, 1, 1, false, false from generate_series(2, {VACCINES}) n;
@@ -83,7 +84,8 @@ with running():
     load(f"""
         delete from report;
         insert into allocation (vaccine_id, day, cover_days, {", ".join(ITEMS)})
-        select {vaccine}, current_date - 14 - 7 * n, 7, 0, 0, 0, 0 from generate_series(1, 52) n;
+        select {vaccine}, date '{day(0)}' - 14 - 7 * n, 7, 0, 0, 0, 0
+        from generate_series(1, 52) n;
         alter table delivery disable trigger user;
         insert into delivery (allocation_id, clinic_id, vaccine_id, {", ".join(ITEMS)})
         select allocation.id, clinic.id, {vaccine}, 1, 0, 0, 0

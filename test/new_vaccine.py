@@ -4,7 +4,7 @@ import sys
 import time
 
 sys.dont_write_bytecode = True
-from support.server import load, must, running, sql, timed
+from support.server import day, load, must, running, sql, timed
 
 CLINICS = 500
 
@@ -14,9 +14,9 @@ def add_vaccine_with_sessions(name):
     vaccine = must("POST", "/vaccines", {"name": name, "vial": vial})["id"]
     load(f"""
         insert into plan
-        select id, {vaccine}, current_date + n, 10 from clinic, generate_series(-88, 28, 2) n;
+        select id, {vaccine}, date '{day(0)}' + n, 10 from clinic, generate_series(-88, 28, 2) n;
         insert into report
-        select id, {vaccine}, current_date + n, 1, 5, false
+        select id, {vaccine}, date '{day(0)}' + n, 1, 5, false
         from clinic, generate_series(-88, -4, 2) n""")
     return vaccine
 

@@ -7,10 +7,9 @@ import random
 import sys
 
 sys.dont_write_bytecode = True
-from support.server import PORT, call, must, running, sql
+from support.server import PORT, call, day, must, running, sql
 
 CLINICS, ROUNDS, REQUESTS = 6, 40, 12
-TODAY = (datetime.datetime.now(datetime.timezone.utc) + datetime.timedelta(hours=2)).date()
 
 
 def act(seed):
@@ -19,8 +18,8 @@ def act(seed):
         days = [28, 0, 28, 2][seed // REQUESTS % 4]
         return "change", call("PATCH", "/vaccines/1", {"keeps_open_days": days}, port)[0]
 
-    day = TODAY - datetime.timedelta(days=rng.randrange(4))
-    path = f"/clinics/{rng.randint(1, CLINICS)}/reports/1/{day}"
+    session_day = day(-rng.randrange(4))
+    path = f"/clinics/{rng.randint(1, CLINICS)}/reports/1/{session_day}"
     if rng.randrange(3) == 0:
         return "withdraw", call("DELETE", path, port=port)[0]
     report = {"vials_opened": 1, "doses_given": 4, "doses_kept": 16, "ran_out": False}

@@ -2,19 +2,13 @@
 """Races two copies of the server on one database, and then checks that the books add up."""
 import collections
 import concurrent.futures
-import datetime
 import random
 import sys
 
 sys.dont_write_bytecode = True
-from support.server import ITEMS, PORT, call, must, running, sql
+from support.server import ITEMS, PORT, call, day, must, running, sql
 
 CLINICS, COLD_SPACE, VIAL_CM3, VIALS = 12, 250, 25, 300
-TODAY = (datetime.datetime.now(datetime.timezone.utc) + datetime.timedelta(hours=2)).date()
-
-
-def day(offset):
-    return TODAY + datetime.timedelta(days=offset)
 
 
 def set_up():

@@ -1,5 +1,6 @@
 """Starts copies of the built server for a script, and calls them."""
 import contextlib
+import datetime
 import http.client
 import json
 import os
@@ -9,6 +10,12 @@ import time
 TOKEN = "the-admin-token-for-scripts"
 PORT = int(os.environ["PORT"])
 ITEMS = ["vials", "syringes", "diluents", "mixing_syringes"]
+TODAY = (datetime.datetime.now(datetime.timezone.utc) + datetime.timedelta(hours=2)).date()
+
+
+def day(offset):
+    """Returns a date, counting from today in Rwanda. The database's current_date may differ."""
+    return TODAY + datetime.timedelta(days=offset)
 
 
 def call(method, path, body=None, port=PORT):
