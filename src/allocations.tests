@@ -3,7 +3,8 @@ import tasks
 import server/scenarios
 import ./samples { bundles }
 import ./scenes {
-  add_measles, add_polio, add_site, allocate_now, enter, manager, stock_at, test_keys, with_server,
+  add_measles, add_polio, add_site, add_stocked_rota, allocate_now, enter, manager, stock_at,
+  test_keys, with_server,
 }
 
 with scenarios
@@ -35,6 +36,35 @@ test "an allocation is its preview, saved, with a delivery for each clinic that 
     _ = muko.plan(measles, 1, 90)
     expect manager().get("/allocations/{made.int_at("id")}").body == made.body
     expect manager().get("/allocations").int_at("items.0.left_at_depot.vials") == 6
+  })
+}
+
+test "a saved allocation keeps a clinic's old name, and its delivery has the new one" {
+  with_server(() => {
+    (site, rota) = (add_site("Kinigi"), add_stocked_rota())
+    _ = site.plan(rota, 1, 50)
+    expect allocate_now(rota).int_at("shares.0.send.vials") == 5
+    expect manager().patch(site.path, `{"name":"Muko"}`).status() == 200
+
+    expect manager().get("/allocations/1").text_at("shares.0.clinic_name") == "Kinigi"
+    expect manager().get("/deliveries").text_at("items.0.clinic_name") == "Muko"
+    expect scenes.preview(rota).text_at("shares.0.clinic_name") == "Muko"
+  })
+}
+
+test "an allocation that's repeated under its key gets the first reply, even if a plan has changed" {
+  with_server(() => {
+    (site, rota) = (add_site("Kinigi"), add_stocked_rota())
+    client = manager().with_header("idempotency-key", "k")
+    body = json.object().put("vaccine_id", rota).finish()
+    _ = site.plan(rota, 1, 50)
+    first = client.post("/allocations", body)
+    expect first.int_at("shares.0.send.vials") == 5
+
+    _ = site.plan(rota, 1, 90)
+    repeat = client.post("/allocations", body)
+    expect repeat.status() == 201 and repeat.body == first.body and vials_on_the_way() == [5]
+    expect allocate_now(rota).int_at("shares.0.send.vials") == 4
   })
 }
 

@@ -1,10 +1,11 @@
 import keys
 import tasks
 import server/scenarios { Reply }
-import ./samples { bundles, measles_vial }
+import ./samples { bundles, measles_vial, rota_vial }
 import ./scenes {
   Site, add_measles, add_penta, add_site, add_site_with, add_stocked_rota, add_vaccine,
-  allocate_now, date_of, enter, manager, on_day, preview, stock_at, test_keys, with_server,
+  allocate_now, date_of, enter, is_last_page, manager, on_day, preview, stock_at, test_keys,
+  with_server,
 }
 
 with scenarios
@@ -88,6 +89,20 @@ test "a receipt may leave out what wasn't sent, and an entry may leave out any i
   })
 }
 
+test "a receipt can't have an item that wasn't sent, and null goods confirm it all" {
+  with_server(() => {
+    (site, rota) = (add_site("Kinigi"), add_stocked_rota())
+    _ = site.plan(rota, 1, 50)
+    _ = allocate_now(rota)
+    for body in [`{"goods":{"vials":5,"syringes":1}}`, `{"vials":4}`] {
+      expect site.receive(1, body).status() == 400
+    }
+
+    expect site.receive(1, `{"goods":null}`).status() == 201
+    expect stock_at(site.path, rota) == Goods { vials: 5 }
+  })
+}
+
 test "a canceled delivery goes back to the depot, and can be allocated again" {
   with_server(() => {
     (site, measles) = send_four()
@@ -96,6 +111,23 @@ test "a canceled delivery goes back to the depot, and can be allocated again" {
     expect cancel_first().status() == 409 and site.receive(1).status() == 409
     expect stock_at("/depot", measles) == bundles(10)
     expect allocate_now(measles).int_at("shares.0.send.vials") == 4
+  })
+}
+
+test "a delivery can't be canceled into a depot that would then hold too much" {
+  with_server(() => {
+    (site, rota) = (add_site("Kinigi"), add_vaccine("Rota", rota_vial))
+    _ = enter(manager(), "/depot", rota, "received", Goods { vials: 10_000_000 })
+    _ = site.plan(rota, 1, 50)
+    expect allocate_now(rota).int_at("shares.0.send.vials") == 5
+    _ = enter(manager(), "/depot", rota, "received", Goods { vials: 1 })
+
+    refused = cancel_first()
+    expect refused.status() == 409 and refused.text_at("code") == "too_much_stock"
+    expect manager().get("/deliveries").text_at("items.0.status") == "on_the_way"
+
+    _ = enter(manager(), "/depot", rota, "lost", Goods { vials: 1 })
+    expect cancel_first().status() == 200 and stock_at("/depot", rota).vials == 10_000_000
   })
 }
 
@@ -351,5 +383,31 @@ test "supplies can be overdue too, and only count for their own vaccine" {
     expect preview(hpv).int_at("shares.0.overdue_deliveries") == 1
     expect preview(rota).int_at("shares.0.overdue_deliveries") == 0
     expect site.receive(1).status() == 201 and warnings_at(site) == [`[]`]
+  })
+}
+
+test "both lists filter and page, and their warnings count what's on other pages" {
+  with_server(() => {
+    (site, rota) = (add_site("Kinigi"), add_stocked_rota())
+    for day in 1..=3 {
+      _ = site.plan(rota, day, 10)
+      expect allocate_now(rota).int_at("shares.0.send.vials") == 1
+    }
+
+    expect site.receive(2).status() == 201
+    (cold_space, shown) = each((29, `["cold_space"]`), (30, `[]`))
+    set_cold_space(site, cold_space)
+    for (client, path) in [(manager(), "/deliveries"), (site.nurse, "/clinics/1/deliveries")] {
+      first = client.get("{path}?status=on_the_way&limit=1")
+      last = client.get("{path}?status=on_the_way&limit=1&after={first.text_at("next")}")
+      expect is_last_page(last)
+      for (page, id) in [(first, 3), (last, 1)] {
+        expect page.int_at("items.size") == 1 and page.int_at("items.0.id") == id
+        expect page.json_at("items.0.warnings") == shown
+      }
+
+      expect client.get("{path}?status=on_the_way&allocation_id=2").int_at("items.size") == 0
+      expect client.get("{path}?status=lost").status() == 400
+    }
   })
 }

@@ -1,9 +1,9 @@
 import keys
 import server/scenarios { kill, start, wait }
-import ./samples { bundles }
+import ./samples { bundles, rota_vial }
 import ./scenes {
   add_kept_polio, add_measles, add_penta, add_polio, add_site, add_site_with, add_stocked_rota,
-  allocate_now, date_of, enter, manager, preview, stock_at, test_keys, with_server,
+  add_vaccine, allocate_now, date_of, enter, manager, preview, stock_at, test_keys, with_server,
 }
 
 with scenarios
@@ -276,5 +276,41 @@ test "the allowance for spills is rounded down once, to whole vials" {
       expect reply.int_at("shares.{at}.need.vials_needed") == vials
       expect reply.int_at("shares.{at}.need.extra_loss_percent") == percent
     }
+  })
+}
+
+test "an explanation gives a shortage, an open vial's syringes and an unreported session together" {
+  with_server(() => {
+    vaccine = add_vaccine("IPV", Vial { ..rota_vial, is_injected: true, keeps_open_days: 28 })
+    _ = enter(manager(), "/depot", vaccine, "received", Goods { vials: 5, syringes: 5 })
+    site = add_site_with("Kinigi", vaccine, Goods { vials: 1, syringes: 4 })
+    _ = site.report(vaccine, -1, 1, 4, 6)
+    site.plan_days(vaccine, [-2, 1], 16)
+    doubt = "It has 1 unreported session, so it may have less than the books show."
+
+    refused = preview(vaccine)
+    expect refused.json_at("shares.0.send") == json.encode(Goods {})
+    expect refused.json_at("shares.0.limited_by") == `["depot_syringes"]`
+    expect refused.text_at("shares.0.explanation").ends_with(
+      [
+        "gets 0 vials. It's still 1 vial short.",
+        "It lacks 6 syringes for its open vial, and the depot has too few.",
+        doubt,
+      ].join(" ")
+    )
+
+    _ = enter(manager(), "/depot", vaccine, "received", Goods { syringes: 1 })
+    supplied = preview(vaccine)
+    expect supplied.json_at("shares.0.send") == json.encode(Goods { syringes: 6 })
+    expect supplied.int_at("shares.0.before.days") == 0
+    expect supplied.int_at("shares.0.after.days") == 10
+    expect supplied.json_at("shares.0.limited_by") == `["depot_syringes"]`
+    expect supplied.text_at("shares.0.explanation").ends_with(
+      [
+        "gets 0 vials. It gets 6 syringes for its open vial. It's still 1 vial short.",
+        "The depot has too few syringes for another vial.",
+        doubt,
+      ].join(" ")
+    )
   })
 }

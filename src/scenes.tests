@@ -156,3 +156,5 @@ pub fn allocate_now(vaccine: Int) -> Reply {
 pub fn Site.receive(self, delivery: Int, body: Str = `{}`) -> Reply {
   @nurse.post("{@path}/deliveries/{delivery}/receipt", body)
 }
+
+pub fn is_last_page(page: Reply) -> Bool { json.parse(page.body).at("next").opt_text() is none }

@@ -1,10 +1,10 @@
 import keys
 import tasks
 import server/scenarios { move_clock }
-import ./samples { bundles }
+import ./samples { bundles, rota_vial }
 import ./scenes {
-  Site, add_measles, add_polio, add_site, add_site_with, date_of, enter, manager, stock_at,
-  test_keys, with_server,
+  Site, add_measles, add_polio, add_site, add_site_with, add_stocked_rota, add_vaccine, date_of,
+  enter, is_last_page, manager, stock_at, test_keys, with_server,
 }
 
 with scenarios
@@ -32,6 +32,29 @@ test "a plan can be changed or dropped until its session is over" {
     expect site.plan(measles, 7, 0).status() == 400
     expect site.plan(99, 7, 1).status() == 404
   })
+}
+
+test "plans have limits, and are paged by day and then by vaccine" {
+  with_server(() => {
+    (site, rota) = (add_site("Kinigi"), add_stocked_rota())
+    second = add_vaccine("Cholera", rota_vial)
+    expect site.plan(rota, 366, 5000).status() == 200
+    expect site.plan(rota, 367, 10).status() == 400 and site.plan(rota, 1, 5001).status() == 400
+    for vaccine in [rota, second] { expect site.plan(vaccine, 1, 10).status() == 200 }
+
+    first = site.nurse.get("{site.path}/plans?limit=2")
+    expect plans_on(first) == [(rota, date_of(366)), (second, date_of(1))]
+    last = site.nurse.get("{site.path}/plans?limit=2&after={first.text_at("next")}")
+    expect plans_on(last) == [(rota, date_of(1))] and is_last_page(last)
+  })
+}
+
+// Each plan's vaccine and day.
+fn plans_on(page: scenarios.Reply) -> List<(Int, Text)> {
+  listed = json.parse(page.body)
+  listed.at("items")
+    .items()
+    .map(plan => (plan.at("vaccine_id").int(), plan.at("day").decode<Text>()))
 }
 
 test "a report uses whole vials and diluents, and a syringe for each dose" {
