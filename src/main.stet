@@ -23,10 +23,10 @@
 // 9. Receipts: the claims on Receipt.arrived.
 // 10. Warnings: the claims in warnings.stet. model.tests checks the statement that feeds them, and
 //     `overdue`.
-// 11. `ran_out`: only sessions.save_report writes it, and model.tests checks it after each request.
+// 11. `ran_out`: only reports.save_report writes it, and model.tests checks it after each request.
 // 12. Kept doses: the claims on OpenVial.follow and open_vials.left_open, and on
 //     Around.open_vial_with, which calls them for each change to a report. model.tests checks the
-//     statements that feed them, and sessions.redate_open_vials.
+//     statements that feed them, and redating.redate_open_vials.
 // 13. Changing a vaccine: access.all_vaccines, the columns that access.Vaccines fixes, the
 //     database's rule stock_adds_up, and vaccines.tests.
 // 14. Mixed vaccines: Vial's `where`, and the constraint mixed_is_not_kept.
@@ -41,21 +41,23 @@ import server/config
 import server/db { Db }
 import server/http
 import ./access { Role }
+import ./accounts
+import ./allocations
 import ./clinics
 import ./database
 import ./deliveries
-import ./allocations
-import ./sessions
+import ./plans
+import ./reports
 import ./stock
 import ./vaccines
-import ./accounts
 
 fn add_routes(edit router: http.Router<access.Login>) {
   clinics.add_routes(edit router)
   accounts.add_routes(edit router)
   vaccines.add_routes(edit router)
   stock.add_routes(edit router)
-  sessions.add_routes(edit router)
+  plans.add_routes(edit router)
+  reports.add_routes(edit router)
   allocations.add_routes(edit router)
   deliveries.add_routes(edit router)
   router.health("/healthz", () => true)

@@ -11,7 +11,7 @@ import server/verbs { Verbs }
 import ./access { Manager, Vaccines }
 import ./goods { OpenDays, Vial }
 import ./inputs { Name, Paging }
-import ./sessions
+import ./redating
 
 pub fn add_routes(edit router: http.Router<access.Login>) {
   router.read("GET /vaccines", list_vaccines)
@@ -65,6 +65,6 @@ fn change_vaccine(manager: Manager, edit tx: Tx, id: Int, patch: http.Patch<Keep
   vaccines = access.all_vaccines(manager)
   tx.must_change("update {vaccines} set keeps_open_days = {days} where id = {id}")
   changed = find(edit tx, id)
-  sessions.redate_open_vials(edit tx, manager, changed)
+  redating.redate_open_vials(edit tx, manager, changed)
   changed
 }

@@ -1,5 +1,5 @@
-// A clinic's vaccination sessions. For each vaccine and day it may have a plan, which says how many
-// doses it expects to give, and a report of what it used. Neither says anything about a patient.
+// A clinic's reports of what its sessions used, with one for each vaccine and day. They say nothing
+// about a patient.
 import error
 import json { Json }
 import sql { Row }
@@ -8,66 +8,21 @@ import server/db { Page, Tx }
 import server/http
 import server/row
 import server/verbs { Verbs }
-import ./access { AtClinic, Manager }
+import ./access { AtClinic }
 import ./calendar
 import ./goods { Goods, OpenDoses, SessionCount, Vial }
 import ./inputs { Paging }
-import ./need { SessionSize }
 import ./open_vials { OpenVial, Usage }
 import ./stock
 import ./vaccines { Vaccine }
 
 pub fn add_routes(edit router: http.Router<access.Login>) {
-  router.query("GET /clinics/:clinic_id/plans", list_plans)
-  router.change("PUT /clinics/:clinic_id/plans/:vaccine_id/:day", save_plan)
-  router.change("DELETE /clinics/:clinic_id/plans/:vaccine_id/:day", delete_plan)
   router.query("GET /clinics/:clinic_id/reports", list_reports)
   router.change("PUT /clinics/:clinic_id/reports/:vaccine_id/:day", save_report)
   router.change("DELETE /clinics/:clinic_id/reports/:vaccine_id/:day", delete_report)
 }
 
-// How far ahead a plan may be, and how far back a report.
-const max_days_away = 366
-
-// ## Plans
-
-data Plan is Json, Row { vaccine_id: Int, day: Date, planned_doses: SessionSize }
-data NewPlan is Json { planned_doses: SessionSize }
-
-fn list_plans(at: AtClinic, edit tx: Tx, paging: Paging) -> Page<Plan> {
-  tx.page<Plan>(access.plans_of(at), "day desc, vaccine_id desc", paging.page())
-}
-
-// Turnout compares a report with its plan, so a plan can't be rewritten to match what happened.
-fn check_plan_is_open(edit tx: Tx, at: AtClinic, vaccine_id: Int, day: Date) {
-  if calendar.days_until(day) < 0 or find_report(edit tx, at, vaccine_id, day) is not none {
-    fail error.conflict("That session is over, so its plan can't change.", code: "session_over")
-  }
-}
-
-fn save_plan(at: AtClinic, edit tx: Tx, vaccine_id: Int, day: Date, new: NewPlan) -> Plan {
-  _ = vaccines.find(edit tx, vaccine_id)
-  check_plan_is_open(edit tx, at, vaccine_id, day)
-  if calendar.days_until(day) > max_days_away {
-    fail error.bad_request("A plan can't be more than a year ahead.")
-  }
-
-  tx.execute("""
-    insert into {access.plans_of(at)} (clinic_id, vaccine_id, day, planned_doses)
-    values ({at.clinic_id}, {vaccine_id}, {day}, {new.planned_doses})
-    on conflict (clinic_id, vaccine_id, day) do update set planned_doses = excluded.planned_doses
-    """)
-  Plan { vaccine_id, day, planned_doses: new.planned_doses }
-}
-
-fn delete_plan(at: AtClinic, edit tx: Tx, vaccine_id: Int, day: Date) {
-  check_plan_is_open(edit tx, at, vaccine_id, day)
-  tx.must_change(
-    "delete from {access.plans_of(at)} where vaccine_id = {vaccine_id} and day = {day}"
-  )
-}
-
-// ## Reports
+const max_days_back = 366
 
 data Report is Json, Row {
   vaccine_id: Int,
@@ -118,13 +73,17 @@ fn find_report(edit tx: Tx, at: AtClinic, vaccine_id: Int, day: Date) -> Report?
   )
 }
 
+pub fn is_reported(edit tx: Tx, at: AtClinic, vaccine_id: Int, day: Date) -> Bool {
+  find_report(edit tx, at, vaccine_id, day) is not none
+}
+
 fn check_report_day(day: Date) {
-  if not (-max_days_away <= calendar.days_until(day) <= 0) {
+  if not (-max_days_back <= calendar.days_until(day) <= 0) {
     fail error.bad_request("A report has to be for today, or for a day in the last year.")
   }
 }
 
-const usage_columns: Sql = """
+pub const usage_columns: Sql = """
   day - {calendar.epoch} as day, vials_opened, doses_given, doses_kept,
   coalesce(use_by, day) - {calendar.epoch} as use_by
   """
@@ -239,33 +198,4 @@ fn delete_report(at: AtClinic, edit tx: Tx, vaccine_id: Int, day: Date) {
   tx.must_change(
     "delete from {access.reports_of(at)} where vaccine_id = {vaccine_id} and day = {day}"
   )
-}
-
-// ## A change to how long a vaccine keeps
-
-data ClinicUsage is Row { clinic_id: Int, usage: Usage }
-
-// Has each clinic's open vial go by the vaccine's new keeps_open_days.
-pub fn redate_open_vials(edit tx: Tx, manager: Manager, vaccine: Vaccine) {
-  today = calendar.today()
-  recent = access.reports_to_redate(manager)
-    .where("vaccine_id = {vaccine.id} and day >= {today}::date - {goods.max_open_days}::int")
-
-  // As in save_report, the stock is locked before its reports, or the two could deadlock.
-  _ = tx.execute_all<Int>(
-    "select id from {access.clinics_stock(manager)} where vaccine_id = {vaccine.id} for update"
-  )
-
-  // A vial whose last day is past may have been thrown away, so it keeps that day. One that this
-  // change ends was in date until today, and stored reports may have used it until then.
-  tx.execute("""
-    update {recent} set use_by = greatest(day + {vaccine.vial.keeps_open_days}::int, {today})
-    where use_by >= {today}
-    """)
-
-  rows = tx.all<ClinicUsage>("select clinic_id, {usage_columns} from {recent} order by day")
-  for clinic_id, own in rows.group_by(found => found.clinic_id) {
-    open = open_vials.left_open(vaccine.vial, own.map(found => found.usage))
-    stock.set_open_vial(edit tx, access.clinic_store(manager, clinic_id), vaccine.id.value, open)
-  }
 }
