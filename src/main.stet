@@ -24,7 +24,7 @@
 // 10. Warnings: the claims in warnings.stet. model.tests checks the statement that feeds them, and
 //     `overdue`.
 // 11. `ran_out`: only reports.save_report writes it, and model.tests checks it after each request.
-// 12. Kept doses: the claims on OpenVial.follow and open_vials.left_open, and on
+// 12. Kept doses: the claims on Carryover.follow and open_vials.left_open, and on
 //     Around.open_vial_with, which calls them for each change to a report. model.tests checks the
 //     statements that feed them, and redating.redate_open_vials.
 // 13. Changing a vaccine: access.all_vaccines, the columns that access.Vaccines fixes, the

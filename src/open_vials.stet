@@ -1,21 +1,32 @@
-// Follows a clinic's open vial of one vaccine from session to session.
+// Follows a clinic's open vial of one vaccine from session to session. Days are numbered as by
+// Date.day_number.
+//
+// A kept vial has two dates. They're the same unless its vaccine's keeps_open_days has changed.
+// - Its `stored_last_day` is the last on which it was or will be in date, even for part of the day.
+//   It's saved with the report that opened it, and stored reports may use its doses until then.
+// - Its `use_by` is that day, or sooner if the vaccine now keeps for less time. It's the one that
+//   users see, and that new reports and estimates go by.
 import sql { Row }
 import ./goods { OpenDoses, SessionCount, Vial }
 
-// With no doses, there's no open vial. Days are numbered as by Date.day_number.
+// With no doses, there's no open vial.
 pub data OpenVial { doses: OpenDoses = 0, use_by: Int = 0 }
 
-// What one session did. Any other doses in its vials were lost. If it opened and kept a vial,
-// `use_by` is the last day on which that was or will be in date, even for part of the day.
+// What one session did. Any other doses in its vials were lost.
 pub data Usage is Row {
   day: Int,
   vials_opened: SessionCount,
   doses_given: SessionCount,
   doses_kept: OpenDoses,
-  use_by: Int,
+  stored_last_day: Int,  // of the vial that it opened and kept, if any
 }
 
 pub fn Usage.keeps_new_vial(self) -> Bool { @vials_opened > 0 and @doses_kept > 0 }
+
+// Whether the session had the doses that it gave and kept, if it started with this many.
+pub fn Usage.is_covered_by(self, vial: Vial, open_doses: OpenDoses) -> Bool {
+  @doses_given + @doses_kept <= open_doses + @vials_opened * vial.doses_per_vial
+}
 
 pub fn OpenVial.doses_on(self, day: Int) -> OpenDoses {
   claim result == if day > @use_by { 0 } else { @doses }
@@ -23,79 +34,19 @@ pub fn OpenVial.doses_on(self, day: Int) -> OpenDoses {
   if day <= @use_by { @doses } else { 0 }
 }
 
-// Whether a session that starts with this vial had the doses that it gave and kept.
 pub fn OpenVial.allows(self, vial: Vial, usage: Usage) -> Bool {
-  usage.doses_given + usage.doses_kept
-    <= @doses_on(usage.day) + usage.vials_opened * vial.doses_per_vial
-}
-
-// A session finishes the open vial before it opens another, so what it keeps is in the newest.
-pub fn OpenVial.after(self, usage: Usage) -> OpenVial {
-  use_by = if usage.vials_opened > 0 { usage.use_by } else { @use_by }
-  OpenVial { doses: usage.doses_kept, use_by }
+  usage.is_covered_by(vial, @doses_on(usage.day))
 }
 
 // ## Reported sessions
 
-// What's open once these sessions have followed `start`.
-spec fn left_by(start: OpenVial, sessions: [Usage]) -> (Int, Int) {
-  last = sessions.last() else return (start.doses, start.use_by)
-  if last.vials_opened > 0 { return (last.doses_kept, last.use_by) }
-  (last.doses_kept, left_by(start, sessions[..sessions.size - 1]).1)
-}
-
-spec fn is_possible(start: OpenVial, vial: Vial, earlier: [Usage], usage: Usage) -> Bool {
-  (doses, use_by) = left_by(start, earlier)
-  carried = usage.doses_given + usage.doses_kept - usage.vials_opened * vial.doses_per_vial
-  carried <= 0 or (carried <= doses and usage.day <= use_by)
-}
-
-// The last day of whichever vial was opened most recently.
-spec fn last_day(start: OpenVial, sessions: [Usage]) -> Int {
-  newest = sessions.filter(usage => usage.vials_opened > 0).last() else return start.use_by
-  newest.use_by
-}
-
-spec fn gives_nothing_late(start: OpenVial, vial: Vial, earlier: [Usage], usage: Usage) -> Bool {
-  usage.day <= last_day(start, earlier)
-    or usage.doses_given <= usage.vials_opened * vial.doses_per_vial
-}
-
-// Returns what's open after these sessions, which are in date order, or none if one is impossible.
-pub fn OpenVial.follow(self, vial: Vial, sessions: [Usage]) -> OpenVial? {
-  claim (result is not none)
-    == every at, usage in sessions { is_possible(self, vial, sessions[..at], usage) }
-
-  claim if result is some(left) { (left.doses, left.use_by) == left_by(self, sessions) }
-
-  // No dose is given twice, or both given and kept.
-  claim if result is some(left) {
-    sessions.sum(usage => usage.doses_given) + left.doses
-      <= @doses + sessions.sum(usage => usage.vials_opened) * vial.doses_per_vial
-  }
-
-  // However often a vial is put back, a session that finds none in date gives only what it opens.
-  claim if result is not none {
-    every at, usage in sessions { gives_nothing_late(self, vial, sessions[..at], usage) }
-  }
-
-  var open = self
-  for at, usage in sessions {
-    invariant (open.doses, open.use_by) == left_by(self, sessions[..at])
-    invariant open.use_by == last_day(self, sessions[..at])
-
-    if not open.allows(vial, usage) { return none }
-    open = open.after(usage)
-  }
-
-  open
-}
-
-// One of these sessions opened a vial that's in date on this day, both by its own last day and by
-// the number that the vaccine has now.
+// One of these sessions opened a vial that's in date on this day, both by its stored last day and
+// by the number that the vaccine has now.
 pub spec fn has_vial_in_date(vial: Vial, sessions: [Usage], day: Int) -> Bool {
   vial.keeps_open_days > 0 and any usage in sessions {
-    usage.vials_opened > 0 and day <= usage.use_by and day - usage.day <= vial.keeps_open_days
+    usage.vials_opened > 0
+      and day <= usage.stored_last_day
+      and day - usage.day <= vial.keeps_open_days
   }
 }
 
@@ -105,7 +56,7 @@ pub fn left_open(vial: Vial, sessions: [Usage]) -> OpenVial {
   spec openings = sessions.filter(usage => usage.vials_opened > 0)
   claim if vial.keeps_open_days > 0 and openings.last() is some(newest) {
     result.doses == sessions[sessions.size - 1].doses_kept
-      and result.use_by == min(newest.use_by, newest.day + vial.keeps_open_days)
+      and result.use_by == min(newest.stored_last_day, newest.day + vial.keeps_open_days)
   } else {
     result.doses == 0
   }
@@ -119,7 +70,7 @@ pub fn left_open(vial: Vial, sessions: [Usage]) -> OpenVial {
   opening = sessions.last_where(usage => usage.vials_opened > 0) else return OpenVial {}
   OpenVial {
     doses: sessions[sessions.size - 1].doses_kept,
-    use_by: min(opening.use_by, opening.day + vial.keeps_open_days),
+    use_by: min(opening.stored_last_day, opening.day + vial.keeps_open_days),
   }
 }
 
@@ -187,7 +138,7 @@ fn OpenVial.least_usage(self, vial: Vial, session: Demand) -> Usage {
     vials_opened: opened,
     doses_given: session.doses,
     doses_kept: if is_lost { 0 } else { rest },
-    use_by: session.day + vial.keeps_open_days,
+    stored_last_day: session.day + vial.keeps_open_days,
   }
 }
 
@@ -229,7 +180,8 @@ pub fn OpenVial.forecast(self, vial: Vial, sessions: [Demand]) -> Forecast {
     usage = open.least_usage(vial, session)
     if opened == 0 { used += min(open.doses_on(session.day), session.doses) }
     opened += usage.vials_opened
-    open = open.after(usage)
+    open.doses = usage.doses_kept
+    if usage.vials_opened > 0 { open.use_by = session.day + vial.keeps_open_days }
   }
 
   Forecast { vials_opened: opened, open_doses_used: used }

@@ -12,7 +12,8 @@ import ./access { AtClinic }
 import ./calendar
 import ./goods { Goods, OpenDoses, SessionCount, Vial }
 import ./inputs { Paging }
-import ./open_vials { OpenVial, Usage }
+import ./kept_doses { Around }
+import ./open_vials { Usage }
 import ./stock
 import ./vaccines { Vaccine }
 
@@ -83,13 +84,11 @@ fn check_report_day(day: Date) {
   }
 }
 
+// A report's column `use_by` holds its vial's stored last day.
 pub const usage_columns: Sql = """
   day - {calendar.epoch} as day, vials_opened, doses_given, doses_kept,
-  coalesce(use_by, day) - {calendar.epoch} as use_by
+  coalesce(use_by, day) - {calendar.epoch} as stored_last_day
   """
-
-// One day's stored report, and those that bear on it or that it bears on, in date order.
-data Around { earlier: List<Usage> = [], stored: Usage? = none, later: List<Usage> = [] }
 
 // Stored reports may have kept doses for longer than the vaccine now keeps, unless it never could.
 fn reports_around(edit tx: Tx, at: AtClinic, vaccine: Vaccine, day: Date) -> Around {
@@ -106,48 +105,6 @@ fn reports_around(edit tx: Tx, at: AtClinic, vaccine: Vaccine, day: Date) -> Aro
   }
 }
 
-// A vial that's already on the books keeps its date, so that a correction can't revive it.
-fn Around.use_by_if_opened(self, vial: Vial, day: Date) -> Int {
-  if @stored is some(stored) and stored.keeps_new_vial() { return stored.use_by }
-  day.day_number() + vial.keeps_open_days
-}
-
-// Returns what the latest report would leave open, if this day's were `new`, or were withdrawn.
-// It fails if that one or any later report would then be impossible.
-fn Around.open_vial_with(self, vial: Vial, new: Usage?) -> OpenVial {
-  // Whatever stored reports were allowed, a new one goes by the number that the vaccine has now.
-  claim if succeeds and new is some(usage) {
-    usage.doses_given + usage.doses_kept <= usage.vials_opened * vial.doses_per_vial
-      or open_vials.has_vial_in_date(vial, @earlier, usage.day)
-  }
-
-  var open = open_vials.left_open(vial, @earlier)
-  if new is some(usage) and not open.allows(vial, usage) { fail too_many_doses(vial) }
-
-  // Later reports that already count on an earlier vial have it for as long as it was in date.
-  if (@stored?.vials_opened else 0) == 0 {
-    for usage in @earlier { open = open.after(usage) }
-  }
-
-  rest: List<Usage> = if new is some(usage) { [usage] + @later } else { @later }
-  if open.follow(vial, rest) is none {
-    fail error.conflict(
-      "A later report counts on doses that would then be gone or out of date. Correct that first.",
-      code: "later_report",
-    )
-  }
-
-  open_vials.left_open(vial, @earlier + rest)
-}
-
-fn too_many_doses(vial: Vial) -> error.Error {
-  if vial.keeps_open_days == 0 {
-    error.bad_request("The vials that were opened don't hold that many doses.")
-  } else {
-    error.bad_request("That's more doses than were in the vials opened, and any kept and in date.")
-  }
-}
-
 // A second report for a day corrects the first, so the stock changes only by their difference.
 fn save_report(at: AtClinic, edit tx: Tx, vaccine_id: Int, day: Date, new: NewReport) -> Report {
   vaccine = vaccines.find(edit tx, vaccine_id)
@@ -159,7 +116,7 @@ fn save_report(at: AtClinic, edit tx: Tx, vaccine_id: Int, day: Date, new: NewRe
     vials_opened: new.vials_opened,
     doses_given: new.doses_given,
     doses_kept: new.checked_doses_kept(vial),
-    use_by: around.use_by_if_opened(vial, day),
+    stored_last_day: around.last_day_to_store(vial, day.day_number()),
   }
 
   open = around.open_vial_with(vial, usage)
@@ -174,12 +131,17 @@ fn save_report(at: AtClinic, edit tx: Tx, vaccine_id: Int, day: Date, new: NewRe
   )
 
   if vial.keeps_open_days > 0 { stock.set_open_vial(edit tx, store, vaccine_id, open) }
-  use_by: Date? = if usage.keeps_new_vial() { Date.from_day_number(usage.use_by) } else { none }
+  stored_last_day: Date? = if usage.keeps_new_vial() {
+    Date.from_day_number(usage.stored_last_day)
+  } else {
+    none
+  }
+
   tx.execute("""
     insert into {access.reports_of(at)}
       (clinic_id, vaccine_id, day, vials_opened, doses_given, doses_kept, use_by, ran_out)
     values ({at.clinic_id}, {vaccine_id}, {day}, {new.vials_opened}, {new.doses_given},
-      {usage.doses_kept}, {use_by}, {new.ran_out})
+      {usage.doses_kept}, {stored_last_day}, {new.ran_out})
     on conflict (clinic_id, vaccine_id, day) do update
     set vials_opened = excluded.vials_opened, doses_given = excluded.doses_given,
       doses_kept = excluded.doses_kept, use_by = excluded.use_by, ran_out = excluded.ran_out
