@@ -5,7 +5,7 @@ import ./goods { OpenDoses, Vial }
 import ./open_vials { OpenVial, Usage }
 
 // One day's stored report, and those of the days before and after it, in date order.
-pub data Around { earlier: List<Usage> = [], stored: Usage? = none, later: List<Usage> = [] }
+pub data Around { earlier: List<Usage>, stored: Usage?, later: List<Usage> }
 
 // A vial that's already on the books keeps its date, so that a correction can't revive it.
 pub fn Around.last_day_to_store(self, vial: Vial, day: Int) -> Int {

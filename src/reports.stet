@@ -62,20 +62,13 @@ fn bad_doses_kept(why: error.Sentence) -> error.Error {
   error.with_field(error.bad_request(why), "doses_kept")
 }
 
-fn Report.used(self, vial: Vial) -> Goods { vial.used_by(@vials_opened, @doses_given) }
-
 fn list_reports(at: AtClinic, edit tx: Tx, paging: Paging) -> Page<Report> {
   tx.page<Report>(access.reports_of(at), "day desc, vaccine_id desc", paging.page())
 }
 
-fn find_report(edit tx: Tx, at: AtClinic, vaccine_id: Int, day: Date) -> Report? {
-  tx.one<Report>(
-    "select * from {access.reports_of(at)} where vaccine_id = {vaccine_id} and day = {day}"
-  )
-}
-
 pub fn is_reported(edit tx: Tx, at: AtClinic, vaccine_id: Int, day: Date) -> Bool {
-  find_report(edit tx, at, vaccine_id, day) is not none
+  reports = access.reports_of(at)
+  tx.one<Int>("select 1 from {reports} where vaccine_id = {vaccine_id} and day = {day}") is not none
 }
 
 fn check_report_day(day: Date) {
@@ -90,14 +83,17 @@ pub const usage_columns: Sql = """
   coalesce(use_by, day) - {calendar.epoch} as stored_last_day
   """
 
-// Stored reports may have kept doses for longer than the vaccine now keeps, unless it never could.
 fn reports_around(edit tx: Tx, at: AtClinic, vaccine: Vaccine, day: Date) -> Around {
-  if vaccine.vial.needs_mixing { return Around {} }
-  found = tx.all<Usage>("""
-    select {usage_columns} from {access.reports_of(at)}
-    where vaccine_id = {vaccine.id} and day >= {day}::date - {goods.max_open_days}::int
-    order by day
-    """)
+  // Stored reports may have kept doses for longer than the vaccine now keeps, unless it never
+  // could.
+  reports = access.reports_of(at).where("vaccine_id = {vaccine.id}")
+  related = if vaccine.vial.needs_mixing {
+    reports.where("day = {day}")
+  } else {
+    reports.where("day >= {day}::date - {goods.max_open_days}::int")
+  }
+
+  found = tx.all<Usage>("select {usage_columns} from {related} order by day")
   Around {
     earlier: found.filter(usage => usage.day < day.day_number()),
     stored: found.first_where(usage => usage.day == day.day_number()),
@@ -105,39 +101,28 @@ fn reports_around(edit tx: Tx, at: AtClinic, vaccine: Vaccine, day: Date) -> Aro
   }
 }
 
-// A second report for a day corrects the first, so the stock changes only by their difference.
+// A second report for a day corrects the first.
 fn save_report(at: AtClinic, edit tx: Tx, vaccine_id: Int, day: Date, new: NewReport) -> Report {
   vaccine = vaccines.find(edit tx, vaccine_id)
-  vial = vaccine.vial
   check_report_day(day)
   around = reports_around(edit tx, at, vaccine, day)
   usage = Usage {
     day: day.day_number(),
     vials_opened: new.vials_opened,
     doses_given: new.doses_given,
-    doses_kept: new.checked_doses_kept(vial),
-    stored_last_day: around.last_day_to_store(vial, day.day_number()),
+    doses_kept: new.checked_doses_kept(vaccine.vial),
+    stored_last_day: around.last_day_to_store(vaccine.vial, day.day_number()),
   }
 
-  open = around.open_vial_with(vial, usage)
-  earlier = find_report(edit tx, at, vaccine_id, day)
-  store = access.store_of(at)
-  stock.change(
-    edit tx,
-    store,
-    vaccine_id,
-    added: earlier.map(report => report.used(vial)) else Goods {},
-    removed: vial.used_by(new.vials_opened, new.doses_given),
-  )
+  replace_usage(edit tx, at, vaccine, around, usage)
 
-  if vial.keeps_open_days > 0 { stock.set_open_vial(edit tx, store, vaccine_id, open) }
   stored_last_day: Date? = if usage.keeps_new_vial() {
     Date.from_day_number(usage.stored_last_day)
   } else {
     none
   }
 
-  tx.execute("""
+  row.required(tx.execute_one<Report>("""
     insert into {access.reports_of(at)}
       (clinic_id, vaccine_id, day, vials_opened, doses_given, doses_kept, use_by, ran_out)
     values ({at.clinic_id}, {vaccine_id}, {day}, {new.vials_opened}, {new.doses_given},
@@ -145,19 +130,31 @@ fn save_report(at: AtClinic, edit tx: Tx, vaccine_id: Int, day: Date, new: NewRe
     on conflict (clinic_id, vaccine_id, day) do update
     set vials_opened = excluded.vials_opened, doses_given = excluded.doses_given,
       doses_kept = excluded.doses_kept, use_by = excluded.use_by, ran_out = excluded.ran_out
-    """)
-  row.required(find_report(edit tx, at, vaccine_id, day))
+    returning *
+    """))
 }
 
 fn delete_report(at: AtClinic, edit tx: Tx, vaccine_id: Int, day: Date) {
-  report = error.found(find_report(edit tx, at, vaccine_id, day))
+  if not is_reported(edit tx, at, vaccine_id, day) { fail error.not_found() }
   check_report_day(day)
   vaccine = vaccines.find(edit tx, vaccine_id)
-  open = reports_around(edit tx, at, vaccine, day).open_vial_with(vaccine.vial, none)
-  store = access.store_of(at)
-  stock.change(edit tx, store, vaccine_id, added: report.used(vaccine.vial))
-  if vaccine.vial.keeps_open_days > 0 { stock.set_open_vial(edit tx, store, vaccine_id, open) }
+  around = reports_around(edit tx, at, vaccine, day)
+  replace_usage(edit tx, at, vaccine, around, none)
   tx.must_change(
     "delete from {access.reports_of(at)} where vaccine_id = {vaccine_id} and day = {day}"
   )
+}
+
+// Puts back what the day's stored report took from the clinic's stock, and takes what `new` used.
+// It fails if the doses or the stock wouldn't then add up.
+fn replace_usage(edit tx: Tx, at: AtClinic, vaccine: Vaccine, around: Around, new: Usage?) {
+  (store, id, vial) = (access.store_of(at), vaccine.id.value, vaccine.vial)
+  open = around.open_vial_with(vial, new)
+  stock.change(edit tx, store, id, added: used_by(vial, around.stored), removed: used_by(vial, new))
+  if vial.keeps_open_days > 0 { stock.set_open_vial(edit tx, store, id, open) }
+}
+
+fn used_by(vial: Vial, report: Usage?) -> Goods {
+  usage = report else return Goods {}
+  vial.used_by(usage.vials_opened, usage.doses_given)
 }
