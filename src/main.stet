@@ -43,10 +43,12 @@ import server/http
 import ./access { Role }
 import ./accounts
 import ./allocations
+import ./cancellations
 import ./clinics
 import ./database
-import ./deliveries
+import ./delivery_lists
 import ./plans
+import ./receipts
 import ./reports
 import ./stock
 import ./vaccines
@@ -59,7 +61,9 @@ fn add_routes(edit router: http.Router<access.Login>) {
   plans.add_routes(edit router)
   reports.add_routes(edit router)
   allocations.add_routes(edit router)
-  deliveries.add_routes(edit router)
+  delivery_lists.add_routes(edit router)
+  receipts.add_routes(edit router)
+  cancellations.add_routes(edit router)
   router.health("/healthz", () => true)
 }
 
