@@ -9,7 +9,7 @@ import ./main
 import ./samples { bundles }
 import ./scenes {
   Site, add_kept_polio, add_measles, add_penta, add_polio, add_site, add_site_with, allocate_now,
-  enter, manager, stock_at, test_keys, with_server, with_token,
+  cancel_delivery, enter, manager, stock_at, test_keys, with_server, with_token,
 }
 
 with scenarios
@@ -178,10 +178,10 @@ test "neither the route nor the database cancels a supply that later vials need"
     expect refusal_of(cancel_first()).contains("cancel_leaves_supplies")
     expect site.receive(2).status() == 201
     expect refusal_of(cancel_first()).contains("cancel_leaves_supplies")
-    expect manager().post("/deliveries/1/cancel", "").text_at("code") == "supplies_needed"
+    expect cancel_delivery(1).text_at("code") == "supplies_needed"
 
     _ = enter(site.nurse, site.path, measles, "received", supply)
-    expect manager().post("/deliveries/1/cancel", "").status() == 200
+    expect cancel_delivery(1).status() == 200
   })
 }
 
@@ -199,10 +199,10 @@ test "nor do they cancel the syringes that an open vial takes, while it's in dat
 
     expect site.receive(2).status() == 201
     expect refusal_of(cancel_first()).contains("cancel_leaves_open_syringes")
-    expect manager().post("/deliveries/1/cancel", "").text_at("code") == "supplies_needed"
+    expect cancel_delivery(1).text_at("code") == "supplies_needed"
 
     scenarios.move_clock(13h)
-    expect manager().post("/deliveries/1/cancel", "").status() == 200
+    expect cancel_delivery(1).status() == 200
   })
 }
 

@@ -10,7 +10,7 @@ import server/test_db
 import ./database
 import ./goods { Goods, Vial }
 import ./main
-import ./samples { measles_vial, penta_vial, polio_vial, rota_vial }
+import ./samples { bundles, measles_vial, penta_vial, polio_vial, rota_vial }
 
 const admin_token: Str = "the admin's token for tests"
 
@@ -152,6 +152,17 @@ pub fn preview(vaccine: Int, cover_days: Int = 28) -> Reply {
 pub fn allocate_now(vaccine: Int) -> Reply {
   manager().post("/allocations", json.object().put("vaccine_id", vaccine).finish())
 }
+
+// Delivery 1 then has 4 vials for the clinic, and the depot has 6 left.
+pub fn send_four() -> (Site, Int) {
+  (site, measles) = (add_site("Kinigi"), add_measles())
+  _ = enter(manager(), "/depot", measles, "received", bundles(10))
+  _ = site.plan(measles, 1, 40)
+  _ = allocate_now(measles)
+  (site, measles)
+}
+
+pub fn cancel_delivery(id: Int) -> Reply { manager().post("/deliveries/{id}/cancel", "") }
 
 pub fn Site.receive(self, delivery: Int, body: Str = `{}`) -> Reply {
   @nurse.post("{@path}/deliveries/{delivery}/receipt", body)
