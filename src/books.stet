@@ -1,0 +1,166 @@
+// Reads what an allocation rests on. Nothing here is proved, so model.tests checks it.
+import sql { Row }
+import time { Date }
+import server/db { Tx }
+import ./access { Manager }
+import ./calendar
+import ./clinics
+import ./goods { Count, Goods, Vial }
+import ./need { PastSession, PlannedSession }
+import ./open_vials { OpenVial }
+import ./stock
+import ./vaccines
+import ./warnings
+
+// The books for one vaccine, as they are on one day. The Maps are by clinic id.
+pub data Books {
+  day: Date,
+  vial: Vial,
+  clinics: List<clinics.Clinic>,
+  plans: Map<Int, List<PlannedSession>>,
+  history: Map<Int, List<PastSession>>,
+  holdings: Map<Int, Holding>,
+  unreported_sessions: Map<Int, Count>,
+  overdue_deliveries: Map<Int, Count>,
+  in_depot: Goods,
+}
+
+pub fn Books.read(edit tx: Tx, manager: Manager, vaccine_id: Int, cover_days: Int) -> Books {
+  day = calendar.today()
+  Books {
+    day,
+    vial: vaccines.find(edit tx, vaccine_id).vial,
+    clinics: tx.all<clinics.Clinic>("select * from {access.all_clinics(manager)} order by id"),
+    plans: open_plans(edit tx, manager, vaccine_id, cover_days, day),
+    history: past_sessions(edit tx, manager, vaccine_id, day),
+    holdings: holdings_by_clinic(edit tx, manager, vaccine_id, day),
+    unreported_sessions: count_unreported(edit tx, manager, vaccine_id, day),
+    overdue_deliveries: count_overdue(edit tx, manager, vaccine_id, day),
+    in_depot: stock.find(edit tx, access.depot(manager), vaccine_id) else Goods {},
+  }
+}
+
+// ## The statements
+// Each of these returns a Map by clinic id, without the clinics that have nothing to show.
+// None joins plans to reports. For a vaccine that Postgres has no statistics on yet, it would
+// search all of one for each of the other.
+
+data Planned is Row { clinic_id: Int, session: PlannedSession }
+
+// A session that's been reported has already taken its vials from the stock.
+fn open_plans(
+  edit tx: Tx,
+  manager: Manager,
+  vaccine_id: Int,
+  cover_days: Int,
+  today: Date,
+) -> Map<Int, List<PlannedSession>> {
+  rows = tx.all<Planned>("""
+    select clinic_id, day - {calendar.epoch} as day, planned_doses as doses
+    from {access.all_plans(manager)}
+    where vaccine_id = {vaccine_id}
+      and day >= {today} and day < {today}::date + {cover_days}::int
+      and (clinic_id, day) not in (
+        select report.clinic_id, report.day from {access.all_reports(manager)}
+        where report.vaccine_id = {vaccine_id} and report.day >= {today})
+    order by plan.day
+    """)
+
+  var sessions = Map<Int, List<PlannedSession>>()
+  for row in rows { sessions.get_or_insert(row.clinic_id, []).push(row.session) }
+  sessions
+}
+
+data Reported is Row { clinic_id: Int, session: PastSession }
+
+fn past_sessions(
+  edit tx: Tx,
+  manager: Manager,
+  vaccine_id: Int,
+  today: Date,
+) -> Map<Int, List<PastSession>> {
+  rows = tx.all<Reported>("""
+    select clinic_id, day - {calendar.epoch} as day, planned_doses, vials_opened, doses_given, ran_out
+    from (
+      select clinic_id, day, vials_opened, doses_given, ran_out, is_report,
+        max(planned_doses) over (partition by day, clinic_id) as planned_doses
+      from (
+        select clinic_id, vaccine_id, day, null as planned_doses, vials_opened, doses_given, ran_out,
+          true as is_report
+        from {access.all_reports(manager)}
+        union all
+        select clinic_id, vaccine_id, day, planned_doses, 0, 0, false, false
+        from {access.all_plans(manager)}) as records
+      where vaccine_id = {vaccine_id}
+        and day >= {today}::date - {need.history_days}::int and (is_report or day <= {today})
+    ) as paired
+    where is_report
+    order by paired.day
+    """)
+
+  var sessions = Map<Int, List<PastSession>>()
+  for row in rows { sessions.get_or_insert(row.clinic_id, []).push(row.session) }
+  sessions
+}
+
+// `held` and `open` are of the one vaccine, and `used_cm3` is the space that all vaccines take.
+// What's on its way is included.
+pub data Holding is Row { clinic_id: Int, held: Goods, open: OpenVial, used_cm3: Size }
+
+fn holdings_by_clinic(
+  edit tx: Tx,
+  manager: Manager,
+  vaccine_id: Int,
+  today: Date,
+) -> Map<Int, Holding> {
+  lots = stock.held_or_on_the_way(access.all_stock(manager), access.all_deliveries(manager), today)
+  rows = tx.all<Holding>("""
+    select clinic_id,
+      sum({stock.lot_cm3})::bigint as used_cm3,
+      sum(case when vaccine_id = {vaccine_id} then vials else 0 end)::bigint as vials,
+      sum(case when vaccine_id = {vaccine_id} then syringes else 0 end)::bigint as syringes,
+      sum(case when vaccine_id = {vaccine_id} then diluents else 0 end)::bigint as diluents,
+      sum(case when vaccine_id = {vaccine_id} then mixing_syringes else 0 end)::bigint
+        as mixing_syringes,
+      max(case when vaccine_id = {vaccine_id} then open_doses else 0 end) as doses,
+      coalesce(max(open_use_by - {calendar.epoch}) filter (where vaccine_id = {vaccine_id}), 0)
+        as use_by
+    from {lots}
+    join {access.vaccines()} on vaccine.id = vaccine_id
+    group by clinic_id
+    """)
+  Map.of(rows, row => (row.clinic_id, row))
+}
+
+data Counted is Row { clinic_id: Int, count: Count }
+
+fn count_unreported(
+  edit tx: Tx,
+  manager: Manager,
+  vaccine_id: Int,
+  today: Date,
+) -> Map<Int, Count> {
+  rows = tx.all<Counted>("""
+    select clinic_id, count(*) from (
+      select clinic_id, day from {access.all_plans(manager)}
+      where vaccine_id = {vaccine_id}
+        and day >= {today}::date - {need.history_days}::int and day < {today}
+      except
+      select clinic_id, day from {access.all_reports(manager)}
+      where vaccine_id = {vaccine_id} and day >= {today}::date - {need.history_days}::int
+    ) as unreported
+    group by clinic_id
+    """)
+  Map.of(rows, row => (row.clinic_id, row.count))
+}
+
+fn count_overdue(edit tx: Tx, manager: Manager, vaccine_id: Int, today: Date) -> Map<Int, Count> {
+  rows = tx.all<Counted>("""
+    select clinic_id, count(*) from {access.all_deliveries(manager)}
+    join {access.allocation_days()} using (allocation_id)
+    where vaccine_id = {vaccine_id} and status = 'on_the_way'
+      and allocated_on < {today}::date - {warnings.days_to_arrive}::int
+    group by clinic_id
+    """)
+  Map.of(rows, row => (row.clinic_id, row.count))
+}
