@@ -14,7 +14,7 @@ import ./deliveries
 import ./explanation { ShareView }
 import ./goods { Goods }
 import ./inputs { Paging }
-import ./proposal { CoverDays, Proposal, Request, Share }
+import ./proposal { CoverDays, Proposal, Request, ShareRecord }
 import ./vaccines
 
 // The division takes a step for each vial, so millions of them take seconds. It can't move to
@@ -52,7 +52,7 @@ fn summarize(request: Request, proposed: Proposal) -> Summary {
   }
 }
 
-fn view(edit tx: Tx, summary: Summary, shares: [Share]) -> Allocation {
+fn view(edit tx: Tx, summary: Summary, shares: [ShareRecord]) -> Allocation {
   vial = vaccines.find(edit tx, summary.vaccine_id).vial
   Allocation {
     summary: format.Flat(summary),
@@ -71,7 +71,7 @@ fn preview(manager: Manager, edit tx: Tx, query: PreviewQuery) -> Allocation {
   view(edit tx, summarize(request, proposed), proposed.shares)
 }
 
-data SavedShare is Row { allocation_id: Int, share: Share }
+data SavedShare is Row { allocation_id: Int, share: ShareRecord }
 
 // The shares are worked out in the transaction that saves them, so nothing that they rest on can
 // change in between.
@@ -99,7 +99,7 @@ fn list_allocations(manager: Manager, paging: Paging) -> Page<Summary> {
 fn show_allocation(manager: Manager, edit tx: Tx, id: Int) -> Allocation {
   allocations = access.all_allocations(manager)
   summary = error.found(tx.one<Summary>("select * from {allocations} where id = {id}"))
-  shares = tx.all<Share>(
+  shares = tx.all<ShareRecord>(
     "select * from {access.all_shares(manager)} where allocation_id = {id} order by clinic_id"
   )
   view(edit tx, summary, shares)

@@ -6,7 +6,7 @@ import sql { Row }
 import server/db { Tx }
 import ./access { Deliveries, Manager }
 import ./goods { Goods }
-import ./proposal { Share }
+import ./proposal { ShareRecord }
 import ./stock
 
 pub type Status = on_the_way | received | canceled
@@ -23,7 +23,13 @@ pub data Delivery is Json, Row {
 
 data NewDelivery is Row { allocation_id: Int, clinic_id: Int, vaccine_id: Int, goods: Goods }
 
-pub fn send(edit tx: Tx, manager: Manager, allocation_id: Int, vaccine_id: Int, shares: [Share]) {
+pub fn send(
+  edit tx: Tx,
+  manager: Manager,
+  allocation_id: Int,
+  vaccine_id: Int,
+  shares: [ShareRecord],
+) {
   var new = List<NewDelivery>(), total = Goods {}
   for share in shares {
     if share.sent.is_empty() { continue }

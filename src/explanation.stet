@@ -4,7 +4,7 @@ import server/row_ids { Id }
 import ./access { Clinics }
 import ./goods { Count, Goods, Vial }
 import ./need { Need }
-import ./proposal { CoverDays, Share }
+import ./proposal { CoverDays, ShareRecord }
 import ./sharing { Limit }
 
 pub data ShareView {
@@ -39,11 +39,11 @@ fn supply(
   Supply { usable_vials, days: if needed > 0 { usable * cover_days / needed } else { none } }
 }
 
-fn still_lacks_open_syringes(share: Share) -> Bool {
+fn still_lacks_open_syringes(share: ShareRecord) -> Bool {
   share.sent.syringes < share.open_syringes_missing
 }
 
-pub fn view(share: Share, vial: Vial, cover_days: CoverDays) -> ShareView {
+pub fn view(share: ShareRecord, vial: Vial, cover_days: CoverDays) -> ShareView {
   ShareView {
     clinic_id: share.clinic_id,
     clinic_name: share.clinic_name,
@@ -73,7 +73,7 @@ pub fn view(share: Share, vial: Vial, cover_days: CoverDays) -> ShareView {
 
 // Only a share's figures are saved, so new words for the same figures would rewrite old
 // allocations.
-fn explain(share: Share) -> Text {
+fn explain(share: ShareRecord) -> Text {
   doubts = doubts_about(share)
   var sentences = share_sentences(share, is_in_doubt: not doubts.is_empty())
   if not doubts.is_empty() {
@@ -83,7 +83,7 @@ fn explain(share: Share) -> Text {
   sentences.join(" ")
 }
 
-fn doubts_about(share: Share) -> List<Text> {
+fn doubts_about(share: ShareRecord) -> List<Text> {
   var doubts = List<Text>()
   if share.unreported_sessions is some(count) and count > 0 {
     doubts.push(count.with_noun("unreported session", "unreported sessions"))
@@ -96,7 +96,7 @@ fn doubts_about(share: Share) -> List<Text> {
   doubts
 }
 
-fn share_sentences(share: Share, is_in_doubt: Bool) -> List<Text> {
+fn share_sentences(share: ShareRecord, is_in_doubt: Bool) -> List<Text> {
   if share.need.planned_sessions == 0 { return ["It has no sessions planned for these days."] }
 
   var sentences = need_sentences(share.need) + delivery_sentences(share)
@@ -144,7 +144,7 @@ fn need_sentences(estimate: Need) -> List<Text> {
   sentences
 }
 
-fn delivery_sentences(share: Share) -> List<Text> {
+fn delivery_sentences(share: ShareRecord) -> List<Text> {
   usable = share.usable_before.with_noun("usable vial", "usable vials")
   var sentences: List<Text> = [
     "It has {usable} in stock or on the way, and gets {vials(share.sent.vials)}.",

@@ -2,9 +2,9 @@ import ./need { PastSession, PlannedSession, SessionSize }
 import ./open_vials { OpenVial }
 import ./samples { measles_vial }
 
-fn share_for(planned: [SessionSize], past: [PastSession] = []) -> Share {
+fn share_for(planned: [SessionSize], past: [PastSession] = []) -> ShareRecord {
   sessions = List.filled_by(planned.size, day => PlannedSession { day, doses: planned[day] })
-  Share {
+  ShareRecord {
     clinic_id: Id<Clinics>(1),
     clinic_name: "Kinigi",
     need: need.estimate(sessions, past, measles_vial, OpenVial {}),
@@ -26,7 +26,7 @@ test "a clinic with no plans has no days of supply" {
 }
 
 test "a share that's short says by how much, and gives every reason" {
-  share = Share {
+  share = ShareRecord {
     ..share_for([4, 4, 4]),
     usable_before: 1,
     usable_after: 2,
@@ -56,7 +56,7 @@ test "a share says how past sessions changed it, and when it's only supplies" {
     ran_out: false,
   }
 
-  share = Share {
+  share = ShareRecord {
     ..share_for([100], [half, half, half]),
     usable_after: 6,
     sent: Goods { syringes: 60 },
@@ -81,14 +81,15 @@ test "each reason has its own sentence" {
     (Limit.depot_diluents, "The depot has no mixing liquid left."),
     (Limit.depot_mixing_syringes, "The depot has no mixing syringes left."),
   )
-  expect explain(Share { ..share_for([4]), limited_by: [limit] }).ends_with("short. {sentence}")
+  expect explain(ShareRecord { ..share_for([4]), limited_by: [limit] })
+    .ends_with("short. {sentence}")
 }
 
 test "both counts are given, even if the clinic is short or has no plans" {
   doubts =
     "It has 1 unreported session and 2 overdue deliveries, so it may have less than the books show."
-  for share in [share_for([]), Share { ..share_for([4]), limited_by: [:depot_vials] }] {
-    doubted = Share { ..share, unreported_sessions: 1, overdue_deliveries: 2 }
+  for share in [share_for([]), ShareRecord { ..share_for([4]), limited_by: [:depot_vials] }] {
+    doubted = ShareRecord { ..share, unreported_sessions: 1, overdue_deliveries: 2 }
     expect explain(doubted) == "{explain(share)} {doubts}"
   }
 }

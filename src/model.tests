@@ -369,7 +369,7 @@ fn Model.cancel(edit self, at: Size) {
 
 fn Model.allocate(edit self, vaccine: Int, cover_days: Int) {
   shelves = @sites.map(site => Shelf { store: site.id, vaccine })
-  clinics = shelves.map(shelf => sharing.Clinic {
+  candidates = shelves.map(shelf => sharing.Candidate {
     need: @estimate(shelf, cover_days).vials_needed,
     held: goods_of(@promised(shelf)),
     open_doses: @open_vial(shelf).doses,
@@ -378,7 +378,7 @@ fn Model.allocate(edit self, vaccine: Int, cover_days: Int) {
   })
 
   vial = @vials[vaccine - 1]
-  division = sharing.divide(vial, goods_of(@stock(Shelf { store: 0, vaccine })), clinics)
+  division = sharing.divide(vial, goods_of(@stock(Shelf { store: 0, vaccine })), candidates)
   body = json.object().put("vaccine_id", vaccine).put("cover_days", cover_days)
   made = manager().post("/allocations", body.finish())
   expect made.json_at("left_at_depot") == json.encode(division.left)
@@ -386,11 +386,11 @@ fn Model.allocate(edit self, vaccine: Int, cover_days: Int) {
 
   for at, share in division.shares {
     expect made.json_at("shares.{at}.need") == json.encode(@estimate(shelves[at], cover_days))
-    expect made.int_at("shares.{at}.free_cm3") == share.clinic.free_cm3
+    expect made.int_at("shares.{at}.free_cm3") == share.candidate.free_cm3
     expect made.int_at("shares.{at}.after.usable_vials") == share.usable
     for (when, counts) in [
-      ("before", share.clinic.held),
-      ("after", share.clinic.held.plus(share.sent)),
+      ("before", share.candidate.held),
+      ("after", share.candidate.held.plus(share.sent)),
     ] {
       expect json.parse(made.json_at("shares.{at}.{when}")).at("days").opt_int()
         == @days_of_supply(shelves[at], counts, cover_days)

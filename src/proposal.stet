@@ -19,8 +19,8 @@ pub const usual_cover_days = 28
 
 pub data Request is Json { vaccine_id: Int, cover_days: CoverDays = usual_cover_days }
 
-// What one clinic is sent, with the facts that decided it.
-pub data Share is Row {
+// What one clinic is sent, with the facts that decided it, as it's saved and shown.
+pub data ShareRecord is Row {
   clinic_id: Id<Clinics>,
   clinic_name: Text,
   need: Need,
@@ -36,7 +36,7 @@ pub data Share is Row {
   overdue_deliveries: Count?,
 }
 
-pub data Proposal { day: Date, shares: List<Share>, left: Goods }
+pub data Proposal { day: Date, shares: List<ShareRecord>, left: Goods }
 
 pub fn make(edit tx: Tx, manager: Manager, request: Request) -> Proposal {
   decide(Books.read(edit tx, manager, request.vaccine_id, request.cover_days))
@@ -49,7 +49,7 @@ spec fn held_by(books: Books, id: Int) -> Goods { books.holdings.get(id)?.held e
 spec fn open_at(books: Books, id: Int) -> OpenVial { books.holdings.get(id)?.open else OpenVial {} }
 
 // The share's figures are this clinic's own.
-spec fn is_share_of(books: Books, share: Share, clinic: clinics.Clinic) -> Bool {
+spec fn is_share_of(books: Books, share: ShareRecord, clinic: clinics.Clinic) -> Bool {
   id = clinic.id.value
   share.clinic_id.value == id
     and share.free_cm3 == max(clinic.cold_space_cm3 - (books.holdings.get(id)?.used_cm3 else 0), 0)
@@ -59,10 +59,10 @@ spec fn is_share_of(books: Books, share: Share, clinic: clinics.Clinic) -> Bool 
 }
 
 // The share in the terms that sharing.stet states its rules in.
-spec fn as_divided(books: Books, share: Share) -> sharing.Share {
+spec fn as_divided(books: Books, share: ShareRecord) -> sharing.Share {
   held = held_by(books, share.clinic_id.value)
   sharing.Share {
-    clinic: sharing.Clinic {
+    candidate: sharing.Candidate {
       need: share.need.vials_needed,
       held,
       open_doses: open_at(books, share.clinic_id.value).doses,
@@ -90,12 +90,12 @@ fn decide(books: Books) -> Proposal {
 
   spec divided = result.shares.map(share => as_divided(books, share))
   claim every at, share in result.shares {
-    share.open_syringes_missing == divided[at].clinic.open_syringes_missing(books.vial)
+    share.open_syringes_missing == divided[at].candidate.open_syringes_missing(books.vial)
   }
 
   // Nothing else decides what's sent, so a share's two counts can't change it.
   claim divided
-    == sharing.divide(books.vial, books.in_depot, divided.map(share => share.clinic)).shares
+    == sharing.divide(books.vial, books.in_depot, divided.map(share => share.candidate)).shares
 
   claim sharing.is_fair(books.vial, divided, result.left)
   claim every share in divided {
@@ -118,7 +118,7 @@ fn decide(books: Books) -> Proposal {
   candidates = List.filled_by(needs.size, at => candidate_for(books, books.clinics[at], needs[at]))
   division = sharing.divide(books.vial, books.in_depot, candidates)
   shares = List.filled_by(needs.size, at => {
-    describe(books, books.clinics[at], needs[at], division.shares[at], division.left)
+    record_of(books, books.clinics[at], needs[at], division.shares[at], division.left)
   })
 
   prove shares.map(share => as_divided(books, share)) == division.shares
@@ -139,12 +139,12 @@ fn need_of(books: Books, id: Int) -> Need {
   )
 }
 
-fn candidate_for(books: Books, clinic: clinics.Clinic, estimate: Need) -> sharing.Clinic {
+fn candidate_for(books: Books, clinic: clinics.Clinic, estimate: Need) -> sharing.Candidate {
   holding = holding_of(books, clinic.id.value)
 
   // A refrigerator can be overfull, as when one of two has broken down.
   free_cm3 = max(clinic.cold_space_cm3 - holding.used_cm3, 0)
-  sharing.Clinic {
+  sharing.Candidate {
     need: estimate.vials_needed,
     held: holding.held,
     open_doses: holding.open.doses,
@@ -153,20 +153,20 @@ fn candidate_for(books: Books, clinic: clinics.Clinic, estimate: Need) -> sharin
   }
 }
 
-fn describe(
+fn record_of(
   books: Books,
   clinic: clinics.Clinic,
   estimate: Need,
   share: sharing.Share,
   left: Goods,
-) -> Share {
-  Share {
+) -> ShareRecord {
+  ShareRecord {
     clinic_id: clinic.id,
     clinic_name: clinic.name,
     need: estimate,
-    free_cm3: share.clinic.free_cm3,
-    open_syringes_missing: share.clinic.open_syringes_missing(books.vial),
-    usable_before: books.vial.usable(share.clinic.held, share.clinic.open_doses),
+    free_cm3: share.candidate.free_cm3,
+    open_syringes_missing: share.candidate.open_syringes_missing(books.vial),
+    usable_before: books.vial.usable(share.candidate.held, share.candidate.open_doses),
     usable_after: share.usable,
     sent: share.sent,
     limited_by: share.limits(books.vial, left),

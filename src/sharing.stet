@@ -8,7 +8,8 @@ import sql { Row }
 import ./goods { Count, Goods, Item, OpenDoses, Vial, Vials, taken_by }
 import ./turns { Queue, Turn }
 
-pub data Clinic {
+// The figures that one clinic's share is decided from.
+pub data Candidate {
   need: Vials,  // for the days that the allocation covers, which are the same for every clinic
   held: Goods,  // including what's on its way
   open_doses: OpenDoses,
@@ -17,7 +18,7 @@ pub data Clinic {
 }
 
 pub data Share {
-  clinic: Clinic,
+  candidate: Candidate,
   sent: Goods,
   usable: Count,  // The vials that the clinic can use, once `sent` has arrived.
 }
@@ -29,8 +30,8 @@ pub data Division { shares: List<Share>, left: Goods }
 // How many more of this item the clinic would have to be sent, to use its open vial and this many
 // others.
 spec fn lacks(vial: Vial, share: Share, vials: Int, item: Item) -> Int {
-  taken = taken_by(vial, share.clinic.open_doses, vials, item)
-  max(taken - share.clinic.held.count(item) - share.sent.count(item), 0)
+  taken = taken_by(vial, share.candidate.open_doses, vials, item)
+  max(taken - share.candidate.held.count(item) - share.sent.count(item), 0)
 }
 
 spec fn can_use(vial: Vial, share: Share, vials: Int) -> Bool {
@@ -43,7 +44,7 @@ pub spec fn awaits_open_syringes(vial: Vial, share: Share) -> Bool {
 }
 
 spec fn wants_more(vial: Vial, share: Share) -> Bool {
-  share.usable < share.clinic.need or awaits_open_syringes(vial, share)
+  share.usable < share.candidate.need or awaits_open_syringes(vial, share)
 }
 
 // How many of this item the clinic's next step takes.
@@ -56,16 +57,16 @@ pub spec fn is_safe(vial: Vial, share: Share) -> Bool {
   (can_use(vial, share, share.usable) or (share.usable == 0 and share.sent == Goods {}))
     and not can_use(vial, share, share.usable + 1)
     // What it's sent fits in its refrigerator.
-    and share.sent.vials * vial.vial_cm3 <= share.clinic.free_cm3
+    and share.sent.vials * vial.vial_cm3 <= share.candidate.free_cm3
     // If it's sent a vial, it will have the supplies for that and for every other that it holds.
-    and (share.sent.vials == 0 or share.usable == share.clinic.held.vials + share.sent.vials)
+    and (share.sent.vials == 0 or share.usable == share.candidate.held.vials + share.sent.vials)
     // It's sent nothing beyond its need, and no spares.
     and (share.sent == Goods {}
-      or (share.usable <= share.clinic.need and demand_of(vial, share) > 0))
+      or (share.usable <= share.candidate.need and demand_of(vial, share) > 0))
     and every item: Item {
-      taken = taken_by(vial, share.clinic.open_doses, share.usable, item)
+      taken = taken_by(vial, share.candidate.open_doses, share.usable, item)
       share.sent == Goods {}
-        or share.sent.count(item) == max(taken - share.clinic.held.count(item), 0)
+        or share.sent.count(item) == max(taken - share.candidate.held.count(item), 0)
     }
 }
 
@@ -73,18 +74,18 @@ pub spec fn is_safe(vial: Vial, share: Share) -> Bool {
 pub spec fn is_eligible(vial: Vial, share: Share, left: Goods) -> Bool {
   wants_more(vial, share)
     and (share.sent.vials + next_takes(vial, share, :vials)) * vial.vial_cm3
-      <= share.clinic.free_cm3
+      <= share.candidate.free_cm3
     and every item: Item { next_takes(vial, share, item) <= left.count(item) }
 }
 
 // A clinic's days of supply are the days covered, times the first of these over the second.
 spec fn supply_of(vial: Vial, share: Share) -> Int {
   if awaits_open_syringes(vial, share) { return 0 }
-  share.usable * vial.doses_per_vial + share.clinic.open_doses_used
+  share.usable * vial.doses_per_vial + share.candidate.open_doses_used
 }
 
 spec fn demand_of(vial: Vial, share: Share) -> Int {
-  share.clinic.need * vial.doses_per_vial + share.clinic.open_doses_used
+  share.candidate.need * vial.doses_per_vial + share.candidate.open_doses_used
 }
 
 // With this many doses, the first clinic would have no more days of supply than the other.
@@ -107,7 +108,7 @@ pub spec fn is_fair(vial: Vial, shares: [Share], left: Goods) -> Bool {
 // ## Dividing
 
 // Returns how many syringes the clinic lacks for its open vial, or 0 if it has no covered session.
-pub fn Clinic.open_syringes_missing(self, vial: Vial) -> OpenDoses {
+pub fn Candidate.open_syringes_missing(self, vial: Vial) -> OpenDoses {
   has_session = @need > 0 or @open_doses_used > 0
   if vial.is_injected and has_session { max(@open_doses - @held.syringes, 0) } else { 0 }
 }
@@ -115,10 +116,12 @@ pub fn Clinic.open_syringes_missing(self, vial: Vial) -> OpenDoses {
 fn Share.lacks_open_syringes(self, vial: Vial) -> Bool {
   claim result == awaits_open_syringes(vial, self)
 
-  @sent.syringes < @clinic.open_syringes_missing(vial)
+  @sent.syringes < @candidate.open_syringes_missing(vial)
 }
 
-fn Share.is_short(self, vial: Vial) -> Bool { @usable < @clinic.need or @lacks_open_syringes(vial) }
+fn Share.is_short(self, vial: Vial) -> Bool {
+  @usable < @candidate.need or @lacks_open_syringes(vial)
+}
 
 // Returns what the clinic's next step would take from the depot, or none if it isn't eligible.
 fn Share.next_step(self, vial: Vial, left: Goods) -> Goods? {
@@ -134,11 +137,11 @@ fn Share.next_step(self, vial: Vial, left: Goods) -> Goods? {
 
 fn Share.missing_for_next(self, vial: Vial) -> Goods {
   vials = if @lacks_open_syringes(vial) { 0 } else { @usable + 1 }
-  vial.shortfall(@clinic.held.plus(@sent), @clinic.open_doses, vials)
+  vial.shortfall(@candidate.held.plus(@sent), @candidate.open_doses, vials)
 }
 
 fn Share.has_room_for(self, vial: Vial, step: Goods) -> Bool {
-  (@sent.vials + step.vials) * vial.vial_cm3 <= @clinic.free_cm3
+  (@sent.vials + step.vials) * vial.vial_cm3 <= @candidate.free_cm3
 }
 
 // Gives a clinic its next step if it's eligible. Nothing else changes a share.
@@ -156,14 +159,15 @@ fn raise(vial: Vial, edit shares: [Share], at: Size, edit left: Goods) -> Bool {
   claim is_safe(vial, shares[at]) and is_fair(vial, shares, left)
   claim result == is_eligible(vial, (old shares)[at], old left)
   claim shares == (old shares).with_item_at(at, shares[at])
-  claim shares[at].clinic == (old shares)[at].clinic
+  claim shares[at].candidate == (old shares)[at].candidate
 
   // That's one more usable vial, or else exactly the syringes that its open vial lacks.
   spec before = (old shares)[at]
   spec is_for_open_vial = awaits_open_syringes(vial, before)
   claim shares[at].usable == before.usable + if result and not is_for_open_vial { 1 } else { 0 }
   claim if result and is_for_open_vial {
-    shares[at].sent == Goods { syringes: before.clinic.open_doses - before.clinic.held.syringes }
+    shares[at].sent
+      == Goods { syringes: before.candidate.open_doses - before.candidate.held.syringes }
   }
 
   claim every item: Item {
@@ -183,7 +187,7 @@ fn raise(vial: Vial, edit shares: [Share], at: Size, edit left: Goods) -> Bool {
 spec fn is_turn_of(vial: Vial, turn: Turn, share: Share) -> Bool {
   turn.doses == supply_of(vial, share)
     and turn.doses_needed == demand_of(vial, share)
-    and turn.need == share.clinic.need
+    and turn.need == share.candidate.need
 }
 
 // A clinic only waits for a turn while it's short.
@@ -192,19 +196,21 @@ fn Share.turn(self, vial: Vial, at: Size) -> Turn? {
   claim if result is some(turn) { turn.at == at and is_turn_of(vial, turn, self) }
 
   if not @is_short(vial) { return none }
-  doses = @usable * vial.doses_per_vial + @clinic.open_doses_used
+  doses = @usable * vial.doses_per_vial + @candidate.open_doses_used
   Turn {
     doses: if @lacks_open_syringes(vial) { 0 } else { doses },
-    doses_needed: @clinic.need * vial.doses_per_vial + @clinic.open_doses_used,
-    need: @clinic.need,
+    doses_needed: @candidate.need * vial.doses_per_vial + @candidate.open_doses_used,
+    need: @candidate.need,
     at,
   }
 }
 
 // Returns a share for each clinic, in the same order.
-pub fn divide(vial: Vial, stock: Goods, clinics: [Clinic]) -> Division {
-  claim result.shares.size == clinics.size
-  claim every at, share in result.shares { share.clinic == clinics[at] and is_safe(vial, share) }
+pub fn divide(vial: Vial, stock: Goods, candidates: [Candidate]) -> Division {
+  claim result.shares.size == candidates.size
+  claim every at, share in result.shares {
+    share.candidate == candidates[at] and is_safe(vial, share)
+  }
 
   claim is_fair(vial, result.shares, result.left)
 
@@ -217,8 +223,8 @@ pub fn divide(vial: Vial, stock: Goods, clinics: [Clinic]) -> Division {
       == stock.count(item)
   }
 
-  var shares = clinics.map(clinic => {
-    Share { clinic, sent: Goods {}, usable: vial.usable(clinic.held, clinic.open_doses) }
+  var shares = candidates.map(candidate => {
+    Share { candidate, sent: Goods {}, usable: vial.usable(candidate.held, candidate.open_doses) }
   })
 
   var queue = Queue.new()
@@ -232,7 +238,9 @@ pub fn divide(vial: Vial, stock: Goods, clinics: [Clinic]) -> Division {
 
   var left = stock
   loop {
-    invariant every at, share in shares { share.clinic == clinics[at] and is_safe(vial, share) }
+    invariant every at, share in shares {
+      share.candidate == candidates[at] and is_safe(vial, share)
+    }
 
     // Each step only moves goods from the depot to a share.
     invariant every item: Item {
@@ -276,7 +284,7 @@ spec fn is_out_of(vial: Vial, share: Share, left: Goods, item: Item) -> Bool {
 pub spec fn is_stopped_by(vial: Vial, share: Share, left: Goods, limit: Limit) -> Bool {
   vials = share.sent.vials + next_takes(vial, share, :vials)
   wants_more(vial, share) and match limit {
-    :cold_space => vials * vial.vial_cm3 > share.clinic.free_cm3
+    :cold_space => vials * vial.vial_cm3 > share.candidate.free_cm3
     :depot_vials => is_out_of(vial, share, left, :vials)
     :depot_syringes => is_out_of(vial, share, left, :syringes)
     :depot_diluents => is_out_of(vial, share, left, :diluents)
@@ -296,7 +304,7 @@ pub fn Share.limits(self, vial: Vial, left: Goods) -> List<Limit> {
 
   // The manager is never told that something has run out, when there's enough for another vial.
   spec doses = if awaits_open_syringes(vial, self) {
-    @clinic.open_doses
+    @candidate.open_doses
   } else {
     vial.doses_per_vial
   }
@@ -304,7 +312,7 @@ pub fn Share.limits(self, vial: Vial, left: Goods) -> List<Limit> {
   claim if is_safe(vial, self) {
     every limit in result {
       match limit {
-        :cold_space => @clinic.free_cm3 - @sent.vials * vial.vial_cm3 < vial.vial_cm3
+        :cold_space => @candidate.free_cm3 - @sent.vials * vial.vial_cm3 < vial.vial_cm3
         :depot_vials => left.vials == 0
         :depot_syringes => vial.is_injected and left.syringes < doses
         :depot_diluents => vial.needs_mixing and left.diluents == 0

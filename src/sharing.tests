@@ -1,7 +1,7 @@
 import ./samples { bundles, measles_vial, penta_vial }
 
-fn needing(need: Vials, held: Goods = Goods {}, free_cm3: Size = 100_000) -> Clinic {
-  Clinic { need, held, open_doses: 0, open_doses_used: 0, free_cm3 }
+fn needing(need: Vials, held: Goods = Goods {}, free_cm3: Size = 100_000) -> Candidate {
+  Candidate { need, held, open_doses: 0, open_doses_used: 0, free_cm3 }
 }
 
 fn Division.vials(self) -> List<Int> { @shares.map(share => Int(share.sent.vials)) }
@@ -21,13 +21,13 @@ test "a tie goes to the greater need, and then to the earlier clinic" {
 }
 
 test "open doses count toward days of supply" {
-  opened = Clinic { ..needing(2, Goods { syringes: 9 }), open_doses: 9, open_doses_used: 9 }
+  opened = Candidate { ..needing(2, Goods { syringes: 9 }), open_doses: 9, open_doses_used: 9 }
   expect divide(measles_vial, bundles(1), [opened, needing(1)]).vials() == [0, 1]
 
   // Each has a third of its doses, so the greater need wins.
   level = [
     needing(6, bundles(2)),
-    Clinic { ..needing(1, Goods { syringes: 5 }), open_doses: 5, open_doses_used: 5 },
+    Candidate { ..needing(1, Goods { syringes: 5 }), open_doses: 5, open_doses_used: 5 },
   ]
   expect divide(measles_vial, bundles(1), level.reversed()).vials() == [0, 1]
 }
@@ -61,8 +61,8 @@ test "vials that a clinic can't use get their supplies, even if its refrigerator
 }
 
 test "an open vial's missing syringes are a step of their own, for a clinic that has a session" {
-  lacking = Clinic { ..needing(1, Goods { syringes: 2 }), open_doses: 6 }
-  idle = Clinic { ..lacking, need: 0 }
+  lacking = Candidate { ..needing(1, Goods { syringes: 2 }), open_doses: 6 }
+  idle = Candidate { ..lacking, need: 0 }
   half_supplied = needing(2, Goods { vials: 1, syringes: 10 })
   division = divide(penta_vial, Goods { vials: 5, syringes: 13 }, [idle, half_supplied, lacking])
   expect division.shares.map(share => share.sent) == [Goods {}, Goods {}, Goods { syringes: 4 }]
@@ -159,13 +159,13 @@ test "the shares are those of the plain model" (
     Site { ..site, open_doses, open_doses_used: site.open_doses_used % (open_doses + 1) }
   })
 
-  clinics = sites.map(site => Clinic {
+  candidates = sites.map(site => Candidate {
     ..needing(site.need, goods_of(site.held), site.free_cm3),
     open_doses: site.open_doses,
     open_doses_used: site.open_doses_used,
   })
 
-  sent = divide(vial, goods_of(stock), clinics).shares.map(share => share.sent)
+  sent = divide(vial, goods_of(stock), candidates).shares.map(share => share.sent)
 
   mixed = if needs_mixing { 1 } else { 0 }
   expected =

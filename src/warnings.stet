@@ -37,8 +37,8 @@ pub fn Outlook.warnings(self) -> List<Warning> {
 
 // Otherwise the manager would learn to ignore warnings.
 pub proof fn a_new_delivery_has_no_warning(before: Outlook, share: sharing.Share, after: Outlook) {
-  require share.clinic.held == before.held and share.clinic.open_doses == before.open_doses
-  require share.clinic.free_cm3 == max(before.cold_space_cm3 - before.used_cm3, 0)
+  require share.candidate.held == before.held and share.candidate.open_doses == before.open_doses
+  require share.candidate.free_cm3 == max(before.cold_space_cm3 - before.used_cm3, 0)
   require sharing.is_safe(before.vial, share) and share.sent.vials > 0
 
   require after.vial == before.vial and after.cold_space_cm3 == before.cold_space_cm3
