@@ -12,7 +12,7 @@ import server/verbs { Verbs }
 import ./access { Manager }
 import ./deliveries
 import ./explanation { ShareView }
-import ./goods { Goods }
+import ./goods { Goods, Vial }
 import ./inputs { Paging }
 import ./proposal { CoverDays, Proposal, Request, ShareRecord }
 import ./vaccines
@@ -52,8 +52,7 @@ fn summarize(request: Request, proposed: Proposal) -> Summary {
   }
 }
 
-fn view(edit tx: Tx, summary: Summary, shares: [ShareRecord]) -> Allocation {
-  vial = vaccines.find(edit tx, summary.vaccine_id).vial
+fn view(summary: Summary, vial: Vial, shares: [ShareRecord]) -> Allocation {
   Allocation {
     summary: format.Flat(summary),
     shares: shares.map(share => explanation.view(share, vial, summary.cover_days)),
@@ -68,7 +67,7 @@ data PreviewQuery is http.Query {
 fn preview(manager: Manager, edit tx: Tx, query: PreviewQuery) -> Allocation {
   request = Request { vaccine_id: query.vaccine_id, cover_days: query.cover_days }
   proposed = proposal.make(edit tx, manager, request)
-  view(edit tx, summarize(request, proposed), proposed.shares)
+  view(summarize(request, proposed), proposed.vial, proposed.shares)
 }
 
 data SavedShare is Row { allocation_id: Int, share: ShareRecord }
@@ -89,7 +88,7 @@ fn allocate(manager: Manager, edit tx: Tx, request: Request) -> Created<Allocati
   saved = proposed.shares.map(share => SavedShare { allocation_id: id, share })
   _ = tx.insert_all(access.all_shares(manager), saved)
   deliveries.send(edit tx, manager, id, request.vaccine_id, proposed.shares)
-  Created(view(edit tx, Summary { ..summarize(request, proposed), id }, proposed.shares))
+  Created(view(Summary { ..summarize(request, proposed), id }, proposed.vial, proposed.shares))
 }
 
 fn list_allocations(manager: Manager, paging: Paging) -> Page<Summary> {
@@ -102,5 +101,5 @@ fn show_allocation(manager: Manager, edit tx: Tx, id: Int) -> Allocation {
   shares = tx.all<ShareRecord>(
     "select * from {access.all_shares(manager)} where allocation_id = {id} order by clinic_id"
   )
-  view(edit tx, summary, shares)
+  view(summary, vaccines.find(edit tx, summary.vaccine_id).vial, shares)
 }

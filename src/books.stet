@@ -6,8 +6,8 @@ import ./access { Manager }
 import ./calendar
 import ./clinics
 import ./goods { Count, Goods, Vial }
+import ./holdings { Holding }
 import ./need { PastSession, PlannedSession }
-import ./open_vials { OpenVial }
 import ./stock
 import ./vaccines
 import ./warnings
@@ -20,6 +20,7 @@ pub data Books {
   plans: Map<Int, List<PlannedSession>>,
   history: Map<Int, List<PastSession>>,
   holdings: Map<Int, Holding>,
+  used_cm3: Map<Int, Size>,  // by all vaccines
   unreported_sessions: Map<Int, Count>,
   overdue_deliveries: Map<Int, Count>,
   in_depot: Goods,
@@ -27,13 +28,17 @@ pub data Books {
 
 pub fn Books.read(edit tx: Tx, manager: Manager, vaccine_id: Int, cover_days: Int) -> Books {
   day = calendar.today()
+  vial = vaccines.find(edit tx, vaccine_id).vial
+  lots = holdings.lots(access.all_stock(manager), access.all_deliveries(manager), day)
+  totals = holdings.add_up(edit tx, lots.where("vaccine_id = {vaccine_id}"))
   Books {
     day,
-    vial: vaccines.find(edit tx, vaccine_id).vial,
+    vial,
     clinics: tx.all<clinics.Clinic>("select * from {access.all_clinics(manager)} order by id"),
     plans: open_plans(edit tx, manager, vaccine_id, cover_days, day),
     history: past_sessions(edit tx, manager, vaccine_id, day),
-    holdings: holdings_by_clinic(edit tx, manager, vaccine_id, day),
+    holdings: Map.of(totals, total => (total.clinic_id, total.holding)),
+    used_cm3: holdings.used_cm3(edit tx, lots),
     unreported_sessions: count_unreported(edit tx, manager, vaccine_id, day),
     overdue_deliveries: count_overdue(edit tx, manager, vaccine_id, day),
     in_depot: stock.find(edit tx, access.depot(manager), vaccine_id) else Goods {},
@@ -101,35 +106,6 @@ fn past_sessions(
   var sessions = Map<Int, List<PastSession>>()
   for row in rows { sessions.get_or_insert(row.clinic_id, []).push(row.session) }
   sessions
-}
-
-// `held` and `open` are of the one vaccine, and `used_cm3` is the space that all vaccines take.
-// What's on its way is included.
-pub data Holding is Row { clinic_id: Int, held: Goods, open: OpenVial, used_cm3: Size }
-
-fn holdings_by_clinic(
-  edit tx: Tx,
-  manager: Manager,
-  vaccine_id: Int,
-  today: Date,
-) -> Map<Int, Holding> {
-  lots = stock.held_or_on_the_way(access.all_stock(manager), access.all_deliveries(manager), today)
-  rows = tx.all<Holding>("""
-    select clinic_id,
-      sum({stock.lot_cm3})::bigint as used_cm3,
-      sum(case when vaccine_id = {vaccine_id} then vials else 0 end)::bigint as vials,
-      sum(case when vaccine_id = {vaccine_id} then syringes else 0 end)::bigint as syringes,
-      sum(case when vaccine_id = {vaccine_id} then diluents else 0 end)::bigint as diluents,
-      sum(case when vaccine_id = {vaccine_id} then mixing_syringes else 0 end)::bigint
-        as mixing_syringes,
-      max(case when vaccine_id = {vaccine_id} then open_doses else 0 end) as doses,
-      coalesce(max(open_use_by - {calendar.epoch}) filter (where vaccine_id = {vaccine_id}), 0)
-        as use_by
-    from {lots}
-    join {access.vaccines()} on vaccine.id = vaccine_id
-    group by clinic_id
-    """)
-  Map.of(rows, row => (row.clinic_id, row))
 }
 
 data Counted is Row { clinic_id: Int, count: Count }

@@ -6,7 +6,7 @@ import server/verbs { Verbs }
 import ./access { Manager }
 import ./calendar
 import ./deliveries { Delivery, Status }
-import ./goods { Goods, OpenDoses }
+import ./holdings { Holding }
 import ./stock
 import ./vaccines
 
@@ -41,8 +41,8 @@ fn check_later_vials(edit tx: Tx, manager: Manager, canceled: Delivery) {
 
   if not later.has(:received) { return }
   vial = vaccines.find(edit tx, canceled.vaccine_id).vial
-  (kept, open_doses) = held_or_on_the_way(edit tx, manager, canceled.clinic_id, canceled.vaccine_id)
-  if vial.relies_on(kept, open_doses, canceled.goods) {
+  kept = holding_without(edit tx, manager, canceled)
+  if vial.relies_on(kept.goods, kept.open.doses, canceled.goods) {
     fail error.conflict(
       "That clinic has since received vials that need this delivery's supplies.",
       code: "supplies_needed",
@@ -50,19 +50,8 @@ fn check_later_vials(edit tx: Tx, manager: Manager, canceled: Delivery) {
   }
 }
 
-fn held_or_on_the_way(
-  edit tx: Tx,
-  manager: Manager,
-  clinic_id: Int,
-  vaccine_id: Int,
-) -> (Goods, OpenDoses) {
-  today = calendar.today()
-  lots = stock.held_or_on_the_way(access.all_stock(manager), access.all_deliveries(manager), today)
-  parts = tx.all<stock.Lot>(
-    "select * from {lots} where clinic_id = {clinic_id} and vaccine_id = {vaccine_id}"
-  )
-
-  var total = Goods {}
-  for part in parts { total = total.plus(part.goods) }
-  (total, parts.sum(part => Int(part.open_doses)))
+fn holding_without(edit tx: Tx, manager: Manager, canceled: Delivery) -> Holding {
+  lots = holdings.lots(access.all_stock(manager), access.all_deliveries(manager), calendar.today())
+  own = lots.where("clinic_id = {canceled.clinic_id} and vaccine_id = {canceled.vaccine_id}")
+  holdings.add_up(edit tx, own).first()?.holding else Holding {}
 }

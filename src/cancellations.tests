@@ -2,6 +2,7 @@ import json
 import keys
 import tasks
 import server/scenarios
+import ./goods { Goods }
 import ./samples { bundles, rota_vial }
 import ./scenes {
   Site, add_measles, add_site, add_vaccine, allocate_now, cancel_delivery, enter, manager,

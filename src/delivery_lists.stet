@@ -8,9 +8,11 @@ import server/http
 import server/verbs { Verbs }
 import ./access { AtClinic, Deliveries, Manager }
 import ./calendar
+import ./clinics { ColdSpace }
 import ./deliveries { Delivery, Status }
+import ./goods { Vial }
+import ./holdings
 import ./inputs { Paging }
-import ./stock
 import ./warnings { Outlook, Warning }
 
 pub fn add_routes(edit router: http.Router<access.Login>) {
@@ -18,14 +20,24 @@ pub fn add_routes(edit router: http.Router<access.Login>) {
   router.query("GET /clinics/:clinic_id/deliveries", list_for_clinic)
 }
 
-data Named is Json, Row {
+// A delivery, with what a list needs of its allocation, its clinic and its vaccine.
+data Joined is Row {
+  delivery: Delivery,
+  allocated_on: Date,
+  clinic_name: Text,
+  cold_space_cm3: ColdSpace,
+  vaccine_name: Text,
+  vial: Vial,
+}
+
+data Listed is Json {
   delivery: format.Flat<Delivery>,
   allocated_on: Date,
   clinic_name: Text,
   vaccine_name: Text,
+  warnings: List<Warning>,
 }
 
-data Listed is Json { named: format.Flat<Named>, warnings: List<Warning> }
 data Filter is http.Query { allocation_id: Int?, status: Status? }
 
 // The rows that a list's caller may see.
@@ -56,8 +68,10 @@ fn list_for_clinic(at: AtClinic, edit tx: Tx, filter: Filter, paging: Paging) ->
 }
 
 fn list(edit tx: Tx, scope: Scope, filter: Filter, paging: Paging) -> Page<Listed> {
-  var rows: sql.Rows<Named> = """
-    select delivery.*, allocated_on, clinic.name as clinic_name, vaccine.name as vaccine_name
+  var rows: sql.Rows<Joined> = """
+    select delivery.*, allocated_on, clinic.name as clinic_name, cold_space_cm3,
+      vaccine.name as vaccine_name, doses_per_vial, vial_cm3, is_injected, needs_mixing,
+      keeps_open_days
     from {scope.deliveries}
     join {access.allocation_days()} using (allocation_id)
     join {scope.clinics} on clinic.id = delivery.clinic_id
@@ -65,59 +79,53 @@ fn list(edit tx: Tx, scope: Scope, filter: Filter, paging: Paging) -> Page<Liste
     """
   if filter.allocation_id is some(id) { rows = rows.where("allocation_id = {id}") }
   if filter.status is some(status) { rows = rows.where("status = {status}") }
-  page = tx.page<Named>(rows, "id desc", paging.page())
+  page = tx.page<Joined>(rows, "id desc", paging.page())
 
   today = calendar.today()
-  found = find_warnings(edit tx, scope, page.items.map(named => named.delivery.value), today)
-  items = page.items.map(named => {
-    var listed = Listed {
-      named: format.Flat(named),
-      warnings: found.get(named.delivery.value.id) else [],
+  outlooks = find_outlooks(edit tx, scope, page.items, today)
+  items = page.items.map(row => {
+    var found = outlooks.get(row.delivery.id)?.warnings() else []
+    if row.is_overdue(today) { found.push(:overdue) }
+    Listed {
+      delivery: format.Flat(row.delivery),
+      allocated_on: row.allocated_on,
+      clinic_name: row.clinic_name,
+      vaccine_name: row.vaccine_name,
+      warnings: found,
     }
-
-    if named.is_overdue(today) { listed.warnings.push(:overdue) }
-    listed
   })
 
   Page { items, next: page.next }
 }
 
-fn Named.is_overdue(self, today: Date) -> Bool {
-  @delivery.value.status is :on_the_way
+fn Joined.is_overdue(self, today: Date) -> Bool {
+  @delivery.status is :on_the_way
     and time.days_between(@allocated_on, today) > warnings.days_to_arrive
 }
 
-data Awaited is Row { id: Int, outlook: Outlook }
-
 // Returns a Map by id, of just those deliveries that are on their way and have vials.
-fn find_warnings(
-  edit tx: Tx,
-  scope: Scope,
-  deliveries: [Delivery],
-  today: Date,
-) -> Map<Int, List<Warning>> {
-  awaited =
-    deliveries.filter(delivery => delivery.status is :on_the_way and delivery.goods.vials > 0)
+fn find_outlooks(edit tx: Tx, scope: Scope, rows: [Joined], today: Date) -> Map<Int, Outlook> {
+  awaited = rows.filter(row => row.delivery.status is :on_the_way and row.delivery.goods.vials > 0)
   if awaited.is_empty() { return Map() }
 
-  ids = awaited.map(delivery => delivery.id)
-  clinic_ids = awaited.map(delivery => delivery.clinic_id)
-  lots = stock.held_or_on_the_way(scope.stock, scope.deliveries, today)
-  rows = tx.all<Awaited>("""
-    select delivery.id, held.*, cold_space_cm3, doses_per_vial, vial_cm3, is_injected, needs_mixing,
-      keeps_open_days
-    from {scope.deliveries}
-    join (
-      select clinic_id, vaccine_id, sum(vials)::bigint as vials, sum(syringes)::bigint as syringes,
-        sum(diluents)::bigint as diluents, sum(mixing_syringes)::bigint as mixing_syringes,
-        max(open_doses) as open_doses,
-        (sum(sum({stock.lot_cm3})) over (partition by clinic_id))::bigint as used_cm3
-      from {lots} join {access.vaccines()} on vaccine.id = vaccine_id
-      where clinic_id = any({clinic_ids})
-      group by clinic_id, vaccine_id) as held using (clinic_id, vaccine_id)
-    join {scope.clinics} on clinic.id = clinic_id
-    join {access.vaccines()} on vaccine.id = vaccine_id
-    where delivery.id = any({ids})
-    """)
-  Map.of(rows, row => (row.id, row.outlook.warnings()))
+  clinic_ids = awaited.map(row => row.delivery.clinic_id)
+  vaccine_ids = awaited.map(row => row.delivery.vaccine_id)
+  lots = holdings.lots(scope.stock, scope.deliveries, today).where("clinic_id = any({clinic_ids})")
+  used_cm3 = holdings.used_cm3(edit tx, lots)
+  totals = holdings.add_up(edit tx, lots.where("""
+    (clinic_id, vaccine_id) in (select unnest({clinic_ids}::bigint[]), unnest({vaccine_ids}::bigint[]))
+    """))
+  held = Map.of(totals, total => ((total.clinic_id, total.vaccine_id), total.holding))
+
+  Map.of(awaited, row => {
+    Delivery { id, clinic_id, vaccine_id, .. } = row.delivery
+    outlook = Outlook {
+      vial: row.vial,
+      holding: held.get((clinic_id, vaccine_id)) else panic("the delivery itself is a lot"),
+      used_cm3: used_cm3.get(clinic_id) else panic("the delivery itself is a lot"),
+      cold_space_cm3: row.cold_space_cm3,
+    }
+
+    (id, outlook)
+  })
 }

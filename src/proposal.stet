@@ -5,9 +5,10 @@ import time { Date }
 import server/db { Tx }
 import server/row_ids { Id }
 import ./access { Clinics, Manager }
-import ./books { Books, Holding }
+import ./books { Books }
 import ./clinics
-import ./goods { Count, Goods, Item, OpenDoses }
+import ./goods { Count, Goods, Item, OpenDoses, Vial }
+import ./holdings { Holding }
 import ./need { Need }
 import ./open_vials { OpenVial }
 import ./sharing { Limit }
@@ -36,7 +37,7 @@ pub data ShareRecord is Row {
   overdue_deliveries: Count?,
 }
 
-pub data Proposal { day: Date, shares: List<ShareRecord>, left: Goods }
+pub data Proposal { day: Date, vial: Vial, shares: List<ShareRecord>, left: Goods }
 
 pub fn make(edit tx: Tx, manager: Manager, request: Request) -> Proposal {
   decide(Books.read(edit tx, manager, request.vaccine_id, request.cover_days))
@@ -44,7 +45,7 @@ pub fn make(edit tx: Tx, manager: Manager, request: Request) -> Proposal {
 
 // ## Deciding
 
-spec fn held_by(books: Books, id: Int) -> Goods { books.holdings.get(id)?.held else Goods {} }
+spec fn held_by(books: Books, id: Int) -> Goods { books.holdings.get(id)?.goods else Goods {} }
 
 spec fn open_at(books: Books, id: Int) -> OpenVial { books.holdings.get(id)?.open else OpenVial {} }
 
@@ -52,7 +53,7 @@ spec fn open_at(books: Books, id: Int) -> OpenVial { books.holdings.get(id)?.ope
 spec fn is_share_of(books: Books, share: ShareRecord, clinic: clinics.Clinic) -> Bool {
   id = clinic.id.value
   share.clinic_id.value == id
-    and share.free_cm3 == max(clinic.cold_space_cm3 - (books.holdings.get(id)?.used_cm3 else 0), 0)
+    and share.free_cm3 == max(clinic.cold_space_cm3 - (books.used_cm3.get(id) else 0), 0)
     and share.usable_before == books.vial.usable(held_by(books, id), open_at(books, id).doses)
     and share.unreported_sessions == (books.unreported_sessions.get(id) else 0)
     and share.overdue_deliveries == (books.overdue_deliveries.get(id) else 0)
@@ -122,13 +123,10 @@ fn decide(books: Books) -> Proposal {
   })
 
   prove shares.map(share => as_divided(books, share)) == division.shares
-  Proposal { day: books.day, shares, left: division.left }
+  Proposal { day: books.day, vial: books.vial, shares, left: division.left }
 }
 
-fn holding_of(books: Books, id: Int) -> Holding {
-  books.holdings.get(id)
-    else Holding { clinic_id: id, held: Goods {}, open: OpenVial {}, used_cm3: 0 }
-}
+fn holding_of(books: Books, id: Int) -> Holding { books.holdings.get(id) else Holding {} }
 
 fn need_of(books: Books, id: Int) -> Need {
   need.estimate(
@@ -141,12 +139,13 @@ fn need_of(books: Books, id: Int) -> Need {
 
 fn candidate_for(books: Books, clinic: clinics.Clinic, estimate: Need) -> sharing.Candidate {
   holding = holding_of(books, clinic.id.value)
+  used_cm3 = books.used_cm3.get(clinic.id.value) else 0
 
   // A refrigerator can be overfull, as when one of two has broken down.
-  free_cm3 = max(clinic.cold_space_cm3 - holding.used_cm3, 0)
+  free_cm3 = max(clinic.cold_space_cm3 - used_cm3, 0)
   sharing.Candidate {
     need: estimate.vials_needed,
-    held: holding.held,
+    held: holding.goods,
     open_doses: holding.open.doses,
     open_doses_used: estimate.open_doses_used,
     free_cm3,

@@ -1,6 +1,5 @@
 import keys
 import server/scenarios { kill, start, wait }
-import ./goods { Vial }
 import ./samples { bundles, rota_vial }
 import ./scenes {
   add_kept_polio, add_measles, add_penta, add_polio, add_site, add_site_with, add_stocked_rota,

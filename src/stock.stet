@@ -105,34 +105,6 @@ pub fn set_open_vial(edit tx: Tx, store: Store, vaccine_id: Int, open: OpenVial)
     """)
 }
 
-// `open_doses` is 0 unless there's an open vial that's in date.
-pub data Lot is Row {
-  clinic_id: Int,
-  vaccine_id: Int,
-  goods: Goods,
-  open_doses: OpenDoses,
-  open_use_by: Date?,
-}
-
-// The cold space of a lot that's joined with its vaccine. An open vial takes as much as any other.
-pub const lot_cm3: Sql = "(vials + (open_doses > 0)::int) * vial_cm3"
-
-// What clinics can count on: a row for each vaccine in stock, and for each delivery on its way.
-pub fn held_or_on_the_way(
-  stock: sql.Rows<access.Stock>,
-  deliveries: access.Table<access.Deliveries>,
-  today: Date,
-) -> sql.Rows<Lot> {
-  """
-    select clinic_id, vaccine_id, vials, syringes, diluents, mixing_syringes,
-      case when open_use_by >= {today} then open_doses else 0 end as open_doses, open_use_by
-    from {stock} where clinic_id is not null
-    union all
-    select clinic_id, vaccine_id, vials, syringes, diluents, mixing_syringes, 0, null
-    from {deliveries} where status = 'on_the_way'
-    """
-}
-
 data Line is Json, Row { vaccine_id: Int, goods: Goods }
 data Lines is Json { items: List<Line> }
 
