@@ -135,7 +135,7 @@ fn count_overdue(edit tx: Tx, manager: Manager, vaccine_id: Int, today: Date) ->
     select clinic_id, count(*) from {access.all_deliveries(manager)}
     join {access.allocation_days()} using (allocation_id)
     where vaccine_id = {vaccine_id} and status = 'on_the_way'
-      and allocated_on < {today}::date - {warnings.days_to_arrive}::int
+      and allocated_on < {calendar.epoch} + {warnings.overdue_cutoff(today)}::int
     group by clinic_id
     """)
   Map.of(rows, row => (row.clinic_id, row.count))

@@ -21,8 +21,7 @@
 // 8. The books: serializable transactions, stock.change, and the database's rules stock_adds_up,
 //    delivery_ends_once and delivery_matches_receipt.
 // 9. Receipts: the claims on Receipt.arrived.
-// 10. Warnings: the claims in warnings.stet. model.tests checks the statement that feeds them, and
-//     `overdue`.
+// 10. Warnings: the claims in warnings.stet. model.tests checks the statements that feed them.
 // 11. `ran_out`: only reports.save_report writes it, and model.tests checks it after each request.
 // 12. Kept doses: the claims on Carryover.follow and open_vials.left_open, and on
 //     Around.open_vial_with, which calls them for each change to a report. model.tests checks the
