@@ -76,6 +76,16 @@ fn open_plans(
   sessions
 }
 
+fn recent_plans(manager: Manager, vaccine_id: Int, today: Date) -> sql.Rows<access.Plans> {
+  access.all_plans(manager)
+    .where("vaccine_id = {vaccine_id} and day >= {today}::date - {need.history_days}::int")
+}
+
+fn recent_reports(manager: Manager, vaccine_id: Int, today: Date) -> sql.Rows<access.Reports> {
+  access.all_reports(manager)
+    .where("vaccine_id = {vaccine_id} and day >= {today}::date - {need.history_days}::int")
+}
+
 data Reported is Row { clinic_id: Int, session: PastSession }
 
 fn past_sessions(
@@ -84,23 +94,23 @@ fn past_sessions(
   vaccine_id: Int,
   today: Date,
 ) -> Map<Int, List<PastSession>> {
+  reports = recent_reports(manager, vaccine_id, today)
+
+  // Later plans have no reports yet, and would only slow the statement down.
+  plans = recent_plans(manager, vaccine_id, today).where("day <= {today}")
+
+  // In place of a join, each group has a day's report and its plan, if it had one.
   rows = tx.all<Reported>("""
-    select clinic_id, day - {calendar.epoch} as day, planned_doses, vials_opened, doses_given, ran_out
+    select clinic_id, day - {calendar.epoch} as day, max(planned_doses) as planned_doses,
+      max(vials_opened) as vials_opened, max(doses_given) as doses_given, bool_or(ran_out) as ran_out
     from (
-      select clinic_id, day, vials_opened, doses_given, ran_out, is_report,
-        max(planned_doses) over (partition by day, clinic_id) as planned_doses
-      from (
-        select clinic_id, vaccine_id, day, null as planned_doses, vials_opened, doses_given, ran_out,
-          true as is_report
-        from {access.all_reports(manager)}
-        union all
-        select clinic_id, vaccine_id, day, planned_doses, 0, 0, false, false
-        from {access.all_plans(manager)}) as records
-      where vaccine_id = {vaccine_id}
-        and day >= {today}::date - {need.history_days}::int and (is_report or day <= {today})
-    ) as paired
-    where is_report
-    order by paired.day
+      select clinic_id, day, null as planned_doses, vials_opened, doses_given, ran_out,
+        true as is_report
+      from {reports}
+      union all
+      select clinic_id, day, planned_doses, 0, 0, false, false from {plans}) as records
+    group by records.day, clinic_id having bool_or(is_report)
+    order by records.day
     """)
 
   var sessions = Map<Int, List<PastSession>>()
@@ -118,12 +128,9 @@ fn count_unreported(
 ) -> Map<Int, Count> {
   rows = tx.all<Counted>("""
     select clinic_id, count(*) from (
-      select clinic_id, day from {access.all_plans(manager)}
-      where vaccine_id = {vaccine_id}
-        and day >= {today}::date - {need.history_days}::int and day < {today}
+      select clinic_id, day from {recent_plans(manager, vaccine_id, today)} where day < {today}
       except
-      select clinic_id, day from {access.all_reports(manager)}
-      where vaccine_id = {vaccine_id} and day >= {today}::date - {need.history_days}::int
+      select clinic_id, day from {recent_reports(manager, vaccine_id, today)}
     ) as unreported
     group by clinic_id
     """)
