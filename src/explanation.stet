@@ -26,14 +26,23 @@ pub ShareView is Json { writes_null = true }
 // A clinic that needs nothing has no days of supply to count.
 pub data Supply is Json { usable_vials: Count, days: Int? }
 
-fn supply(
-  usable_vials: Count,
-  lacks_open_syringes: Bool,
-  estimate: Need,
-  vial: Vial,
-  cover_days: CoverDays,
-) -> Supply {
-  if lacks_open_syringes { return Supply { usable_vials, days: 0 } }
+fn supply_before(share: ShareRecord, vial: Vial, cover_days: CoverDays) -> Supply {
+  if share.open_syringes_missing > 0 {
+    return Supply { usable_vials: share.usable_before, days: 0 }
+  }
+
+  supply_of(share.usable_before, share.need, vial, cover_days)
+}
+
+fn supply_after(share: ShareRecord, vial: Vial, cover_days: CoverDays) -> Supply {
+  if still_lacks_open_syringes(share) {
+    return Supply { usable_vials: share.usable_after, days: 0 }
+  }
+
+  supply_of(share.usable_after, share.need, vial, cover_days)
+}
+
+fn supply_of(usable_vials: Count, estimate: Need, vial: Vial, cover_days: CoverDays) -> Supply {
   usable = usable_vials * vial.doses_per_vial + estimate.open_doses_used
   needed = estimate.vials_needed * vial.doses_per_vial + estimate.open_doses_used
   Supply { usable_vials, days: if needed > 0 { usable * cover_days / needed } else { none } }
@@ -50,20 +59,8 @@ pub fn view(share: ShareRecord, vial: Vial, cover_days: CoverDays) -> ShareView 
     send: share.sent,
     limited_by: share.limited_by,
     explanation: explain(share),
-    before: supply(
-      share.usable_before,
-      share.open_syringes_missing > 0,
-      share.need,
-      vial,
-      cover_days,
-    ),
-    after: supply(
-      share.usable_after,
-      still_lacks_open_syringes(share),
-      share.need,
-      vial,
-      cover_days,
-    ),
+    before: supply_before(share, vial, cover_days),
+    after: supply_after(share, vial, cover_days),
     free_cm3: share.free_cm3,
     need: share.need,
     unreported_sessions: share.unreported_sessions,
@@ -74,15 +71,28 @@ pub fn view(share: ShareRecord, vial: Vial, cover_days: CoverDays) -> ShareView 
 // Only a share's figures are saved, so new words for the same figures would rewrite old
 // allocations.
 fn explain(share: ShareRecord) -> Text {
-  doubts = doubts_about(share)
-  var sentences = share_sentences(share, is_in_doubt: not doubts.is_empty())
-  if not doubts.is_empty() {
-    sentences.push("It has {doubts.join(" and ")}, so it may have less than the books show.")
-  }
-
-  sentences.join(" ")
+  (share_sentences(share) + doubt_sentences(share)).join(" ")
 }
 
+fn share_sentences(share: ShareRecord) -> List<Text> {
+  if share.need.planned_sessions == 0 { return ["It has no sessions planned for these days."] }
+
+  outcome: List<Text> = if is_need_met(share) {
+    ["Its need is met."]
+  } else {
+    shortage_sentences(share)
+  }
+
+  need_sentences(share.need) + delivery_sentences(share) + outcome
+}
+
+fn is_need_met(share: ShareRecord) -> Bool {
+  share.usable_after >= share.need.vials_needed
+    and not still_lacks_open_syringes(share)
+    and doubts_about(share).is_empty()
+}
+
+// Why the clinic may have less than the books show.
 fn doubts_about(share: ShareRecord) -> List<Text> {
   var doubts = List<Text>()
   if share.unreported_sessions is some(count) and count > 0 {
@@ -94,23 +104,6 @@ fn doubts_about(share: ShareRecord) -> List<Text> {
   }
 
   doubts
-}
-
-fn share_sentences(share: ShareRecord, is_in_doubt: Bool) -> List<Text> {
-  if share.need.planned_sessions == 0 { return ["It has no sessions planned for these days."] }
-
-  var sentences = need_sentences(share.need) + delivery_sentences(share)
-  short = share.need.vials_needed - share.usable_after
-  if short > 0 { sentences.push("It's still {vials(short)} short.") }
-  if still_lacks_open_syringes(share) {
-    missing = syringes(share.open_syringes_missing)
-    sentences.push("It lacks {missing} for its open vial, and the depot has too few.")
-  } else {
-    if short <= 0 and not is_in_doubt { sentences.push("Its need is met.") }
-    for limit in share.limited_by { sentences.push(limit_sentence(limit)) }
-  }
-
-  sentences
 }
 
 fn vials(count: Int) -> Text { count.with_noun("vial", "vials") }
@@ -162,10 +155,30 @@ fn delivery_sentences(share: ShareRecord) -> List<Text> {
   sentences
 }
 
+fn shortage_sentences(share: ShareRecord) -> List<Text> {
+  var sentences = List<Text>()
+  short = share.need.vials_needed - share.usable_after
+  if short > 0 { sentences.push("It's still {vials(short)} short.") }
+  if still_lacks_open_syringes(share) {
+    missing = syringes(share.open_syringes_missing)
+    sentences.push("It lacks {missing} for its open vial, and the depot has too few.")
+  } else {
+    for limit in share.limited_by { sentences.push(limit_sentence(limit)) }
+  }
+
+  sentences
+}
+
 table limit_sentence(limit: Limit) -> Str {
   :cold_space            => "Its refrigerator has no room for another vial."
   :depot_vials           => "The depot has no vials left."
   :depot_syringes        => "The depot has too few syringes for another vial."
   :depot_diluents        => "The depot has no mixing liquid left."
   :depot_mixing_syringes => "The depot has no mixing syringes left."
+}
+
+fn doubt_sentences(share: ShareRecord) -> List<Text> {
+  doubts = doubts_about(share)
+  if doubts.is_empty() { return [] }
+  ["It has {doubts.join(" and ")}, so it may have less than the books show."]
 }

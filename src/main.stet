@@ -13,8 +13,8 @@
 //    model.tests checks the statements that feed them.
 // 4. Supplies: the claims on sharing.divide and Vial.relies_on, and the database's rules
 //    delivery_has_supplies and cancel_leaves_supplies, with the two on an open vial's syringes.
-// 5. Books in doubt: the claims on proposal.decide, for what's sent. model.tests checks each
-//    share's counts and words.
+// 5. Books in doubt: the claims on proposal.decide, for what's sent, and
+//    explanation.is_need_met. model.tests checks each share's counts and words.
 // 6. Whole vials: the claims on need.estimate, need.extra_vials, OpenVial.forecast and
 //    open_vials.left_open, and NewReport.checked_doses_kept.
 // 7. Turnout: the claim on need.turnout_percent, and the proofs at the end of need.stet.
