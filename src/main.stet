@@ -15,7 +15,7 @@
 //    delivery_has_supplies and cancel_leaves_supplies, with the two on an open vial's syringes.
 // 5. Books in doubt: the claims on proposal.decide, for what's sent, and
 //    explanation.is_need_met. model.tests checks each share's counts and words.
-// 6. Whole vials: the claims on need.estimate, need.extra_vials, OpenVial.forecast and
+// 6. Whole vials: the claims on need.estimate, need.spill_rate, OpenVial.forecast and
 //    open_vials.left_open, and NewReport.checked_doses_kept.
 // 7. Turnout: the claim on need.turnout_percent, and the proofs at the end of need.stet.
 // 8. The books: serializable transactions, stock.change, and the database's rules stock_adds_up,

@@ -133,19 +133,34 @@ fn turnout_percent(past: [PastSession]) -> Percent {
   min((100 * counted).ceil_div(planned), 100)
 }
 
-// Returns how many more vials a clinic opens where its doses take this many, as when it spills
-// some.
-fn extra_vials(past: [PastSession], vial: Vial, vials: Vials) -> Vials {
-  claim 4 * result <= vials and is_allowance(past, vial, vials, result)
+// A clinic is allowed `extra` more vials for every `per` that its doses take.
+data SpillRate { extra: Size = 0, per: Size = 1 } where per > 0
+
+fn SpillRate.extra_vials(self, vials: Vials) -> Size { vials * @extra / @per }
+
+// This is only shown to the manager. Working from it would round the allowance down twice.
+fn SpillRate.percent(self) -> Size { 100 * @extra / @per }
+
+// Returns how many more vials a clinic opens than its doses take, as when it spills some.
+fn spill_rate(past: [PastSession], vial: Vial) -> SpillRate {
+  claim every vials: Vials {
+    extra = vials * result.extra / result.per
+    4 * extra <= vials and is_allowance(past, vial, vials, extra)
+  }
+
   claim if vial.keeps_open_days == 0 {
     fewest_for(past, vial) == past.sum(session => session.doses_given.ceil_div(vial.doses_per_vial))
   }
 
   given = past.map(session => Demand { day: session.day, doses: session.doses_given })
   fewest = OpenVial {}.forecast(vial, given).vials_opened
-  opened = past.sum(session => Int(session.vials_opened))
-  if past.size < min_sessions or fewest == 0 or opened <= fewest { return 0 }
-  min(vials * (opened - fewest) / fewest, vials * max_extra_loss_percent / 100)
+  spilled = past.sum(session => Int(session.vials_opened)) - fewest
+  if past.size < min_sessions or fewest == 0 or spilled <= 0 { return SpillRate {} }
+  if 100 * spilled > max_extra_loss_percent * fewest {
+    return SpillRate { extra: max_extra_loss_percent, per: 100 }
+  }
+
+  SpillRate { extra: spilled, per: fewest }
 }
 
 // Every planned session expects someone, so that a clinic with a poor turnout can recover.
@@ -207,6 +222,7 @@ pub fn estimate(
 
   prove vials <= planned.sum(plan => plan.doses.ceil_div(per_vial))
 
+  spills = spill_rate(past, vial)
   Need {
     planned_sessions: planned.size,
     planned_doses: planned.sum(plan => Int(plan.doses)),
@@ -214,8 +230,8 @@ pub fn estimate(
     expected_doses: doses,
     open_doses_used,
     doses_left_in_vials: vials * vial.doses_per_vial + open_doses_used - doses,
-    extra_loss_percent: extra_vials(past, vial, 100),
-    vials_needed: vials + extra_vials(past, vial, vials),
+    extra_loss_percent: spills.percent(),
+    vials_needed: vials + spills.extra_vials(vials),
   }
 }
 

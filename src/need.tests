@@ -99,7 +99,7 @@ test "extra vials that were opened are allowed for, up to a quarter" {
   expect unkept([100, 100], [spilled, spilled], 10).vials_needed == 20
   expect unkept([100, 100], [spilled, spilled, spilled], 10).vials_needed == 22
   expect unkept([100, 100], [wasteful, wasteful, wasteful], 10).vials_needed == 25
-  expect extra_vials(List.filled(3, held(none, 1, 0)), vial_of(10), 100) == 0
+  expect spill_rate(List.filled(3, held(none, 1, 0)), vial_of(10)).extra_vials(100) == 0
 }
 
 test "spills of under one percent can still add a vial" {
@@ -119,7 +119,7 @@ test "small sessions share a vial for as long as it keeps" {
 
 test "a clinic that began the 90 days with an open vial is allowed nothing for spills" {
   past = List.filled_by(3, day => PastSession { ..held(none, 0, 5), day })
-  expect extra_vials(past, vial_of(20, 28), 100) == 0
+  expect spill_rate(past, vial_of(20, 28)).extra_vials(100) == 0
 }
 
 type Small = Int where 0 <= it <= 6
