@@ -103,11 +103,13 @@ fn find_outlooks(edit tx: Tx, lots: sql.Rows<Lot>, awaited: [Delivery]) -> Map<I
 
   clinic_ids = awaited.map(delivery => delivery.clinic_id)
   vaccine_ids = awaited.map(delivery => delivery.vaccine_id)
-  at_clinics = lots.where("clinic_id = any({clinic_ids})")
+
+  // Each list is in a subquery, or Postgres would plan these statements again at every call.
+  at_clinics = lots.where("clinic_id = any((select {clinic_ids}::bigint[])::bigint[])")
   used_cm3 = holdings.used_cm3(edit tx, at_clinics)
   totals = holdings.add_up(edit tx, at_clinics.where("""
     (clinic_id, vaccine_id)
-      in (select unnest({clinic_ids}::bigint[]), unnest({vaccine_ids}::bigint[]))
+      in (select unnest((select {clinic_ids}::bigint[])), unnest((select {vaccine_ids}::bigint[])))
     """))
   held = Map.of(totals, total => ((total.clinic_id, total.vaccine_id), total.holding))
 
