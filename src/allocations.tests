@@ -52,7 +52,7 @@ test "a saved allocation keeps a clinic's old name, and its delivery has the new
   })
 }
 
-test "an allocation that's repeated under its key gets the first reply, even if a plan has changed" {
+test "an allocation that's repeated under its key gets the first reply, whatever has changed" {
   with_server(() => {
     (site, rota) = (add_site("Kinigi"), add_stocked_rota())
     client = manager().with_header("idempotency-key", "k")

@@ -1,8 +1,8 @@
 // A service that divides a depot's vaccine among clinics. Any number of copies can share the
 // database. database.stet has the tables, and access.stet says who may do what.
 //
-// An allocation begins in proposal.stet, which reads the books. need.stet estimates each clinic's
-// need, sharing.stet divides the stock, and allocations.stet saves the result.
+// An allocation is decided in proposal.stet, from what books.stet reads. need.stet estimates each
+// clinic's need, sharing.stet divides the stock, and allocations.stet saves the result.
 //
 // What enforces each rule in NOTES.md:
 // 1. The depot's stock: the claims on sharing.divide and stock.after_change, a constraint, and the
@@ -13,8 +13,8 @@
 //    model.tests checks the statements that feed them.
 // 4. Supplies: the claims on sharing.divide and Vial.relies_on, and the database's rules
 //    delivery_has_supplies and cancel_leaves_supplies, with the two on an open vial's syringes.
-// 5. Books in doubt: the claims on proposal.decide, for what's sent, and
-//    explanation.is_need_met. model.tests checks each share's counts and words.
+// 5. Books in doubt: the claims on proposal.decide, for what's sent, and explanation.is_need_met.
+//    model.tests checks each share's counts and words.
 // 6. Whole vials: the claims on need.estimate, need.spill_rate, OpenVial.forecast and
 //    open_vials.left_open, and NewReport.checked_doses_kept.
 // 7. Turnout: the claim on need.turnout_percent, and the proofs at the end of need.stet.

@@ -84,9 +84,9 @@ pub const usage_columns: Sql = """
   """
 
 fn reports_around(edit tx: Tx, at: AtClinic, vaccine: Vaccine, day: Date) -> Around {
-  // Stored reports may have kept doses for longer than the vaccine now keeps, unless it never
-  // could.
   reports = access.reports_of(at).where("vaccine_id = {vaccine.id}")
+
+  // A mixed vaccine has never kept a dose. Any other may have, even if it doesn't keep now.
   related = if vaccine.vial.needs_mixing {
     reports.where("day = {day}")
   } else {
